@@ -1,0 +1,31 @@
+# Notes
+
+## Open questions about the spec
+Each has the answer that the app uses today.
+
+- **What about costs that fall after the tenth year?** Read to the letter, the brief would let a late start push most of a project's costs off the chart, unchecked. So every later year is held to the tenth year's ceiling, and a start that would break one isn't offered.
+- **Which ten years?** This calendar year, in UTC, and the nine after it. They move on each 1 January, and the new tenth year keeps the ceiling of the year before until the director sets another.
+- **When is a project finished, and when do its running costs begin and end?** It's finished at the end of its last building year. Running costs begin the next year, and go on until the director ends the project. A project that waits for it may begin that next year too.
+- **Which currency?** Millions of US dollars, to two decimals, with no inflation.
+- **May leads see each other's requests?** Yes, since they share one budget and name each other's projects as prerequisites. What a lead and the director write to each other is private.
+
+## Rules that must always hold
+
+### Who may see and do what
+- A visitor sees nothing. People get in only by a finance director's invitation.
+- Everyone who is signed in sees the plan, the ceilings and every request, and can try out other starts without saving them.
+- A project lead hands in requests. Only its own lead can revise a request, withdraw it or hand it in again.
+- Only a finance director sets ceilings, accepts, moves, returns or ends a request, and manages people.
+- A director doesn't hand in requests, and nobody decides on a request of their own.
+- A request's history, with its notes, is seen only by its lead and the directors. Only email addresses are for directors alone.
+
+### The budget
+- No year is ever committed beyond its ceiling, running costs included.
+- A start is offered only if it's in the ten years, follows the prerequisite's completion, and keeps every year within its ceiling. Only an offered start can be accepted.
+- The earliest start that's shown is the first that's offered.
+- Two acceptances can't spend the same room in the budget.
+- No accepted project starts before its prerequisite is finished.
+- Nobody alters a request while it stands accepted.
+- Nothing is accepted for a year that has passed, and a project that began in an earlier year can't be moved or returned.
+- The director decides on the request that they saw. If it has changed since, nothing is saved.
+- A request is never deleted, and its history is never rewritten.
