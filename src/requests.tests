@@ -1,6 +1,6 @@
 import server/scenarios { anonymous, kill, start }
 import ../share/project { Costs }
-import ./account { joined }
+import ./account { joined, signed_in }
 import ./main { play }
 
 const dish = Proposal { title: "Dish", costs: Costs { building: [4, 2], running: 1 } }
@@ -15,8 +15,9 @@ test "a request is handed in once, even if it's sent again after a crash" with s
   })
 }
 
-test "a visitor can't hand in a request" with scenarios {
+test "neither a visitor nor a director can hand in a request" with scenarios {
   play(() => {
     expect anonymous().send(Server.requests.hand_in(dish)) fails e and e.kind is :signed_out
+    expect signed_in("admin").send(Server.requests.hand_in(dish)) fails e and e.kind is :forbidden
   })
 }
