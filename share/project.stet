@@ -1,7 +1,9 @@
 // What a project asks for, and where its request stands.
-import ./money { Amount }
+import ./money { Amount, Millions }
 
 pub const max_building_years = 10
+
+pub type Year = Int
 
 pub type Title = Text
   where not it.is_blank() and it.char_count() <= 80, "Name the project, in up to 80 characters."
@@ -15,6 +17,46 @@ pub type BuildingCosts = List<Amount>
 // `running` is paid in every year after the last year of building.
 pub data Costs { building: BuildingCosts, running: Amount }
 
+// What the project costs in `year`, if building begins in `start`.
+pub fn Costs.in_year(self, start: Year, year: Year) -> Amount {
+  claim if year < start { result == 0 }
+  claim every index, amount in @building {
+    if year == start + index { result == amount }
+  }
+
+  claim if year >= start + @building.size { result == @running }
+
+  if year < start { return 0 }
+  @building.get(year - start) else @running
+}
+
+pub fn Costs.to_build(self) -> Millions { @building.sum(amount => Millions(amount)) }
+
 // All that a lead writes in a request. `prerequisite` is the id of a request whose project has to
 // be finished first.
 pub data Proposal { title: Title, purpose: Purpose = "", costs: Costs, prerequisite: Text? = none }
+
+pub type Status = waiting | returned | withdrawn | accepted(start: Year)
+
+// The year that building begins, if the request has been accepted.
+pub fn Status.start(self) -> Year? {
+  if self is :accepted(start) { start } else { none }
+}
+
+// A request, as the plan needs it. `lead` is its lead's name.
+pub data Project {
+  title: Text,
+  lead: Text = "",
+  costs: Costs,
+  prerequisite: Text? = none,
+  status: Status = :waiting,
+}
+
+// Only an accepted project costs anything.
+pub fn Project.cost_in(self, year: Year) -> Millions {
+  start = @status.start() else return 0
+  @costs.in_year(start, year)
+}
+
+// The first year after building, in which it runs and a project that needs it may start.
+pub fn Project.ready_year(self) -> Year? { (try @status.start()) + @costs.building.size }

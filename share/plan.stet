@@ -1,0 +1,100 @@
+// The ten-year plan, and the search for the starts that the agency can afford. The page previews a
+// decision with this code, and the server makes it with the same.
+import ./ceilings { Ceilings, plan_years }
+import ./money { Millions }
+import ./project { Project, Year, max_building_years }
+
+// `projects` has every request, by id, in the order that they were first handed in.
+pub data Plan { ceilings: Ceilings, projects: Map<Text, Project> = Map() }
+
+// A project that starts in the tenth year may be built until the nineteenth, and run from the
+// twentieth. No cost rises after that, so these years stand for all that follow.
+pub const checked_years = plan_years + max_building_years
+
+pub fn Plan.this_year(self) -> Year { @ceilings.first_year }
+pub fn Plan.last_year(self) -> Year { @this_year() + plan_years - 1 }
+pub fn Plan.years(self) -> List<Year> { List.filled_by(plan_years, index => @this_year() + index) }
+
+// What the accepted projects cost together.
+pub fn Plan.committed(self, year: Year) -> Millions {
+  var total: Millions = 0
+  for _, project in @projects { total += project.cost_in(year) }
+  total
+}
+
+// This is negative if the year is over its ceiling.
+pub fn Plan.room(self, year: Year) -> Millions { @ceilings.in_year(year) - @committed(year) }
+
+// Why a project can't start in some year. Other projects are named by their ids.
+pub type Obstacle =
+  | outside_plan
+  | prerequisite_not_accepted(id: Text)
+  | prerequisite_not_ready(id: Text, ready_year: Year)
+  | holds_up(id: Text, start: Year)
+  | over_ceiling(year: Year, excess: Millions)
+
+// Returns none if the start can be offered. If the project is already accepted, this asks about
+// moving it, and so doesn't count the room that it takes now.
+pub fn Plan.obstacle(self, id: Str, start: Year) -> Obstacle? {
+  require @projects.has(id)
+
+  project = @projects.get(id) else never
+  if not (@this_year() <= start <= @last_year()) { return some(:outside_plan) }
+  if @prerequisite_obstacle(project, start) is some(obstacle) { return obstacle }
+  if @dependent_obstacle(id, start + project.costs.building.size) is some(obstacle) {
+    return obstacle
+  }
+
+  @ceiling_obstacle(project, start)
+}
+
+fn Plan.prerequisite_obstacle(self, project: Project, start: Year) -> Obstacle? {
+  id = try project.prerequisite
+  ready_year = @ready_year_of(id) else return some(:prerequisite_not_accepted(id))
+  if start < ready_year { some(:prerequisite_not_ready(id, ready_year)) } else { none }
+}
+
+fn Plan.ready_year_of(self, id: Str) -> Year? { (try @projects.get(id)).ready_year() }
+
+fn Plan.dependent_obstacle(self, id: Str, ready_year: Year) -> Obstacle? {
+  for other_id, other in @projects {
+    if other.prerequisite == id and other.status.start() is some(start) and start < ready_year {
+      return some(:holds_up(other_id, start))
+    }
+  }
+
+  none
+}
+
+fn Plan.ceiling_obstacle(self, project: Project, start: Year) -> Obstacle? {
+  for year in @this_year()..@this_year() + checked_years {
+    excess = project.costs.in_year(start, year) - project.cost_in(year) - @room(year)
+    if excess > 0 { return some(:over_ceiling(year, excess)) }
+  }
+
+  none
+}
+
+// Returns none if there's no year in which the project can start.
+pub fn Plan.earliest_start(self, id: Str) -> Year? {
+  require @projects.has(id)
+  claim if result is some(start) { @obstacle(id, start) is none }
+  claim every year: Year {
+    if @obstacle(id, year) is none { result is some(start) and start <= year }
+  }
+
+  for year in @this_year()..=@last_year() {
+    if @obstacle(id, year) is none { return year }
+  }
+
+  none
+}
+
+// The plan as it would be with that project accepted for that year, affordable or not.
+pub fn Plan.with_start(self, id: Str, start: Year) -> Plan {
+  require @projects.has(id)
+
+  var plan = copy self
+  plan.projects[id] = Project { ..(@projects.get(id) else never), status: :accepted(start) }
+  plan
+}
