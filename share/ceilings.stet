@@ -1,14 +1,16 @@
 // The most that may be spent in each year.
 import ./money { Amount }
 import ./project { Year }
+import ./soundness { ceiling }
 
 pub const plan_years = 10
 
+pub type FirstYear = Year where 2000 <= it <= 9999
 pub type TenAmounts = List<Amount> where it.size == plan_years, "Give a ceiling for each year."
 
 // Until a director sets them, there's nothing to spend.
 pub data Ceilings {
-  first_year: Year = 2000,
+  first_year: FirstYear = 2000,
   amounts: TenAmounts = List.filled(plan_years, Amount(0)),
 }
 
@@ -24,10 +26,10 @@ pub fn Ceilings.in_year(self, year: Year) -> Amount {
 }
 
 // The same ceilings, listed for the ten years that begin with a later one.
-pub fn Ceilings.listed_from(self, first_year: Year) -> Ceilings {
+pub fn Ceilings.listed_from(self, first_year: FirstYear) -> Ceilings {
   claim result.first_year == first_year
   claim every year: Year {
-    if year >= first_year >= @first_year { result.in_year(year) == @in_year(year) }
+    if year >= first_year >= @first_year { ceiling(result, year) == ceiling(self, year) }
   }
 
   Ceilings {

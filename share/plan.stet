@@ -3,6 +3,7 @@
 import ./ceilings { Ceilings, plan_years }
 import ./money { Millions }
 import ./project { Project, Year, max_building_years }
+import ./soundness { ceiling, cost, cost_from, spending }
 
 // `projects` has every request, by id, in the order that they were first handed in.
 pub data Plan { ceilings: Ceilings, projects: Map<Text, Project> = Map() }
@@ -17,6 +18,8 @@ pub fn Plan.years(self) -> List<Year> { List.filled_by(plan_years, index => @thi
 
 // What the accepted projects cost together.
 pub fn Plan.committed(self, year: Year) -> Millions {
+  claim result.units == spending(self, year)
+
   var total: Millions = 0
   for _, project in @projects { total += project.cost_in(year) }
   total
@@ -67,6 +70,11 @@ fn Plan.dependent_obstacle(self, id: Str, ready_year: Year) -> Obstacle? {
 }
 
 fn Plan.ceiling_obstacle(self, project: Project, start: Year) -> Obstacle? {
+  claim (result is none) == every year in @this_year()..@this_year() + checked_years {
+    spending(self, year) - cost(project, year) + cost_from(project.costs, start, year)
+      <= ceiling(@ceilings, year)
+  }
+
   for year in @this_year()..@this_year() + checked_years {
     excess = project.costs.in_year(start, year) - project.cost_in(year) - @room(year)
     if excess > 0 { return some(:over_ceiling(year, excess)) }
