@@ -1,4 +1,5 @@
 // The most that may be spent in each year.
+import json { Json }
 import ./money { Amount }
 import ./project { Year }
 import ./soundness { ceiling }
@@ -13,6 +14,9 @@ pub data Ceilings {
   first_year: FirstYear = 2000,
   amounts: TenAmounts = List.filled(plan_years, Amount(0)),
 }
+
+// Everyone may see all of this, and a director may set all of it.
+pub Ceilings is Json
 
 // Each year after the tenth has the tenth's ceiling.
 pub fn Ceilings.in_year(self, year: Year) -> Amount {

@@ -28,6 +28,11 @@ pub fn Plan.committed(self, year: Year) -> Millions {
 // This is negative if the year is over its ceiling.
 pub fn Plan.room(self, year: Year) -> Millions { @ceilings.in_year(year) - @committed(year) }
 
+pub fn Plan.overspent_years(self) -> List<Year> {
+  years = List.filled_by(checked_years, index => @this_year() + index)
+  years.filter(year => @room(year) < 0)
+}
+
 // Why a project can't start in some year. Other projects are named by their ids.
 pub type Obstacle =
   | outside_plan

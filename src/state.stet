@@ -3,19 +3,22 @@
 import server/members
 import server/saved_state
 import server/store
-import ../share/project { Proposal }
+import ../share/ceilings { Ceilings }
+import ../share/project { Proposal, Status }
 import ./roles { Role }
+import ./rules
 
 // A form shows the message that follows each `where`.
 pub type UserName = Text
   where not it.is_blank() and it.char_count() <= 100, "Enter a name of up to 100 characters."
 
-pub data Request { lead_id: Text, proposal: Proposal }
+pub data Request { lead_id: Text, proposal: Proposal, status: Status = :waiting }
 
 pub type State {
   // By user id. Show these to others, and not email addresses.
   pub names: store.Table<Text, UserName> = store.Table(),
   pub requests: store.Table<Text, Request> = store.Table(),  // by id
+  pub ceilings: Ceilings = Ceilings {},
 }
 
 pub State is store.Tables
@@ -40,18 +43,22 @@ pub State is saved_state.Stored {
   // This runs after every change, whichever mutation, job or sign-up made it. If a rule is broken,
   // nothing is saved. state.tests breaks each of them on purpose.
   fn rules(before: State, after: State, edit tx: saved_state.Tx) {
-    State { names, requests } = after
+    State { names, requests, ceilings } = after
+    is_director = tx.role >= Role.director.rank()
 
     only_own_name = names.all_changes(before.names, (member_id, _, _) => member_id == tx.user_id)
-    tx.guard_rule(
-      "only a director can set someone else's name",
-      only_own_name or tx.role >= Role.director.rank(),
-    )
+    tx.guard_rule("only a director can set someone else's name", only_own_name or is_director)
 
     stays_with_lead = requests.all_changes(before.requests, (_, old_request, new_request) => {
       new_request?.lead_id == (old_request?.lead_id else tx.user_id)
     })
 
     tx.guard_rule("a request stays in the name of whoever handed it in", stays_with_lead)
+
+    tx.guard_rule("only a director sets the ceilings", is_director or ceilings == before.ceilings)
+  }
+
+  fn invariants(_before: State, after: State, edit checks: saved_state.Checks) {
+    checks.guard_rule("no year is committed beyond its ceiling", rules.is_within_ceilings(after))
   }
 }

@@ -1,11 +1,12 @@
 // These tests break each rule in `State.rules` on purpose. The mutations never do, so nothing else
 // would notice if a rule were weakened or removed.
+import ../share/money { Amount }
 import ../share/project { Costs }
 
-// Returns whether the rules let `user_id` make this edit, starting from a State in which Ann has
-// one request.
+// Returns whether the rules let `user_id` make this edit, starting from a State in which Ann's
+// dish is waiting, and each year's ceiling is 5.
 fn is_allowed(user_id: Str, role: Int = 0, make_edit: fn(edit State)) -> Bool {
-  var before = State {}
+  var before = State { ceilings: flat(5) }
   before.requests.insert("dish", request_by("ann"))
   var after = copy before, tx = saved_state.fake_tx(user_id, Moment.epoch(), role)
   make_edit(edit after)
@@ -31,4 +32,15 @@ test "a request stays in the name of whoever handed it in" {
   expect not is_allowed("bo", current => current.requests.put("new", request_by("ann")))
   expect not is_allowed("bo", current => current.requests.put("dish", request_by("bo")))
   expect not is_allowed("ann", current => current.requests.remove("dish"))
+}
+
+const director = Role.director.rank()
+
+fn flat(ceiling: Amount) -> Ceilings {
+  Ceilings { first_year: 2027, amounts: List.filled(10, ceiling) }
+}
+
+test "only a director sets the ceilings" {
+  expect is_allowed("di", director, current => { current.ceilings = flat(9) })
+  expect not is_allowed("ann", current => { current.ceilings = flat(9) })
 }

@@ -1,0 +1,44 @@
+// What the scenes share. They all begin in March 2027.
+import calls { Edit }
+import server/scenarios { TestClient }
+import ../share/ceilings { Ceilings, TenAmounts }
+import ../share/money { Amount }
+import ../share/plan { Plan }
+import ../share/project { BuildingCosts, Costs, Proposal }
+import ./account { signed_in }
+import ./budget
+import ./requests
+
+pub fn plan_for(person: TestClient) -> Plan { person.send(Server.budget.current()) }
+
+pub fn set_ceilings(director: TestClient, amounts: TenAmounts) {
+  saved = plan_for(director).ceilings
+  _ = director.send(Server.budget.set_ceilings(Edit.of(saved, Ceilings { ..saved, amounts })))
+}
+
+// Signs the director in, and has them give each year the same ceiling.
+pub fn director_with(ceiling: Amount) -> TestClient {
+  director = signed_in("admin")
+  set_ceilings(director, List.filled(10, ceiling))
+  director
+}
+
+pub fn proposal(
+  title: Str,
+  building: BuildingCosts,
+  running: Amount,
+  needs: Text? = none,
+) -> Proposal {
+  Proposal { title, costs: Costs { building, running }, prerequisite: needs }
+}
+
+// Returns the request's id.
+pub fn hand_in(
+  lead: TestClient,
+  title: Str,
+  building: BuildingCosts,
+  running: Amount,
+  needs: Text? = none,
+) -> Text {
+  lead.send(Server.requests.hand_in(proposal(title, building, running, needs)))
+}

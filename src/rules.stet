@@ -1,0 +1,32 @@
+// The tests behind `State.rules` and `State.invariants`. They work from the saved rows, and don't
+// call share/plan.stet, so that one slip can't be in both a decision and its check.
+import ../share/ceilings { plan_years }
+import ../share/money { Millions }
+import ../share/project { Year }
+import ./state { Request, State }
+
+pub fn is_within_ceilings(state: State) -> Bool {
+  requests = state.requests.all().values()
+  (first_year, amounts) = (state.ceilings.first_year, state.ceilings.amounts)
+
+  // Once the last project is running and the ceilings have run out, no later year is worse.
+  last_year = max(first_year + plan_years, requests.filter_map(ready_year).max() else first_year)
+  for year in first_year..=last_year {
+    ceiling = amounts[min(year - first_year, plan_years - 1)]
+    if requests.sum(request => spending(request, year)) > ceiling { return false }
+  }
+
+  true
+}
+
+fn spending(request: Request, year: Year) -> Millions {
+  :accepted(start) = request.status else return 0
+  costs = request.proposal.costs
+  if year < start { return 0 }
+  if year - start < costs.building.size { costs.building[year - start] } else { costs.running }
+}
+
+fn ready_year(request: Request) -> Year? {
+  :accepted(start) = request.status else return none
+  start + request.proposal.costs.building.size
+}

@@ -1,0 +1,30 @@
+import ../share/ceilings { Ceilings }
+import ../share/money { Amount }
+import ../share/project { BuildingCosts, Status }
+import ./agency { proposal }
+
+// Each year's ceiling is 10.
+fn state_with(requests: [Request]) -> State {
+  var state = State { ceilings: Ceilings { first_year: 2027, amounts: List.filled(10, 10) } }
+  for request in requests { state.requests.insert(request.proposal.title, request) }
+  state
+}
+
+fn request(
+  title: Str,
+  building: BuildingCosts,
+  running: Amount,
+  status: Status,
+  needs: Text? = none,
+) -> Request {
+  Request { lead_id: "ann", proposal: proposal(title, building, running, needs), status }
+}
+
+test "building and running costs both count toward a ceiling, in any year" {
+  dish = request("dish", [4, 2], 3, :accepted(2027))
+  expect is_within_ceilings(state_with([dish, request("lab", [8, 7], 7, :accepted(2028))]))
+  expect is_within_ceilings(state_with([dish, request("lab", [99], 99, :waiting)]))
+  expect not is_within_ceilings(state_with([dish, request("lab", [6.01], 0, :accepted(2027))]))
+  expect not is_within_ceilings(state_with([dish, request("lab", [8], 0, :accepted(2029))]))
+  expect not is_within_ceilings(state_with([dish, request("lab", [1, 1, 1], 8, :accepted(2036))]))
+}
