@@ -43,6 +43,9 @@ pub fn Status.start(self) -> Year? {
   if self is :accepted(start) { start } else { none }
 }
 
+// Names a request as someone saw it. Its revision goes up with every change.
+pub data Version { id: Text, revision: Int }
+
 // A request, as the plan needs it. `lead` is its lead's name.
 pub data Project {
   title: Text,

@@ -1,7 +1,9 @@
 // Who may see and do what. Queries and mutations ask here, and don't test the user themselves.
 import calls
 import server/backend { User }
+import ../share/project { Status }
 import ./roles
+import ./state { Request, State }
 
 pub fn is_director(user: User) -> Bool { roles.with_rank(user.role) is :director }
 
@@ -9,4 +11,31 @@ pub fn check_may_hand_in(user: User) {
   if is_director(user) {
     fail calls.forbidden("A finance director decides on requests, and so can't hand one in.")
   }
+}
+
+pub type Action = see | revise | withdraw
+
+// Returns why `user` may not do `action` to this request, or none if they may. The page is sent the
+// same answers, so it offers only what the server would allow.
+pub fn refusal(user: User, request: Request, action: Action) -> Str? {
+  is_own = request.lead_id == user.id
+  match action {
+    :see => none
+    :revise | :withdraw => lead_refusal(is_own, request.status, action)
+  }
+}
+
+// The first row that matches wins.
+table lead_refusal(is_own: Bool, status: Status, action: Action) -> Str? {
+  false | _            | _         => "Only its own lead can change a request."
+  _     | :accepted(_) | _         => "This request stands accepted, so it can't be changed unless the director returns it."
+  _     | :withdrawn   | :withdraw => "This request has already been withdrawn."
+  _     | _            | _         => none
+}
+
+// Returns the request if `user` may do `action` to it. Otherwise the page shows why they may not.
+pub fn request(db: State, user: User, id: Str, action: Action) -> Request {
+  saved = db.requests.get(id) else fail calls.not_found("There's no such request.")
+  if refusal(user, saved, action) is some(reason) { fail calls.forbidden(reason) }
+  saved
 }

@@ -13,6 +13,10 @@ test "each route keeps users apart" with scenarios {
     :shared("/_calls/account/join"),
     :shared("/_calls/reset/*"),
     :shared("/_calls/budget/current"),
+    :shared("/_calls/requests/details"),
+
+    // A project may wait for another lead's.
+    :shared_input("/_calls/requests/hand_in /_calls/requests/revise", "prerequisite"),
   ])
 }
 

@@ -1,13 +1,13 @@
 // What the scenes share. They all begin in March 2027.
-import calls { Edit }
+import calls { Edit, Seen }
 import server/scenarios { TestClient }
 import ../share/ceilings { Ceilings, TenAmounts }
 import ../share/money { Amount }
 import ../share/plan { Plan }
-import ../share/project { BuildingCosts, Costs, Proposal }
+import ../share/project { BuildingCosts, Costs, Proposal, Version }
 import ./account { signed_in }
 import ./budget
-import ./requests
+import ./requests { Details }
 
 pub fn plan_for(person: TestClient) -> Plan { person.send(Server.budget.current()) }
 
@@ -41,4 +41,21 @@ pub fn hand_in(
   needs: Text? = none,
 ) -> Text {
   lead.send(Server.requests.hand_in(proposal(title, building, running, needs)))
+}
+
+pub fn details_for(person: TestClient, id: Str) -> Details {
+  person.send(Server.requests.details(id))
+}
+
+// The request as that person's screen would show it now.
+pub fn seen_by(person: TestClient, id: Str) -> Seen<Version> {
+  Seen.of(details_for(person, id).version)
+}
+
+pub fn revise(lead: TestClient, id: Str, revised: Proposal) {
+  _ = lead.send(Server.requests.revise(id, Edit.of(details_for(lead, id).proposal, revised)))
+}
+
+pub fn withdraw(lead: TestClient, id: Str) {
+  lead.send(Server.requests.withdraw(seen_by(lead, id)))
 }

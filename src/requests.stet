@@ -1,13 +1,90 @@
-// What a project lead does with a request.
+// Reading a request, and what its lead does with it.
+import calls { Edit, Seen }
 import server/backend { Tx, User }
-import ../share/project { Proposal }
-import ./access
+import ../share/project { Proposal, Status, Version }
+import ./access { Action }
+import ./account
 import ./state { Request, State }
+
+// `allowed` is what this user may do with the request now.
+pub data Details {
+  version: Version,
+  lead: Text,
+  proposal: Proposal,
+  status: Status,
+  allowed: List<Action>,
+}
+
+export query details(user: User, db: State, id: Text) -> Details {
+  request = access.request(db, user, id, :see)
+  Details {
+    version: Version { id, revision: request.revision },
+    lead: account.name_of(db, request.lead_id),
+    proposal: request.proposal,
+    status: request.status,
+    allowed: Action.all.filter(action => access.refusal(user, request, action) is none),
+  }
+}
 
 // Returns the new request's id.
 export mutation hand_in(user: User, edit db: State, edit tx: Tx, proposal: Proposal) -> Text {
   access.check_may_hand_in(user)
   id = tx.new_id()
+  check_prerequisite(db, id, proposal)
   db.requests.insert(id, Request { lead_id: user.id, proposal })
   id
+}
+
+// This also hands in again a request that was returned or withdrawn.
+export mutation revise(user: User, edit db: State, id: Text, change: Edit<Proposal>) -> Proposal {
+  saved = access.request(db, user, id, :revise)
+  proposal = change.over(saved.proposal)
+  check_prerequisite(db, id, proposal)
+  if proposal != saved.proposal or saved.status != :waiting {
+    db.requests.put(id, Request { ..saved.with_status(:waiting), proposal })
+  }
+
+  proposal
+}
+
+export mutation withdraw(user: User, edit db: State, seen: Seen<Version>) {
+  saved = as_seen(db, user, seen, :withdraw)
+  db.requests.put(seen.value.id, saved.with_status(:withdrawn))
+}
+
+// Returns the request, if `user` may do `action` to it and it's still as their screen showed it.
+pub fn as_seen(db: State, user: User, seen: Seen<Version>, action: Action) -> Request {
+  id = seen.value.id
+  saved = access.request(db, user, id, action)
+  seen.check_unchanged(Version { id, revision: saved.revision })
+  saved
+}
+
+fn check_prerequisite(db: State, id: Str, proposal: Proposal) {
+  needed_id = proposal.prerequisite else return
+  needed = db.requests.get(needed_id) else fail bad_prerequisite("There's no such request.")
+  if needed.status is :withdrawn {
+    fail bad_prerequisite("{needed.proposal.title} has been withdrawn, so it won't be finished.")
+  }
+
+  if leads_back_to(db, needed_id, id) {
+    fail bad_prerequisite(
+      "{needed.proposal.title} waits for this project, so neither could ever start."
+    )
+  }
+}
+
+fn bad_prerequisite(message: Str) -> calls.CallError {
+  calls.invalid(message, field: "prerequisite")
+}
+
+// Follows the chain of prerequisites from `first`, which can't be longer than the table.
+fn leads_back_to(db: State, first: Str, id: Str) -> Bool {
+  var link = Text(first)
+  for _ in 0..db.requests.size() {
+    if link == id { return true }
+    link = db.requests.get(link)?.proposal.prerequisite else return false
+  }
+
+  false
 }

@@ -1,11 +1,13 @@
 import server/scenarios { anonymous, kill, start }
-import ../share/project { Costs }
 import ./account { joined, signed_in }
+import ./agency { details_for, hand_in, proposal, revise, seen_by, withdraw }
 import ./main { play }
 
-const dish = Proposal { title: "Dish", costs: Costs { building: [4, 2], running: 1 } }
+with scenarios
 
-test "a request is handed in once, even if it's sent again after a crash" with scenarios {
+const dish = proposal("Dish", [4, 2], 1)
+
+test "a request is handed in once, even if it's sent again after a crash" {
   play(() => {
     same_call = joined("ann").with_header("idempotency-key", "first")
     id = same_call.send(Server.requests.hand_in(dish))
@@ -15,9 +17,66 @@ test "a request is handed in once, even if it's sent again after a crash" with s
   })
 }
 
-test "neither a visitor nor a director can hand in a request" with scenarios {
+test "neither a visitor nor a director can hand in a request" {
   play(() => {
     expect anonymous().send(Server.requests.hand_in(dish)) fails e and e.kind is :signed_out
     expect signed_in("admin").send(Server.requests.hand_in(dish)) fails e and e.kind is :forbidden
+  })
+}
+
+test "a lead withdraws a request, and hands it in again by revising it" {
+  play(() => {
+    ann = joined("ann")
+    id = hand_in(ann, "Dish", [9], 1)
+    withdraw(ann, id)
+    expect details_for(ann, id).status is :withdrawn
+      and details_for(ann, id).allowed == [:see, :revise]
+    expect withdraw(ann, id) fails e and e.message == "This request has already been withdrawn."
+
+    revise(ann, id, dish)
+    expect details_for(ann, id).status is :waiting and details_for(ann, id).proposal == dish
+  })
+}
+
+test "nobody else can revise or withdraw a request, not even the director" {
+  play(() => {
+    id = hand_in(joined("ann"), "Dish", [9], 1)
+    other = if each(true, false) { joined("bo") } else { signed_in("admin") }
+    expect not details_for(other, id).allowed.any(action => action is :revise | :withdraw)
+    expect revise(other, id, dish) fails e
+      and e.message == "Only its own lead can change a request."
+    expect withdraw(other, id) fails e and e.kind is :forbidden
+  })
+}
+
+test "a screen that's behind can't withdraw a request or overwrite it" {
+  play(() => {
+    ann = joined("ann")
+    id = hand_in(ann, "Dish", [4, 2], 1)
+    as_it_was = seen_by(ann, id)
+    revise(ann, id, dish)
+    expect seen_by(ann, id).value == as_it_was.value
+
+    revise(ann, id, proposal("Dish", [9], 1))
+    expect ann.send(Server.requests.withdraw(as_it_was)) fails e and e.code == "changed_elsewhere"
+    late = Edit.of(dish, proposal("Dish", [1], 1))
+    expect ann.send(Server.requests.revise(id, late)) fails e and e.code == "changed_elsewhere"
+  })
+}
+
+test "a prerequisite has to be a request that could be finished first" {
+  play(() => {
+    ann = joined("ann")
+    first = hand_in(ann, "Dish", [4], 1)
+    second = hand_in(ann, "Satellite", [9], 1, needs: first)
+    third = hand_in(ann, "Maps", [1], 1, needs: second)
+    expect revise(ann, first, proposal("Dish", [4], 1, needs: each(first, second, third))) fails e
+      and e.message.ends_with("waits for this project, so neither could ever start.")
+    expect hand_in(ann, "Lab", [1], 1, needs: "nothing") fails e
+      and e.message == "There's no such request."
+
+    withdraw(ann, third)
+    expect hand_in(ann, "Lab", [1], 1, needs: third) fails e
+      and e.message == "Maps has been withdrawn, so it won't be finished."
   })
 }

@@ -12,7 +12,11 @@ import ./rules
 pub type UserName = Text
   where not it.is_blank() and it.char_count() <= 100, "Enter a name of up to 100 characters."
 
-pub data Request { lead_id: Text, proposal: Proposal, status: Status = :waiting }
+pub data Request { lead_id: Text, proposal: Proposal, status: Status = :waiting, revision: Int = 1 }
+
+pub fn Request.with_status(self, status: Status) -> Request {
+  Request { ..self, status, revision: @revision + 1 }
+}
 
 pub type State {
   // By user id. Show these to others, and not email addresses.
@@ -54,6 +58,26 @@ pub State is saved_state.Stored {
     })
 
     tx.guard_rule("a request stays in the name of whoever handed it in", stays_with_lead)
+
+    only_lead_revises = requests.all_changes(before.requests, (_, old_request, new_request) => {
+      (some(was), some(now)) = (old_request, new_request) else return true
+      is_leads_move = now.proposal != was.proposal
+        or (now.status != was.status and now.status is :waiting | :withdrawn)
+      not is_leads_move or was.lead_id == tx.user_id
+    })
+
+    tx.guard_rule(
+      "only its lead revises a request, withdraws it or hands it in again",
+      only_lead_revises,
+    )
+
+    accepted_is_fixed = requests.all_changes(before.requests, (_, old_request, new_request) => {
+      (some(was), some(now)) = (old_request, new_request) else return true
+      was.status.start() is none
+        or (now.proposal == was.proposal and now.status is not :waiting | :withdrawn)
+    })
+
+    tx.guard_rule("nobody alters a request while it stands accepted", accepted_is_fixed)
 
     tx.guard_rule("only a director sets the ceilings", is_director or ceilings == before.ceilings)
   }

@@ -4,10 +4,11 @@ import ../share/money { Amount }
 import ../share/project { Costs }
 
 // Returns whether the rules let `user_id` make this edit, starting from a State in which Ann's
-// dish is waiting, and each year's ceiling is 5.
+// dish is waiting, her lab is accepted for 2028, and each year's ceiling is 8.
 fn is_allowed(user_id: Str, role: Int = 0, make_edit: fn(edit State)) -> Bool {
-  var before = State { ceilings: flat(5) }
+  var before = State { ceilings: flat(8) }
   before.requests.insert("dish", request_by("ann"))
+  before.requests.insert("lab", request_by("ann").with_status(:accepted(2028)))
   var after = copy before, tx = saved_state.fake_tx(user_id, Moment.epoch(), role)
   make_edit(edit after)
   saved_state.run_rules(before, after, edit tx)
@@ -43,4 +44,30 @@ fn flat(ceiling: Amount) -> Ceilings {
 test "only a director sets the ceilings" {
   expect is_allowed("di", director, current => { current.ceilings = flat(9) })
   expect not is_allowed("ann", current => { current.ceilings = flat(9) })
+}
+
+fn set_status(edit state: State, id: Str, status: Status) {
+  _ = state.requests.update(id, request => { request.status = status })
+}
+
+fn cut_costs(edit state: State, id: Str) {
+  _ = state.requests.update(id, request => { request.proposal.costs.running = 0 })
+}
+
+test "only its lead revises a request, withdraws it or hands it in again" {
+  expect is_allowed("ann", current => cut_costs(edit current, "dish"))
+  expect is_allowed("ann", current => set_status(edit current, "dish", :withdrawn))
+  rank = each(0, director)
+  expect not is_allowed("bo", rank, current => cut_costs(edit current, "dish"))
+  expect not is_allowed("bo", rank, current => set_status(edit current, "dish", :withdrawn))
+}
+
+test "nobody alters a request while it stands accepted" {
+  (user_id, rank) = each(("ann", 0), ("ann", director), ("di", director))
+  expect not is_allowed(user_id, rank, current => cut_costs(edit current, "lab"))
+  expect not is_allowed(
+    user_id,
+    rank,
+    current => set_status(edit current, "lab", each(:waiting, :withdrawn)),
+  )
 }
