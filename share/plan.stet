@@ -16,6 +16,10 @@ pub fn Plan.this_year(self) -> Year { @ceilings.first_year }
 pub fn Plan.last_year(self) -> Year { @this_year() + plan_years - 1 }
 pub fn Plan.years(self) -> List<Year> { List.filled_by(plan_years, index => @this_year() + index) }
 
+pub fn Plan.title_of(self, id: Str) -> Text {
+  @projects.get(id)?.title else panic("requests are never deleted")
+}
+
 // What the accepted projects cost together.
 pub fn Plan.committed(self, year: Year) -> Millions {
   claim result.units == spending(self, year)

@@ -1,7 +1,7 @@
 // Who may see and do what. Queries and mutations ask here, and don't test the user themselves.
 import calls
 import server/backend { User }
-import ../share/project { Status }
+import ../share/project { Status, Year }
 import ./roles
 import ./state { Request, State }
 
@@ -13,15 +13,32 @@ pub fn check_may_hand_in(user: User) {
   }
 }
 
-pub type Action = see | revise | withdraw
+pub type Action = see | revise | withdraw | accept | send_back
 
 // Returns why `user` may not do `action` to this request, or none if they may. The page is sent the
 // same answers, so it offers only what the server would allow.
-pub fn refusal(user: User, request: Request, action: Action) -> Str? {
+pub fn refusal(user: User, request: Request, action: Action, this_year: Year) -> Str? {
+  claim if action is :revise | :withdraw and result is none {
+    request.lead_id == user.id and request.status.start() is none
+  }
+
   is_own = request.lead_id == user.id
   match action {
     :see => none
     :revise | :withdraw => lead_refusal(is_own, request.status, action)
+    :accept | :send_back if not is_director(user) => "Only a finance director can decide that."
+    :accept | :send_back if is_own => "Another director has to decide on your own request."
+    :accept | :send_back => decision_refusal(request.status, this_year)
+  }
+}
+
+fn decision_refusal(status: Status, this_year: Year) -> Str? {
+  match status {
+    :returned => "This request is with its lead, who has to hand it in again."
+    :withdrawn => "This request has been withdrawn."
+    :accepted(start) if start < this_year =>
+      "This project began in an earlier year, so it can't be moved or returned."
+    :waiting | :accepted(_) => none
   }
 }
 
@@ -34,8 +51,11 @@ table lead_refusal(is_own: Bool, status: Status, action: Action) -> Str? {
 }
 
 // Returns the request if `user` may do `action` to it. Otherwise the page shows why they may not.
-pub fn request(db: State, user: User, id: Str, action: Action) -> Request {
+pub fn request(db: State, user: User, now: Moment, id: Str, action: Action) -> Request {
   saved = db.requests.get(id) else fail calls.not_found("There's no such request.")
-  if refusal(user, saved, action) is some(reason) { fail calls.forbidden(reason) }
+  if refusal(user, saved, action, db.this_year(now)) is some(reason) {
+    fail calls.forbidden(reason)
+  }
+
   saved
 }

@@ -2,6 +2,7 @@ import server/access_test { Customer }
 import server/scenarios { anonymous }
 import server/two_worlds
 import ./account { joined, signed_in }
+import ./agency { accept, hand_in, proposal, revise, set_ceilings }
 import ./main { play }
 import ./people { invited }
 
@@ -35,16 +36,22 @@ test "only a director can tell what a lead's email address is" with scenarios {
   })
 }
 
-// This is called for each of two users, on one server. If the test can't make an export work, it
-// prints a line to add here, and a release waits for that.
+// This is called for each of two users, on one server. It makes the calls that the test can't
+// work out by itself.
 fn set_up_users(name: Str) -> Customer {
   (user, signed_out, admin) = (joined(name), joined("old-{name}"), signed_in("admin"))
   expect signed_out.post("/_calls/sign_out", "").status() == 204
   (leaver, leaver_id) = invited("left-{name}", :director)
+
+  set_ceilings(admin, List.filled(10, 1_000))
+  (dish, lab) = (hand_in(user, "Dish of {name}", [4], 1), hand_in(user, "Lab of {name}", [2], 1))
+  revise(user, lab, proposal("Lab of {name}", [2], 1, needs: dish))
+  accept(admin, dish, 2028)
+
   Customer {
     people: [user],
     staff: [copy admin],  // They may see every user's data.
-    staff_only: ["/_calls/people/*", "/_calls/budget/set_ceilings"],
+    staff_only: ["/_calls/people/*", "/_calls/budget/set_ceilings", "/_calls/decisions/*"],
     refused: [(signed_out, "/_calls/account/me")],
     leavers: [(leaver, admin.new_call(Server.people.set_disabled(leaver_id, true)))],
   }

@@ -4,9 +4,10 @@ import server/scenarios { TestClient }
 import ../share/ceilings { Ceilings, TenAmounts }
 import ../share/money { Amount }
 import ../share/plan { Plan }
-import ../share/project { BuildingCosts, Costs, Proposal, Version }
+import ../share/project { BuildingCosts, Costs, Proposal, Version, Year }
 import ./account { signed_in }
 import ./budget
+import ./decisions
 import ./requests { Details }
 
 pub fn plan_for(person: TestClient) -> Plan { person.send(Server.budget.current()) }
@@ -58,4 +59,12 @@ pub fn revise(lead: TestClient, id: Str, revised: Proposal) {
 
 pub fn withdraw(lead: TestClient, id: Str) {
   lead.send(Server.requests.withdraw(seen_by(lead, id)))
+}
+
+pub fn accept(director: TestClient, id: Str, start: Year) {
+  director.send(Server.decisions.accept(seen_by(director, id), start))
+}
+
+pub fn send_back(director: TestClient, id: Str) {
+  director.send(Server.decisions.send_back(seen_by(director, id)))
 }

@@ -1,8 +1,7 @@
 // The plan as it stands, and its ceilings.
 import calls { Edit }
-import time
 import server/backend { Now, Staff, Tx, User }
-import ../share/ceilings { Ceilings, FirstYear }
+import ../share/ceilings { Ceilings }
 import ../share/money { dollars }
 import ../share/plan { Plan }
 import ../share/project { Project }
@@ -13,9 +12,7 @@ import ./state { Request, State }
 export query current(_user: User, db: State, now: Now) -> Plan { plan_at(db, now) }
 
 pub fn plan_at(db: State, now: Moment) -> Plan {
-  // A clock that's set back can't bring back a year that the ceilings have left behind.
-  this_year = FirstYear(max(Int(time.date(now).year), db.ceilings.first_year))
-  var plan = Plan { ceilings: db.ceilings.listed_from(this_year) }
+  var plan = Plan { ceilings: db.ceilings.listed_from(db.this_year(now)) }
   for row in db.requests.all() { plan.projects[row.key()] = as_project(db, row.value()) }
   plan
 }

@@ -1,6 +1,6 @@
 // Reading a request, and what its lead does with it.
 import calls { Edit, Seen }
-import server/backend { Tx, User }
+import server/backend { Now, Tx, User }
 import ../share/project { Proposal, Status, Version }
 import ./access { Action }
 import ./account
@@ -15,14 +15,16 @@ pub data Details {
   allowed: List<Action>,
 }
 
-export query details(user: User, db: State, id: Text) -> Details {
-  request = access.request(db, user, id, :see)
+export query details(user: User, db: State, now: Now, id: Text) -> Details {
+  request = access.request(db, user, now, id, :see)
   Details {
     version: Version { id, revision: request.revision },
     lead: account.name_of(db, request.lead_id),
     proposal: request.proposal,
     status: request.status,
-    allowed: Action.all.filter(action => access.refusal(user, request, action) is none),
+    allowed: Action.all.filter(
+      action => access.refusal(user, request, action, db.this_year(now)) is none
+    ),
   }
 }
 
@@ -36,8 +38,14 @@ export mutation hand_in(user: User, edit db: State, edit tx: Tx, proposal: Propo
 }
 
 // This also hands in again a request that was returned or withdrawn.
-export mutation revise(user: User, edit db: State, id: Text, change: Edit<Proposal>) -> Proposal {
-  saved = access.request(db, user, id, :revise)
+export mutation revise(
+  user: User,
+  edit db: State,
+  edit tx: Tx,
+  id: Text,
+  change: Edit<Proposal>,
+) -> Proposal {
+  saved = access.request(db, user, tx.now, id, :revise)
   proposal = change.over(saved.proposal)
   check_prerequisite(db, id, proposal)
   if proposal != saved.proposal or saved.status != :waiting {
@@ -47,15 +55,15 @@ export mutation revise(user: User, edit db: State, id: Text, change: Edit<Propos
   proposal
 }
 
-export mutation withdraw(user: User, edit db: State, seen: Seen<Version>) {
-  saved = as_seen(db, user, seen, :withdraw)
+export mutation withdraw(user: User, edit db: State, edit tx: Tx, seen: Seen<Version>) {
+  saved = as_seen(db, user, tx.now, seen, :withdraw)
   db.requests.put(seen.value.id, saved.with_status(:withdrawn))
 }
 
 // Returns the request, if `user` may do `action` to it and it's still as their screen showed it.
-pub fn as_seen(db: State, user: User, seen: Seen<Version>, action: Action) -> Request {
+pub fn as_seen(db: State, user: User, now: Moment, seen: Seen<Version>, action: Action) -> Request {
   id = seen.value.id
-  saved = access.request(db, user, id, action)
+  saved = access.request(db, user, now, id, action)
   seen.check_unchanged(Version { id, revision: saved.revision })
   saved
 }

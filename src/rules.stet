@@ -19,6 +19,16 @@ pub fn is_within_ceilings(state: State) -> Bool {
   true
 }
 
+pub fn is_in_order(state: State) -> Bool {
+  state.requests.all().values().all(request => {
+    (some(start), some(needed_id)) =
+      (request.status.start(), request.proposal.prerequisite) else return true
+    state.requests.get(needed_id) is some(needed)
+      and ready_year(needed) is some(ready)
+      and ready <= start
+  })
+}
+
 fn spending(request: Request, year: Year) -> Millions {
   :accepted(start) = request.status else return 0
   costs = request.proposal.costs

@@ -28,3 +28,13 @@ test "building and running costs both count toward a ceiling, in any year" {
   expect not is_within_ceilings(state_with([dish, request("lab", [8], 0, :accepted(2029))]))
   expect not is_within_ceilings(state_with([dish, request("lab", [1, 1, 1], 8, :accepted(2036))]))
 }
+
+test "an accepted project needs its prerequisite to be accepted and built" {
+  lab = request("lab", [1], 1, :accepted(2030), needs: "dish")
+  expect is_in_order(state_with([request("dish", [1, 1], 1, :accepted(2028)), lab]))
+  expect not is_in_order(state_with([
+    request("dish", [1, 1], 1, each(:accepted(2029), :waiting, :returned)),
+    lab,
+  ]))
+  expect not is_in_order(state_with([lab]))
+}

@@ -1,9 +1,10 @@
 // What the server saves, and the rules that it follows. Rows are held in memory, and each change is
 // synced to a log on disk before the reply is sent.
+import time
 import server/members
 import server/saved_state
 import server/store
-import ../share/ceilings { Ceilings }
+import ../share/ceilings { Ceilings, FirstYear }
 import ../share/project { Proposal, Status }
 import ./roles { Role }
 import ./rules
@@ -26,6 +27,11 @@ pub type State {
 }
 
 pub State is store.Tables
+
+// A clock that's set back can't bring back a year that the ceilings have left behind.
+pub fn State.this_year(self, now: Moment) -> FirstYear {
+  FirstYear(max(Int(time.date(now).year), @ceilings.first_year))
+}
 
 pub const database = saved_state.Database<State>.new()
 
@@ -79,10 +85,30 @@ pub State is saved_state.Stored {
 
     tx.guard_rule("nobody alters a request while it stands accepted", accepted_is_fixed)
 
+    only_director_decides = requests.all_changes(before.requests, (_, old_request, new_request) => {
+      now = new_request else return true
+      is_decision = now.status != old_request?.status and now.status is not :waiting | :withdrawn
+      not is_decision or (is_director and now.lead_id != tx.user_id)
+    })
+
+    tx.guard_rule("only a director decides, and not on their own request", only_director_decides)
+
+    this_year = before.this_year(tx.now)
+    past_is_fixed = requests.all_changes(before.requests, (_, old_request, new_request) => {
+      (old_start, new_start) = (old_request?.status.start(), new_request?.status.start())
+      old_start == new_start or min(old_start else this_year, new_start else this_year) >= this_year
+    })
+
+    tx.guard_rule("no start is given or taken away in a year that has passed", past_is_fixed)
+
     tx.guard_rule("only a director sets the ceilings", is_director or ceilings == before.ceilings)
   }
 
   fn invariants(_before: State, after: State, edit checks: saved_state.Checks) {
     checks.guard_rule("no year is committed beyond its ceiling", rules.is_within_ceilings(after))
+    checks.guard_rule(
+      "no project starts before its prerequisite is finished",
+      rules.is_in_order(after),
+    )
   }
 }

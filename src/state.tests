@@ -3,13 +3,17 @@
 import ../share/money { Amount }
 import ../share/project { Costs }
 
+const in_2027 = time.parse("2027-03-01T09:00:00Z") else panic("that's a time")
+
 // Returns whether the rules let `user_id` make this edit, starting from a State in which Ann's
-// dish is waiting, her lab is accepted for 2028, and each year's ceiling is 8.
+// dish is waiting, her lab is accepted for 2028, her office was built from 2020, and each year's
+// ceiling is 8.
 fn is_allowed(user_id: Str, role: Int = 0, make_edit: fn(edit State)) -> Bool {
   var before = State { ceilings: flat(8) }
   before.requests.insert("dish", request_by("ann"))
   before.requests.insert("lab", request_by("ann").with_status(:accepted(2028)))
-  var after = copy before, tx = saved_state.fake_tx(user_id, Moment.epoch(), role)
+  before.requests.insert("office", request_by("ann").with_status(:accepted(2020)))
+  var after = copy before, tx = saved_state.fake_tx(user_id, in_2027, role)
   make_edit(edit after)
   saved_state.run_rules(before, after, edit tx)
   tx.broken_rule is none  // It's an Error, whose text() is the rule's message, or else its name.
@@ -70,4 +74,50 @@ test "nobody alters a request while it stands accepted" {
     rank,
     current => set_status(edit current, "lab", each(:waiting, :withdrawn)),
   )
+}
+
+test "only a director decides, and not on their own request" {
+  (id, status) = each(
+    ("dish", Status.accepted(2031)),
+    ("dish", :returned),
+    ("lab", :accepted(2029)),
+    ("lab", :returned),
+  )
+  expect is_allowed("di", director, current => set_status(edit current, id, status))
+  expect not is_allowed(each("ann", "bo"), current => set_status(edit current, id, status))
+  expect not is_allowed("ann", director, current => set_status(edit current, id, status))
+  expect not is_allowed(
+    "bo",
+    current => current.requests.put("new", request_by("bo").with_status(status)),
+  )
+}
+
+test "no start is given or taken away in a year that has passed" {
+  expect is_allowed("di", director, current => set_status(edit current, "dish", :accepted(2027)))
+  expect not is_allowed(
+    "di",
+    director,
+    current => set_status(edit current, "dish", :accepted(2026)),
+  )
+  expect not is_allowed(
+    "di",
+    director,
+    current => set_status(edit current, "office", each(:accepted(2033), :returned)),
+  )
+}
+
+test "no change leaves a year over its ceiling, or a project ahead of its prerequisite" {
+  expect not is_allowed(
+    "di",
+    director,
+    current => set_status(edit current, "dish", :accepted(2028)),
+  )
+  expect not is_allowed("di", director, current => { current.ceilings = flat(4.99) })
+
+  var early = request_by("ann").with_status(:accepted(2031))
+  early.proposal.prerequisite = "dish"
+  var after = State { ceilings: flat(8) }, tx = saved_state.fake_tx("di", in_2027, director)
+  after.requests.insert("early", early)
+  saved_state.run_rules(after, after, edit tx)
+  expect tx.broken_rule?.text() == "no project starts before its prerequisite is finished"
 }

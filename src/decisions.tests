@@ -1,0 +1,156 @@
+import tasks
+import server/scenarios { anonymous, wait }
+import ./account { joined, signed_in }
+import ./agency {
+  accept, details_for, director_with, hand_in, plan_for, proposal, revise, seen_by, send_back,
+  set_ceilings, withdraw,
+}
+import ./main { play }
+import ./people { invited }
+
+with scenarios
+
+test "an acceptance takes room from the others, and a return gives it back" {
+  play(() => {
+    (director, ann) = (director_with(10), joined("ann"))
+    (dish, lab) = (hand_in(ann, "Dish", [8, 8], 1), hand_in(ann, "Lab", [5], 1))
+    accept(director, dish, 2027)
+    expect plan_for(ann).earliest_start(lab) == 2029
+    expect accept(director, lab, 2028) fails e
+      and e.message == "Lab can't start in 2028. 2028 would be $3m over its ceiling."
+
+    send_back(director, dish)
+    accept(director, lab, 2028)
+    expect accept(director, dish, 2030) fails e
+      and e.message.starts_with("This request is with its lead")
+  })
+}
+
+test "two directors race to accept five requests, and only the two that fit are saved" {
+  play(() => {
+    simulate(only: [], () => {
+      (directors, ann) = ([director_with(10), invited("deputy", :director).0], joined("ann"))
+      seen = ["A", "B", "C", "D", "E"].map(title => seen_by(ann, hand_in(ann, title, [1], 4)))
+      replies =
+        tasks.map_index(5, i => directors[i % 2].post_call(Server.decisions.accept(seen[i], 2027)))
+      expect replies.map(reply => reply.status()).sorted() == [200, 200, 400, 400, 400]
+      expect plan_for(ann).committed(2028) == 8
+    })
+  })
+}
+
+test "when a revision races an acceptance, what's accepted is what the director saw" {
+  play(() => {
+    simulate(only: [], () => {
+      (director, ann) = (director_with(10), joined("ann"))
+      dish = hand_in(ann, "Dish", [4], 1)
+      accepting = Server.decisions.accept(seen_by(director, dish), 2027)
+      revising = Server.requests.revise(
+        dish,
+        calls.Edit.of(proposal("Dish", [4], 1), proposal("Dish", [9], 1)),
+      )
+      replies = tasks.map_index(2, i => if i == 0 {
+        director.post_call(accepting)
+      } else {
+        ann.post_call(revising)
+      })
+
+      expect replies.count(reply => reply.status() == 200) == 1
+      expect plan_for(ann).committed(2027) == if replies[0].status() == 200 { 4 } else { 0 }
+    })
+  })
+}
+
+test "a lead can't alter an accepted request until it's returned" {
+  play(() => {
+    (director, ann) = (director_with(10), joined("ann"))
+    dish = hand_in(ann, "Dish", [4], 1)
+    accept(director, dish, 2028)
+    expect revise(ann, dish, proposal("Dish", [9], 1)) fails e
+      and e.message.contains("stands accepted")
+    expect withdraw(ann, dish) fails e and e.message.contains("stands accepted")
+
+    send_back(director, dish)
+    revise(ann, dish, proposal("Dish", [9], 1))
+    expect details_for(ann, dish).status is :waiting
+  })
+}
+
+test "a prerequisite is accepted first, and can't then be delayed or returned from under another" {
+  play(() => {
+    (director, ann) = (director_with(100), joined("ann"))
+    dish = hand_in(ann, "Dish", [4, 2], 1)
+    satellite = hand_in(ann, "Satellite", [9], 1, needs: dish)
+    expect accept(director, satellite, 2033) fails e
+      and e.message.ends_with("It needs Dish, which hasn't been accepted.")
+    accept(director, dish, 2027)
+    expect accept(director, satellite, 2028) fails e
+      and e.message.ends_with("It needs Dish, which isn't finished until the end of 2028.")
+
+    accept(director, satellite, 2030)
+    accept(director, dish, 2028)
+    expect accept(director, dish, 2029) fails e
+      and e.message.ends_with("It wouldn't be finished before Satellite starts in 2030.")
+    expect send_back(director, dish) fails e and e.message.starts_with("Satellite stands accepted")
+  })
+}
+
+test "a ceiling can't go below what's committed, even after the tenth year" {
+  play(() => {
+    (director, ann) = (director_with(10), joined("ann"))
+    accept(director, hand_in(ann, "Dish", [4], 1), 2027)
+    accept(director, hand_in(ann, "Pad", [1, 8], 1), 2036)
+    expect set_ceilings(director, [3.99, 1, 1, 1, 1, 1, 1, 1, 1, 9]) fails e
+      and e.message == "$4m is already committed in 2027, so this can't be less."
+    expect set_ceilings(director, [4, 1, 1, 1, 1, 1, 1, 1, 1, 8]) fails e
+      and e.message.starts_with("$9m is already committed in 2037")
+    set_ceilings(director, [4, 1, 1, 1, 1, 1, 1, 1, 1, 9])
+  })
+}
+
+test "only a director decides, and never on a request of their own" {
+  play(() => {
+    (director, (ann, ann_id)) = (director_with(10), invited("ann"))
+    dish = hand_in(ann, "Dish", [4], 1)
+    expect anonymous().send(Server.decisions.accept(seen_by(ann, dish), 2027)) fails e
+      and e.kind is :signed_out
+    for lead in [copy ann, joined("bo")] {
+      expect accept(lead, dish, 2027) fails e
+        and e.message == "Only a finance director can decide that."
+      expect send_back(lead, dish) fails e and e.kind is :forbidden
+    }
+
+    director.send(Server.people.set_role(ann_id, :director))
+    expect accept(signed_in("ann"), dish, 2027) fails e and e.message.contains("your own request")
+  })
+}
+
+test "once a year has passed, nothing starts in it, and what began in it stays" {
+  play(() => {
+    (before, ann) = (director_with(10), joined("ann"))
+    (dish, lab) = (hand_in(ann, "Dish", [4, 4], 1), hand_in(ann, "Lab", [5], 1))
+    accept(before, dish, 2027)
+    wait(24h * 310)
+
+    director = signed_in("admin")
+    expect accept(director, lab, each(2027, 2038)) fails e
+      and e.message.ends_with("A start has to be from 2028 to 2037.")
+    expect accept(director, dish, 2030) fails e and e.message.contains("began in an earlier year")
+    expect send_back(director, dish) fails e and e.message.contains("began in an earlier year")
+    accept(director, lab, 2037)
+  })
+}
+
+test "an acceptance is saved once, even if the server crashes or its disk fails" {
+  play(() => {
+    (director, ann) = (director_with(10), joined("ann"))
+    dish = hand_in(ann, "Dish", [4], 1)
+    (same_call, accepting) = (
+      director.with_header("idempotency-key", "yes"),
+      Server.decisions.accept(seen_by(ann, dish), 2027),
+    )
+    _ = simulate(() => same_call.post_call(accepting))
+    same_call.send(accepting)
+    expect plan_for(ann).committed(2027) == 4 and details_for(ann, dish).version.revision == 2
+  })
+}
