@@ -1,9 +1,10 @@
 // Who may see and do what. Queries and mutations ask here, and don't test the user themselves.
 import calls
 import server/backend { User }
+import server/private_rows { Private }
 import ../share/project { Status, Year }
 import ./roles
-import ./state { Request, State }
+import ./state { Entry, Request, State }
 
 pub fn is_director(user: User) -> Bool { roles.with_rank(user.role) is :director }
 
@@ -13,7 +14,7 @@ pub fn check_may_hand_in(user: User) {
   }
 }
 
-pub type Action = see | revise | withdraw | accept | send_back
+pub type Action = see | discuss | revise | withdraw | accept | send_back
 
 // Returns why `user` may not do `action` to this request, or none if they may. The page is sent the
 // same answers, so it offers only what the server would allow.
@@ -25,6 +26,8 @@ pub fn refusal(user: User, request: Request, action: Action, this_year: Year) ->
   is_own = request.lead_id == user.id
   match action {
     :see => none
+    :discuss if is_own or is_director(user) => none
+    :discuss => "A request's history is only for its lead and the finance director."
     :revise | :withdraw => lead_refusal(is_own, request.status, action)
     :accept | :send_back if not is_director(user) => "Only a finance director can decide that."
     :accept | :send_back if is_own => "Another director has to decide on your own request."
@@ -58,4 +61,16 @@ pub fn request(db: State, user: User, now: Moment, id: Str, action: Action) -> R
   }
 
   saved
+}
+
+// This is the only way to look inside a request's history. It returns none for another lead's.
+pub fn entry(user: User, stored: Private<Entry>) -> read Entry? {
+  from stored
+
+  claim if result is not none {
+    stored.owner == user.id or user.role >= roles.Role.director.rank()
+  }
+
+  reader_id = if is_director(user) { stored.owner } else { user.id }
+  stored.read(private_rows.read_as(reader_id))
 }

@@ -2,9 +2,10 @@ import server/access_test { Customer }
 import server/scenarios { anonymous }
 import server/two_worlds
 import ./account { joined, signed_in }
-import ./agency { accept, hand_in, proposal, revise, set_ceilings }
+import ./agency { accept, hand_in, proposal, revise, seen_by, set_ceilings }
 import ./main { play }
 import ./people { invited }
+import ./decisions
 
 // This fails if a user can see or change what's another's, or use what's only for directors. It
 // finds each export by itself, so only what's meant to be shared is listed.
@@ -32,6 +33,20 @@ test "only a director can tell what a lead's email address is" with scenarios {
       outsiders: [bo, anonymous()],
       () => admin.post_call(Server.people.invite("Ann", "ann@example.com", :lead)),
       () => admin.post_call(Server.people.invite("Ann", "amy@example.com", :lead)),
+    )
+  })
+}
+
+test "another lead can't tell why a request was returned" with scenarios {
+  set_time_limit(5m)
+  two_worlds.run(play, worlds => {
+    (admin, ann, bo) = (signed_in("admin"), joined("ann"), joined("bo"))
+    seen = seen_by(admin, hand_in(ann, "Dish", [4], 1))
+    _ = worlds.secretly_either(
+      owner: admin,
+      outsiders: [bo, anonymous()],
+      () => admin.post_call(Server.decisions.send_back(seen, "The quote is padded.")),
+      () => admin.post_call(Server.decisions.send_back(seen, "Wait for the grant.")),
     )
   })
 }

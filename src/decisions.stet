@@ -2,9 +2,11 @@
 // against all the earlier ones, whatever the director's screen showed.
 import calls { Seen }
 import server/backend { Tx, User }
+import ../share/events { Event, Remark }
 import ../share/project { Version, Year }
 import ../share/wording
 import ./budget
+import ./history
 import ./requests
 import ./state { State }
 
@@ -19,15 +21,28 @@ export mutation accept(user: User, edit db: State, edit tx: Tx, seen: Seen<Versi
     )
   }
 
-  if saved.status.start() != start { db.requests.put(id, saved.with_status(:accepted(start))) }
+  if saved.status.start() == start { return }
+  event: Event = if saved.status.start() is some(from) {
+    :moved(from, start)
+  } else {
+    :accepted(start)
+  }
+
+  history.save(edit db, edit tx, id, saved.with_status(:accepted(start)), event)
 }
 
 // Returns a request to its lead. If it stood accepted, its room in the budget is free again.
-export mutation send_back(user: User, edit db: State, edit tx: Tx, seen: Seen<Version>) {
+export mutation send_back(
+  user: User,
+  edit db: State,
+  edit tx: Tx,
+  seen: Seen<Version>,
+  reason: Remark,
+) {
   id = seen.value.id
   saved = requests.as_seen(db, user, tx.now, seen, :send_back)
   check_not_needed(db, id)
-  db.requests.put(id, saved.with_status(:returned))
+  history.save(edit db, edit tx, id, saved.with_status(:returned), :returned(reason))
 }
 
 fn check_not_needed(db: State, id: Str) {

@@ -4,6 +4,7 @@ import server/backend { Now, Tx, User }
 import ../share/project { Proposal, Status, Version }
 import ./access { Action }
 import ./account
+import ./history
 import ./state { Request, State }
 
 // `allowed` is what this user may do with the request now.
@@ -33,7 +34,13 @@ export mutation hand_in(user: User, edit db: State, edit tx: Tx, proposal: Propo
   access.check_may_hand_in(user)
   id = tx.new_id()
   check_prerequisite(db, id, proposal)
-  db.requests.insert(id, Request { lead_id: user.id, proposal })
+  history.save(
+    edit db,
+    edit tx,
+    id,
+    Request { lead_id: user.id, proposal },
+    :handed_in(proposal.costs),
+  )
   id
 }
 
@@ -49,7 +56,8 @@ export mutation revise(
   proposal = change.over(saved.proposal)
   check_prerequisite(db, id, proposal)
   if proposal != saved.proposal or saved.status != :waiting {
-    db.requests.put(id, Request { ..saved.with_status(:waiting), proposal })
+    revised = Request { ..saved.with_status(:waiting), proposal }
+    history.save(edit db, edit tx, id, revised, :revised(proposal.costs))
   }
 
   proposal
@@ -57,7 +65,7 @@ export mutation revise(
 
 export mutation withdraw(user: User, edit db: State, edit tx: Tx, seen: Seen<Version>) {
   saved = as_seen(db, user, tx.now, seen, :withdraw)
-  db.requests.put(seen.value.id, saved.with_status(:withdrawn))
+  history.save(edit db, edit tx, seen.value.id, saved.with_status(:withdrawn), :withdrawn)
 }
 
 // Returns the request, if `user` may do `action` to it and it's still as their screen showed it.

@@ -30,7 +30,7 @@ test "a lead withdraws a request, and hands it in again by revising it" {
     id = hand_in(ann, "Dish", [9], 1)
     withdraw(ann, id)
     expect details_for(ann, id).status is :withdrawn
-      and details_for(ann, id).allowed == [:see, :revise]
+      and details_for(ann, id).allowed == [:see, :discuss, :revise]
     expect withdraw(ann, id) fails e and e.message == "This request has already been withdrawn."
 
     revise(ann, id, dish)

@@ -2,9 +2,11 @@
 // synced to a log on disk before the reply is sent.
 import time
 import server/members
+import server/private_rows { Private }
 import server/saved_state
 import server/store
 import ../share/ceilings { Ceilings, FirstYear }
+import ../share/events { Event }
 import ../share/project { Proposal, Status }
 import ./roles { Role }
 import ./rules
@@ -19,11 +21,16 @@ pub fn Request.with_status(self, status: Status) -> Request {
   Request { ..self, status, revision: @revision + 1 }
 }
 
+pub data Entry { at: Moment, author_id: Text, event: Event }
+
 pub type State {
   // By user id. Show these to others, and not email addresses.
   pub names: store.Table<Text, UserName> = store.Table(),
   pub requests: store.Table<Text, Request> = store.Table(),  // by id
   pub ceilings: Ceilings = Ceilings {},
+
+  // By the request's id and then the entry's. Each entry's owner is the request's lead.
+  pub history: store.Table<(Text, Text), Private<Entry>> = store.Table(),
 }
 
 pub State is store.Tables
@@ -53,7 +60,7 @@ pub State is saved_state.Stored {
   // This runs after every change, whichever mutation, job or sign-up made it. If a rule is broken,
   // nothing is saved. state.tests breaks each of them on purpose.
   fn rules(before: State, after: State, edit tx: saved_state.Tx) {
-    State { names, requests, ceilings } = after
+    State { names, requests, ceilings, history } = after
     is_director = tx.role >= Role.director.rank()
 
     only_own_name = names.all_changes(before.names, (member_id, _, _) => member_id == tx.user_id)
@@ -100,6 +107,13 @@ pub State is saved_state.Stored {
     })
 
     tx.guard_rule("no start is given or taken away in a year that has passed", past_is_fixed)
+
+    is_recorded = requests.all_changes(
+      before.requests,
+      (id, _, _) => history.count_under(id) > before.history.count_under(id),
+    )
+    tx.guard_rule("each change to a request goes in its history", is_recorded)
+    tx.guard_rule("a history is never rewritten", history.all_old_rows(before.history, _ => false))
 
     tx.guard_rule("only a director sets the ceilings", is_director or ceilings == before.ceilings)
   }

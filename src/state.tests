@@ -8,15 +8,33 @@ const in_2027 = time.parse("2027-03-01T09:00:00Z") else panic("that's a time")
 // Returns whether the rules let `user_id` make this edit, starting from a State in which Ann's
 // dish is waiting, her lab is accepted for 2028, her office was built from 2020, and each year's
 // ceiling is 8.
-fn is_allowed(user_id: Str, role: Int = 0, make_edit: fn(edit State)) -> Bool {
+fn is_allowed(
+  user_id: Str,
+  role: Int = 0,
+  is_recorded: Bool = true,
+  make_edit: fn(edit State),
+) -> Bool {
   var before = State { ceilings: flat(8) }
   before.requests.insert("dish", request_by("ann"))
   before.requests.insert("lab", request_by("ann").with_status(:accepted(2028)))
   before.requests.insert("office", request_by("ann").with_status(:accepted(2020)))
+  record(edit before, "dish", "first")
   var after = copy before, tx = saved_state.fake_tx(user_id, in_2027, role)
   make_edit(edit after)
+  if is_recorded {
+    for id in after.requests.all().keys() { record(edit after, id, "next") }
+  }
+
   saved_state.run_rules(before, after, edit tx)
   tx.broken_rule is none  // It's an Error, whose text() is the rule's message, or else its name.
+}
+
+fn record(edit state: State, id: Str, entry_id: Str) {
+  state.history.put((id, entry_id), Private("ann", Entry {
+    at: in_2027,
+    author_id: "ann",
+    event: :withdrawn,
+  }))
 }
 
 test "only a director can set someone else's name" {
@@ -120,4 +138,9 @@ test "no change leaves a year over its ceiling, or a project ahead of its prereq
   after.requests.insert("early", early)
   saved_state.run_rules(after, after, edit tx)
   expect tx.broken_rule?.text() == "no project starts before its prerequisite is finished"
+}
+
+test "each change to a request goes in its history, which is never rewritten" {
+  expect not is_allowed("ann", is_recorded: false, current => cut_costs(edit current, "dish"))
+  expect not is_allowed("di", director, current => current.history.remove(("dish", "first")))
 }

@@ -1,0 +1,15 @@
+// The things that can happen to a request.
+import ./project { Costs, Year }
+
+pub type Remark = Text
+  where not it.is_blank() and it.char_count() <= 2_000,
+    "Write a few words, in up to 2,000 characters."
+
+pub type Event =
+  | handed_in(costs: Costs)
+  | revised(costs: Costs)
+  | withdrawn
+  | accepted(start: Year)
+  | moved(from: Year, to: Year)
+  | returned(reason: Remark)
+  | commented(remark: Remark)

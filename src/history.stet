@@ -1,0 +1,36 @@
+// What has happened to each request, and what its lead and the directors have said about it.
+import server/backend { Now, Tx, User }
+import server/private_rows { Private }
+import ../share/events { Event, Remark }
+import ./access
+import ./account
+import ./state { Entry, Request, State }
+
+pub data Line { key id: Text, at: Moment, author: Text, event: Event }
+
+// Gives the oldest first.
+export query lines(user: User, db: State, now: Now, id: Text) -> List<Line> {
+  _ = access.request(db, user, now, id, :discuss)
+  db.history.all().under(id).to_list().filter_map((((_, entry_id), stored)) => {
+    entry = try access.entry(user, stored)
+    Line {
+      id: entry_id,
+      at: entry.at,
+      author: account.name_of(db, entry.author_id),
+      event: entry.event,
+    }
+  })
+}
+
+// A comment doesn't alter the request, so it's allowed on an accepted one too.
+export mutation comment(user: User, edit db: State, edit tx: Tx, id: Text, remark: Remark) {
+  request = access.request(db, user, tx.now, id, :discuss)
+  save(edit db, edit tx, id, request, :commented(remark))
+}
+
+// Saves a request, along with what has just happened to it.
+pub fn save(edit db: State, edit tx: Tx, id: Str, request: Request, event: Event) {
+  entry = Entry { at: tx.now, author_id: tx.user_id, event }
+  db.history.insert((id, tx.new_id()), Private(request.lead_id, entry))
+  db.requests.put(id, request)
+}
