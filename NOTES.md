@@ -26,6 +26,6 @@ Each has the answer that the app uses today.
 - Two acceptances can't spend the same room in the budget.
 - No accepted project starts before its prerequisite is finished.
 - Nobody alters a request while it stands accepted.
-- Nothing is accepted for a year that has passed, and a project that began in an earlier year can't be moved or returned.
+- Nothing is accepted for a year that has passed, and a project that began in an earlier year can't be moved or returned. It can be ended, which stops its costs after this year and can't be undone.
 - The director decides on the request that they saw. If it has changed since, nothing is saved.
 - A request is never deleted, and its history is never rewritten.

@@ -12,4 +12,5 @@ pub type Event =
   | accepted(start: Year)
   | moved(from: Year, to: Year)
   | returned(reason: Remark)
+  | ended(last_year: Year, reason: Remark)
   | commented(remark: Remark)

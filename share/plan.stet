@@ -40,7 +40,7 @@ pub fn Plan.overspent_years(self) -> List<Year> {
 // Why a project can't start in some year. Other projects are named by their ids.
 pub type Obstacle =
   | outside_plan
-  | prerequisite_not_accepted(id: Text)
+  | prerequisite_not_planned(id: Text)
   | prerequisite_not_ready(id: Text, ready_year: Year)
   | holds_up(id: Text, start: Year)
   | over_ceiling(year: Year, excess: Millions)
@@ -62,7 +62,7 @@ pub fn Plan.obstacle(self, id: Str, start: Year) -> Obstacle? {
 
 fn Plan.prerequisite_obstacle(self, project: Project, start: Year) -> Obstacle? {
   id = try project.prerequisite
-  ready_year = @ready_year_of(id) else return some(:prerequisite_not_accepted(id))
+  ready_year = @ready_year_of(id) else return some(:prerequisite_not_planned(id))
   if start < ready_year { some(:prerequisite_not_ready(id, ready_year)) } else { none }
 }
 

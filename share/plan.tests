@@ -70,7 +70,7 @@ test "a project starts no sooner than the year after its prerequisite's last yea
   var plan = flat_plan(100)
   add(edit plan, "dish", [4, 2], 1)
   add(edit plan, "satellite", [9], 1, needs: "dish")
-  expect plan.obstacle("satellite", 2036) == some(:prerequisite_not_accepted("dish"))
+  expect plan.obstacle("satellite", 2036) == some(:prerequisite_not_planned("dish"))
 
   with_dish = plan.with_start("dish", 2028)
   expect with_dish.obstacle("satellite", 2029) == some(:prerequisite_not_ready("dish", 2030))
@@ -91,4 +91,14 @@ test "no start is offered outside the ten years" {
   add(edit plan, "dish", [1], 1)
   expect plan.obstacle("dish", each(2026, 2037, Int.max_value(), -1)) == some(:outside_plan)
   expect plan.obstacle("dish", each(2027, 2036)) is none
+}
+
+test "an ended project costs nothing after its last year, and only counts as built if it was" {
+  var plan = flat_plan(10)
+  add(edit plan, "dish", [4, 2], 1, status: :ended(2026, 2027))
+  add(edit plan, "pad", [3, 3, 3], 1, status: :ended(2026, 2027))
+  add(edit plan, "satellite", [1], 1, needs: "dish")
+  add(edit plan, "rocket", [1], 1, needs: "pad")
+  expect plan.committed(2027) == 5 and plan.committed(2028) == 0
+  expect plan.earliest_start("satellite") == 2028 and plan.earliest_start("rocket") is none
 }

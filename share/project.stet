@@ -36,11 +36,17 @@ pub fn Costs.to_build(self) -> Millions { @building.sum(amount => Millions(amoun
 // be finished first.
 pub data Proposal { title: Title, purpose: Purpose = "", costs: Costs, prerequisite: Text? = none }
 
-pub type Status = waiting | returned | withdrawn | accepted(start: Year)
+pub type Status =
+  | waiting
+  | returned
+  | withdrawn
+  | accepted(start: Year)
+  // It was accepted, and the director has since stopped paying for it after `last_year`.
+  | ended(start: Year, last_year: Year)
 
 // The year that building begins, if the request has been accepted.
 pub fn Status.start(self) -> Year? {
-  if self is :accepted(start) { start } else { none }
+  if self is :accepted(start) | :ended(start, _) { start } else { none }
 }
 
 // Names a request as someone saw it. Its revision goes up with every change.
@@ -57,9 +63,16 @@ pub data Project {
 
 // Only an accepted project costs anything.
 pub fn Project.cost_in(self, year: Year) -> Millions {
-  start = @status.start() else return 0
-  @costs.in_year(start, year)
+  match @status {
+    :accepted(start) => @costs.in_year(start, year)
+    :ended(start, last_year) if year <= last_year => @costs.in_year(start, year)
+    else => 0
+  }
 }
 
-// The first year after building, in which it runs and a project that needs it may start.
-pub fn Project.ready_year(self) -> Year? { (try @status.start()) + @costs.building.size }
+// The first year after building, in which it runs and a project that needs it may start. It's none
+// if the project isn't accepted, or was ended unfinished.
+pub fn Project.ready_year(self) -> Year? {
+  ready_year = (try @status.start()) + @costs.building.size
+  if @status is :ended(_, last_year) and last_year + 1 < ready_year { none } else { ready_year }
+}

@@ -14,7 +14,12 @@ pub spec fn cost_from(costs: Costs, start: Year, year: Year) -> Int {
 }
 
 pub spec fn cost(project: Project, year: Year) -> Int {
-  if project.status is :accepted(start) { cost_from(project.costs, start, year) } else { 0 }
+  if project.status is :ended(_, last_year) and year > last_year { return 0 }
+  if project.status is :accepted(start) | :ended(start, _) {
+    cost_from(project.costs, start, year)
+  } else {
+    0
+  }
 }
 
 pub spec fn spending(plan: Plan, year: Year) -> Int {
@@ -34,14 +39,16 @@ pub spec fn is_affordable(plan: Plan) -> Bool {
 
 pub spec fn is_built_before(plan: Plan, id: Text, year: Year) -> Bool {
   plan.projects.get(id) is some(project)
-    and project.status is :accepted(start)
+    and project.status is :accepted(start) | :ended(start, _)
     and start + project.costs.building.size <= year
+    and (project.status is not :ended(_, last_year)
+      or start + project.costs.building.size - 1 <= last_year)
 }
 
 // No accepted project starts until its prerequisite has been accepted and built.
 pub spec fn is_in_order(plan: Plan) -> Bool {
   every _, project in plan.projects {
-    if project.status is :accepted(start) and project.prerequisite is some(id) {
+    if project.status is :accepted(start) | :ended(start, _) and project.prerequisite is some(id) {
       is_built_before(plan, id, start)
     }
   }
@@ -49,7 +56,9 @@ pub spec fn is_in_order(plan: Plan) -> Bool {
 
 pub spec fn starts_by_tenth_year(plan: Plan) -> Bool {
   every _, project in plan.projects {
-    if project.status is :accepted(start) { start < plan.ceilings.first_year + 10 }
+    if project.status is :accepted(start) | :ended(start, _) {
+      start < plan.ceilings.first_year + 10
+    }
   }
 }
 

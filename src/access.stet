@@ -14,7 +14,7 @@ pub fn check_may_hand_in(user: User) {
   }
 }
 
-pub type Action = see | discuss | revise | withdraw | accept | send_back
+pub type Action = see | discuss | revise | withdraw | accept | send_back | end
 
 // Returns why `user` may not do `action` to this request, or none if they may. The page is sent the
 // same answers, so it offers only what the server would allow.
@@ -29,19 +29,23 @@ pub fn refusal(user: User, request: Request, action: Action, this_year: Year) ->
     :discuss if is_own or is_director(user) => none
     :discuss => "A request's history is only for its lead and the finance director."
     :revise | :withdraw => lead_refusal(is_own, request.status, action)
-    :accept | :send_back if not is_director(user) => "Only a finance director can decide that."
-    :accept | :send_back if is_own => "Another director has to decide on your own request."
-    :accept | :send_back => decision_refusal(request.status, this_year)
+    :accept | :send_back | :end if not is_director(user) =>
+      "Only a finance director can decide that."
+    :accept | :send_back | :end if is_own => "Another director has to decide on your own request."
+    :accept | :send_back | :end => decision_refusal(request.status, action, this_year)
   }
 }
 
-fn decision_refusal(status: Status, this_year: Year) -> Str? {
-  match status {
-    :returned => "This request is with its lead, who has to hand it in again."
-    :withdrawn => "This request has been withdrawn."
-    :accepted(start) if start < this_year =>
-      "This project began in an earlier year, so it can't be moved or returned."
-    :waiting | :accepted(_) => none
+fn decision_refusal(status: Status, action: Action, this_year: Year) -> Str? {
+  is_under_way = status.start() is some(start) and start < this_year
+  match (status, action) {
+    (:returned, _) => "This request is with its lead, who has to hand it in again."
+    (:withdrawn, _) => "This request has been withdrawn."
+    (:ended(_, _), _) => "This project has been ended."
+    (_, :end) if is_under_way => none
+    (_, :end) => "Only a project that began in an earlier year is ended. Return this one instead."
+    _ if is_under_way => "This project began in an earlier year, so it can't be moved or returned."
+    else => none
   }
 }
 
@@ -49,6 +53,7 @@ fn decision_refusal(status: Status, this_year: Year) -> Str? {
 table lead_refusal(is_own: Bool, status: Status, action: Action) -> Str? {
   false | _            | _         => "Only its own lead can change a request."
   _     | :accepted(_) | _         => "This request stands accepted, so it can't be changed unless the director returns it."
+  _     | :ended(_, _) | _         => "This project has been ended."
   _     | :withdrawn   | :withdraw => "This request has already been withdrawn."
   _     | _            | _         => none
 }

@@ -19,6 +19,9 @@ test "each route keeps users apart" with scenarios {
 
     // A project may wait for another lead's.
     :shared_input("/_calls/requests/hand_in /_calls/requests/revise", "prerequisite"),
+
+    // This only works once a year has passed, so decisions.tests tries it as a lead.
+    :untested("POST /_calls/decisions/end"),
   ])
 }
 

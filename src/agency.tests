@@ -65,6 +65,10 @@ pub fn accept(director: TestClient, id: Str, start: Year) {
   director.send(Server.decisions.accept(seen_by(director, id), start))
 }
 
+pub fn end(director: TestClient, id: Str) {
+  director.send(Server.decisions.end(seen_by(director, id), "It has done its job."))
+}
+
 pub fn send_back(director: TestClient, id: Str, reason: Str = "Not yet.") {
   director.send(Server.decisions.send_back(seen_by(director, id), reason))
 }

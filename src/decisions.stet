@@ -45,6 +45,23 @@ export mutation send_back(
   history.save(edit db, edit tx, id, saved.with_status(:returned), :returned(reason))
 }
 
+// Stops paying for a project that's under way, once this year is over.
+export mutation end(user: User, edit db: State, edit tx: Tx, seen: Seen<Version>, reason: Remark) {
+  id = seen.value.id
+  saved = requests.as_seen(db, user, tx.now, seen, :end)
+  start = saved.status.start() else panic("only a project that's under way can be ended")
+  this_year = db.this_year(tx.now)
+  is_left_unfinished = start + saved.proposal.costs.building.size > this_year + 1
+  if is_left_unfinished { check_not_needed(db, id) }
+  history.save(
+    edit db,
+    edit tx,
+    id,
+    saved.with_status(:ended(start, this_year)),
+    :ended(this_year, reason),
+  )
+}
+
 fn check_not_needed(db: State, id: Str) {
   for other in db.requests.all().values() {
     if other.proposal.prerequisite == id and other.status.start() is not none {

@@ -2,7 +2,7 @@ import tasks
 import server/scenarios { anonymous, wait }
 import ./account { joined, signed_in }
 import ./agency {
-  accept, details_for, director_with, hand_in, plan_for, proposal, revise, seen_by, send_back,
+  accept, details_for, director_with, end, hand_in, plan_for, proposal, revise, seen_by, send_back,
   set_ceilings, withdraw,
 }
 import ./main { play }
@@ -152,5 +152,32 @@ test "an acceptance is saved once, even if the server crashes or its disk fails"
     _ = simulate(() => same_call.post_call(accepting))
     same_call.send(accepting)
     expect plan_for(ann).committed(2027) == 4 and details_for(ann, dish).version.revision == 2
+  })
+}
+
+test "a project that's under way can be ended, unless that leaves another without it" {
+  play(() => {
+    (before, ann) = (director_with(100), joined("ann"))
+    (dish, pad) = (hand_in(ann, "Dish", [4, 4], 1), hand_in(ann, "Pad", [3, 3, 3], 2))
+    (maps, rocket) =
+      (hand_in(ann, "Maps", [10], 0, needs: dish), hand_in(ann, "Rocket", [20], 0, needs: pad))
+    for (id, start) in [(dish, 2027), (pad, 2027), (maps, 2030), (rocket, 2030)] {
+      accept(before, id, start)
+    }
+
+    expect end(before, dish) fails e and e.message.ends_with("Return this one instead.")
+    wait(24h * 310)
+
+    director = signed_in("admin")
+    expect end(signed_in("ann"), dish) fails e and e.kind is :forbidden
+    end(director, dish)
+    expect end(director, pad) fails e and e.message.starts_with("Rocket stands accepted")
+    send_back(director, rocket)
+    end(director, pad)
+
+    plan = plan_for(director)
+    expect plan.years()[..4].map(year => plan.committed(year)) == [7, 0, 10, 0]
+    expect accept(director, dish, 2031) fails e and e.message == "This project has been ended."
+    expect revise(signed_in("ann"), dish, proposal("Dish", [1], 0)) fails e and e.kind is :forbidden
   })
 }

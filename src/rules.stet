@@ -30,13 +30,17 @@ pub fn is_in_order(state: State) -> Bool {
 }
 
 fn spending(request: Request, year: Year) -> Millions {
-  :accepted(start) = request.status else return 0
+  start = request.status.start() else return 0
   costs = request.proposal.costs
-  if year < start { return 0 }
+  if year < start or is_over_by(request, year) { return 0 }
   if year - start < costs.building.size { costs.building[year - start] } else { costs.running }
 }
 
 fn ready_year(request: Request) -> Year? {
-  :accepted(start) = request.status else return none
-  start + request.proposal.costs.building.size
+  ready = (try request.status.start()) + request.proposal.costs.building.size
+  if is_over_by(request, ready - 1) { none } else { ready }
+}
+
+fn is_over_by(request: Request, year: Year) -> Bool {
+  request.status is :ended(_, last_year) and last_year < year
 }

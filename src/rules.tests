@@ -38,3 +38,13 @@ test "an accepted project needs its prerequisite to be accepted and built" {
   ]))
   expect not is_in_order(state_with([lab]))
 }
+
+test "an ended project counts until its last year, and as a prerequisite only if it was built" {
+  dish = request("dish", [4, 4], 3, :ended(2026, 2027))
+  expect is_within_ceilings(state_with([dish, request("lab", [6, 10], 10, :accepted(2027))]))
+  expect not is_within_ceilings(state_with([dish, request("lab", [7], 0, :accepted(2027))]))
+
+  lab = request("lab", [1], 1, :accepted(2030), needs: "dish")
+  expect is_in_order(state_with([dish, lab]))
+  expect not is_in_order(state_with([request("dish", [4, 4, 4], 3, :ended(2026, 2027)), lab]))
+}
