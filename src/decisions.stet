@@ -28,7 +28,8 @@ export mutation accept(user: User, edit db: State, edit tx: Tx, seen: Seen<Versi
     :accepted(start)
   }
 
-  history.save(edit db, edit tx, id, saved.with_status(:accepted(start)), event)
+  db.requests.put(id, saved.with_status(:accepted(start)))
+  history.record(edit db, edit tx, id, event)
 }
 
 // Returns a request to its lead. If it stood accepted, its room in the budget is free again.
@@ -42,7 +43,8 @@ export mutation send_back(
   id = seen.value.id
   saved = requests.as_seen(db, user, tx.now, seen, :send_back)
   check_not_needed(db, id)
-  history.save(edit db, edit tx, id, saved.with_status(:returned), :returned(reason))
+  db.requests.put(id, saved.with_status(:returned))
+  history.record(edit db, edit tx, id, :returned(reason))
 }
 
 // Stops paying for a project that's under way, once this year is over.
@@ -53,13 +55,8 @@ export mutation end(user: User, edit db: State, edit tx: Tx, seen: Seen<Version>
   this_year = db.this_year(tx.now)
   is_left_unfinished = start + saved.proposal.costs.building.size > this_year + 1
   if is_left_unfinished { check_not_needed(db, id) }
-  history.save(
-    edit db,
-    edit tx,
-    id,
-    saved.with_status(:ended(start, this_year)),
-    :ended(this_year, reason),
-  )
+  db.requests.put(id, saved.with_status(:ended(start, this_year)))
+  history.record(edit db, edit tx, id, :ended(this_year, reason))
 }
 
 fn check_not_needed(db: State, id: Str) {

@@ -4,7 +4,7 @@ import server/private_rows { Private }
 import ../share/events { Event, Remark }
 import ./access
 import ./account
-import ./state { Entry, Request, State }
+import ./state { Entry, State }
 
 pub data Line { key id: Text, at: Moment, author: Text, event: Event }
 
@@ -24,13 +24,12 @@ export query lines(user: User, db: State, now: Now, id: Text) -> List<Line> {
 
 // A comment doesn't alter the request, so it's allowed on an accepted one too.
 export mutation comment(user: User, edit db: State, edit tx: Tx, id: Text, remark: Remark) {
-  request = access.request(db, user, tx.now, id, :discuss)
-  save(edit db, edit tx, id, request, :commented(remark))
+  _ = access.request(db, user, tx.now, id, :discuss)
+  record(edit db, edit tx, id, :commented(remark))
 }
 
-// Saves a request, along with what has just happened to it.
-pub fn save(edit db: State, edit tx: Tx, id: Str, request: Request, event: Event) {
+pub fn record(edit db: State, edit tx: Tx, id: Str, event: Event) {
+  lead_id = db.requests.get(id)?.lead_id else panic("a request is saved before its history")
   entry = Entry { at: tx.now, author_id: tx.user_id, event }
-  db.history.insert((id, tx.new_id()), Private(request.lead_id, entry))
-  db.requests.put(id, request)
+  db.history.insert((id, tx.new_id()), Private(lead_id, entry))
 }

@@ -34,13 +34,8 @@ export mutation hand_in(user: User, edit db: State, edit tx: Tx, proposal: Propo
   access.check_may_hand_in(user)
   id = tx.new_id()
   check_prerequisite(db, id, proposal)
-  history.save(
-    edit db,
-    edit tx,
-    id,
-    Request { lead_id: user.id, proposal },
-    :handed_in(proposal.costs),
-  )
+  db.requests.insert(id, Request { lead_id: user.id, proposal })
+  history.record(edit db, edit tx, id, :handed_in(proposal.costs))
   id
 }
 
@@ -56,8 +51,8 @@ export mutation revise(
   proposal = change.over(saved.proposal)
   check_prerequisite(db, id, proposal)
   if proposal != saved.proposal or saved.status != :waiting {
-    revised = Request { ..saved.with_status(:waiting), proposal }
-    history.save(edit db, edit tx, id, revised, :revised(proposal.costs))
+    db.requests.put(id, Request { ..saved.with_status(:waiting), proposal })
+    history.record(edit db, edit tx, id, :revised(proposal.costs))
   }
 
   proposal
@@ -65,7 +60,8 @@ export mutation revise(
 
 export mutation withdraw(user: User, edit db: State, edit tx: Tx, seen: Seen<Version>) {
   saved = as_seen(db, user, tx.now, seen, :withdraw)
-  history.save(edit db, edit tx, seen.value.id, saved.with_status(:withdrawn), :withdrawn)
+  db.requests.put(seen.value.id, saved.with_status(:withdrawn))
+  history.record(edit db, edit tx, seen.value.id, :withdrawn)
 }
 
 // Returns the request, if `user` may do `action` to it and it's still as their screen showed it.

@@ -1,46 +1,43 @@
-// The tests behind `State.rules` and `State.invariants`. They work from the saved rows, and don't
-// call share/plan.stet, so that one slip can't be in both a decision and its check.
-import ../share/ceilings { plan_years }
-import ../share/money { Millions }
+// How a request may change, for `State.rules`. `was` is none for one that's being added, and `now`
+// is none for one that's being removed.
 import ../share/project { Year }
-import ./state { Request, State }
+import ./state { Request }
 
-pub fn is_within_ceilings(state: State) -> Bool {
-  requests = state.requests.all().values()
-  (first_year, amounts) = (state.ceilings.first_year, state.ceilings.amounts)
+pub fn stays_with_its_lead(was: Request?, now: Request?, user_id: Str) -> Bool {
+  request = now else return false
+  if was is some(earlier) { request.lead_id == earlier.lead_id } else { request.lead_id == user_id }
+}
 
-  // Once the last project is running and the ceilings have run out, no later year is worse.
-  last_year = max(first_year + plan_years, requests.filter_map(ready_year).max() else first_year)
-  for year in first_year..=last_year {
-    ceiling = amounts[min(year - first_year, plan_years - 1)]
-    if requests.sum(request => spending(request, year)) > ceiling { return false }
+pub fn is_revised_only_by_lead(was: Request?, now: Request?, user_id: Str) -> Bool {
+  (some(earlier), some(request)) = (was, now) else return true
+  is_leads_move = request.proposal != earlier.proposal
+    or (request.status != earlier.status and request.status is :waiting | :withdrawn)
+  not is_leads_move or earlier.lead_id == user_id
+}
+
+pub fn is_unaltered_while_accepted(was: Request?, now: Request?) -> Bool {
+  (some(earlier), some(request)) = (was, now) else return true
+  earlier.status.start() is none
+    or (request.proposal == earlier.proposal and request.status is not :waiting | :withdrawn)
+}
+
+pub fn is_decided_only_by_director(
+  was: Request?,
+  now: Request?,
+  user_id: Str,
+  is_director: Bool,
+) -> Bool {
+  request = now else return true
+  is_decision = request.status != was?.status and request.status is not :waiting | :withdrawn
+  not is_decision or (is_director and request.lead_id != user_id)
+}
+
+pub fn leaves_the_past_alone(was: Request?, now: Request?, this_year: Year) -> Bool {
+  (old_status, new_status) = (was?.status else :waiting, now?.status else :waiting)
+  match (old_status, new_status) {
+    _ if old_status == new_status => true
+    (:ended(_, _), _) => false
+    (_, :ended(start, last_year)) => old_status.start() == start and last_year >= this_year
+    else => min(old_status.start() else this_year, new_status.start() else this_year) >= this_year
   }
-
-  true
-}
-
-pub fn is_in_order(state: State) -> Bool {
-  state.requests.all().values().all(request => {
-    (some(start), some(needed_id)) =
-      (request.status.start(), request.proposal.prerequisite) else return true
-    state.requests.get(needed_id) is some(needed)
-      and ready_year(needed) is some(ready)
-      and ready <= start
-  })
-}
-
-fn spending(request: Request, year: Year) -> Millions {
-  start = request.status.start() else return 0
-  costs = request.proposal.costs
-  if year < start or is_over_by(request, year) { return 0 }
-  if year - start < costs.building.size { costs.building[year - start] } else { costs.running }
-}
-
-fn ready_year(request: Request) -> Year? {
-  ready = (try request.status.start()) + request.proposal.costs.building.size
-  if is_over_by(request, ready - 1) { none } else { ready }
-}
-
-fn is_over_by(request: Request, year: Year) -> Bool {
-  request.status is :ended(_, last_year) and last_year < year
 }

@@ -8,6 +8,7 @@ import server/store
 import ../share/ceilings { Ceilings, FirstYear }
 import ../share/events { Event }
 import ../share/project { Proposal, Status }
+import ./invariants
 import ./roles { Role }
 import ./rules
 
@@ -66,63 +67,68 @@ pub State is saved_state.Stored {
     only_own_name = names.all_changes(before.names, (member_id, _, _) => member_id == tx.user_id)
     tx.guard_rule("only a director can set someone else's name", only_own_name or is_director)
 
-    stays_with_lead = requests.all_changes(before.requests, (_, old_request, new_request) => {
-      new_request?.lead_id == (old_request?.lead_id else tx.user_id)
-    })
-
-    tx.guard_rule("a request stays in the name of whoever handed it in", stays_with_lead)
-
-    only_lead_revises = requests.all_changes(before.requests, (_, old_request, new_request) => {
-      (some(was), some(now)) = (old_request, new_request) else return true
-      is_leads_move = now.proposal != was.proposal
-        or (now.status != was.status and now.status is :waiting | :withdrawn)
-      not is_leads_move or was.lead_id == tx.user_id
-    })
-
-    tx.guard_rule(
-      "only its lead revises a request, withdraws it or hands it in again",
-      only_lead_revises,
+    stays_with_lead = requests.all_changes(
+      before.requests,
+      (_, was, now) => rules.stays_with_its_lead(was, now, tx.user_id),
     )
+    kept_stays_with_lead =
+      tx.keeps_rule("a request stays in the name of whoever handed it in", stays_with_lead)
+    proved require kept_stays_with_lead
 
-    accepted_is_fixed = requests.all_changes(before.requests, (_, old_request, new_request) => {
-      (some(was), some(now)) = (old_request, new_request) else return true
-      was.status.start() is none
-        or (now.proposal == was.proposal and now.status is not :waiting | :withdrawn)
-    })
+    only_lead_revises = requests.all_changes(
+      before.requests,
+      (_, was, now) => rules.is_revised_only_by_lead(was, now, tx.user_id),
+    )
+    kept_only_lead_revises =
+      tx.keeps_rule("only its lead revises or withdraws a request", only_lead_revises)
+    proved require kept_only_lead_revises
 
-    tx.guard_rule("nobody alters a request while it stands accepted", accepted_is_fixed)
+    accepted_is_fixed = requests.all_changes(
+      before.requests,
+      (_, was, now) => rules.is_unaltered_while_accepted(was, now),
+    )
+    kept_accepted_is_fixed =
+      tx.keeps_rule("nobody alters a request while it stands accepted", accepted_is_fixed)
+    proved require kept_accepted_is_fixed
 
-    only_director_decides = requests.all_changes(before.requests, (_, old_request, new_request) => {
-      now = new_request else return true
-      is_decision = now.status != old_request?.status and now.status is not :waiting | :withdrawn
-      not is_decision or (is_director and now.lead_id != tx.user_id)
-    })
+    only_director_decides = requests.all_changes(
+      before.requests,
+      (_, was, now) => rules.is_decided_only_by_director(was, now, tx.user_id, is_director),
+    )
+    kept_only_director_decides =
+      tx.keeps_rule("only a director decides, and not on their own request", only_director_decides)
+    proved require kept_only_director_decides
 
-    tx.guard_rule("only a director decides, and not on their own request", only_director_decides)
-
-    this_year = before.this_year(tx.now)
-    past_is_fixed = requests.all_changes(before.requests, (_, old_request, new_request) => {
-      (old_start, new_start) = (old_request?.status.start(), new_request?.status.start())
-      old_start == new_start or min(old_start else this_year, new_start else this_year) >= this_year
-    })
-
-    tx.guard_rule("no start is given or taken away in a year that has passed", past_is_fixed)
+    past_is_fixed = requests.all_changes(
+      before.requests,
+      (_, was, now) => rules.leaves_the_past_alone(was, now, before.this_year(tx.now)),
+    )
+    kept_past_is_fixed = tx.keeps_rule("no decision changes a year that has passed", past_is_fixed)
+    proved require kept_past_is_fixed
 
     is_recorded = requests.all_changes(
       before.requests,
       (id, _, _) => history.count_under(id) > before.history.count_under(id),
     )
     tx.guard_rule("each change to a request goes in its history", is_recorded)
-    tx.guard_rule("a history is never rewritten", history.all_old_rows(before.history, _ => false))
 
-    tx.guard_rule("only a director sets the ceilings", is_director or ceilings == before.ceilings)
+    history_is_fixed = history.all_old_rows(before.history, _ => false)
+    kept_history_is_fixed = tx.keeps_rule("a history is never rewritten", history_is_fixed)
+    proved require kept_history_is_fixed
+
+    only_director_sets = is_director or ceilings == before.ceilings
+    kept_only_director_sets = tx.keeps_rule("only a director sets the ceilings", only_director_sets)
+    proved require kept_only_director_sets
   }
 
   fn invariants(_before: State, after: State, edit checks: saved_state.Checks) {
-    checks.guard_rule("no year is committed beyond its ceiling", rules.is_within_ceilings(after))
+    checks.guard_rule(
+      "no year is committed beyond its ceiling",
+      invariants.is_within_ceilings(after),
+    )
     checks.guard_rule(
       "no project starts before its prerequisite is finished",
-      rules.is_in_order(after),
+      invariants.is_in_order(after),
     )
   }
 }

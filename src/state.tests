@@ -110,7 +110,17 @@ test "only a director decides, and not on their own request" {
   )
 }
 
-test "no start is given or taken away in a year that has passed" {
+test "no decision changes a year that has passed" {
+  expect is_allowed(
+    "di",
+    director,
+    current => set_status(edit current, "office", :ended(2020, 2027)),
+  )
+  expect not is_allowed(
+    "di",
+    director,
+    current => set_status(edit current, "office", each(:ended(2020, 2026), :ended(2019, 2027))),
+  )
   expect is_allowed("di", director, current => set_status(edit current, "dish", :accepted(2027)))
   expect not is_allowed(
     "di",
