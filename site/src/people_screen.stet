@@ -1,74 +1,110 @@
 // The directors' list of accounts. For anyone else the query is refused, and they get the error
 // page.
+import extra/data_table
+import widgets/toasts
 import ../../src/people { Person }
 import ../../src/roles { Role }
-import ./layout { Field, Layout }
+import ./layout { Field, Shell }
 
-view PeopleScreen() at "/people" in Layout {
+table role_label(role: Role) -> Str {
+  :lead     => "Project lead"
+  :director => "Finance director"
+}
+
+view PeopleScreen() at "/people" in Shell {
   live everyone = await Server.people.list()
+  live columns = [
+    data_table.column("name", "Name"),
+    data_table.column("email", "Email"),
+    data_table.column("role", "Role"),
+    data_table.actions_column("Changes", width: 340),
+  ]
+  live table = data_table.table(
+    @everyone,
+    person => person.id,
+    @columns,
+    default_sort: "name",
+    is_paged: false,
+  )
 
   <title>"People"</title>
-  <nav><a href="/account">"Back"</a></nav>
-  <h1>"People"</h1>
-  <ul class="list">
-    for person in @everyone { <PersonRow person={person}/> }
-  </ul>
-  <h2>"Invite someone"</h2>
+  <main class="flow">
+    <hgroup><h1>"People"</h1><p>"Only those whom you invite can sign in."</p></hgroup>
+    <InvitationForm/>
+    <data_table.Table table={@table} label="People">
+      view cell(person, field) {
+        match field {
+          "role" => <RoleCell person={person}/>
+          "actions" => if person.may_change { <PersonButtons person={person}/> }
+          else => "{@table.cell_text(person, field)}"
+        }
+      }
+    </data_table.Table>
+  </main>
+}
+
+view InvitationForm() {
   <form
     class="card"
     on.submit={
       await Server.people.invite(form)
       form.reset()
+      toasts.show("A link to choose a password is on its way to them.", kind: :success)
     }
   >
-    <Field label="Their name" name="name" required autocomplete="off"/>
-    <Field label="Their email" name="email" type="email" required autocomplete="off"/>
-    <label>
-      "Their role"
-      <select name="role">
-        for role in Role.all key role {
-          <option value={role}>{role.name}</option>
-        }
-      </select>
-    </label>
-    <p class="muted">"A director can demote or disable any other director, including you."</p>
-    <button class="primary">"Invite"</button>
+    <div class="columns" style.--column-width="12rem">
+      <Field label="Their name" name="name" required autocomplete="off"/>
+      <Field label="Their email" name="email" type="email" required autocomplete="off"/>
+      <label>
+        "Their role"
+        <select name="role">
+          for role in Role.all key role { <option value={role}>{role_label(role)}</option> }
+        </select>
+      </label>
+    </div>
+    <div class="row">
+      <small class="muted">
+        "A director can demote or disable any other director, including you."
+      </small>
+      <button class="primary end">"Invite"</button>
+    </div>
   </form>
 }
 
-view PersonRow(person: Person) {
-  <li tabindex="-1">
-    <div>
-      "{person.name} ({person.email})"
-      <small>
-        {person.role.name}
-        if person.is_invited { ", invited" }
-      </small>
-    </div>
-    if person.may_change {
-      for role in Role.all.filter(it => it != person.role) key role {
-        <button
-          aria-label="Make {person.email} {role.name}"
-          on.click={await Server.people.set_role(person.id, role)}
-        >
-          "Make {role.name}"
-        </button>
-      }
-      verb = if person.is_disabled { "Enable" } else { "Disable" }
-      <button
-        aria-label="{verb} {person.email}"
-        on.click={await Server.people.set_disabled(person.id, not person.is_disabled)}
-      >
-        {verb}
-      </button>
-      if person.is_invited {
-        <button
-          aria-label="Delete {person.email}"
-          on.click={await Server.people.withdraw(person.id)}
-        >
-          "Delete"
-        </button>
-      }
-    }
-  </li>
+view RoleCell(person: Person) {
+  "{role_label(person.role)} "
+  if person.is_disabled {
+    <span class="badge danger">"Disabled"</span>
+  } else if person.is_invited {
+    <span class="badge">"Invited"</span>
+  }
+}
+
+view PersonButtons(person: Person) {
+  live other_role = if person.role is :lead { Role.director } else { Role.lead }
+  live verb = if person.is_disabled { "Enable" } else { "Disable" }
+
+  <button
+    class="ghost small"
+    aria-label="Make {person.email} {@other_role.name}"
+    on.click={await Server.people.set_role(person.id, @other_role)}
+  >
+    "Make {@other_role.name}"
+  </button>
+  <button
+    class="ghost small"
+    aria-label="{@verb} {person.email}"
+    on.click={await Server.people.set_disabled(person.id, not person.is_disabled)}
+  >
+    {@verb}
+  </button>
+  if person.is_invited {
+    <button
+      class="ghost small"
+      aria-label="Uninvite {person.email}"
+      on.click={await Server.people.withdraw(person.id)}
+    >
+      "Uninvite"
+    </button>
+  }
 }

@@ -1,13 +1,9 @@
 // The first screen.
-import ../../src/account
-import ./layout { Layout }
+import ../../src/budget
+import ./layout { Shell }
 
-view PlanScreen() at "/" in Layout {
-  live me = await Server.account.me()
+view PlanScreen() at "/" in Shell {
+  live plan = await Server.budget.current()
 
-  <header>
-    <h1>"The ten-year plan"</h1>
-    <a href="/account">{@me.name}</a>
-    <button on.click={Server.sign_out("/")}>"Sign out"</button>
-  </header>
+  <main class="flow"><h1>"The plan, {@plan.this_year()} to {@plan.last_year()}"</h1></main>
 }
