@@ -20,6 +20,10 @@ pub fn Plan.title_of(self, id: Str) -> Text {
   @projects.get(id)?.title else panic("requests are never deleted")
 }
 
+pub fn Plan.waiting_ids(self) -> List<Text> {
+  @projects.keys().filter(id => @projects.get(id)?.status is some(:waiting))
+}
+
 // What the accepted projects cost together.
 pub fn Plan.committed(self, year: Year) -> Millions {
   claim result.units == spending(self, year)
@@ -27,6 +31,12 @@ pub fn Plan.committed(self, year: Year) -> Millions {
   var total: Millions = 0
   for _, project in @projects { total += project.cost_in(year) }
   total
+}
+
+// The part of what's committed that goes on running what has been built.
+pub fn Plan.running_costs(self, year: Year) -> Millions {
+  running = @projects.values().filter(project => project.is_running_in(year))
+  running.sum(project => project.cost_in(year))
 }
 
 // This is negative if the year is over its ceiling.

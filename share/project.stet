@@ -76,3 +76,7 @@ pub fn Project.ready_year(self) -> Year? {
   ready_year = (try @status.start()) + @costs.building.size
   if @status is :ended(_, last_year) and last_year + 1 < ready_year { none } else { ready_year }
 }
+
+pub fn Project.is_running_in(self, year: Year) -> Bool {
+  @ready_year() is some(ready_year) and year >= ready_year
+}

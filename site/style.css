@@ -14,3 +14,27 @@ main form { max-width: none }
 .sign-in-again > .row { order: -1 }
 .sign-in-again::backdrop { background: var(--background) }
 fieldset[name=code] { display: contents }
+
+/* A sheet holds lanes. Each lane has a label and then one cell for each of the ten years. */
+.sheet { container-type: inline-size }
+.lane { display: grid; grid-template-columns: var(--label-width, 8rem) repeat(10, minmax(0, 1fr)); column-gap: 3px }
+@container (width < 44rem) {
+  .lane { grid-template-columns: repeat(10, minmax(0, 1fr)); column-gap: 2px }
+  .lane > :first-child { grid-column: 1 / -1 }
+}
+
+/* A block is one project's cost in one year: solid while it's built, and pale once it runs. */
+.block { display: grid; place-items: center; background: var(--color); color: #fff }
+.block.running { background: color-mix(in oklab, var(--color) 32%, var(--card)); color: var(--foreground) }
+.block.tried {
+  background-image: repeating-linear-gradient(135deg, transparent 0 5px, color-mix(in oklab, var(--card) 28%, transparent) 5px 8px);
+}
+.color-0 { --color: #7b8090 }
+.color-1 { --color: #4350c4 }
+.color-2 { --color: #0f8277 }
+.color-3 { --color: #b86a0c }
+.color-4 { --color: #a8447f }
+.color-5 { --color: #2479b5 }
+.color-6 { --color: #5c8022 }
+.color-7 { --color: #7a4fc9 }
+.color-8 { --color: #a5502f }

@@ -1,0 +1,90 @@
+// The ten-year chart. It's a grid of boxes and not a picture, so that rows of the same ten years
+// line up under it.
+import ../../share/money { Millions, dollars, figure }
+import ../../share/plan { Plan }
+import ./columns { Block, Column, color_number, columns_of, peak, percent }
+
+// With a `focus`, the other projects are gray. `tried` is as for `columns_of`.
+pub view Chart(plan: Plan, tried: [Text] = [], focus: Text? = none) {
+  live columns = columns_of(plan, tried)
+  live top = peak(@columns)
+
+  <figure class="chart" aria-label="Commitments and ceilings, in millions of dollars">
+    <div class="lane plot">
+      <Legend has_tried={not tried.is_empty()}/>
+      for column in @columns {
+        <div
+          class="column"
+          class.over={column.room() < 0}
+          data-year={column.year}
+          role="img"
+          aria-label={describe(column)}
+        >
+          <div class="allowance" style.height="{percent(column.ceiling, @top)}%"></div>
+          for block in column.blocks {
+            color = if focus is none or focus == block.id {
+              color_number(plan, block.id)
+            } else {
+              0
+            }
+            <BlockBox block={block} height={percent(block.amount, @top)} color={color}/>
+          }
+          <div class="ceiling" style.bottom="{percent(column.ceiling, @top)}%">
+            <span>{figure(column.ceiling)}</span>
+          </div>
+        </div>
+      }
+    </div>
+    <Figures columns={@columns}/>
+  </figure>
+}
+
+fn describe(column: Column) -> Text {
+  "{column.year}: {dollars(column.committed)} committed, of {dollars(column.ceiling)}"
+}
+
+// A block that's lower than this, in percent of the chart, has no room for its figure.
+const least_labeled_height = 7.0
+
+view BlockBox(block: Block, height: F64, color: Int) {
+  live kind = if block.is_running { "to run" } else { "to build" }
+
+  <div
+    class="block color-{color}"
+    class.running={block.is_running}
+    class.tried={block.is_tried}
+    style.height="{height}%"
+    data-tip="{block.title}: {dollars(block.amount)} {@kind}"
+  >
+    if height >= least_labeled_height { <span>{figure(block.amount)}</span> }
+  </div>
+}
+
+view Legend(has_tried: Bool) {
+  <figcaption>
+    <strong>"Millions of dollars"</strong>
+    <span><i class="key ceiling-key"></i>"Ceiling"</span>
+    <span><i class="key block color-0"></i>"Building"</span>
+    <span><i class="key block running color-0"></i>"Running"</span>
+    if has_tried {
+      <span><i class="key block tried color-0"></i>"Not yet accepted"</span>
+    }
+  </figcaption>
+}
+
+view Figures(columns: [Column]) {
+  <div class="lane figures years">
+    <div></div>
+    for column in columns { <b>"{column.year}"</b> }
+  </div>
+  <div class="lane figures committed">
+    <div>"Committed"</div>
+    for column in columns { <span>{figure(column.committed)}</span> }
+  </div>
+  <div class="lane figures room">
+    <div>"Room left"</div>
+    for column in columns {
+      <span class.short={column.room() < 0}>{figure(column.room())}</span>
+    }
+  </div>
+}
