@@ -76,7 +76,7 @@ fn Plan.prerequisite_obstacle(self, project: Project, start: Year) -> Obstacle? 
   if start < ready_year { some(:prerequisite_not_ready(id, ready_year)) } else { none }
 }
 
-fn Plan.ready_year_of(self, id: Str) -> Year? { (try @projects.get(id)).ready_year() }
+pub fn Plan.ready_year_of(self, id: Str) -> Year? { (try @projects.get(id)).ready_year() }
 
 fn Plan.dependent_obstacle(self, id: Str, ready_year: Year) -> Obstacle? {
   for other_id, other in @projects {

@@ -38,3 +38,8 @@ fieldset[name=code] { display: contents }
 .color-6 { --color: #5c8022 }
 .color-7 { --color: #7a4fc9 }
 .color-8 { --color: #a5502f }
+
+/* What people have written keeps its line breaks, and can't widen the page. */
+.prose { white-space: pre-wrap; overflow-wrap: anywhere }
+h1, .stats dd { overflow-wrap: anywhere }
+.stats dd.words { font-size: 1.15rem; line-height: 2.1rem; letter-spacing: 0 }

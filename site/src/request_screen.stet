@@ -1,0 +1,111 @@
+// One request: what it asks for, where it could go in the plan, and what may be done with it.
+import ../../share/money { dollars }
+import ../../share/plan { Plan }
+import ../../share/project { Proposal }
+import ../../src/budget
+import ../../src/requests { Details }
+import ./chart { Chart }
+import ./layout { Shell }
+import ./outlook { Outlook }
+import ./status { StatusBadge }
+
+view RequestScreen(id: Text) at "/requests/{id}" in Shell {
+  live request = await Server.requests.details(id)
+  live plan = await Server.budget.current()
+  live is_under_way = @request.status.start() is some(start) and start < @plan.this_year()
+
+  <title>{@request.proposal.title}</title>
+  <main class="flow">
+    <header>
+      <hgroup>
+        <h1>{@request.proposal.title}</h1>
+        <p><StatusBadge status={@request.status}/> " Led by {@request.lead}"</p>
+      </hgroup>
+    </header>
+    <Facts request={@request} plan={@plan}/>
+    if @is_under_way {
+      <div class="card sheet"><Chart plan={@plan} focus={some(id)}/></div>
+    } else {
+      <Outlook plan={@plan} id={id}/>
+    }
+    <div class="columns">
+      <Asked proposal={@request.proposal}/>
+    </div>
+  </main>
+}
+
+view Facts(request: Details, plan: Plan) {
+  live costs = request.proposal.costs
+
+  <dl class="stats">
+    <div>
+      match request.status {
+        :accepted(start) => {
+          <dt>"Accepted start"</dt>
+          <dd>"{start}"</dd>
+          <dd>"Runs from {start + @costs.building.size}"</dd>
+        }
+        :ended(start, last_year) => {
+          <dt>"Last year paid for"</dt>
+          <dd>"{last_year}"</dd>
+          <dd>"Began in {start}"</dd>
+        }
+        else => {
+          earliest = plan.earliest_start(request.version.id)
+          <dt>"Earliest start"</dt>
+          <dd>
+            if earliest is some(start) { "{start}" } else { "None" }
+          </dd>
+          <dd>
+            if earliest is some(start) {
+              "Would run from {start + @costs.building.size}"
+            } else {
+              "in these ten years"
+            }
+          </dd>
+        }
+      }
+    </div>
+    <div>
+      <dt>"To build"</dt>
+      <dd>{dollars(@costs.to_build())}</dd>
+      <dd>"over {@costs.building.size.with_noun("year", "years")}"</dd>
+    </div>
+    <div>
+      <dt>"To run"</dt><dd>{dollars(@costs.running)}</dd><dd>"in every year after that"</dd>
+    </div>
+    <div>
+      <dt>"Has to follow"</dt>
+      if request.proposal.prerequisite is some(id) {
+        <dd class="words"><a href="/requests/{id}">{plan.title_of(id)}</a></dd>
+        <dd>
+          if plan.ready_year_of(id) is some(year) {
+            "Finished at the end of {year - 1}"
+          } else {
+            "Not in the plan"
+          }
+        </dd>
+      } else {
+        <dd class="words muted">"No other project"</dd>
+      }
+    </div>
+  </dl>
+}
+
+view Asked(proposal: Proposal) {
+  <section class="stack">
+    <h2>"The request"</h2>
+    if not proposal.purpose.is_blank() { <p class="prose">{proposal.purpose}</p> }
+    <ul class="list costs">
+      for index, amount in proposal.costs.building key index {
+        <li>
+          <div>"Building, year {index + 1}"</div><span class="number">{dollars(amount)}</span>
+        </li>
+      }
+      <li>
+        <div>"Running, each later year"</div>
+        <span class="number">{dollars(proposal.costs.running)}</span>
+      </li>
+    </ul>
+  </section>
+}
