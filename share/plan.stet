@@ -121,7 +121,11 @@ pub fn Plan.earliest_start(self, id: Str) -> Year? {
 pub fn Plan.with_start(self, id: Str, start: Year) -> Plan {
   require @projects.has(id)
 
+  @with_project(id, Project { ..(@projects.get(id) else never), status: :accepted(start) })
+}
+
+pub fn Plan.with_project(self, id: Str, project: Project) -> Plan {
   var plan = copy self
-  plan.projects[id] = Project { ..(@projects.get(id) else never), status: :accepted(start) }
+  plan.projects[id] = project
   plan
 }

@@ -5,6 +5,7 @@ import ./layout { Entrance, Layout }
 import ./account_screen
 import ./plan_screen
 import ./people_screen
+import ./proposal_screens
 import ./request_screen
 import ./reset_screens
 import ./sign_in { SignInForm }

@@ -1,18 +1,24 @@
 // The first screen, which has the whole plan.
+import icons { Icon }
 import ../../share/money { Millions, dollars }
 import ../../share/plan { Plan }
+import ../../src/account
 import ../../src/budget
 import ./chart { Chart }
 import ./columns { percent }
 import ./layout { Shell }
 
 view PlanScreen() at "/" in Shell {
+  live me = await Server.account.me()
   live plan = await Server.budget.current()
 
   <title>"The plan"</title>
   <main class="flow">
     <header>
       <h1>"The plan, {@plan.this_year()} to {@plan.last_year()}"</h1>
+      if not @me.is_director {
+        <a class="button primary" href="/new"><Icon name={icons.plus}/>"New request"</a>
+      }
     </header>
     <Headlines plan={@plan}/>
     <div class="card sheet"><Chart plan={@plan}/></div>

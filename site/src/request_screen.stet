@@ -21,6 +21,9 @@ view RequestScreen(id: Text) at "/requests/{id}" in Shell {
         <h1>{@request.proposal.title}</h1>
         <p><StatusBadge status={@request.status}/> " Led by {@request.lead}"</p>
       </hgroup>
+      if @request.allowed.has(:revise) {
+        <a class="button" href="/requests/{id}/revise">"Revise"</a>
+      }
     </header>
     <Facts request={@request} plan={@plan}/>
     if @is_under_way {
