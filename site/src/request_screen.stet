@@ -1,17 +1,22 @@
 // One request: what it asks for, where it could go in the plan, and what may be done with it.
+import calls
 import ../../share/money { dollars }
 import ../../share/plan { Plan }
 import ../../share/project { Proposal }
 import ../../src/budget
 import ../../src/requests { Details }
 import ./chart { Chart }
+import ./history_list { HistoryList, ReturnNotice }
 import ./layout { Shell }
 import ./outlook { Outlook }
+import ./request_buttons { AcceptButton, RequestButtons }
 import ./status { StatusBadge }
 
 view RequestScreen(id: Text) at "/requests/{id}" in Shell {
   live request = await Server.requests.details(id)
   live plan = await Server.budget.current()
+  live decision = calls.deciding_on(@request.version)
+  live may_discuss = @request.allowed.has(:discuss)
   live is_under_way = @request.status.start() is some(start) and start < @plan.this_year()
 
   <title>{@request.proposal.title}</title>
@@ -21,18 +26,24 @@ view RequestScreen(id: Text) at "/requests/{id}" in Shell {
         <h1>{@request.proposal.title}</h1>
         <p><StatusBadge status={@request.status}/> " Led by {@request.lead}"</p>
       </hgroup>
-      if @request.allowed.has(:revise) {
-        <a class="button" href="/requests/{id}/revise">"Revise"</a>
-      }
+      <RequestButtons request={@request} decision={@decision} this_year={@plan.this_year()}/>
     </header>
+    if @may_discuss and @request.status is :returned { <ReturnNotice id={id}/> }
     <Facts request={@request} plan={@plan}/>
     if @is_under_way {
       <div class="card sheet"><Chart plan={@plan} focus={some(id)}/></div>
     } else {
-      <Outlook plan={@plan} id={id}/>
+      <Outlook plan={@plan} id={id}>
+        view buttons(start) {
+          if @request.allowed.has(:accept) {
+            <AcceptButton request={@request} decision={@decision} start={start}/>
+          }
+        }
+      </Outlook>
     }
     <div class="columns">
       <Asked proposal={@request.proposal}/>
+      if @may_discuss { <HistoryList id={id}/> }
     </div>
   </main>
 }

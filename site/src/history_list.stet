@@ -1,0 +1,68 @@
+// A request's history, which only its lead and the directors are sent.
+import avatar { Avatar }
+import widgets/relative_time { RelativeTime }
+import ../../share/events { Event }
+import ../../share/money { dollars }
+import ../../share/project { Costs }
+import ../../src/history
+
+pub view HistoryList(id: Text) {
+  live lines = Server.history.lines(id)
+
+  <section class="stack">
+    <hgroup><h2>"History"</h2><p>"Only its lead and the directors see this."</p></hgroup>
+    <ol class="history">
+      for line in @lines else [] {
+        <li>
+          <Avatar name={line.author}/>
+          <div>
+            <p class="event"><strong>{line.author}</strong> " {describe(line.event)}"</p>
+            if remark_in(line.event) is some(remark) { <p class="remark prose">{remark}</p> }
+            <small class="muted"><RelativeTime at={line.at} is_past={true}/></small>
+          </div>
+        </li>
+      }
+    </ol>
+    <form
+      on.submit={
+        await Server.history.comment(id, form)
+        form.reset()
+      }
+    >
+      <div><label>"Add a comment" <textarea name="remark" required></textarea></label></div>
+      <footer><button>"Comment"</button></footer>
+    </form>
+  </section>
+}
+
+// Puts the director's reason where the lead of a returned request will see it first.
+pub view ReturnNotice(id: Text) {
+  live lines = Server.history.lines(id)
+
+  if (@lines else []).last_where(line => line.event is :returned(_)) is some(line) {
+    <p class="alert warning prose">
+      "{line.author} returned this: “{remark_in(line.event) else ""}”"
+    </p>
+  }
+}
+
+fn describe(event: Event) -> Text {
+  match event {
+    :handed_in(costs) => "handed it in, at {summary(costs)}"
+    :revised(costs) => "handed it in again, at {summary(costs)}"
+    :withdrawn => "withdrew it"
+    :accepted(start) => "accepted it for {start}"
+    :moved(from, to) => "moved it from {from} to {to}"
+    :returned(_) => "returned it"
+    :ended(last_year, _) => "ended it after {last_year}"
+    :commented(_) => "wrote"
+  }
+}
+
+fn summary(costs: Costs) -> Text {
+  "{dollars(costs.to_build())} and then {dollars(costs.running)} a year"
+}
+
+fn remark_in(event: Event) -> Text? {
+  if event is :returned(remark) | :ended(_, remark) | :commented(remark) { remark } else { none }
+}
