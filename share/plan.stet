@@ -2,7 +2,7 @@
 // decision with this code, and the server makes it with the same.
 import ./ceilings { Ceilings, plan_years }
 import ./money { Millions }
-import ./project { Project, Year, max_building_years }
+import ./project { Choice, Project, Year, max_building_years }
 import ./soundness { ceiling, cost, cost_from, spending }
 
 // `projects` has every request, by id, in the order that they were first handed in.
@@ -22,6 +22,12 @@ pub fn Plan.title_of(self, id: Str) -> Text {
 
 pub fn Plan.waiting_ids(self) -> List<Text> {
   @projects.keys().filter(id => @projects.get(id)?.status is some(:waiting))
+}
+
+// The projects that cost anything in the ten years, in the order that they start.
+pub fn Plan.funded_ids(self) -> List<Text> {
+  funded = @projects.filter((_, project) => @years().any(year => project.is_funded_in(year)))
+  funded.keys().sorted_by(id => funded.get(id)?.status.start() else 0)
 }
 
 // What the accepted projects cost together.
@@ -45,6 +51,13 @@ pub fn Plan.room(self, year: Year) -> Millions { @ceilings.in_year(year) - @comm
 pub fn Plan.overspent_years(self) -> List<Year> {
   years = List.filled_by(checked_years, index => @this_year() + index)
   years.filter(year => @room(year) < 0)
+}
+
+// The costliest year after the tenth, if it costs more than the tenth does.
+pub fn Plan.later_peak(self) -> Year? {
+  later_years = List.filled_by(max_building_years, index => @last_year() + 1 + index)
+  peak = try later_years.min_by(year => @room(year))
+  if @committed(peak) > @committed(@last_year()) { peak } else { none }
 }
 
 // Why a project can't start in some year. Other projects are named by their ids.
@@ -122,6 +135,12 @@ pub fn Plan.with_start(self, id: Str, start: Year) -> Plan {
   require @projects.has(id)
 
   @with_project(id, Project { ..(@projects.get(id) else never), status: :accepted(start) })
+}
+
+pub fn Plan.with_choices(self, choices: [Choice]) -> Plan {
+  var plan = copy self
+  for choice in choices { plan = plan.with_start(choice.version.id, choice.start) }
+  plan
 }
 
 pub fn Plan.with_project(self, id: Str, project: Project) -> Plan {

@@ -52,6 +52,9 @@ pub fn Status.start(self) -> Year? {
 // Names a request as someone saw it. Its revision goes up with every change.
 pub data Version { id: Text, revision: Int }
 
+// A start for a request, as it was seen.
+pub data Choice { version: Version, start: Year }
+
 // A request, as the plan needs it. `lead` is its lead's name.
 pub data Project {
   title: Text,
@@ -59,15 +62,26 @@ pub data Project {
   costs: Costs,
   prerequisite: Text? = none,
   status: Status = :waiting,
+  revision: Int = 1,
 }
 
 // Only an accepted project costs anything.
 pub fn Project.cost_in(self, year: Year) -> Millions {
+  start = @status.start() else return 0
+  if @is_funded_in(year) { @costs.in_year(start, year) } else { 0 }
+}
+
+pub fn Project.is_funded_in(self, year: Year) -> Bool {
   match @status {
-    :accepted(start) => @costs.in_year(start, year)
-    :ended(start, last_year) if year <= last_year => @costs.in_year(start, year)
-    else => 0
+    :accepted(start) => start <= year
+    :ended(start, last_year) => start <= year <= last_year
+    else => false
   }
+}
+
+// Whether it can still be given a start, or another one.
+pub fn Project.is_open_in(self, this_year: Year) -> Bool {
+  @status is :waiting or (@status is :accepted(start) and start >= this_year)
 }
 
 // The first year after building, in which it runs and a project that needs it may start. It's none

@@ -1,6 +1,28 @@
 // The plan's answers as sentences, which the page's previews and the server's refusals share.
 import ./money { dollars }
 import ./plan { Obstacle, Plan }
+import ./project { Choice }
+
+// Says why the first of these starts that isn't on offer isn't, or returns none if they all are.
+pub fn first_problem(plan: Plan, choices: [Choice]) -> Text? {
+  for choice in choices {
+    (id, start) = (choice.version.id, choice.start)
+    if plan.obstacle(id, start) is some(obstacle) {
+      return "{plan.title_of(id)} can't start in {start}. {explain(plan, obstacle)}"
+    }
+  }
+
+  none
+}
+
+// For a request that has no earliest start. Its prerequisite is to blame if that rules out even the
+// last year.
+pub fn why_no_start(plan: Plan, id: Str) -> Text {
+  match plan.obstacle(id, plan.last_year()) {
+    some(:over_ceiling(_, _)) | none => "No start fits the ceilings."
+    some(obstacle) => explain(plan, obstacle)
+  }
+}
 
 pub fn explain(plan: Plan, obstacle: Obstacle) -> Text {
   match obstacle {

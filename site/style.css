@@ -38,6 +38,10 @@ fieldset[name=code] { display: contents }
 .color-6 { --color: #5c8022 }
 .color-7 { --color: #7a4fc9 }
 .color-8 { --color: #a5502f }
+.color-9 { --color: #3d5a73 }
+.color-10 { --color: #857317 }
+.color-11 { --color: #256b3f }
+.color-12 { --color: #c0436a }
 
 /* What people have written keeps its line breaks, and can't widen the page. */
 .prose { white-space: pre-wrap; overflow-wrap: anywhere }

@@ -24,6 +24,7 @@ fn as_project(db: State, request: Request) -> Project {
     costs: request.proposal.costs,
     prerequisite: request.proposal.prerequisite,
     status: request.status,
+    revision: request.revision,
   }
 }
 

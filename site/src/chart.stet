@@ -1,6 +1,6 @@
 // The ten-year chart. It's a grid of boxes and not a picture, so that rows of the same ten years
 // line up under it.
-import ../../share/money { Millions, dollars, figure }
+import ../../share/money { dollars, figure }
 import ../../share/plan { Plan }
 import ./columns { Block, Column, color_number, columns_of, peak, percent }
 
@@ -35,7 +35,12 @@ pub view Chart(plan: Plan, tried: [Text] = [], focus: Text? = none) {
         </div>
       }
     </div>
-    <Figures columns={@columns}/>
+    <Figures columns={@columns} has_tried={not tried.is_empty()}/>
+    if plan.later_peak() is some(year) {
+      <p class="later" class.danger={plan.room(year) < 0}>
+        "Beyond the chart, spending reaches {dollars(plan.committed(year))} in {year}. The {dollars(plan.ceilings.in_year(year))} ceiling carries on."
+      </p>
+    }
   </figure>
 }
 
@@ -72,13 +77,15 @@ view Legend(has_tried: Bool) {
   </figcaption>
 }
 
-view Figures(columns: [Column]) {
+view Figures(columns: [Column], has_tried: Bool) {
   <div class="lane figures years">
     <div></div>
     for column in columns { <b>"{column.year}"</b> }
   </div>
   <div class="lane figures committed">
-    <div>"Committed"</div>
+    <div>
+      if has_tried { "Would commit" } else { "Committed" }
+    </div>
     for column in columns { <span>{figure(column.committed)}</span> }
   </div>
   <div class="lane figures room">

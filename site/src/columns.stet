@@ -46,7 +46,7 @@ pub fn percent(part: Millions, whole: Millions) -> F64 {
   if whole == 0 { 0.0 } else { 100.0 * F64(part) / F64(whole) }
 }
 
-const color_count = 8
+const color_count = 12
 
 // Projects take the palette's colors in the order that they were handed in.
 pub fn color_number(plan: Plan, id: Str) -> Int {

@@ -4,24 +4,39 @@ import ../../share/money { Millions, dollars }
 import ../../share/plan { Plan }
 import ../../src/account
 import ../../src/budget
-import ./chart { Chart }
+import ./board { Board }
 import ./columns { percent }
 import ./layout { Shell }
+import ./trial_bar { TrialBar }
+import ./trials { after_pick, read_trials, write_trials }
 
-view PlanScreen() at "/" in Shell {
+view PlanScreen(edit trying: Text = "") at "/" in Shell {
   live me = await Server.account.me()
   live plan = await Server.budget.current()
+  live trials = read_trials(@plan, @trying)
+  live tried = @plan.with_choices(@trials)
 
   <title>"The plan"</title>
   <main class="flow">
     <header>
-      <h1>"The plan, {@plan.this_year()} to {@plan.last_year()}"</h1>
+      <h1>
+        "The plan, {@plan.this_year()} to {@plan.last_year()}"
+        if not @trials.is_empty() { <span class="muted">", as you're trying it"</span> }
+      </h1>
       if not @me.is_director {
         <a class="button primary" href="/new"><Icon name={icons.plus}/>"New request"</a>
       }
     </header>
-    <Headlines plan={@plan}/>
-    <div class="card sheet"><Chart plan={@plan}/></div>
+    <Headlines plan={@tried}/>
+    <Board
+      saved={@plan}
+      tried={@tried}
+      tried_ids={@trials.map(trial => trial.version.id)}
+      on.pick={@trying = write_trials(after_pick(@plan, @trials, value.0, value.1))}
+    />
+    if not @trials.is_empty() {
+      <TrialBar saved={@plan} tried={@tried} trials={@trials} on.clear={@trying = ""}/>
+    }
   </main>
 }
 

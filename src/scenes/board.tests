@@ -1,0 +1,71 @@
+import test_tabs { BrowserTab, css }
+import server/scenarios { becomes_true }
+import ../agency { accept, plan_for }
+import ../main { play }
+import ./chart { figures }
+import ./sample { sample_agency }
+
+with scenarios, test_tabs
+
+// Gives the texts of whatever matches `part` in a project's lane.
+fn in_lane(tab: BrowserTab, title: Str, part: Str) -> Text {
+  tab.texts(css("[data-project='{title}'] {part}")).join(" ")
+}
+
+fn earliest_starts(tab: BrowserTab) -> List<Text> {
+  tab.texts(css("[aria-label=Waiting] a"))
+    .map(title => "{title}: {in_lane(tab, title, ".earliest")}")
+}
+
+test "the board has each waiting request's earliest start, and each accepted project's costs" {
+  play(() => {
+    sample = sample_agency()
+    tab = sample.kofi.open_tab("/")
+    expect earliest_starts(tab) == [
+      "Schools CubeSat: 2027",
+      "Drought warnings: 2032",
+      "Rocket range: 2030",
+      "Relay satellite: 2031",
+      "Launch site: ",
+    ]
+    expect tab.count(css("[data-project='Rocket range'] .offered")) == 7
+    expect in_lane(tab, "Launch site", ".warning") == "No start fits the ceilings."
+    expect tab.texts(css("[aria-label=Accepted] a"))
+      == ["Ground station", "Engineer training", "Test lab", "Baobab-1 satellite"]
+    expect in_lane(tab, "Baobab-1 satellite", ".block") == "9 14 8 3 3 3 3 3"
+    expect in_lane(tab, "Baobab-1 satellite", ".running") == "3 3 3 3 3"
+
+    accept(sample.director, sample.id_of("Relay satellite"), 2031)
+    expect becomes_true(5s, () => in_lane(tab, "Rocket range", ".earliest") == "2033")
+  })
+}
+
+test "anyone can try several starts together, and send the link, without saving anything" {
+  play(() => {
+    sample = sample_agency()
+    (before, tab) = (plan_for(sample.kofi), sample.kofi.open_tab("/"))
+    tab.click("Start Rocket range in 2028")
+    expect figures(tab, "room") == "5 0 −1.5 −1 10 17 19 19 21 21"
+    expect tab.is_visible("Rocket range can't start in 2028. 2029 would be $1.5m over its ceiling.")
+
+    tab.click("Start Baobab-1 satellite in 2031")
+    colleague = sample.amina.open_tab(tab.address())
+    expect colleague.is_visible("Trying Rocket range in 2028, Baobab-1 satellite in 2031.")
+    expect figures(colleague, "room") == "5 0 7.5 13 9 6 14 19 21 21"
+    expect earliest_starts(colleague) == [
+      "Schools CubeSat: 2029",
+      "Drought warnings: 2034",
+      "Rocket range: ",
+      "Relay satellite: 2033",
+      "Launch site: ",
+    ]
+    expect plan_for(sample.kofi) == before
+
+    tab.click("Start Relay satellite in 2036")
+    expect tab.is_visible(
+      "Beyond the chart, spending reaches $29m in 2037. The $32m ceiling carries on."
+    )
+    tab.click("Clear")
+    expect figures(tab, "room") == "5 6 7.5 6 14 21 23 23 25 25" and tab.address() == "/"
+  })
+}
