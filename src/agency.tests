@@ -4,7 +4,7 @@ import server/scenarios { TestClient }
 import ../share/ceilings { Ceilings, TenAmounts }
 import ../share/money { Amount }
 import ../share/plan { Plan }
-import ../share/project { BuildingCosts, Costs, Proposal, Version, Year }
+import ../share/project { BuildingCosts, Choice, Costs, Proposal, Version, Year }
 import ./account { signed_in }
 import ./budget
 import ./decisions
@@ -63,6 +63,12 @@ pub fn withdraw(lead: TestClient, id: Str) {
 
 pub fn accept(director: TestClient, id: Str, start: Year) {
   director.send(Server.decisions.accept(seen_by(director, id), start))
+}
+
+pub fn accept_together(director: TestClient, starts: [(Text, Year)]) {
+  choices =
+    starts.map(((id, start)) => Choice { version: details_for(director, id).version, start })
+  director.send(Server.decisions.accept_together(choices))
 }
 
 pub fn end(director: TestClient, id: Str) {

@@ -2,25 +2,46 @@
 // against all the earlier ones, whatever the director's screen showed.
 import calls { Seen }
 import server/backend { Tx, User }
+import ../share/ceilings { plan_years }
 import ../share/events { Event, Remark }
-import ../share/project { Version, Year }
+import ../share/plan { Plan }
+import ../share/project { Choice, Version, Year }
 import ../share/wording
 import ./budget
 import ./history
 import ./requests
-import ./state { State }
+import ./state { Request, State }
 
 // For a request that's already accepted, this moves it to another year.
 export mutation accept(user: User, edit db: State, edit tx: Tx, seen: Seen<Version>, start: Year) {
-  id = seen.value.id
   saved = requests.as_seen(db, user, tx.now, seen, :accept)
-  plan = budget.plan_at(db, tx.now)
-  if plan.obstacle(id, start) is some(obstacle) {
-    fail calls.invalid(
-      "{saved.proposal.title} can't start in {start}. {wording.explain(plan, obstacle)}"
-    )
+  check_offered(budget.plan_at(db, tx.now), [Choice { version: seen.value, start }])
+  save_start(edit db, edit tx, seen.value.id, saved, start)
+}
+
+// Saves all of these starts or none of them. They're judged together, so that two projects can
+// trade places, or a prerequisite can move along with the project that needs it.
+export mutation accept_together(user: User, edit db: State, edit tx: Tx, choices: List<Choice>) {
+  for choice in choices {
+    saved = requests.as_seen(db, user, tx.now, Seen.of(choice.version), :accept)
+    check_in_plan(db.this_year(tx.now), choice.start)
+    save_start(edit db, edit tx, choice.version.id, saved, choice.start)
   }
 
+  check_offered(budget.plan_at(db, tx.now), choices)
+}
+
+fn check_in_plan(this_year: Year, start: Year) {
+  if not (this_year <= start < this_year + plan_years) {
+    fail calls.invalid("A start has to be from {this_year} to {this_year + plan_years - 1}.")
+  }
+}
+
+fn check_offered(plan: Plan, choices: [Choice]) {
+  if wording.first_problem(plan, choices) is some(problem) { fail calls.invalid(problem) }
+}
+
+fn save_start(edit db: State, edit tx: Tx, id: Str, saved: Request, start: Year) {
   if saved.status.start() == start { return }
   event: Event = if saved.status.start() is some(from) {
     :moved(from, start)

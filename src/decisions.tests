@@ -2,8 +2,8 @@ import tasks
 import server/scenarios { anonymous, wait }
 import ./account { joined, signed_in }
 import ./agency {
-  accept, details_for, director_with, end, hand_in, plan_for, proposal, revise, seen_by, send_back,
-  set_ceilings, withdraw,
+  accept, accept_together, details_for, director_with, end, hand_in, plan_for, proposal, revise,
+  seen_by, send_back, set_ceilings, withdraw,
 }
 import ./main { play }
 import ./people { invited }
@@ -179,5 +179,30 @@ test "a project that's under way can be ended, unless that leaves another withou
     expect plan.years()[..4].map(year => plan.committed(year)) == [7, 0, 10, 0]
     expect accept(director, dish, 2031) fails e and e.message == "This project has been ended."
     expect revise(signed_in("ann"), dish, proposal("Dish", [1], 0)) fails e and e.kind is :forbidden
+  })
+}
+
+test "two projects can trade places together, though neither could move alone" {
+  play(() => {
+    (director, ann) = (director_with(10), joined("ann"))
+    (dish, lab) = (hand_in(ann, "Dish", [9], 0), hand_in(ann, "Lab", [8], 0))
+    accept_together(director, [(dish, 2027), (lab, 2028)])
+    expect accept(director, dish, 2028) fails _ and accept(director, lab, 2027) fails _
+    accept_together(director, [(dish, 2028), (lab, 2027)])
+    expect plan_for(ann).committed(2027) == 8 and plan_for(ann).committed(2028) == 9
+  })
+}
+
+test "if starts don't all fit together, or a lead sends them, none is saved" {
+  play(() => {
+    (director, ann) = (director_with(10), joined("ann"))
+    (dish, lab) = (hand_in(ann, "Dish", [9], 0), hand_in(ann, "Lab", [8], 0))
+    maps = hand_in(ann, "Maps", [1], 0, needs: dish)
+    second = each((lab, 2027), (maps, 2027), (lab, 2026), (lab, Int.max_value()))
+    expect accept_together(director, [(dish, 2027), second]) fails e and e.kind is :invalid
+    expect accept_together(director, [(dish, 2027), (dish, 2028)]) fails e
+      and e.code == "changed_elsewhere"
+    expect accept_together(ann, [(dish, 2027)]) fails e and e.kind is :forbidden
+    expect plan_for(ann).waiting_ids().size == 3
   })
 }

@@ -35,7 +35,13 @@ view PlanScreen(edit trying: Text = "") at "/" in Shell {
       on.pick={@trying = write_trials(after_pick(@plan, @trials, value.0, value.1))}
     />
     if not @trials.is_empty() {
-      <TrialBar saved={@plan} tried={@tried} trials={@trials} on.clear={@trying = ""}/>
+      <TrialBar
+        saved={@plan}
+        tried={@tried}
+        trials={@trials}
+        may_accept={@me.is_director}
+        on.clear={@trying = ""}
+      />
     }
   </main>
 }

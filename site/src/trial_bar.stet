@@ -1,13 +1,26 @@
 // Says whether the starts that are being tried could all be accepted, and what they'd do.
+import widgets/dialog
+import widgets/toasts
 import ../../share/plan { Plan }
 import ../../share/project { Choice }
 import ../../share/shifts { shifts }
 import ../../share/wording
+import ../../src/decisions
 import ./outlook { ShiftList }
 
-pub view TrialBar(saved: Plan, tried: Plan, trials: [Choice], on.clear) {
+pub view TrialBar(saved: Plan, tried: Plan, trials: List<Choice>, may_accept: Bool, on.clear) {
   live problem = wording.first_problem(tried, trials)
   live names = trials.map(trial => "{tried.title_of(trial.version.id)} in {trial.start}").join(", ")
+
+  fn accept() {
+    // What's confirmed is what's sent, even if the plan changes while the question is open.
+    choices = copy trials
+    if await dialog.confirm("Accept these starts?", detail: "{@names}.", accept: "Confirm") {
+      await Server.decisions.accept_together(choices)
+      toasts.show("The plan has been saved.", kind: :success)
+      await on.clear()
+    }
+  }
 
   <aside class="card trial-bar" aria-label="What you're trying" aria-live="polite">
     <div class="stack">
@@ -20,6 +33,11 @@ pub view TrialBar(saved: Plan, tried: Plan, trials: [Choice], on.clear) {
     </div>
     <div class="row">
       <button on.click={on.clear()}>"Clear"</button>
+      if may_accept {
+        <button class="primary" disabled={@problem is not none} on.click={await accept()}>
+          "Accept"
+        </button>
+      }
     </div>
   </aside>
 }

@@ -1,6 +1,6 @@
 import test_tabs { BrowserTab, css }
-import server/scenarios { becomes_true }
-import ../agency { accept, plan_for }
+import server/scenarios { becomes_true, wait }
+import ../agency { accept, plan_for, proposal, revise }
 import ../main { play }
 import ./chart { figures }
 import ./sample { sample_agency }
@@ -59,7 +59,7 @@ test "anyone can try several starts together, and send the link, without saving 
       "Relay satellite: 2033",
       "Launch site: ",
     ]
-    expect plan_for(sample.kofi) == before
+    expect plan_for(sample.kofi) == before and not tab.is_visible("Accept")
 
     tab.click("Start Relay satellite in 2036")
     expect tab.is_visible(
@@ -67,5 +67,34 @@ test "anyone can try several starts together, and send the link, without saving 
     )
     tab.click("Clear")
     expect figures(tab, "room") == "5 6 7.5 6 14 21 23 23 25 25" and tab.address() == "/"
+  })
+}
+
+test "the director delays one project to let another in, in one step" {
+  play(() => {
+    sample = sample_agency()
+    tab = sample.director.open_tab("/")
+    tab.click("Start Rocket range in 2028")
+    expect tab.is_disabled("Accept")
+    tab.click("Start Baobab-1 satellite in 2031")
+    tab.click("Accept")
+    tab.click("Confirm")
+    expect tab.address() == "/" and not tab.is_visible("Clear")
+    expect figures(sample.kofi.open_tab("/"), "room") == "5 0 7.5 13 9 6 14 19 21 21"
+  })
+}
+
+test "a trial isn't accepted if its request is revised while the director is confirming" {
+  play(() => {
+    sample = sample_agency()
+    tab = sample.director.open_tab("/")
+    tab.click("Start Schools CubeSat in 2027")
+    tab.click("Start Relay satellite in 2032")
+    tab.click("Accept")
+    revise(sample.kofi, sample.id_of("Schools CubeSat"), proposal("Schools CubeSat", [4], 1))
+    wait(each(0s, 5s))
+    tab.click("Confirm")
+    expect tab.has_text(css("body"), "changed since")
+      and plan_for(sample.kofi).waiting_ids().size == 5
   })
 }
