@@ -3,6 +3,7 @@ import calls { CallError }
 import site
 import ./layout { Entrance, Layout }
 import ./account_screen
+import ./ceilings_screen
 import ./plan_screen
 import ./people_screen
 import ./proposal_screens

@@ -39,6 +39,9 @@ pub view Shell(children: view()) in Layout {
           <Icon name={icons.chart_column_stacked}/>"Plan"
         </a>
         if @me.is_director {
+          <a href="/ceilings" aria-current={if @section == "ceilings" { "page" }}>
+            <Icon name={icons.arrow_up_to_line}/>"Ceilings"
+          </a>
           <a href="/people" aria-current={if @section == "people" { "page" }}>
             <Icon name={icons.users}/>"People"
           </a>

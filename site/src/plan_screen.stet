@@ -27,6 +27,9 @@ view PlanScreen(edit trying: Text = "") at "/" in Shell {
         <a class="button primary" href="/new"><Icon name={icons.plus}/>"New request"</a>
       }
     </header>
+    if @plan.ceilings.amounts.all(amount => amount == 0) {
+      <FirstSteps is_director={@me.is_director}/>
+    }
     <Headlines plan={@tried}/>
     <Board
       saved={@plan}
@@ -44,6 +47,21 @@ view PlanScreen(edit trying: Text = "") at "/" in Shell {
       />
     }
   </main>
+}
+
+view FirstSteps(is_director: Bool) {
+  <p class="alert">
+    if is_director {
+      <span>
+        "No start can be offered yet. "
+        <a href="/ceilings">"Set the ceilings"</a>
+        ", and then "
+        <a href="/people">"invite the project leads"</a> "."
+      </span>
+    } else {
+      "No start can be offered until the finance director sets the ceilings."
+    }
+  </p>
 }
 
 view Headlines(plan: Plan) {

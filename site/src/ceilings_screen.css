@@ -1,0 +1,9 @@
+.fields { padding-top: .75rem; border-top: 1px solid var(--border); text-align: center }
+.fields > :first-child { padding-top: 2rem; text-align: start; font-size: .85rem; font-weight: 600 }
+.fields :global(input) { min-width: 0; padding-inline: .25rem; text-align: center }
+.effect { min-height: 2.5rem; padding-top: 1rem }
+
+@container (width < 44rem) {
+  .fields { grid-template-columns: repeat(5, minmax(0, 1fr)); gap: .4rem }
+  .fields > :first-child { padding-top: 0 }
+}

@@ -1,0 +1,44 @@
+import test_tabs { css }
+import server/scenarios
+import ../account { joined, signed_in }
+import ../agency { plan_for }
+import ../main { play }
+import ./chart { figures }
+import ./sample { sample_agency }
+
+with scenarios, test_tabs
+
+test "a new agency's director is led to set its ceilings, and a lead can't" {
+  play(() => {
+    (director, leads) = (signed_in("admin"), joined("ann").open_tab("/"))
+    expect leads.is_visible("No start can be offered until the finance director sets the ceilings.")
+    leads.visit("/ceilings")
+    expect not leads.is_visible("Save ceilings")
+
+    tab = director.open_tab("/")
+    tab.click("Set the ceilings")
+    tab.type("2027", "12.5")
+    tab.click("Use 2027's for every year")
+    tab.type("2036", "20")
+    tab.click("Save ceilings")
+    tab.click("Plan")
+    expect figures(tab, "room") == "12.5 12.5 12.5 12.5 12.5 12.5 12.5 12.5 12.5 20"
+    expect not tab.is_visible("Set the ceilings")
+  })
+}
+
+test "new ceilings show whom they'd let in, and can't undercut what's committed" {
+  play(() => {
+    director = sample_agency().director
+    tab = director.open_tab("/ceilings")
+    tab.type("2030", "27")
+    expect tab.texts(css(".shifts li")) == ["Rocket range comes forward from 2030 to 2029"]
+
+    tab.type("2030", "17")
+    expect tab.has_text(css(".effect"), "2030 would be $1m short of what's committed.")
+    tab.click("Save ceilings")
+    expect tab.texts(css(".fields .field-error"))
+      == ["$18m is already committed in 2030, so this can't be less."]
+    expect plan_for(director).ceilings.in_year(2030) == 24
+  })
+}
