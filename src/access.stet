@@ -8,6 +8,8 @@ import ./state { Entry, Request, State }
 
 pub fn is_director(user: User) -> Bool { roles.with_rank(user.role) is :director }
 
+pub fn is_own(user: User, request: Request) -> Bool { request.lead_id == user.id }
+
 pub fn check_may_hand_in(user: User) {
   if is_director(user) {
     fail calls.forbidden("A finance director decides on requests, and so can't hand one in.")
@@ -23,15 +25,15 @@ pub fn refusal(user: User, request: Request, action: Action, this_year: Year) ->
     request.lead_id == user.id and request.status.start() is none
   }
 
-  is_own = request.lead_id == user.id
   match action {
     :see => none
-    :discuss if is_own or is_director(user) => none
+    :discuss if is_own(user, request) or is_director(user) => none
     :discuss => "A request's history is only for its lead and the finance director."
-    :revise | :withdraw => lead_refusal(is_own, request.status, action)
+    :revise | :withdraw => lead_refusal(is_own(user, request), request.status, action)
     :accept | :send_back | :end if not is_director(user) =>
       "Only a finance director can decide that."
-    :accept | :send_back | :end if is_own => "Another director has to decide on your own request."
+    :accept | :send_back | :end if is_own(user, request) =>
+      "Another director has to decide on your own request."
     :accept | :send_back | :end => decision_refusal(request.status, action, this_year)
   }
 }

@@ -2,7 +2,7 @@ import server/access_test { Customer }
 import server/scenarios { anonymous }
 import server/two_worlds
 import ./account { joined, signed_in }
-import ./agency { accept, hand_in, proposal, revise, seen_by, set_ceilings }
+import ./agency { accept, hand_in, proposal, revise, seen_by, send_back, set_ceilings }
 import ./main { play }
 import ./people { invited }
 import ./decisions
@@ -65,6 +65,7 @@ fn set_up_users(name: Str) -> Customer {
   (dish, lab) = (hand_in(user, "Dish of {name}", [4], 1), hand_in(user, "Lab of {name}", [2], 1))
   revise(user, lab, proposal("Lab of {name}", [2], 1, needs: dish))
   accept(admin, dish, 2028)
+  send_back(admin, hand_in(user, "Rover of {name}", [9], 1), reason: "Not yet, {name}.")
 
   Customer {
     people: [user],

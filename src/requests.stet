@@ -29,6 +29,18 @@ export query details(user: User, db: State, now: Now, id: Text) -> Details {
   }
 }
 
+// Gives the ids of the user's own requests that the director has returned.
+export query returned(user: User, db: State) -> List<Text> {
+  rows = db.requests.all().to_list()
+  rows.filter_map(
+    ((id, request)) => if request.status is :returned and access.is_own(user, request) {
+      id
+    } else {
+      none
+    }
+  )
+}
+
 // Returns the new request's id.
 export mutation hand_in(user: User, edit db: State, edit tx: Tx, proposal: Proposal) -> Text {
   access.check_may_hand_in(user)

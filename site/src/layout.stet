@@ -38,6 +38,9 @@ pub view Shell(children: view()) in Layout {
         <a href="/" aria-current={if @section == "" { "page" }}>
           <Icon name={icons.chart_column_stacked}/>"Plan"
         </a>
+        <a href="/requests" aria-current={if @section is "requests" | "new" { "page" }}>
+          <Icon name={icons.inbox}/>"Requests"
+        </a>
         if @me.is_director {
           <a href="/ceilings" aria-current={if @section == "ceilings" { "page" }}>
             <Icon name={icons.arrow_up_to_line}/>"Ceilings"

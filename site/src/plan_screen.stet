@@ -4,6 +4,7 @@ import ../../share/money { Millions, dollars }
 import ../../share/plan { Plan }
 import ../../src/account
 import ../../src/budget
+import ../../src/requests
 import ./board { Board }
 import ./columns { percent }
 import ./layout { Shell }
@@ -13,6 +14,7 @@ import ./trials { after_pick, read_trials, write_trials }
 view PlanScreen(edit trying: Text = "") at "/" in Shell {
   live me = await Server.account.me()
   live plan = await Server.budget.current()
+  live returned = await Server.requests.returned()
   live trials = read_trials(@plan, @trying)
   live tried = @plan.with_choices(@trials)
 
@@ -29,6 +31,12 @@ view PlanScreen(edit trying: Text = "") at "/" in Shell {
     </header>
     if @plan.ceilings.amounts.all(amount => amount == 0) {
       <FirstSteps is_director={@me.is_director}/>
+    }
+    for id in @returned key id {
+      project = @plan.projects.get(id) else continue
+      <p class="alert warning">
+        <span><a href="/requests/{id}">{project.title}</a> " has been returned to you."</span>
+      </p>
     }
     <Headlines plan={@tried}/>
     <Board
