@@ -2,7 +2,9 @@ import server/access_test { Customer }
 import server/scenarios { anonymous }
 import server/two_worlds
 import ./account { joined, signed_in }
-import ./agency { accept, hand_in, proposal, revise, seen_by, send_back, set_ceilings }
+import ./agency {
+  accept, accept_together, hand_in, proposal, revise, seen_by, send_back, set_ceilings,
+}
 import ./main { play }
 import ./people { invited }
 import ./decisions
@@ -15,6 +17,7 @@ test "each route keeps users apart" with scenarios {
     :shared("/_calls/account/join"),
     :shared("/_calls/reset/*"),
     :shared("/_calls/budget/current"),
+    :shared("GET /plan.csv"),
     :shared("/_calls/requests/details"),
 
     // A project may wait for another lead's.
@@ -65,6 +68,7 @@ fn set_up_users(name: Str) -> Customer {
   (dish, lab) = (hand_in(user, "Dish of {name}", [4], 1), hand_in(user, "Lab of {name}", [2], 1))
   revise(user, lab, proposal("Lab of {name}", [2], 1, needs: dish))
   accept(admin, dish, 2028)
+  accept_together(admin, [(dish, 2029)])
   send_back(admin, hand_in(user, "Rover of {name}", [9], 1), reason: "Not yet, {name}.")
 
   Customer {

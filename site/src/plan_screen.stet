@@ -25,6 +25,11 @@ view PlanScreen(edit trying: Text = "") at "/" in Shell {
         "The plan, {@plan.this_year()} to {@plan.last_year()}"
         if not @trials.is_empty() { <span class="muted">", as you're trying it"</span> }
       </h1>
+      if @trials.is_empty() {
+        <a class="button ghost" href="/plan.csv" download="plan.csv">
+          <Icon name={icons.download}/>"Spreadsheet"
+        </a>
+      }
       if not @me.is_director {
         <a class="button primary" href="/new"><Icon name={icons.plus}/>"New request"</a>
       }

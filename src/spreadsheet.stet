@@ -1,0 +1,36 @@
+// The plan as a spreadsheet, to take to the ministry.
+import csv
+import server/backend
+import server/http { Request, SignedIn }
+import server/sheets
+import server/verbs { Verbs }
+import ../share/money { Millions }
+import ../share/plan { Plan }
+import ../share/project { Year }
+import ./budget
+import ./state { database }
+
+pub fn add_routes(edit router: backend.Router) {
+  router.read("GET /plan.csv", (_: SignedIn<Text>, request: Request) => {
+    now = Clock.now()
+    database.read(request, db => sheets.download("plan.csv", sheet_of(budget.plan_at(db, now))))
+  })
+}
+
+fn sheet_of(plan: Plan) -> csv.Writer {
+  var sheet = csv.Writer.for_people(',', [:words, :words])
+  sheet.write_row(["Millions of dollars", "Lead"] + plan.years().map(year => "{year}"))
+  for id in plan.funded_ids() {
+    project = plan.projects.get(id) else never
+    sheet.write_row(row(plan, project.title, project.lead, year => project.cost_in(year)))
+  }
+
+  sheet.write_row(row(plan, "Committed", "", year => plan.committed(year)))
+  sheet.write_row(row(plan, "Ceiling", "", year => plan.ceilings.in_year(year)))
+  sheet.write_row(row(plan, "Room left", "", year => plan.room(year)))
+  sheet
+}
+
+fn row(plan: Plan, title: Text, lead: Text, amount_in: fn(Year) -> Millions) -> List<Text> {
+  [title, lead] + plan.years().map(year => "{amount_in(year)}")
+}
