@@ -53,11 +53,10 @@ pub fn Plan.overspent_years(self) -> List<Year> {
   years.filter(year => @room(year) < 0)
 }
 
-// The costliest year after the tenth, if it costs more than the tenth does.
-pub fn Plan.later_peak(self) -> Year? {
+// Of the years after the tenth, this is the first that costs the most.
+pub fn Plan.costliest_later_year(self) -> Year {
   later_years = List.filled_by(max_building_years, index => @last_year() + 1 + index)
-  peak = try later_years.min_by(year => @room(year))
-  if @committed(peak) > @committed(@last_year()) { peak } else { none }
+  later_years.min_by(year => @room(year)) else never
 }
 
 // Why a project can't start in some year. Other projects are named by their ids.

@@ -23,9 +23,12 @@ fieldset[name=code] { display: contents }
   .lane > :first-child { grid-column: 1 / -1 }
 }
 
-/* A block is one project's cost in one year: solid while it's built, and pale once it runs. */
+/* A block is one project's cost in one year: solid while it's built, and faded once it runs. */
 .block { display: grid; place-items: center; background: var(--color); color: #fff }
-.block.running { background: color-mix(in oklab, var(--color) 32%, var(--card)); color: var(--foreground) }
+.block.running {
+  background: light-dark(color-mix(in oklab, var(--color) 32%, #fff), color-mix(in oklab, var(--color) 56%, var(--card)));
+  color: var(--foreground);
+}
 .block.tried {
   background-image: repeating-linear-gradient(135deg, transparent 0 5px, color-mix(in oklab, var(--card) 28%, transparent) 5px 8px);
 }
@@ -38,7 +41,7 @@ fieldset[name=code] { display: contents }
 .color-6 { --color: #5c8022 }
 .color-7 { --color: #7a4fc9 }
 .color-8 { --color: #a5502f }
-.color-9 { --color: #3d5a73 }
+.color-9 { --color: #4f7391 }
 .color-10 { --color: #857317 }
 .color-11 { --color: #256b3f }
 .color-12 { --color: #c0436a }

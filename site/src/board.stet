@@ -23,6 +23,12 @@ pub view Board(saved: Plan, tried: Plan, tried_ids: [Text], on.pick: (Text, Year
             if ids.is_empty() { "There are none." } else { {hint} }
           </small>
         </div>
+        if not ids.is_empty() {
+          <div class="lane year-names" aria-hidden="true">
+            <div></div>
+            for year in saved.years() { <span>"{year}"</span> }
+          </div>
+        }
         for id in ids key id {
           project = tried.projects.get(id) else continue
           <ProjectLane
@@ -46,9 +52,6 @@ view ProjectLane(plan: Plan, id: Text, project: Project, is_tried: Bool, on.pick
     <div class="label">
       <a href="/requests/{id}">{project.title}</a>
       <small class="muted">{summary(plan, project)}</small>
-      if project.status is :waiting and @earliest is none {
-        <small class="warning">{wording.why_no_start(plan, id)}</small>
-      }
     </div>
     for year in plan.years() {
       if @is_open {
@@ -57,6 +60,7 @@ view ProjectLane(plan: Plan, id: Text, project: Project, is_tried: Bool, on.pick
           class="plain cell"
           class.offered={reason is none}
           aria-label="Start {project.title} in {year}"
+          aria-description={reason else "On offer"}
           aria-pressed={project.status.start() == year}
           data-tip="Start in {year}? {reason else "That's on offer."}"
           on.click={on.pick(year)}
@@ -72,6 +76,9 @@ view ProjectLane(plan: Plan, id: Text, project: Project, is_tried: Bool, on.pick
       } else {
         <div class="cell"><Cost project={project} year={year} is_tried={false}/></div>
       }
+    }
+    if project.status is :waiting and @earliest is none {
+      <small class="warning no-start">{wording.why_no_start(plan, id)}</small>
     }
   </div>
 }

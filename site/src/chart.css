@@ -24,7 +24,7 @@ figcaption span { display: flex; align-items: center; gap: .45rem }
 .years { border-top: 1px solid var(--border) }
 .room span { color: var(--success) }
 .room .short { color: var(--destructive); background: var(--destructive-soft); border-radius: 4px; font-weight: 700 }
-.later { text-align: end; font-size: .8rem; color: var(--muted-foreground) }
+.later { max-width: none; margin: .15rem 0 0; text-align: end; font-size: .75rem; color: var(--muted-foreground) }
 .later.danger { color: var(--destructive) }
 
 @container (width < 44rem) {

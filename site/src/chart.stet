@@ -36,11 +36,7 @@ pub view Chart(plan: Plan, tried: [Text] = [], focus: Text? = none) {
       }
     </div>
     <Figures columns={@columns} has_tried={not tried.is_empty()}/>
-    if plan.later_peak() is some(year) {
-      <p class="later" class.danger={plan.room(year) < 0}>
-        "Beyond the chart, spending reaches {dollars(plan.committed(year))} in {year}. The {dollars(plan.ceilings.in_year(year))} ceiling carries on."
-      </p>
-    }
+    <LaterYears plan={plan}/>
   </figure>
 }
 
@@ -94,4 +90,12 @@ view Figures(columns: [Column], has_tried: Bool) {
       <span class.short={column.room() < 0}>{figure(column.room())}</span>
     }
   </div>
+}
+
+view LaterYears(plan: Plan) {
+  live year = plan.costliest_later_year()
+
+  <p class="later" class.danger={plan.room(@year) < 0}>
+    "After {plan.last_year()}, spending peaks at {dollars(plan.committed(@year))} in {@year}, against a ceiling of {dollars(plan.ceilings.in_year(@year))}."
+  </p>
 }

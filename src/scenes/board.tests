@@ -62,9 +62,7 @@ test "anyone can try several starts together, and send the link, without saving 
     expect plan_for(sample.kofi) == before and not tab.is_visible("Accept")
 
     tab.click("Start Relay satellite in 2036")
-    expect tab.is_visible(
-      "Beyond the chart, spending reaches $29m in 2037. The $32m ceiling carries on."
-    )
+    expect tab.is_visible("After 2036, spending peaks at $29m in 2037, against a ceiling of $32m.")
     tab.click("Clear")
     expect figures(tab, "room") == "5 6 7.5 6 14 21 23 23 25 25" and tab.address() == "/"
   })
