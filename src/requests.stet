@@ -1,5 +1,6 @@
 // Reading a request, and what its lead does with it.
 import calls { Edit, Seen }
+import unicode
 import server/backend { Now, Tx, User }
 import ../share/project { Proposal, Status, Version }
 import ./access { Action }
@@ -45,6 +46,7 @@ export query returned(user: User, db: State) -> List<Text> {
 export mutation hand_in(user: User, edit db: State, edit tx: Tx, proposal: Proposal) -> Text {
   access.check_may_hand_in(user)
   id = tx.new_id()
+  check_title(db, id, proposal.title)
   check_prerequisite(db, id, proposal)
   db.requests.insert(id, Request { lead_id: user.id, proposal })
   history.record(edit db, edit tx, id, :handed_in(proposal.costs))
@@ -61,6 +63,7 @@ export mutation revise(
 ) -> Proposal {
   saved = access.request(db, user, tx.now, id, :revise)
   proposal = change.over(saved.proposal)
+  check_title(db, id, proposal.title)
   check_prerequisite(db, id, proposal)
   if proposal != saved.proposal or saved.status != :waiting {
     db.requests.put(id, Request { ..saved.with_status(:waiting), proposal })
@@ -82,6 +85,17 @@ pub fn as_seen(db: State, user: User, now: Moment, seen: Seen<Version>, action: 
   saved = access.request(db, user, now, id, action)
   seen.check_unchanged(Version { id, revision: saved.revision })
   saved
+}
+
+// People pick a prerequisite by its name, so two live requests can't share one.
+fn check_title(db: State, id: Str, title: Str) {
+  name = unicode.name_key(title)
+  for (other_id, other) in db.requests.all().to_list() {
+    is_rival = other_id != id and other.status is not :withdrawn
+    if is_rival and unicode.name_key(other.proposal.title) == name {
+      fail calls.invalid("Another request has that name.", field: "title")
+    }
+  }
 }
 
 fn check_prerequisite(db: State, id: Str, proposal: Proposal) {

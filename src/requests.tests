@@ -80,3 +80,15 @@ test "a prerequisite has to be a request that could be finished first" {
       and e.message == "Maps has been withdrawn, so it won't be finished."
   })
 }
+
+test "two requests can't have the same name, unless one has been withdrawn" {
+  play(() => {
+    (ann, bo) = (joined("ann"), joined("bo"))
+    first = hand_in(ann, "Dish", [4], 1)
+    expect hand_in(bo, each("Dish", " dISH "), [1], 1) fails e
+      and e.message == "Another request has that name."
+    withdraw(ann, first)
+    _ = hand_in(bo, "Dish", [1], 1)
+    expect revise(ann, first, dish) fails e and e.message == "Another request has that name."
+  })
+}
