@@ -2,7 +2,8 @@
 
 .plot { align-items: end; padding-top: 1.4rem }
 .column { position: relative; display: flex; flex-direction: column-reverse; height: var(--chart-height, 13rem) }
-.column > .block { position: relative; flex: none; margin-inline: 14%; box-shadow: inset 0 1px 0 var(--card) }
+.column > .block { position: relative; flex: none; margin-inline: 14% }
+.edged { box-shadow: inset 0 1px 0 var(--card) }
 .column > .block span { font-size: .72rem; line-height: 1 }
 .column > div { transition: height .25s, bottom .25s, background-color .15s }
 

@@ -47,6 +47,9 @@ fn describe(column: Column) -> Text {
 // A block that's lower than this, in percent of the chart, has no room for its figure.
 const least_labeled_height = 7.0
 
+// The line between blocks would hide one that's lower than this.
+const least_edged_height = 1.5
+
 view BlockBox(block: Block, height: F64, color: Int) {
   live kind = if block.is_running { "to run" } else { "to build" }
 
@@ -54,6 +57,7 @@ view BlockBox(block: Block, height: F64, color: Int) {
     class="block color-{color}"
     class.running={block.is_running}
     class.tried={block.is_tried}
+    class.edged={height >= least_edged_height}
     style.height="{height}%"
     data-tip="{block.title}: {dollars(block.amount)} {@kind}"
   >
