@@ -5,7 +5,9 @@
 .column > .block { position: relative; flex: none; margin-inline: 14% }
 .edged { box-shadow: inset 0 1px 0 var(--card) }
 .column > .block span { font-size: .72rem; line-height: 1 }
-.column > div { transition: height .25s, bottom .25s, background-color .15s }
+@media (prefers-reduced-motion: no-preference) {
+  .column > div { transition: height .25s, bottom .25s, background-color .15s }
+}
 
 .allowance { position: absolute; inset: auto 0 0; background: var(--muted) }
 .ceiling { position: absolute; inset-inline: 0; box-shadow: 0 0 0 1px var(--foreground); pointer-events: none }

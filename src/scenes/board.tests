@@ -34,6 +34,7 @@ test "the board has each waiting request's earliest start, and each accepted pro
       == ["Ground station", "Engineer training", "Test lab", "Baobab-1 satellite"]
     expect in_lane(tab, "Baobab-1 satellite", ".block") == "9 14 8 3 3 3 3 3"
     expect in_lane(tab, "Baobab-1 satellite", ".running") == "3 3 3 3 3"
+    expect in_lane(tab, "Baobab-1 satellite", "small") == "$31m + $3m a year, after Ground station"
 
     accept(sample.director, sample.id_of("Relay satellite"), 2031)
     expect becomes_true(5s, () => in_lane(tab, "Rocket range", ".earliest") == "2033")
@@ -63,6 +64,17 @@ test "anyone can try several starts together, and send the link, without saving 
 
     tab.click("Start Relay satellite in 2036")
     expect tab.is_visible("After 2036, spending peaks at $29m in 2037, against a ceiling of $32m.")
+    expect tab.texts(css(".stats dd")) == [
+      "$156.5m",
+      "of $262m",
+      "$11m",
+      "34% of its ceiling",
+      "2028",
+      "$0m of room",
+      "3",
+      "2 with a start on offer",
+    ]
+
     tab.click("Clear")
     expect figures(tab, "room") == "5 6 7.5 6 14 21 23 23 25 25" and tab.address() == "/"
   })

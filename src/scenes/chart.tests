@@ -58,3 +58,21 @@ test "a new agency's chart is empty" {
     expect figures(tab, "room") == "0 0 0 0 0 0 0 0 0 0" and tab.count(css(".column .block")) == 0
   })
 }
+
+test "a tried start is hatched, in its lane's color, and stays on the chart above a ceiling" {
+  play(() => {
+    tab = sample_agency().kofi.open_tab("/")
+    tab.set_reduced_motion(true)
+    tab.click("Start Launch site in 2031")
+    expect tab.texts(css(".column .tried.color-9")) == ["20", "35", "30", "12", "12", "12"]
+    expect tab.count(css(".column .tried")) == 6
+    expect tab.attribute(css(".project.color-9"), "data-project") == "Launch site"
+
+    // 2032 has the most, with 42, so its stack is as high as the chart.
+    (column, top) = (
+      tab.bounding_box(css("[data-year='2032']")),
+      tab.bounding_box(css("[data-year='2032'] .tried")),
+    )
+    expect (top.y - column.y).abs() < 1.0
+  })
+}

@@ -68,6 +68,8 @@ test "delaying an accepted project shows what slips, and what comes forward" {
     sample = sample_agency()
     tab = open_request(sample, sample.director, "Baobab-1 satellite")
     expect figures(tab, "room") == "5 6 7.5 6 14 21 23 23 25 25"
+    expect tab.texts(css(".stats dd"))[..2] == ["2029", "Runs from 2032"]
+    expect tab.texts(css(".column .block:not(.color-0)")).join(" ") == "9 14 8 3 3 3 3 3"
     tab.click("Start in 2032")
     expect figures(tab, "room") == "5 6 16.5 20 22 15 12 18 25 25"
     expect tab.texts(css(".shifts li")) == [
