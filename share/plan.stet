@@ -132,6 +132,11 @@ pub fn Plan.earliest_start(self, id: Str) -> Year? {
 // The plan as it would be with that project accepted for that year, affordable or not.
 pub fn Plan.with_start(self, id: Str, start: Year) -> Plan {
   require @projects.has(id)
+  claim result.ceilings == @ceilings and result.projects.size == @projects.size
+  claim every other_id, project in @projects {
+    result.projects.get(other_id)
+      == if other_id == id { Project { ..project, status: :accepted(start) } } else { project }
+  }
 
   @with_project(id, Project { ..(@projects.get(id) else never), status: :accepted(start) })
 }

@@ -1,22 +1,76 @@
 // What's true of all the requests together, for `State.invariants`. This works from the saved rows,
-// and doesn't call share/plan.stet, so that one slip can't be in both a decision and its check.
-import ../share/ceilings { plan_years }
+// and doesn't call the search in share/plan.stet, so that one slip can't be in both a decision and
+// its check.
+import ../share/ceilings { Ceilings, plan_years }
 import ../share/money { Millions }
-import ../share/project { Year }
+import ../share/project { Project, Year }
+import ../share/soundness { ceiling, cost }
 import ./state { Request, State }
 
 pub fn is_within_ceilings(state: State) -> Bool {
-  requests = state.requests.all().values()
-  (first_year, amounts) = (state.ceilings.first_year, state.ceilings.amounts)
+  fit_under(state.requests.all().values(), state.ceilings)
+}
+
+fn fit_under(requests: [Request], ceilings: Ceilings) -> Bool {
+  // No year is over its ceiling, however far off it is.
+  claim if result {
+    every year: Year {
+      if year >= ceilings.first_year { total(requests, year) <= ceiling(ceilings, year) }
+    }
+  }
 
   // Once the last project is running and the ceilings have run out, no later year is worse.
-  last_year = max(first_year + plan_years, requests.filter_map(ready_year).max() else first_year)
-  for year in first_year..=last_year {
-    ceiling = amounts[min(year - first_year, plan_years - 1)]
-    if requests.sum(request => spending(request, year)) > ceiling { return false }
+  last_year = max(ceilings.first_year + plan_years, year_all_are_built(requests))
+  for year in ceilings.first_year..=last_year {
+    invariant every earlier in ceilings.first_year..year {
+      total(requests, earlier) <= ceiling(ceilings, earlier)
+    }
+
+    limit = ceilings.amounts[min(year - ceilings.first_year, plan_years - 1)]
+    if total_spending(requests, year) > limit { return false }
+  }
+
+  prove every year: Year {
+    if year > last_year { total(requests, year) <= total(requests, last_year) }
+  } by {
+    if year > last_year {
+      sum_le(requests, request => owed(request, year), request => owed(request, last_year))
+    }
   }
 
   true
+}
+
+fn total_spending(requests: [Request], year: Year) -> Millions {
+  claim result.units == total(requests, year)
+
+  var sum: Millions = 0
+  for request in requests { sum += spending(request, year) }
+  sum
+}
+
+fn year_all_are_built(requests: [Request]) -> Year {
+  claim every request in requests {
+    if request.status.start() is some(start) {
+      start + request.proposal.costs.building.size <= result
+    }
+  }
+
+  var latest = 0
+  for request in requests {
+    start = request.status.start() else continue
+    latest = max(latest, start + request.proposal.costs.building.size)
+  }
+
+  latest
+}
+
+spec fn owed(request: Request, year: Year) -> Int {
+  cost(Project { title: "", costs: request.proposal.costs, status: request.status }, year)
+}
+
+spec fn total(requests: [Request], year: Year) -> Int {
+  requests.sum(request => owed(request, year))
 }
 
 pub fn is_in_order(state: State) -> Bool {

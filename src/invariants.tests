@@ -1,4 +1,3 @@
-import ../share/ceilings { Ceilings }
 import ../share/money { Amount }
 import ../share/project { BuildingCosts, Status }
 import ./agency { proposal }
