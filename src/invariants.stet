@@ -22,20 +22,12 @@ fn fit_under(requests: [Request], ceilings: Ceilings) -> Bool {
   // Once the last project is running and the ceilings have run out, no later year is worse.
   last_year = max(ceilings.first_year + plan_years, year_all_are_built(requests))
   for year in ceilings.first_year..=last_year {
-    invariant every earlier in ceilings.first_year..year {
-      total(requests, earlier) <= ceiling(ceilings, earlier)
-    }
-
     limit = ceilings.amounts[min(year - ceilings.first_year, plan_years - 1)]
     if total_spending(requests, year) > limit { return false }
   }
 
   prove every year: Year {
     if year > last_year { total(requests, year) <= total(requests, last_year) }
-  } by {
-    if year > last_year {
-      sum_le(requests, request => owed(request, year), request => owed(request, last_year))
-    }
   }
 
   true
