@@ -17,7 +17,11 @@ fieldset[name=code] { display: contents }
 
 /* A sheet holds lanes. Each lane has a label and then one cell for each of the ten years. */
 .sheet { container-type: inline-size }
-.lane { display: grid; grid-template-columns: var(--label-width, 8rem) repeat(10, minmax(0, 1fr)); column-gap: 3px }
+.lane {
+  display: grid;
+  grid-template-columns: var(--label-width, 8rem) repeat(10, minmax(0, 1fr));
+  column-gap: 3px;
+}
 @container (width < 44rem) {
   .lane { grid-template-columns: repeat(10, minmax(0, 1fr)); column-gap: 2px }
   .lane > :first-child { grid-column: 1 / -1 }

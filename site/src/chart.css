@@ -1,7 +1,12 @@
 .chart { margin: 0; padding-bottom: .5rem; font-variant-numeric: tabular-nums }
 
 .plot { align-items: end; padding-top: 1.4rem }
-.column { position: relative; display: flex; flex-direction: column-reverse; height: var(--chart-height, 13rem) }
+.column {
+  position: relative;
+  display: flex;
+  flex-direction: column-reverse;
+  height: var(--chart-height, 13rem);
+}
 .column > .block { position: relative; flex: none; margin-inline: 14% }
 .edged { box-shadow: inset 0 1px 0 var(--card) }
 .column > .block span { font-size: .72rem; line-height: 1 }
@@ -10,13 +15,37 @@
 }
 
 .allowance { position: absolute; inset: auto 0 0; background: var(--muted) }
-.ceiling { position: absolute; inset-inline: 0; box-shadow: 0 0 0 1px var(--foreground); pointer-events: none }
-.ceiling span { position: absolute; bottom: 3px; inset-inline: 0; text-align: center; font-size: .75rem; color: var(--muted-foreground) }
+.ceiling {
+  position: absolute;
+  inset-inline: 0;
+  box-shadow: 0 0 0 1px var(--foreground);
+  pointer-events: none;
+}
+.ceiling span {
+  position: absolute;
+  bottom: 3px;
+  inset-inline: 0;
+  text-align: center;
+  font-size: .75rem;
+  color: var(--muted-foreground);
+}
 .over .allowance { background: var(--destructive-soft) }
 .over .ceiling { box-shadow: 0 0 0 1px var(--destructive) }
-.over .ceiling span { inset-inline: 0 auto; padding-inline: 2px; background: var(--card); color: var(--destructive); font-weight: 600 }
+.over .ceiling span {
+  inset-inline: 0 auto;
+  padding-inline: 2px;
+  background: var(--card);
+  color: var(--destructive);
+  font-weight: 600;
+}
 
-figcaption { display: grid; gap: .3rem; padding-bottom: .25rem; font-size: .8rem; color: var(--muted-foreground) }
+figcaption {
+  display: grid;
+  gap: .3rem;
+  padding-bottom: .25rem;
+  font-size: .8rem;
+  color: var(--muted-foreground);
+}
 figcaption strong { color: var(--foreground) }
 figcaption span { display: flex; align-items: center; gap: .45rem }
 .key { width: 1.1rem; height: .75rem; border-radius: 2px }
@@ -26,8 +55,19 @@ figcaption span { display: flex; align-items: center; gap: .45rem }
 .figures > div { text-align: start; color: var(--muted-foreground) }
 .years { border-top: 1px solid var(--border) }
 .room span { color: var(--success) }
-.room .short { color: var(--destructive); background: var(--destructive-soft); border-radius: 4px; font-weight: 700 }
-.later { max-width: none; margin: .15rem 0 0; text-align: end; font-size: .75rem; color: var(--muted-foreground) }
+.room .short {
+  color: var(--destructive);
+  background: var(--destructive-soft);
+  border-radius: 4px;
+  font-weight: 700;
+}
+.later {
+  max-width: none;
+  margin: .15rem 0 0;
+  text-align: end;
+  font-size: .75rem;
+  color: var(--muted-foreground);
+}
 .later.danger { color: var(--destructive) }
 
 @container (width < 44rem) {
