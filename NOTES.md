@@ -17,7 +17,8 @@ Each has the answer that the app uses today.
 - A project lead hands in requests. Only its own lead can revise a request, withdraw it or hand it in again.
 - Only a finance director sets ceilings, accepts, moves, returns or ends a request, and manages people.
 - A director doesn't hand in requests, and nobody decides on a request of their own.
-- A request's history, with its notes, is seen only by its lead and the directors. Only email addresses are for directors alone.
+- A request's history, with its notes, is seen only by its lead and the directors.
+- Only directors see people's email addresses.
 
 ### The budget
 - No year is ever committed beyond its ceiling, running costs included.
@@ -29,3 +30,14 @@ Each has the answer that the app uses today.
 - Nothing is accepted for a year that has passed, and a project that began in an earlier year can't be moved or returned. It can be ended, which stops its costs after this year and can't be undone.
 - The director decides on the request that they saw. If it has changed since, nothing is saved.
 - A request is never deleted, and its history is never rewritten.
+
+## Other rules that a user would notice
+- Building takes from 1 to 10 years. Each amount is from 0 to 1,000,000 million.
+- Two requests can't have the same name, unless one of them is withdrawn.
+- A request has at most one prerequisite. That can't be a withdrawn request, or one that waits for it in turn.
+- No start is offered while the prerequisite is only waiting, but the director can accept both in one step.
+- A project that an accepted one needs can't be returned, delayed past that one's start, or ended unfinished. One that's ended after it was built still counts as finished.
+- A ceiling can't be set below what's committed. All ceilings are 0 until the director first sets them.
+- Returning or ending a request takes a reason. A returned or withdrawn request can't be accepted until its lead hands it in again.
+- A trial is dropped when its request changes, and the spreadsheet never includes trials.
+- A lead who is disabled keeps their requests. The director can still decide on them, but nobody can revise them.
