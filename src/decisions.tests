@@ -206,3 +206,25 @@ test "if starts don't all fit together, or a lead sends them, none is saved" {
     expect plan_for(ann).waiting_ids().size == 3
   })
 }
+
+test "a prerequisite moves together with the project that needs it, in either order" {
+  play(() => {
+    (director, ann) = (director_with(10), joined("ann"))
+    dish = hand_in(ann, "Dish", [4, 2], 1)
+    maps = hand_in(ann, "Maps", [3], 0, needs: dish)
+    is_reversed = each(true, false)
+    for delay in [0, 3, 1] {
+      starts = [(dish, 2027 + delay), (maps, 2029 + delay)]
+      accept_together(director, if is_reversed { starts.reversed() } else { starts.list() })
+      expect details_for(ann, maps).status == :accepted(2029 + delay)
+    }
+
+    expect accept_together(director, [(dish, 2031), (maps, 2032)]) fails e
+      and e.message
+        == "Dish can't start in 2031. It wouldn't be finished before Maps starts in 2032."
+    expect accept_together(director, [(maps, 2032), (dish, 2031)]) fails e
+      and e.message.ends_with("It needs Dish, which isn't finished until the end of 2032.")
+    plan = plan_for(ann)
+    expect plan.years()[..5].map(year => plan.committed(year)) == [0, 4, 2, 4, 1]
+  })
+}

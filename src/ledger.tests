@@ -1,19 +1,35 @@
-// Plays random decisions over several years against the real server and against a plain ledger,
-// which shares no code with it. The two have to agree on what's refused and on every total.
+// A plain ledger, which shares no code with the app, and the steps that tests take in both. The two
+// have to agree on what's refused, on every total and on every start that's offered.
 import server/scenarios { TestClient, wait }
 import ../share/money { Amount }
+import ../share/project { Proposal, Status }
 import ./account { joined, signed_in }
-import ./agency { accept, director_with, end, hand_in, plan_for, send_back, set_ceilings }
+import ./agency {
+  accept, accept_together, director_with, end, plan_for, proposal, revise, send_back, set_ceilings,
+  withdraw,
+}
 import ./main { play }
+import ./requests
 
 type Small = Int where 0 <= it <= 6
-type Which = Int where 0 <= it <= 3
-type Offset = Int where -1 <= it <= 10
+type Length = Int where 1 <= it <= 10
+type Running = Int where 0 <= it <= 4
+type Shift = Int where -2 <= it <= 3
+pub type Which = Int where 0 <= it <= 3
+pub type Offset = Int where -1 <= it <= 10
 
-data Ask { first: Small, second: Small?, running: Small, follows_previous: Bool }
+// Building takes the first `length` of the `costs`.
+pub data Ask { costs: [Small; 10], length: Length, running: Running, needs: Which? }
 
-type Step =
+pub type Step =
   | accept(Which, Offset)
+  | accept_earliest(Which)
+  | accept_together([Offset?; 4], is_reversed: Bool)
+  // Moves a project together with all that wait for it.
+  | slide(Which, Shift)
+  | revise(Which, Ask)
+  | withdraw(Which)
+  | hand_in_again(Which)
   | send_back(Which)
   | end(Which)
   | set_ceiling(Offset, Small)
@@ -24,18 +40,44 @@ type Steps = List<Step> where it.size <= 25
 // Years are counted from 2027, and the ledger has room for more than any test can reach.
 const span = 60
 
-data Line {
+const first_ceiling = 12
+
+type Standing = handed_in | returned | withdrawn
+
+pub data Line {
   building: List<Int>,
   running: Int,
   needs: Int?,
   start: Int? = none,
   stop: Int = span,
-  is_returned: Bool = false,
+  standing: Standing = :handed_in,
 }
 
-data Ledger { lines: List<Line> = [], ceilings: List<Int> = List.filled(span, 10), now: Int = 0 }
+fn line_for(ask: Ask) -> Line {
+  Line {
+    building: ask.costs[..ask.length].map(cost => Int(cost)),
+    running: ask.running,
+    needs: ask.needs.map(which => Int(which)),
+  }
+}
 
-fn Ledger.totals(self) -> List<Int> {
+fn Line.status(self) -> Status {
+  match (@standing, @start) {
+    (:returned, _) => :returned
+    (:withdrawn, _) => :withdrawn
+    (_, none) => :waiting
+    (_, some(start)) if @stop == span => :accepted(2027 + start)
+    (_, some(start)) => :ended(2027 + start, 2027 + @stop - 1)
+  }
+}
+
+pub data Ledger {
+  lines: List<Line> = [],
+  ceilings: List<Int> = List.filled(span, first_ceiling),
+  now: Int = 0,
+}
+
+pub fn Ledger.totals(self) -> List<Int> {
   var totals = List.filled(span, 0)
   for line in @lines {
     start = line.start else continue
@@ -47,7 +89,7 @@ fn Ledger.totals(self) -> List<Int> {
   totals
 }
 
-fn Ledger.is_sound(self) -> Bool {
+pub fn Ledger.is_sound(self) -> Bool {
   for line in @lines {
     (some(start), some(needs)) = (line.start, line.needs) else continue
     needed = @lines[needs]
@@ -62,16 +104,65 @@ fn Ledger.is_sound(self) -> Bool {
   true
 }
 
+fn Ledger.has_begun(self, which: Int) -> Bool {
+  @lines[which].start is some(start) and start < @now
+}
+
+pub fn Ledger.is_open(self, which: Int) -> Bool {
+  not @has_begun(which) and @lines[which].standing is :handed_in
+}
+
+fn Ledger.waits_for(self, which: Int, needed: Int) -> Bool {
+  which == needed or (@lines[which].needs is some(next) and @waits_for(next, needed))
+}
+
+// Each start is a line's number, and how many years from now it is.
+pub fn Ledger.with_starts(self, starts: [(Int, Int)]) -> Ledger {
+  var next = copy self
+  for (which, offset) in starts { next.lines[which].start = @now + offset }
+  next
+}
+
+// Gives each start on offer as a number of years from now.
+pub fn Ledger.offered(self, which: Int) -> List<Int> {
+  List.filled_by(10, offset => offset).filter(offset => @with_starts([(which, offset)]).is_sound())
+}
+
+fn Ledger.starts_in(self, step: Step) -> List<(Int, Int)> {
+  all = List.filled_by(4, which => which)
+  match step {
+    :accept(which, offset) => [(which, offset)]
+    :accept_earliest(which) => [(which, @offered(which).first() else 0)]
+    :accept_together(offsets, is_reversed) => {
+      order = if is_reversed { all.reversed() } else { all }
+      order.filter_map(which => (which, Int(try offsets[which])))
+    }
+    :slide(needed, shift) => all
+      .filter(which => @waits_for(which, needed))
+      .filter_map(which => (which, max(-1, (try @lines[which].start) - @now + shift)))
+    else => []
+  }
+}
+
 // Returns none if the step should be refused.
 fn Ledger.after(self, step: Step) -> Ledger? {
-  var next = copy self
+  starts = @starts_in(step)
+  if not starts.all(((which, offset)) => @is_open(which) and 0 <= offset <= 9) { return none }
+
+  var next = @with_starts(starts)
   match step {
-    :accept(which, offset) if @is_open(which) and 0 <= offset <= 9 =>
-      next.lines[which].start = @now + offset
+    :accept(_, _) | :accept_earliest(_) | :accept_together(_, _) | :slide(_, _) => {}
+    :revise(which, ask) if @lines[which].start is none and @may_need(which, line_for(ask).needs) =>
+      next.lines[which] = line_for(ask)
+    :hand_in_again(which)
+      if @lines[which].start is none and @may_need(which, @lines[which].needs) =>
+        next.lines[which].standing = :handed_in
+    :withdraw(which) if @lines[which].status() is :waiting | :returned =>
+      next.lines[which].standing = :withdrawn
     :send_back(which) if @is_open(which) => next.lines[which] = Line {
       ..@lines[which],
       start: none,
-      is_returned: true,
+      standing: :returned,
     }
     :end(which) if @has_begun(which) and @lines[which].stop == span =>
       next.lines[which].stop = @now + 1
@@ -88,68 +179,107 @@ fn Ledger.after(self, step: Step) -> Ledger? {
   if next.is_sound() { next } else { none }
 }
 
-fn Ledger.has_begun(self, which: Which) -> Bool {
-  @lines[which].start is some(start) and start < @now
+fn Ledger.may_need(self, which: Int, needs: Int?) -> Bool {
+  needed = needs else return true
+  @lines[needed].standing is not :withdrawn and not @waits_for(needed, which)
 }
 
-fn Ledger.is_open(self, which: Which) -> Bool {
-  not @has_begun(which) and not @lines[which].is_returned
+// The real server, and the ledger that it should agree with. Line 0 is the request P0, and so on.
+pub data Twins { director: TestClient, lead: TestClient, ids: List<Text>, ledger: Ledger }
+
+pub fn twins_with(asks: [Ask]) -> Twins {
+  var twins = Twins {
+    director: director_with(first_ceiling),
+    lead: joined("ann"),
+    ids: [],
+    ledger: Ledger {},
+  }
+
+  for which, ask in asks {
+    // At first, a request can only name one that was handed in before it.
+    var line = line_for(ask)
+    line.needs = if which > 0 { line.needs.map(needed => needed % which) } else { none }
+    twins.ids.push(twins.lead.send(Server.requests.hand_in(twins.proposal_for(which, line))))
+    twins.ledger.lines.push(line)
+  }
+
+  twins
 }
 
-fn take_step(director: TestClient, ids: [Text], step: Step) {
-  plan = plan_for(director)
+fn Twins.proposal_for(self, which: Int, line: Line) -> Proposal {
+  building = line.building.map(cost => Amount(cost))
+  proposal("P{which}", building, Amount(line.running), line.needs.map(needed => @ids[needed]))
+}
+
+// Takes the step on the server, which has to refuse it just when the ledger does.
+pub fn Twins.play(edit self, step: Step) {
+  if @ledger.after(step) is some(next) {
+    @send(step)
+    @ledger = next
+  } else {
+    expect @send(step) fails e and e.kind is :invalid | :forbidden
+  }
+
+  if step is :new_year {
+    @director = signed_in("admin")
+    @lead = signed_in("ann")
+  }
+}
+
+fn Twins.send(self, step: Step) {
+  starts =
+    @ledger.starts_in(step).map(((which, offset)) => (@ids[which], 2027 + @ledger.now + offset))
   match step {
-    :accept(which, offset) => accept(director, ids[which], plan.this_year() + offset)
-    :send_back(which) => send_back(director, ids[which])
-    :end(which) => end(director, ids[which])
+    :accept(_, _) | :accept_earliest(_) => accept(@director, starts[0].0, starts[0].1)
+    :accept_together(_, _) | :slide(_, _) => accept_together(@director, starts)
+    :revise(which, ask) => revise(@lead, @ids[which], @proposal_for(which, line_for(ask)))
+    :hand_in_again(which) => revise(@lead, @ids[which], @proposal_for(which, @ledger.lines[which]))
+    :withdraw(which) => withdraw(@lead, @ids[which])
+    :send_back(which) => send_back(@director, @ids[which])
+    :end(which) => end(@director, @ids[which])
     :set_ceiling(offset, amount) => {
-      var amounts = copy plan.ceilings.amounts
+      var amounts = copy plan_for(@director).ceilings.amounts
       amounts[offset.clamp(0, 9)] = Amount(amount * 3)
-      set_ceilings(director, amounts)
+      set_ceilings(@director, amounts)
     }
     :new_year => wait(24h * 365)
   }
 }
 
-test "the server decides as a plain ledger does" (asks: [Ask; 4], starts: [Offset; 4], steps: Steps)
-    with scenarios {
-  set_time_limit(2m)
+fn Twins.expect_to_agree(self) {
+  (plan, now) = (plan_for(@director), @ledger.now)
+  expect plan.this_year() == 2027 + now
+  for year in now..span {
+    expect plan.committed(2027 + year).units == @ledger.totals()[year] * 100
+    expect plan.ceilings.in_year(2027 + year).units == @ledger.ceilings[year] * 100
+  }
+
+  for which, id in @ids {
+    expect plan.projects.get(id)?.status == @ledger.lines[which].status()
+    if not @ledger.is_open(which) { continue }
+    offered = @ledger.offered(which).map(offset => 2027 + now + offset)
+    expect plan.years().filter(year => plan.obstacle(id, year) is none) == offered
+    expect plan.earliest_start(id) == offered.first()
+  }
+}
+
+test "the server decides as a plain ledger does" (
+  asks: [Ask; 4],
+  starts: [Offset?; 4],
+  steps: Steps,
+) with scenarios {
+  set_time_limit(3m)
   play(() => {
-    var director = director_with(10), ledger = Ledger {}, ids = List<Text>()
-    ann = joined("ann")
-    for which, ask in asks {
-      building: List<Int> = if ask.second is some(second) {
-        [ask.first, second]
-      } else {
-        [ask.first]
-      }
-
-      needs = if ask.follows_previous and which > 0 { some(which - 1) } else { none }
-      ledger.lines.push(Line { building, running: ask.running, needs })
-      ids.push(
-        hand_in(
-          ann,
-          "P{which}",
-          building.map(cost => Amount(cost)),
-          Amount(ask.running),
-          needs: needs.map(other => ids[other]),
-        )
-      )
-    }
-
     // It begins by trying to accept each request, so that the later steps have a plan to upset.
-    for step in List.filled_by(4, which => Step.accept(Which(which), starts[which])) + steps {
-      if ledger.after(step) is some(next) {
-        take_step(director, ids, step)
-        ledger = next
-      } else {
-        expect take_step(director, ids, step) fails e and e.kind is :invalid | :forbidden
-      }
+    openings = List.filled_by(4, which => match starts[which] {
+      some(offset) => Step.accept(Which(which), offset)
+      none => :accept_earliest(Which(which))
+    })
 
-      if step is :new_year { director = signed_in("admin") }
-      plan = plan_for(director)
-      expect plan.years().map(year => plan.committed(year).units)
-        == ledger.totals()[ledger.now..ledger.now + 10].map(total => total * 100)
+    var twins = twins_with(asks)
+    for step in openings + steps {
+      twins.play(step)
+      twins.expect_to_agree()
     }
   })
 }
