@@ -1,46 +1,41 @@
 // These tests break each rule in `State.rules` on purpose. The mutations never do, so nothing else
-// would notice if a rule were weakened or removed.
+// would notice if a rule were weakened or removed. Each names the rule that it expects to break,
+// since an edit that one rule lets through may still be stopped by another.
 import ../share/money { Amount }
 import ../share/project { Costs }
 
 const in_2027 = time.parse("2027-03-01T09:00:00Z") else panic("that's a time")
+const director = Role.director.rank()
+const allowed = "allowed"
 
-// Returns whether the rules let `user_id` make this edit, starting from a State in which Ann's
-// dish is waiting, her lab is accepted for 2028, her office was built from 2020, and each year's
-// ceiling is 8.
-fn is_allowed(
+// Returns `allowed`, or the first rule that `user_id` breaks by this edit. It starts from a State
+// in which Ann's dish is waiting, her lab is accepted for 2028, her office was built from 2020, and
+// each year's ceiling is 8.
+fn verdict(
   user_id: Str,
   role: Int = 0,
   is_recorded: Bool = true,
   make_edit: fn(edit State),
-) -> Bool {
+) -> Text {
   var before = State { ceilings: flat(8) }
   before.requests.insert("dish", request_by("ann"))
   before.requests.insert("lab", request_by("ann").with_status(:accepted(2028)))
   before.requests.insert("office", request_by("ann").with_status(:accepted(2020)))
-  record(edit before, "dish", "first")
+  record(edit before, "dish", "first", "ann")
   var after = copy before, tx = saved_state.fake_tx(user_id, in_2027, role)
   make_edit(edit after)
-  if is_recorded {
-    for id in after.requests.all().keys() { record(edit after, id, "next") }
+  for (id, request) in after.requests.all().to_list() {
+    if is_recorded and before.requests.get(id) != request {
+      record(edit after, id, "next", request.lead_id)
+    }
   }
 
   saved_state.run_rules(before, after, edit tx)
-  tx.broken_rule is none  // It's an Error, whose text() is the rule's message, or else its name.
+  tx.broken_rule.map(rule => Text(rule.text())) else allowed
 }
 
-fn record(edit state: State, id: Str, entry_id: Str) {
-  state.history.put((id, entry_id), Private("ann", Entry {
-    at: in_2027,
-    author_id: "ann",
-    event: :withdrawn,
-  }))
-}
-
-test "only a director can set someone else's name" {
-  expect is_allowed("ann", current => current.names.put("ann", "Ann"))
-  expect not is_allowed("bo", current => current.names.put("ann", "Ann"))
-  expect is_allowed("bo", Role.director.rank(), current => current.names.put("ann", "Ann"))
+fn flat(ceiling: Amount) -> Ceilings {
+  Ceilings { first_year: 2027, amounts: List.filled(10, ceiling) }
 }
 
 fn request_by(lead_id: Str) -> Request {
@@ -50,97 +45,96 @@ fn request_by(lead_id: Str) -> Request {
   }
 }
 
-test "a request stays in the name of whoever handed it in" {
-  expect is_allowed("bo", current => current.requests.put("new", request_by("bo")))
-  expect not is_allowed("bo", current => current.requests.put("new", request_by("ann")))
-  expect not is_allowed("bo", current => current.requests.put("dish", request_by("bo")))
-  expect not is_allowed("ann", current => current.requests.remove("dish"))
-}
-
-const director = Role.director.rank()
-
-fn flat(ceiling: Amount) -> Ceilings {
-  Ceilings { first_year: 2027, amounts: List.filled(10, ceiling) }
-}
-
-test "only a director sets the ceilings" {
-  expect is_allowed("di", director, current => { current.ceilings = flat(9) })
-  expect not is_allowed("ann", current => { current.ceilings = flat(9) })
+fn record(edit state: State, id: Str, entry_id: Str, owner: Str) {
+  entry = Entry { at: in_2027, author_id: "ann", event: :withdrawn }
+  state.history.put((id, entry_id), Private(owner, entry))
 }
 
 fn set_status(edit state: State, id: Str, status: Status) {
-  _ = state.requests.update(id, request => { request.status = status })
+  _ = state.requests.update(id, request => { request = request.with_status(status) })
 }
 
 fn cut_costs(edit state: State, id: Str) {
-  _ = state.requests.update(id, request => { request.proposal.costs.running = 0 })
+  _ = state.requests.update(id, request => {
+    request.proposal.costs.running = 0
+    request.revision += 1
+  })
+}
+
+// What the rules say if the director gives that request this status.
+fn decided(id: Str, status: Status) -> Text {
+  verdict("di", director, state => set_status(edit state, id, status))
+}
+
+test "only a director can set someone else's name" {
+  rule = "only a director can set someone else's name"
+  expect verdict("ann", state => state.names.put("ann", "Ann")) == allowed
+  expect verdict("bo", state => state.names.put("ann", "Ann")) == rule
+  expect verdict("bo", director, state => state.names.put("ann", "Ann")) == allowed
+}
+
+test "a request stays in the name of whoever handed it in" {
+  rule = "a request stays in the name of whoever handed it in"
+  expect verdict("bo", state => state.requests.put("new", request_by("bo"))) == allowed
+  expect verdict("bo", state => state.requests.put("new", request_by("ann"))) == rule
+  expect verdict("bo", state => state.requests.put("dish", request_by("bo"))) == rule
+  expect verdict("ann", state => state.requests.remove("dish")) == rule
+}
+
+test "only a director sets the ceilings" {
+  expect verdict("di", director, state => { state.ceilings = flat(9) }) == allowed
+  expect verdict("ann", state => { state.ceilings = flat(9) })
+    == "only a director sets the ceilings"
 }
 
 test "only its lead revises a request, withdraws it or hands it in again" {
-  expect is_allowed("ann", current => cut_costs(edit current, "dish"))
-  expect is_allowed("ann", current => set_status(edit current, "dish", :withdrawn))
-  rank = each(0, director)
-  expect not is_allowed("bo", rank, current => cut_costs(edit current, "dish"))
-  expect not is_allowed("bo", rank, current => set_status(edit current, "dish", :withdrawn))
+  (rule, rank) = ("only its lead revises or withdraws a request", each(0, director))
+  expect verdict("ann", state => cut_costs(edit state, "dish")) == allowed
+  expect verdict("ann", state => set_status(edit state, "dish", :withdrawn)) == allowed
+  expect verdict("bo", rank, state => cut_costs(edit state, "dish")) == rule
+  expect verdict("bo", rank, state => set_status(edit state, "dish", :withdrawn)) == rule
 }
 
 test "nobody alters a request while it stands accepted" {
-  (user_id, rank) = each(("ann", 0), ("ann", director), ("di", director))
-  expect not is_allowed(user_id, rank, current => cut_costs(edit current, "lab"))
-  expect not is_allowed(
-    user_id,
-    rank,
-    current => set_status(edit current, "lab", each(:waiting, :withdrawn)),
+  (user_id, rank, rule) = each(
+    ("ann", 0, "nobody alters a request while it stands accepted"),
+    ("ann", director, "nobody alters a request while it stands accepted"),
+    ("di", director, "only its lead revises or withdraws a request"),
   )
+  status: Status = each(:waiting, :withdrawn)
+  expect verdict(user_id, rank, state => cut_costs(edit state, "lab")) == rule
+  expect verdict(user_id, rank, state => set_status(edit state, "lab", status)) == rule
 }
 
 test "only a director decides, and not on their own request" {
+  rule = "only a director decides, and not on their own request"
   (id, status) = each(
     ("dish", Status.accepted(2031)),
     ("dish", :returned),
     ("lab", :accepted(2029)),
     ("lab", :returned),
+    ("office", :ended(2020, 2027)),
   )
-  expect is_allowed("di", director, current => set_status(edit current, id, status))
-  expect not is_allowed(each("ann", "bo"), current => set_status(edit current, id, status))
-  expect not is_allowed("ann", director, current => set_status(edit current, id, status))
-  expect not is_allowed(
-    "bo",
-    current => current.requests.put("new", request_by("bo").with_status(status)),
-  )
+  expect decided(id, status) == allowed
+  expect verdict(each("ann", "bo"), state => set_status(edit state, id, status)) == rule
+  expect verdict("ann", director, state => set_status(edit state, id, status)) == rule
+  expect verdict("bo", state => state.requests.put("new", request_by("bo").with_status(status)))
+    == rule
 }
 
 test "no decision changes a year that has passed" {
-  expect is_allowed(
-    "di",
-    director,
-    current => set_status(edit current, "office", :ended(2020, 2027)),
-  )
-  expect not is_allowed(
-    "di",
-    director,
-    current => set_status(edit current, "office", each(:ended(2020, 2026), :ended(2019, 2027))),
-  )
-  expect is_allowed("di", director, current => set_status(edit current, "dish", :accepted(2027)))
-  expect not is_allowed(
-    "di",
-    director,
-    current => set_status(edit current, "dish", :accepted(2026)),
-  )
-  expect not is_allowed(
-    "di",
-    director,
-    current => set_status(edit current, "office", each(:accepted(2033), :returned)),
-  )
+  rule = "no decision changes a year that has passed"
+  expect decided("office", :ended(2020, 2027)) == allowed
+  expect decided("office", each(:ended(2020, 2026), :ended(2019, 2027))) == rule
+  expect decided("dish", :accepted(2027)) == allowed
+  expect decided("dish", :accepted(2026)) == rule
+  expect decided("office", each(:accepted(2033), :returned)) == rule
 }
 
 test "no change leaves a year over its ceiling, or a project ahead of its prerequisite" {
-  expect not is_allowed(
-    "di",
-    director,
-    current => set_status(edit current, "dish", :accepted(2028)),
-  )
-  expect not is_allowed("di", director, current => { current.ceilings = flat(4.99) })
+  rule = "no year is committed beyond its ceiling"
+  expect decided("dish", :accepted(2028)) == rule
+  expect verdict("di", director, state => { state.ceilings = flat(4.99) }) == rule
 
   var early = request_by("ann").with_status(:accepted(2031))
   early.proposal.prerequisite = "dish"
@@ -151,6 +145,8 @@ test "no change leaves a year over its ceiling, or a project ahead of its prereq
 }
 
 test "each change to a request goes in its history, which is never rewritten" {
-  expect not is_allowed("ann", is_recorded: false, current => cut_costs(edit current, "dish"))
-  expect not is_allowed("di", director, current => current.history.remove(("dish", "first")))
+  expect verdict("ann", is_recorded: false, state => cut_costs(edit state, "dish"))
+    == "each change to a request goes in its history"
+  expect verdict("di", director, state => state.history.remove(("dish", "first")))
+    == "a history is never rewritten"
 }
