@@ -23,6 +23,8 @@ export mutation accept(user: User, edit db: State, edit tx: Tx, seen: Seen<Versi
 // trade places, or a prerequisite can move along with the project that needs it.
 export mutation accept_together(user: User, edit db: State, edit tx: Tx, choices: List<Choice>) {
   for choice in choices {
+    invariant history.records_changes(old db, db)
+
     saved = requests.as_seen(db, user, tx.now, Seen.of(choice.version), :accept)
     check_in_plan(db.this_year(tx.now), choice.start)
     save_start(edit db, edit tx, choice.version.id, saved, choice.start)

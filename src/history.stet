@@ -29,7 +29,24 @@ export mutation comment(user: User, edit db: State, edit tx: Tx, id: Text, remar
 }
 
 pub fn record(edit db: State, edit tx: Tx, id: Str, event: Event) {
+  claim every other: Text {
+    length(db, other) == length(old db, other) + if other == id { 1 } else { 0 }
+  }
+
   lead_id = db.requests.get(id)?.lead_id else panic("a request is saved before its history")
   entry = Entry { at: tx.now, author_id: tx.user_id, event }
   db.history.insert((id, tx.new_id()), Private(lead_id, entry))
+}
+
+spec fn length(db: State, id: Text) -> Int { db.history.count_in(:under(id)) }
+
+// No history has shrunk, and each request that has changed has a longer one.
+pub spec fn records_changes(before: State, after: State) -> Bool {
+  every id: Text {
+    if identical(after.requests.row(id), before.requests.row(id)) {
+      length(after, id) >= length(before, id)
+    } else {
+      length(after, id) > length(before, id)
+    }
+  }
 }

@@ -41,3 +41,17 @@ pub fn leaves_the_past_alone(was: Request?, now: Request?, this_year: Year) -> B
     else => min(old_status.start() else this_year, new_status.start() else this_year) >= this_year
   }
 }
+
+pub fn is_started_by_tenth_year(was: Request?, now: Request?, this_year: Year) -> Bool {
+  start = now?.status.start() else return true
+  was?.status.start() == start or start <= this_year + 9
+}
+
+pub fn is_accepted_only_if_handed_in(was: Request?, now: Request?) -> Bool {
+  now?.status.start() is none or was?.status is some(:waiting | :accepted(_) | :ended(_, _))
+}
+
+pub fn has_new_revision(was: Request?, now: Request?) -> Bool {
+  (some(earlier), some(request)) = (was, now) else return true
+  request.revision > earlier.revision
+}

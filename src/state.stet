@@ -65,7 +65,9 @@ pub State is saved_state.Stored {
     is_director = tx.role >= Role.director.rank()
 
     only_own_name = names.all_changes(before.names, (member_id, _, _) => member_id == tx.user_id)
-    tx.guard_rule("only a director can set someone else's name", only_own_name or is_director)
+    may_name = only_own_name or is_director
+    kept_may_name = tx.keeps_rule("only a director can set someone else's name", may_name)
+    proved require kept_may_name
 
     stays_with_lead = requests.all_changes(
       before.requests,
@@ -106,19 +108,68 @@ pub State is saved_state.Stored {
     kept_past_is_fixed = tx.keeps_rule("no decision changes a year that has passed", past_is_fixed)
     proved require kept_past_is_fixed
 
+    starts_in_plan = requests.all_changes(
+      before.requests,
+      (_, was, now) => rules.is_started_by_tenth_year(was, now, before.this_year(tx.now)),
+    )
+    kept_starts_in_plan = tx.keeps_rule("no start is given after the tenth year", starts_in_plan)
+    proved require kept_starts_in_plan
+
+    only_live_is_accepted = requests.all_changes(
+      before.requests,
+      (_, was, now) => rules.is_accepted_only_if_handed_in(was, now),
+    )
+    kept_only_live_is_accepted =
+      tx.keeps_rule("a returned or withdrawn request isn't accepted", only_live_is_accepted)
+    proved require kept_only_live_is_accepted
+
+    only_leads_hand_in =
+      requests.all_changes(before.requests, (_, was, _) => was is not none or not is_director)
+    kept_only_leads_hand_in =
+      tx.keeps_rule("a director doesn't hand in requests", only_leads_hand_in)
+    proved require kept_only_leads_hand_in
+
+    // A decision names the revision that was seen, so a change that kept it would go unnoticed.
+    revision_rises =
+      requests.all_changes(before.requests, (_, was, now) => rules.has_new_revision(was, now))
+    kept_revision_rises =
+      tx.keeps_rule("each change to a request raises its revision", revision_rises)
+    proved require kept_revision_rises
+
     is_recorded = requests.all_changes(
       before.requests,
       (id, _, _) => history.count_under(id) > before.history.count_under(id),
     )
-    tx.guard_rule("each change to a request goes in its history", is_recorded)
+    kept_is_recorded = tx.keeps_rule("each change to a request goes in its history", is_recorded)
+    proved require kept_is_recorded
 
     history_is_fixed = history.all_old_rows(before.history, _ => false)
     kept_history_is_fixed = tx.keeps_rule("a history is never rewritten", history_is_fixed)
     proved require kept_history_is_fixed
 
+    // An entry's owner decides who can read it.
+    history_is_leads = history.all_changes(before.history, ((id, _), _, entry) => {
+      entry is not some(added)
+        or (requests.get(id) is some(request)
+          and added.owner == request.lead_id
+          and (request.lead_id == tx.user_id or is_director))
+    })
+
+    kept_history_is_leads = tx.keeps_rule(
+      "a history is its lead's, and only they and the directors add to it",
+      history_is_leads,
+    )
+    proved require kept_history_is_leads
+
     only_director_sets = is_director or ceilings == before.ceilings
     kept_only_director_sets = tx.keeps_rule("only a director sets the ceilings", only_director_sets)
     proved require kept_only_director_sets
+
+    // Years before the first have no ceiling, so a later first year would leave this one unchecked.
+    ceilings_begin_now =
+      ceilings == before.ceilings or ceilings.first_year == before.this_year(tx.now)
+    kept_ceilings_begin_now = tx.keeps_rule("new ceilings begin with this year", ceilings_begin_now)
+    proved require kept_ceilings_begin_now
   }
 
   fn invariants(_before: State, after: State, edit checks: saved_state.Checks) {

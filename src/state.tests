@@ -9,8 +9,8 @@ const director = Role.director.rank()
 const allowed = "allowed"
 
 // Returns `allowed`, or the first rule that `user_id` breaks by this edit. It starts from a State
-// in which Ann's dish is waiting, her lab is accepted for 2028, her office was built from 2020, and
-// each year's ceiling is 8.
+// in which Ann's dish is waiting, her lab is accepted for 2028, her office was built from 2020, her
+// pad is returned, her rover is withdrawn, and each year's ceiling is 8.
 fn verdict(
   user_id: Str,
   role: Int = 0,
@@ -21,6 +21,8 @@ fn verdict(
   before.requests.insert("dish", request_by("ann"))
   before.requests.insert("lab", request_by("ann").with_status(:accepted(2028)))
   before.requests.insert("office", request_by("ann").with_status(:accepted(2020)))
+  before.requests.insert("pad", request_by("ann").with_status(:returned))
+  before.requests.insert("rover", request_by("ann").with_status(:withdrawn))
   record(edit before, "dish", "first", "ann")
   var after = copy before, tx = saved_state.fake_tx(user_id, in_2027, role)
   make_edit(edit after)
@@ -149,4 +151,49 @@ test "each change to a request goes in its history, which is never rewritten" {
     == "each change to a request goes in its history"
   expect verdict("di", director, state => state.history.remove(("dish", "first")))
     == "a history is never rewritten"
+}
+
+test "no start is given after the tenth year" {
+  id = each("dish", "lab")
+  expect decided(id, :accepted(2036)) == allowed
+  expect decided(id, :accepted(2037)) == "no start is given after the tenth year"
+}
+
+test "new ceilings begin with this year" {
+  elsewhen = Ceilings { ..flat(99), first_year: each(2026, 2028) }
+  expect verdict("di", director, state => { state.ceilings = elsewhen })
+    == "new ceilings begin with this year"
+}
+
+test "a returned or withdrawn request isn't accepted" {
+  expect decided(each("pad", "rover"), :accepted(2031))
+    == "a returned or withdrawn request isn't accepted"
+}
+
+test "a director doesn't hand in requests" {
+  expect verdict("di", director, state => state.requests.put("new", request_by("di")))
+    == "a director doesn't hand in requests"
+}
+
+test "each change to a request raises its revision" {
+  var cheaper = Request { ..request_by("ann"), revision: each(0, 1) }
+  cheaper.proposal.costs.running = 0
+  expect verdict("ann", state => state.requests.put("dish", cheaper))
+    == "each change to a request raises its revision"
+}
+
+test "a history is its lead's, and only they and the directors add to it" {
+  rule = "a history is its lead's, and only they and the directors add to it"
+  expect verdict("ann", state => record(edit state, "dish", "note", "ann")) == allowed
+  expect verdict("di", director, state => record(edit state, "dish", "note", "ann")) == allowed
+  expect verdict("bo", state => record(edit state, "dish", "note", each("ann", "bo"))) == rule
+  expect verdict("di", director, state => record(edit state, "dish", "note", "bo")) == rule
+  expect verdict("ann", state => record(edit state, "nothing", "note", "ann")) == rule
+}
+
+test "the year turns at midnight in UTC, and never goes back past the ceilings' first" {
+  midnight = time.parse("2028-01-01T00:00:00Z") else panic("that's a time")
+  state = State { ceilings: flat(8) }
+  expect state.this_year(midnight - 1ms) == 2027 and state.this_year(midnight) == 2028
+  expect state.this_year(midnight - 24h * 400) == 2027
 }
