@@ -3,18 +3,34 @@
 import ./ceilings { Ceilings, plan_years }
 import ./money { Millions }
 import ./project { Choice, Project, Year, max_building_years }
-import ./soundness { ceiling, cost, cost_from, spending }
+import ./soundness
+import ./soundness { is_all_built_by, spending }
 
 // `projects` has every request, by id, in the order that they were first handed in.
 pub data Plan { ceilings: Ceilings, projects: Map<Text, Project> = Map() }
 
-// A project that starts in the tenth year may be built until the nineteenth, and run from the
-// twentieth. No cost rises after that, so these years stand for all that follow.
-pub const checked_years = plan_years + max_building_years
-
 pub fn Plan.this_year(self) -> Year { @ceilings.first_year }
 pub fn Plan.last_year(self) -> Year { @this_year() + plan_years - 1 }
 pub fn Plan.years(self) -> List<Year> { List.filled_by(plan_years, index => @this_year() + index) }
+
+// No cost rises after this year, so it stands for all that follow. It's the twentieth, by when a
+// project that starts in the tenth is running, unless the clock has been set back since a start
+// was given.
+pub fn Plan.horizon(self) -> Year {
+  claim result >= @this_year() + 19 and is_all_built_by(self, result)
+
+  var horizon = @last_year() + max_building_years
+  for _, project in @projects {
+    start = project.status.start() else continue
+    horizon = max(horizon, start + project.costs.building.size)
+  }
+
+  horizon
+}
+
+fn Plan.years_to_horizon(self) -> List<Year> {
+  List.filled_by(@horizon() - @this_year() + 1, index => @this_year() + index)
+}
 
 pub fn Plan.title_of(self, id: Str) -> Text {
   @projects.get(id)?.title else panic("requests are never deleted")
@@ -49,13 +65,12 @@ pub fn Plan.running_costs(self, year: Year) -> Millions {
 pub fn Plan.room(self, year: Year) -> Millions { @ceilings.in_year(year) - @committed(year) }
 
 pub fn Plan.overspent_years(self) -> List<Year> {
-  years = List.filled_by(checked_years, index => @this_year() + index)
-  years.filter(year => @room(year) < 0)
+  @years_to_horizon().filter(year => @room(year) < 0)
 }
 
 // Of the years after the tenth, this is the first that costs the most.
 pub fn Plan.costliest_later_year(self) -> Year {
-  later_years = List.filled_by(max_building_years, index => @last_year() + 1 + index)
+  later_years = @years_to_horizon().filter(year => year > @last_year())
   later_years.min_by(year => @room(year)) else never
 }
 
@@ -71,6 +86,7 @@ pub type Obstacle =
 // moving it, and so doesn't count the room that it takes now.
 pub fn Plan.obstacle(self, id: Str, start: Year) -> Obstacle? {
   require @projects.has(id)
+  claim (result is none) == soundness.may_start(self, id, start)
 
   project = @projects.get(id) else never
   if not (@this_year() <= start <= @last_year()) { return some(:outside_plan) }
@@ -79,7 +95,7 @@ pub fn Plan.obstacle(self, id: Str, start: Year) -> Obstacle? {
     return obstacle
   }
 
-  @ceiling_obstacle(project, start)
+  @ceiling_obstacle(id, project, start)
 }
 
 fn Plan.prerequisite_obstacle(self, project: Project, start: Year) -> Obstacle? {
@@ -100,13 +116,13 @@ fn Plan.dependent_obstacle(self, id: Str, ready_year: Year) -> Obstacle? {
   none
 }
 
-fn Plan.ceiling_obstacle(self, project: Project, start: Year) -> Obstacle? {
-  claim (result is none) == every year in @this_year()..@this_year() + checked_years {
-    spending(self, year) - cost(project, year) + cost_from(project.costs, start, year)
-      <= ceiling(@ceilings, year)
-  }
+fn Plan.ceiling_obstacle(self, id: Str, project: Project, start: Year) -> Obstacle? {
+  proved require @projects.get(id) == project and start <= @last_year()
+  claim (result is none) == soundness.fits(self, project, start)
 
-  for year in @this_year()..@this_year() + checked_years {
+  horizon = @horizon()
+  proof soundness.others_cost_no_more_later(self, id, horizon)
+  for year in @this_year()..=horizon {
     excess = project.costs.in_year(start, year) - project.cost_in(year) - @room(year)
     if excess > 0 { return some(:over_ceiling(year, excess)) }
   }

@@ -54,44 +54,82 @@ pub spec fn is_in_order(plan: Plan) -> Bool {
   }
 }
 
-pub spec fn starts_by_tenth_year(plan: Plan) -> Bool {
+pub spec fn is_all_built_by(plan: Plan, year: Year) -> Bool {
   every _, project in plan.projects {
     if project.status is :accepted(start) | :ended(start, _) {
-      start < plan.ceilings.first_year + 10
+      start + project.costs.building.size <= year
     }
   }
 }
 
+// Every year to come has room for the project to start then, in place of any start that it has.
+pub spec fn fits(plan: Plan, project: Project, start: Year) -> Bool {
+  every year: Year {
+    if year >= plan.ceilings.first_year {
+      spending(plan, year) - cost(project, year) + cost_from(project.costs, start, year)
+        <= ceiling(plan.ceilings, year)
+    }
+  }
+}
+
+// No accepted project that needs `id` starts before that year.
+pub spec fn is_unneeded_before(plan: Plan, id: Str, year: Int) -> Bool {
+  every _, other in plan.projects {
+    if other.prerequisite == id and other.status is :accepted(start) | :ended(start, _) {
+      year <= start
+    }
+  }
+}
+
+pub spec fn is_in_ten_years(plan: Plan, year: Year) -> Bool {
+  plan.ceilings.first_year <= year < plan.ceilings.first_year + 10
+}
+
+// What the search asks of one start. It means something of any plan, even one that's out of order.
+pub spec fn may_start(plan: Plan, id: Str, start: Year) -> Bool {
+  plan.projects.get(id) is some(project)
+    and is_in_ten_years(plan, start)
+    and (project.prerequisite is not some(needed) or is_built_before(plan, needed, start))
+    and is_unneeded_before(plan, id, start + project.costs.building.size)
+    and fits(plan, project, start)
+}
+
 // A start is offered exactly when it's in the ten years, and accepting it would leave the plan
-// affordable and in order. What's required of the plan is then true again, so this holds for each
-// acceptance in turn.
+// affordable and in order.
 pub proof fn offers_just_the_sound_starts(plan: Plan, id: Text, start: Year) {
-  require plan.projects.has(id) and is_in_order(plan) and starts_by_tenth_year(plan)
+  require plan.projects.has(id) and is_in_order(plan)
 
   spec after = plan.with_start(id, start)
-  spec is_in_ten_years = plan.ceilings.first_year <= start < plan.ceilings.first_year + 10
   claim if plan.obstacle(id, start) returns obstacle {
-    (obstacle is none) == (is_in_ten_years and is_affordable(after) and is_in_order(after))
+    (obstacle is none)
+      == (is_in_ten_years(plan, start) and is_affordable(after) and is_in_order(after))
   }
 
-  claim if is_in_ten_years { starts_by_tenth_year(after) }
-
-  if not is_in_ten_years { return }
+  if not is_in_ten_years(plan, start) { return }
   project = plan.projects.get(id) else never
   prove every year: Year {
     spending(after, year)
       == spending(plan, year) - cost(project, year) + cost_from(project.costs, start, year)
   }
 
-  twenty_years_are_enough(after)
+  prove is_affordable(after) == fits(plan, project, start)
+  prove if may_start(plan, id, start) { is_in_order(after) }
+  prove if is_in_order(after) {
+    is_unneeded_before(plan, id, start + project.costs.building.size)
+  }
+
+  prove if is_in_order(after) and project.prerequisite is some(needed) {
+    is_built_before(plan, needed, start)
+  }
 }
 
-// By the twentieth year every project is running and the ceiling is level, so no later one is
-// worse.
-proof fn twenty_years_are_enough(plan: Plan) {
-  require starts_by_tenth_year(plan)
+// Once every project is running, what the others cost never rises.
+pub proof fn others_cost_no_more_later(plan: Plan, id: Str, horizon: Year) {
+  require is_all_built_by(plan, horizon)
 
-  spec first = plan.ceilings.first_year
-  claim is_affordable(plan)
-    == every year in first..first + 20 { spending(plan, year) <= ceiling(plan.ceilings, year) }
+  claim every year: Year {
+    if year >= horizon and plan.projects.get(id) is some(project) {
+      spending(plan, year) - cost(project, year) <= spending(plan, horizon) - cost(project, horizon)
+    }
+  }
 }

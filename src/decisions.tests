@@ -1,5 +1,5 @@
 import tasks
-import server/scenarios { anonymous, wait }
+import server/scenarios { anonymous, move_clock, wait }
 import ./account { joined, signed_in }
 import ./agency {
   accept, accept_together, details_for, director_with, end, hand_in, plan_for, proposal, revise,
@@ -226,5 +226,24 @@ test "a prerequisite moves together with the project that needs it, in either or
       and e.message.ends_with("It needs Dish, which isn't finished until the end of 2032.")
     plan = plan_for(ann)
     expect plan.years()[..5].map(year => plan.committed(year)) == [0, 4, 2, 4, 1]
+  })
+}
+
+test "if the clock is set back a year, a start in what's now the eleventh still counts" {
+  play(() => {
+    _ = director_with(10)
+    fleet = hand_in(joined("ann"), "Fleet", List.filled(10, 0), 8)
+    wait(24h * 310)
+    accept(signed_in("admin"), fleet, 2037)
+    move_clock(24h * -30)
+
+    (director, ann) = (signed_in("admin"), signed_in("ann"))
+    dish = hand_in(ann, "Dish", [1], 5)
+    expect accept(director, dish, 2027) fails e
+      and e.message.ends_with("2047 would be $3m over the ceiling that carries on from 2036.")
+    expect set_ceilings(director, List.filled(10, 7)) fails e
+      and e.message.starts_with("$8m is already committed in 2047")
+    expect plan_for(ann).earliest_start(dish) is none
+      and plan_for(ann).costliest_later_year() == 2047
   })
 }
