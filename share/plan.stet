@@ -5,6 +5,7 @@ import ./money { Millions }
 import ./project { Choice, Project, Year, max_building_years }
 import ./soundness
 import ./soundness { is_all_built_by, spending }
+import ./together
 
 // `projects` has every request, by id, in the order that they were first handed in.
 pub data Plan { ceilings: Ceilings, projects: Map<Text, Project> = Map() }
@@ -158,8 +159,15 @@ pub fn Plan.with_start(self, id: Str, start: Year) -> Plan {
 }
 
 pub fn Plan.with_choices(self, choices: [Choice]) -> Plan {
+  claim together.has_starts(self, result, choices)
+
   var plan = copy self
-  for choice in choices { plan = plan.with_start(choice.version.id, choice.start) }
+  for done, choice in choices {
+    invariant together.has_starts(self, plan, choices[..done])
+
+    plan = plan.with_start(choice.version.id, choice.start)
+  }
+
   plan
 }
 

@@ -2,9 +2,12 @@
 import ./money { dollars }
 import ./plan { Obstacle, Plan }
 import ./project { Choice }
+import ./together
 
 // Says why the first of these starts that isn't on offer isn't, or returns none if they all are.
 pub fn first_problem(plan: Plan, choices: [Choice]) -> Text? {
+  claim (result is none) == together.may_all_start(plan, choices)
+
   for choice in choices {
     (id, start) = (choice.version.id, choice.start)
     if plan.obstacle(id, start) is some(obstacle) {
