@@ -139,6 +139,8 @@ pub fn Plan.earliest_start(self, id: Str) -> Year? {
     if @obstacle(id, year) is none { result is some(start) and start <= year }
   }
 
+  claim soundness.is_earliest_start(self, id, result)
+
   for year in @this_year()..=@last_year() {
     if @obstacle(id, year) is none { return year }
   }

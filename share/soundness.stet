@@ -94,6 +94,13 @@ pub spec fn may_start(plan: Plan, id: Str, start: Year) -> Bool {
     and fits(plan, project, start)
 }
 
+// `found` is the first year in which the project may start, or none if there's no such year.
+pub spec fn is_earliest_start(plan: Plan, id: Str, found: Year?) -> Bool {
+  (found is not some(start) or may_start(plan, id, start)) and every year: Year {
+    if may_start(plan, id, year) { found is some(first) and first <= year }
+  }
+}
+
 // A start is offered exactly when it's in the ten years, and accepting it would leave the plan
 // affordable and in order.
 pub proof fn offers_just_the_sound_starts(plan: Plan, id: Text, start: Year) {
