@@ -4,16 +4,36 @@ import server/backend { Now, Staff, Tx, User }
 import ../share/ceilings { Ceilings }
 import ../share/money { dollars }
 import ../share/plan { Plan }
-import ../share/project { Project }
+import ../share/project { Project, Year }
+import ../share/soundness
 import ./account
+import ./solvency
 import ./state { Request, State }
 
 // Everyone who is signed in sees the whole plan.
 export query current(_user: User, db: State, now: Now) -> Plan { plan_at(db, now) }
 
 pub fn plan_at(db: State, now: Moment) -> Plan {
+  claim result.this_year() == db.this_year(now) and solvency.is_shown_by(db, result)
+  claim if solvency.is_in_order(db) { soundness.is_in_order(result) }
+  claim if solvency.is_affordable(db) { soundness.is_affordable(result) }
+
   var plan = Plan { ceilings: db.ceilings.listed_from(db.this_year(now)) }
-  for row in db.requests.all() { plan.projects[row.key()] = as_project(db, row.value()) }
+  rows = db.requests.all().to_list()
+  for done, (id, request) in rows {
+    invariant plan.ceilings == db.ceilings.listed_from(db.this_year(now))
+    invariant every i in 0..done { solvency.is_same(rows[i].1, plan.projects.get(rows[i].0)) }
+    invariant every key, _ in plan.projects {
+      any i in 0..done { rows[i].0 == key }
+    }
+
+    invariant every year: Year {
+      soundness.spending(plan, year) == rows[..done].sum(((_, it)) => solvency.owed(it, year))
+    }
+
+    plan.projects[id] = as_project(db, request)
+  }
+
   plan
 }
 

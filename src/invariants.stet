@@ -3,20 +3,21 @@
 // its check.
 import ../share/ceilings { Ceilings, plan_years }
 import ../share/money { Millions }
-import ../share/project { Project, Year }
-import ../share/soundness { ceiling, cost }
+import ../share/project { Year }
+import ../share/soundness { ceiling }
+import ./solvency
+import ./solvency { owed }
 import ./state { Request, State }
 
 pub fn is_within_ceilings(state: State) -> Bool {
+  claim result == solvency.is_affordable(state)
+
   fit_under(state.requests.all().values(), state.ceilings)
 }
 
 fn fit_under(requests: [Request], ceilings: Ceilings) -> Bool {
-  // No year is over its ceiling, however far off it is.
-  claim if result {
-    every year: Year {
-      if year >= ceilings.first_year { total(requests, year) <= ceiling(ceilings, year) }
-    }
+  claim result == every year: Year {
+    if year >= ceilings.first_year { total(requests, year) <= ceiling(ceilings, year) }
   }
 
   // Once the last project is running and the ceilings have run out, no later year is worse.
@@ -57,15 +58,13 @@ fn year_all_are_built(requests: [Request]) -> Year {
   latest
 }
 
-spec fn owed(request: Request, year: Year) -> Int {
-  cost(Project { title: "", costs: request.proposal.costs, status: request.status }, year)
-}
-
 spec fn total(requests: [Request], year: Year) -> Int {
   requests.sum(request => owed(request, year))
 }
 
 pub fn is_in_order(state: State) -> Bool {
+  claim result == solvency.is_in_order(state)
+
   state.requests.all().values().all(request => {
     (some(start), some(needed_id)) =
       (request.status.start(), request.proposal.prerequisite) else return true

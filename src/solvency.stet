@@ -1,0 +1,67 @@
+// The brief's two main rules, said of the saved rows. None of this is built into the program. Sums
+// are in hundredths of a million, and can't overflow.
+import ../share/plan { Plan }
+import ../share/project { Project, Year }
+import ../share/soundness { ceiling, cost, spending }
+import ./state { Request, State }
+
+pub spec fn owed(request: Request, year: Year) -> Int {
+  cost(Project { title: "", costs: request.proposal.costs, status: request.status }, year)
+}
+
+pub spec fn committed(db: State, year: Year) -> Int {
+  db.requests.entries().sum(((_, request)) => owed(request, year))
+}
+
+// No year, however far off, is over its ceiling. A saved rule keeps the first from being after
+// this year.
+pub spec fn is_affordable(db: State) -> Bool {
+  every year: Year {
+    if year >= db.ceilings.first_year { committed(db, year) <= ceiling(db.ceilings, year) }
+  }
+}
+
+pub spec fn is_built_before(db: State, id: Text, year: Year) -> Bool {
+  db.requests.row(id) is some(request)
+    and request.status is :accepted(start) | :ended(start, _)
+    and start + request.proposal.costs.building.size <= year
+    and (request.status is not :ended(_, last_year)
+      or start + request.proposal.costs.building.size - 1 <= last_year)
+}
+
+// No accepted project starts until its prerequisite has been accepted and built.
+pub spec fn is_in_order(db: State) -> Bool {
+  every id: Text {
+    if db.requests.row(id) is some(request)
+        and request.status is :accepted(start) | :ended(start, _)
+        and request.proposal.prerequisite is some(needed) {
+      is_built_before(db, needed, start)
+    }
+  }
+}
+
+pub spec fn is_sound(db: State) -> Bool { is_affordable(db) and is_in_order(db) }
+
+// The plan has the saved requests and no others, with the same costs, and the same ceilings from
+// its first year on.
+pub spec fn is_shown_by(db: State, plan: Plan) -> Bool {
+  plan.ceilings.first_year >= db.ceilings.first_year
+    and (every id: Text { is_same(db.requests.row(id), plan.projects.get(id)) })
+    and (every year: Year { spending(plan, year) == committed(db, year) })
+    and every year: Year {
+      if year >= plan.ceilings.first_year {
+        ceiling(plan.ceilings, year) == ceiling(db.ceilings, year)
+      }
+    }
+}
+
+pub spec fn is_same(saved: Request?, shown: Project?) -> Bool {
+  (some(request), some(project)) = (saved, shown) else return saved is none and shown is none
+  project.title == request.proposal.title
+    and project.costs == request.proposal.costs
+    and project.prerequisite == request.proposal.prerequisite
+    and project.status == request.status
+    and project.revision == request.revision
+}
+
+pub proof fn new_state_is_sound() { claim is_sound(State {}) }
