@@ -30,6 +30,9 @@ pub fn Plan.horizon(self) -> Year {
 }
 
 fn Plan.years_to_horizon(self) -> List<Year> {
+  claim result.size == @horizon() - @this_year() + 1
+  claim every index, year in result { year == @this_year() + index }
+
   List.filled_by(@horizon() - @this_year() + 1, index => @this_year() + index)
 }
 
@@ -63,10 +66,19 @@ pub fn Plan.running_costs(self, year: Year) -> Millions {
 }
 
 // This is negative if the year is over its ceiling.
-pub fn Plan.room(self, year: Year) -> Millions { @ceilings.in_year(year) - @committed(year) }
+pub fn Plan.room(self, year: Year) -> Millions {
+  claim result.units == soundness.ceiling(@ceilings, year) - spending(self, year)
+
+  @ceilings.in_year(year) - @committed(year)
+}
 
 pub fn Plan.overspent_years(self) -> List<Year> {
-  @years_to_horizon().filter(year => @room(year) < 0)
+  claim result.is_empty() == soundness.is_affordable(self)
+
+  years = @years_to_horizon()
+  proof soundness.no_later_year_is_worse(self, @horizon())
+  prove every year in @this_year()..=@horizon() { years[year - @this_year()] == year }
+  years.filter(year => @room(year) < 0)
 }
 
 // Of the years after the tenth, this is the first that costs the most.

@@ -140,3 +140,12 @@ pub proof fn others_cost_no_more_later(plan: Plan, id: Str, horizon: Year) {
     }
   }
 }
+
+// Once every project is running and the ceiling is level, no later year is worse.
+pub proof fn no_later_year_is_worse(plan: Plan, horizon: Year) {
+  require is_all_built_by(plan, horizon) and horizon >= plan.ceilings.first_year + 9
+
+  claim is_affordable(plan) == every year in plan.ceilings.first_year..=horizon {
+    spending(plan, year) <= ceiling(plan.ceilings, year)
+  }
+}

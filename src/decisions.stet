@@ -10,6 +10,7 @@ import ../share/wording
 import ./budget
 import ./history
 import ./requests
+import ./solvency
 import ./state { Request, State }
 
 // For a request that's already accepted, this moves it to another year.
@@ -22,15 +23,20 @@ export mutation accept(user: User, edit db: State, edit tx: Tx, seen: Seen<Versi
 // Saves all of these starts or none of them. They're judged together, so that two projects can
 // trade places, or a prerequisite can move along with the project that needs it.
 export mutation accept_together(user: User, edit db: State, edit tx: Tx, choices: List<Choice>) {
-  for choice in choices {
+  claim if succeeds and solvency.is_sound(old db) { solvency.is_sound(db) }
+
+  for done, choice in choices {
     invariant history.records_changes(old db, db)
+    invariant solvency.has_starts(old db, db, choices[..done], (old db).this_year(tx.now))
 
     saved = requests.as_seen(db, user, tx.now, Seen.of(choice.version), :accept)
     check_in_plan(db.this_year(tx.now), choice.start)
     save_start(edit db, edit tx, choice.version.id, saved, choice.start)
   }
 
-  check_offered(budget.plan_at(db, tx.now), choices)
+  plan = budget.plan_at(db, tx.now)
+  check_offered(plan, choices)
+  proof solvency.offered_starts_are_sound(old db, db, plan, choices)
 }
 
 fn check_in_plan(this_year: Year, start: Year) {
@@ -83,6 +89,12 @@ export mutation end(user: User, edit db: State, edit tx: Tx, seen: Seen<Version>
 }
 
 fn check_not_needed(db: State, id: Str) {
+  claim succeeds == every other_id: Text {
+    if db.requests.row(other_id) is some(other) and other.proposal.prerequisite == id {
+      other.status.start() is none
+    }
+  }
+
   for other in db.requests.all().values() {
     if other.proposal.prerequisite == id and other.status.start() is not none {
       fail calls.invalid(

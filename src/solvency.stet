@@ -1,8 +1,9 @@
 // The brief's two main rules, said of the saved rows. None of this is built into the program. Sums
 // are in hundredths of a million, and can't overflow.
 import ../share/plan { Plan }
-import ../share/project { Project, Year }
+import ../share/project { Choice, Project, Year }
 import ../share/soundness { ceiling, cost, spending }
+import ../share/together
 import ./state { Request, State }
 
 pub spec fn owed(request: Request, year: Year) -> Int {
@@ -65,3 +66,41 @@ pub spec fn is_same(saved: Request?, shown: Project?) -> Bool {
 }
 
 pub proof fn new_state_is_sound() { claim is_sound(State {}) }
+
+spec fn is_chosen(db: State, choices: [Choice], id: Text) -> Bool {
+  any choice in choices {
+    choice.version.id == id
+      and db.requests.row(id) is some(request)
+      and request.status == :accepted(choice.start)
+  }
+}
+
+// `after` is `before` with some of those starts, none of which changes a year that has passed.
+pub spec fn has_starts(before: State, after: State, choices: [Choice], this_year: Year) -> Bool {
+  after.ceilings == before.ceilings
+    and (every id: Text {
+      identical(after.requests.row(id), before.requests.row(id)) or is_chosen(after, choices, id)
+    })
+    and every year: Year {
+      if year < this_year { committed(after, year) == committed(before, year) }
+    }
+}
+
+// `plan` is what the search is shown, once the starts have been written to `after`.
+pub proof fn offered_starts_are_sound(before: State, after: State, plan: Plan, choices: [Choice]) {
+  require has_starts(before, after, choices, plan.ceilings.first_year) and is_shown_by(after, plan)
+  require together.may_all_start(plan, choices)
+  claim if is_sound(before) { is_sound(after) }
+
+  if not is_sound(before) { return }
+  prove every id: Text {
+    if is_chosen(after, choices, id) { together.is_chosen(plan, choices, id) }
+  }
+
+  prove together.is_in_order_apart_from(plan, choices)
+  together.passing_starts_are_sound(plan, choices)
+  prove is_in_order(after)
+  if every id: Text { identical(after.requests.row(id), before.requests.row(id)) } {
+    prove identical(after.requests.entries(), before.requests.entries())
+  }
+}

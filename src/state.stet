@@ -11,6 +11,7 @@ import ../share/project { Proposal, Status }
 import ./invariants
 import ./roles { Role }
 import ./rules
+import ./solvency
 
 // A form shows the message that follows each `where`.
 pub type UserName = Text
@@ -170,6 +171,11 @@ pub State is saved_state.Stored {
       ceilings == before.ceilings or ceilings.first_year == before.this_year(tx.now)
     kept_ceilings_begin_now = tx.keeps_rule("new ceilings begin with this year", ceilings_begin_now)
     proved require kept_ceilings_begin_now
+
+    // No mutation needs `invariants` to stop it. Each keeps the ceilings and the order by itself.
+    if not tx.skips_proof {
+      proved require if solvency.is_sound(before) { solvency.is_sound(after) }
+    }
   }
 
   fn invariants(_before: State, after: State, edit checks: saved_state.Checks) {
