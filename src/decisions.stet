@@ -5,16 +5,29 @@ import server/backend { Tx, User }
 import ../share/ceilings { plan_years }
 import ../share/events { Event, Remark }
 import ../share/plan { Plan }
-import ../share/project { Choice, Version, Year }
+import ../share/project { Choice, Status, Version, Year }
+import ../share/soundness { may_start }
+import ../share/together { names_each_once }
 import ../share/wording
 import ./budget
 import ./history
 import ./requests
+import ./roles { Role }
 import ./solvency
 import ./state { Request, State }
 
 // For a request that's already accepted, this moves it to another year.
 export mutation accept(user: User, edit db: State, edit tx: Tx, seen: Seen<Version>, start: Year) {
+  // It's refused only if the director may not decide it, or the start isn't on offer.
+  claim if budget.plan_at(old db, old tx.now) returns plan {
+    succeeds
+      == (may_schedule(user, old db, seen.value, plan.this_year())
+        and may_start(plan, seen.value.id, start))
+  }
+
+  claim if succeeds { status_of(db, seen.value.id) == :accepted(start) }
+  claim if succeeds { is_same_but_for(old db, db, seen.value.id) }
+
   saved = requests.as_seen(db, user, tx.now, seen, :accept)
   check_offered(budget.plan_at(db, tx.now), [Choice { version: seen.value, start }])
   save_start(edit db, edit tx, seen.value.id, saved, start)
@@ -24,8 +37,10 @@ export mutation accept(user: User, edit db: State, edit tx: Tx, seen: Seen<Versi
 // trade places, or a prerequisite can move along with the project that needs it.
 export mutation accept_together(user: User, edit db: State, edit tx: Tx, choices: List<Choice>) {
   claim if succeeds and solvency.is_sound(old db) { solvency.is_sound(db) }
+  claim if succeeds and names_each_once(choices) { are_saved_as_seen(old db, db, choices) }
 
   for done, choice in choices {
+    invariant if names_each_once(choices) { are_saved_as_seen(old db, db, choices[..done]) }
     invariant history.records_changes(old db, db)
     invariant solvency.has_starts(old db, db, choices[..done], (old db).this_year(tx.now))
 
@@ -69,6 +84,10 @@ export mutation send_back(
   seen: Seen<Version>,
   reason: Remark,
 ) {
+  claim if succeeds {
+    is_as_seen(old db, seen.value) and is_same_but_for(old db, db, seen.value.id)
+  }
+
   id = seen.value.id
   saved = requests.as_seen(db, user, tx.now, seen, :send_back)
   check_not_needed(db, id)
@@ -78,6 +97,10 @@ export mutation send_back(
 
 // Stops paying for a project that's under way, once this year is over.
 export mutation end(user: User, edit db: State, edit tx: Tx, seen: Seen<Version>, reason: Remark) {
+  claim if succeeds {
+    is_as_seen(old db, seen.value) and is_same_but_for(old db, db, seen.value.id)
+  }
+
   id = seen.value.id
   saved = requests.as_seen(db, user, tx.now, seen, :end)
   start = saved.status.start() else panic("only a project that's under way can be ended")
@@ -102,4 +125,34 @@ fn check_not_needed(db: State, id: Str) {
       )
     }
   }
+}
+
+spec fn status_of(db: State, id: Text) -> Status? { db.requests.row(id)?.status }
+
+// A saved rule raises a request's revision with each change, so the same one means no change.
+spec fn is_as_seen(db: State, version: Version) -> Bool {
+  db.requests.row(version.id)?.revision == version.revision
+}
+
+spec fn are_saved_as_seen(before: State, after: State, choices: [Choice]) -> Bool {
+  every choice in choices {
+    is_as_seen(before, choice.version)
+      and status_of(after, choice.version.id) == :accepted(choice.start)
+  }
+}
+
+spec fn is_same_but_for(before: State, after: State, id: Text) -> Bool {
+  every other: Text {
+    other == id or identical(after.requests.row(other), before.requests.row(other))
+  }
+}
+
+// A director may give a start to someone else's request, as they saw it, if it's waiting or hasn't
+// begun in an earlier year.
+spec fn may_schedule(user: User, db: State, version: Version, this_year: Year) -> Bool {
+  user.role >= Role.director.rank()
+    and is_as_seen(db, version)
+    and db.requests.row(version.id) is some(request)
+    and request.lead_id != user.id
+    and (request.status is :waiting or (request.status is :accepted(start) and start >= this_year))
 }
