@@ -61,7 +61,7 @@ fn line_for(ask: Ask) -> Line {
   }
 }
 
-fn Line.status(self) -> Status {
+pub fn Line.status(self) -> Status {
   match (@standing, @start) {
     (:returned, _) => :returned
     (:withdrawn, _) => :withdrawn
@@ -246,7 +246,7 @@ fn Twins.send(self, step: Step) {
   }
 }
 
-fn Twins.expect_to_agree(self) {
+pub fn Twins.expect_to_agree(self) {
   (plan, now) = (plan_for(@director), @ledger.now)
   expect plan.this_year() == 2027 + now
   for year in now..span {
@@ -263,21 +263,20 @@ fn Twins.expect_to_agree(self) {
   }
 }
 
-test "the server decides as a plain ledger does" (
-  asks: [Ask; 4],
-  starts: [Offset?; 4],
-  steps: Steps,
-) with scenarios {
+// These try to accept each request, so that later steps have a plan to upset.
+pub fn openings(starts: [Offset?; 4]) -> List<Step> {
+  List.filled_by(4, which => match starts[which] {
+    some(offset) => Step.accept(Which(which), offset)
+    none => :accept_earliest(Which(which))
+  })
+}
+
+test "the server decides as a plain ledger does" (asks: [Ask; 4], starts: [Offset?; 4], steps: Steps)
+    with scenarios {
   set_time_limit(3m)
   play(() => {
-    // It begins by trying to accept each request, so that the later steps have a plan to upset.
-    openings = List.filled_by(4, which => match starts[which] {
-      some(offset) => Step.accept(Which(which), offset)
-      none => :accept_earliest(Which(which))
-    })
-
     var twins = twins_with(asks)
-    for step in openings + steps {
+    for step in openings(starts) + steps {
       twins.play(step)
       twins.expect_to_agree()
     }

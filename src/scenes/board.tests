@@ -8,11 +8,11 @@ import ./sample { sample_agency }
 with scenarios, test_tabs
 
 // Gives the texts of whatever matches `part` in a project's lane.
-fn in_lane(tab: BrowserTab, title: Str, part: Str) -> Text {
+pub fn in_lane(tab: BrowserTab, title: Str, part: Str) -> Text {
   tab.texts(css("[data-project='{title}'] {part}")).join(" ")
 }
 
-fn earliest_starts(tab: BrowserTab) -> List<Text> {
+pub fn earliest_starts(tab: BrowserTab) -> List<Text> {
   tab.texts(css("[aria-label=Waiting] a"))
     .map(title => "{title}: {in_lane(tab, title, ".earliest")}")
 }
@@ -106,5 +106,25 @@ test "a trial isn't accepted if its request is revised while the director is con
     tab.click("Confirm")
     expect tab.has_text(css("body"), "changed since")
       and plan_for(sample.kofi).waiting_ids().size == 5
+  })
+}
+
+test "a delay that would hold up another project is refused, until that one moves too" {
+  play(() => {
+    sample = sample_agency()
+    tab = sample.director.open_tab("/")
+    reason = "It wouldn't be finished before Baobab-1 satellite starts in 2029."
+    expect tab.count(css("[data-project='Ground station'] .offered")) == 1
+    expect tab.attribute("Start Ground station in 2028", "aria-description") == reason
+
+    tab.click("Start Ground station in 2028")
+    expect tab.is_visible("Ground station can't start in 2028. {reason}")
+      and tab.is_disabled("Accept")
+
+    tab.click("Start Baobab-1 satellite in 2030")
+    expect tab.texts(css(".shifts li")).has("Drought warnings slips from 2032 to 2033")
+    tab.click("Accept")
+    tab.click("Confirm")
+    expect figures(sample.kofi.open_tab("/"), "room") == "11 5 13 11 8 16 23 23 25 25"
   })
 }

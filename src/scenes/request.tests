@@ -79,3 +79,16 @@ test "delaying an accepted project shows what slips, and what comes forward" {
     ]
   })
 }
+
+test "a project that another needs can't be delayed past that one's start" {
+  play(() => {
+    sample = sample_agency()
+    tab = open_request(sample, sample.director, "Ground station")
+    expect offered(tab) == "2027"
+    tab.click("Start in 2028")
+    expect tab.is_visible(
+      "2028 isn't on offer. It wouldn't be finished before Baobab-1 satellite starts in 2029."
+    )
+    expect not tab.is_visible("Move to 2028")
+  })
+}

@@ -1,0 +1,122 @@
+// Reads the page back on generated plans, against the plain ledger. The proofs are about the
+// source, and the page's build of it has disagreed with the server's before (AGENTS.md).
+import test_tabs { BrowserTab, css }
+import server/scenarios
+import ../ledger { Ask, Ledger, Offset, Step, Twins, Which, openings, twins_with }
+import ../main { play }
+import ./board { earliest_starts }
+import ./chart { figures }
+import ./request { offered }
+
+with scenarios, test_tabs
+
+type Steps = List<Step> where it.size <= 8
+type Pick = Int where 0 <= it <= 9
+
+data Past { asks: [Ask; 4], starts: [Offset?; 4], steps: Steps }
+
+fn twins_after(past: Past) -> Twins {
+  var twins = twins_with(past.asks)
+  for step in openings(past.starts) + past.steps { twins.play(step) }
+  twins
+}
+
+fn year_of(ledger: Ledger, offset: Int) -> Int { 2027 + ledger.now + offset }
+
+fn earliest(ledger: Ledger, which: Int) -> Int? {
+  year_of(ledger, try ledger.offered(which).first())
+}
+
+fn waiting(ledger: Ledger) -> List<Int> {
+  List.filled_by(4, which => which).filter(which => ledger.lines[which].status() is :waiting)
+}
+
+fn expect_chart(tab: BrowserTab, ledger: Ledger) {
+  (years, totals) = (List.filled_by(10, offset => ledger.now + offset), ledger.totals())
+  expect figures(tab, "committed") == years.map(year => "{totals[year]}").join(" ")
+  expect figures(tab, "room").replace("−", "-")
+    == years.map(year => "{ledger.ceilings[year] - totals[year]}").join(" ")
+}
+
+fn expect_lanes(tab: BrowserTab, ledger: Ledger) {
+  for which in 0..4 {
+    if not ledger.is_open(which) {
+      expect tab.count(css("[data-project='P{which}'] button")) == 0
+      continue
+    }
+
+    marked = List.filled_by(10, offset => offset).filter(offset => {
+      tab.count(css(".offered[aria-label='Start P{which} in {year_of(ledger, offset)}']")) == 1
+    })
+
+    expect marked == ledger.offered(which)
+  }
+}
+
+fn expect_shifts(tab: BrowserTab, before: Ledger, after: Ledger) {
+  expect tab.texts(css(".shifts li")) == waiting(after).filter_map(which => {
+    match (earliest(before, which), earliest(after, which)) {
+      (some(_), none) => some("P{which} no longer fits")
+      (none, some(now)) => "P{which} can start in {now}"
+      (some(was), some(now)) if was < now => "P{which} slips from {was} to {now}"
+      (some(was), some(now)) if was > now => "P{which} comes forward from {was} to {now}"
+      else => none
+    }
+  })
+}
+
+test "the board and its trials agree with a plain ledger" (past: Past, picks: [Pick?; 4]) {
+  set_time_limit(5m)
+  play(() => {
+    var twins = twins_after(past)
+    (saved, tab) = (copy twins.ledger, twins.director.open_tab("/"))
+    expect_chart(tab, saved)
+    expect_lanes(tab, saved)
+    expect earliest_starts(tab) == waiting(saved)
+      .map(which => "P{which}: {earliest(saved, which).map(year => "{year}") else ""}")
+
+    var tried = copy saved
+    for which, pick in picks {
+      offset = pick else continue
+      if not saved.is_open(which) or saved.lines[which].start == saved.now + offset { continue }
+      tab.click("Start P{which} in {year_of(saved, offset)}")
+      tried = tried.with_starts([(which, offset)])
+      expect_chart(tab, tried)
+      expect tab.is_disabled("Accept") == not tried.is_sound()
+      if tried.is_sound() {
+        expect_lanes(tab, tried)
+        expect_shifts(tab, saved, tried)
+      }
+    }
+
+    if tried != saved and tried.is_sound() {
+      tab.click("Accept")
+      tab.click("Confirm")
+      twins.ledger = tried
+    }
+
+    twins.expect_to_agree()
+  })
+}
+
+test "a request's screen agrees with a plain ledger" (past: Past, which: Which) {
+  set_time_limit(5m)
+  play(() => {
+    twins = twins_after(past)
+    (saved, tab) = (twins.ledger, twins.director.open_tab("/requests/{twins.ids[which]}"))
+    if not saved.is_open(which) {
+      expect tab.count(css(".verdict button")) == 0
+      return
+    }
+
+    expect offered(tab) == saved.offered(which).map(offset => "{year_of(saved, offset)}").join(" ")
+    for offset in 0..10 {
+      (year, tried) = (year_of(saved, offset), saved.with_starts([(which, offset)]))
+      tab.click("Start in {year}")
+      expect_chart(tab, tried)
+      is_offered = tried != saved and tried.is_sound()
+      expect (tab.is_visible("Accept for {year}") or tab.is_visible("Move to {year}")) == is_offered
+      if is_offered { expect_shifts(tab, saved, tried) }
+    }
+  })
+}
