@@ -8,6 +8,7 @@ import ./agency {
 import ./main { play }
 import ./people { invited }
 import ./decisions
+import ./history
 
 // This fails if a user can see or change what's another's, or use what's only for directors. It
 // finds each export by itself, so only what's meant to be shared is listed.
@@ -53,6 +54,19 @@ test "another lead can't tell why a request was returned" with scenarios {
       outsiders: [bo, anonymous()],
       () => admin.post_call(Server.decisions.send_back(seen, "The quote is padded.")),
       () => admin.post_call(Server.decisions.send_back(seen, "Wait for the grant.")),
+    )
+  })
+}
+
+test "another lead can't tell what was said about a request" with scenarios {
+  set_time_limit(5m)
+  two_worlds.run(play, worlds => {
+    (ann, bo) = (joined("ann"), joined("bo"))
+    (dish, _) = (hand_in(ann, "Dish", [4], 1), hand_in(bo, "Lab", [2], 1))
+    _ = worlds.secretly(
+      owner: ann,
+      outsiders: [bo, anonymous()],
+      () => ann.post_call(Server.history.comment(dish, "The supplier may go under.")),
     )
   })
 }

@@ -271,8 +271,11 @@ pub fn openings(starts: [Offset?; 4]) -> List<Step> {
   })
 }
 
-test "the server decides as a plain ledger does" (asks: [Ask; 4], starts: [Offset?; 4], steps: Steps)
-    with scenarios {
+test "the server decides as a plain ledger does" (
+  asks: [Ask; 4],
+  starts: [Offset?; 4],
+  steps: Steps,
+) with scenarios {
   set_time_limit(3m)
   play(() => {
     var twins = twins_with(asks)
