@@ -1,5 +1,6 @@
 import tasks
-import server/scenarios { anonymous, move_clock, wait }
+import server/scenarios { Call, anonymous, move_clock, wait }
+import ../share/ceilings { Ceilings }
 import ./account { joined, signed_in }
 import ./agency {
   accept, accept_together, details_for, director_with, end, hand_in, plan_for, proposal, revise,
@@ -28,36 +29,55 @@ test "an acceptance takes room from the others, and a return gives it back" {
 
 test "two directors race to accept five requests, and only the two that fit are saved" {
   play(() => {
-    simulate(only: [], () => {
-      (directors, ann) = ([director_with(10), invited("deputy", :director).0], joined("ann"))
-      seen = ["A", "B", "C", "D", "E"].map(title => seen_by(ann, hand_in(ann, title, [1], 4)))
-      replies =
-        tasks.map_index(5, i => directors[i % 2].post_call(Server.decisions.accept(seen[i], 2027)))
-      expect replies.map(reply => reply.status()).sorted() == [200, 200, 400, 400, 400]
-      expect plan_for(ann).committed(2028) == 8
+    (directors, ann) = ([director_with(10), invited("deputy", :director).0], joined("ann"))
+    seen = ["A", "B", "C", "D", "E"].map(title => seen_by(ann, hand_in(ann, title, [1], 4)))
+    replies = simulate(only: [], () => {
+      tasks.map_index(5, i => directors[i % 2].post_call(Server.decisions.accept(seen[i], 2027)))
     })
+
+    expect replies.map(reply => reply.status()).sorted() == [200, 200, 400, 400, 400]
+    expect plan_for(ann).committed(2028) == 8
   })
+}
+
+// Sends both calls at the same time, and returns their statuses.
+fn race(first: Call, second: Call) -> List<Int> {
+  simulate(only: [], () => tasks.map([copy first, copy second], call => call.send().status()))
 }
 
 test "when a revision races an acceptance, what's accepted is what the director saw" {
   play(() => {
-    simulate(only: [], () => {
-      (director, ann) = (director_with(10), joined("ann"))
-      dish = hand_in(ann, "Dish", [4], 1)
-      accepting = Server.decisions.accept(seen_by(director, dish), 2027)
-      revising = Server.requests.revise(
-        dish,
-        calls.Edit.of(proposal("Dish", [4], 1), proposal("Dish", [9], 1)),
-      )
-      replies = tasks.map_index(2, i => if i == 0 {
-        director.post_call(accepting)
-      } else {
-        ann.post_call(revising)
-      })
+    (director, ann) = (director_with(10), joined("ann"))
+    dish = hand_in(ann, "Dish", [4], 1)
+    dearer = calls.Edit.of(proposal("Dish", [4], 1), proposal("Dish", [9], 1))
+    statuses = race(
+      director.new_call(Server.decisions.accept(seen_by(director, dish), 2027)),
+      ann.new_call(Server.requests.revise(dish, dearer)),
+    )
+    expect statuses.count(status => status == 200) == 1
+    expect plan_for(ann).committed(2027) == if statuses[0] == 200 { 4 } else { 0 }
+  })
+}
 
-      expect replies.count(reply => reply.status() == 200) == 1
-      expect plan_for(ann).committed(2027) == if replies[0].status() == 200 { 4 } else { 0 }
-    })
+test "an acceptance races a cut in the ceilings or its prerequisite's return, and one is refused" {
+  play(() => {
+    (director, deputy, ann) = (director_with(10), invited("deputy", :director).0, joined("ann"))
+    dish = hand_in(ann, "Dish", [4], 1)
+    maps = hand_in(ann, "Maps", [8], 0, needs: dish)
+    accept(director, dish, 2027)
+    ceilings = plan_for(deputy).ceilings
+    rival = if each(true, false) {
+      cut = Ceilings { ..ceilings, amounts: List.filled(10, 5) }
+      deputy.new_call(Server.budget.set_ceilings(calls.Edit.of(ceilings, cut)))
+    } else {
+      deputy.new_call(Server.decisions.send_back(seen_by(deputy, dish), "Not yet."))
+    }
+
+    statuses =
+      race(director.new_call(Server.decisions.accept(seen_by(director, maps), 2028)), rival)
+    expect statuses.sorted() == [200, 400]
+    expect details_for(ann, maps).status
+      == if statuses[0] == 200 { :accepted(2028) } else { :waiting }
   })
 }
 
