@@ -39,5 +39,6 @@ Each has the answer that the app uses today.
 - A project that an accepted one needs can't be returned, delayed past that one's start, or ended unfinished. One that's ended after it was built still counts as finished.
 - A ceiling can't be set below what's committed. All ceilings are 0 until the director first sets them.
 - Returning or ending a request takes a reason. A returned or withdrawn request can't be accepted until its lead hands it in again.
+- If the server's clock is set back, the ten years go back with it, but not to before the year in which the ceilings were last set. A start that's then after the tenth year still stands, and its costs count.
 - A trial is dropped when its request changes, and the spreadsheet never includes trials.
 - A lead who is disabled keeps their requests. The director can still decide on them, but nobody can revise them.

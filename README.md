@@ -18,25 +18,38 @@ Open http://127.0.0.1:8081 and sign in with those, as the finance director. Set 
 
 ## What's proved, and what's only tested
 
-**Proved of the search** (share/plan.stet and share/soundness.stet), for any plan whose accepted projects follow their prerequisites and start by the tenth year, unless a sum overflows:
-- A start is offered exactly when it's in the ten years, and accepting it would leave every project after its prerequisite and every year to come within its ceiling, running costs included.
-- The earliest start is the first that's offered, and there's none only if none is offered.
+The proofs take Stet's store on trust, including that it saves one change at a time. They say nothing of a call that panics, as on a sum that overflows, but such a call saves nothing.
 
-Building that plan from the saved requests, and working out which year it is, are only tested.
-
-**Proved of every mutation** (`State.rules` and src/rules.stet):
-- Nobody alters a request while it stands accepted.
+**Proved of every mutation,** including any that's added later (`State.rules`, src/rules.stet and src/solvency.stet):
+- No year from this one on, however far off, goes over its ceiling, running costs included. So two acceptances can't spend the same room.
+- No project is left starting before its prerequisite is finished.
+- A start is only given within the ten years, and none is given, moved or taken away in a year that has passed. New ceilings begin with this year.
+- Nobody alters a request while it stands accepted, and one that's returned or withdrawn isn't accepted.
 - Only its own lead revises or withdraws a request. It stays in their name, and is never deleted.
-- Only a director sets ceilings or decides on a request, and never on their own.
-- No start is given, moved or taken away in a year that has passed.
-- Nothing in a request's history is rewritten or removed.
+- Only a director sets ceilings or decides on a request, and never on their own. A director doesn't hand one in. Only a director sets someone else's name.
+- Each change to a request raises its revision, and adds to its history. Only its lead and the directors add to that, and nothing in it is rewritten or removed. What each line says is only tested.
 
-**Checked on every save** (src/invariants.stet), by code that's separate from the search: no year is over its ceiling, and no project starts before its prerequisite is finished. Saves are made one at a time, so this also keeps two acceptances from spending the same room. It's proved that the check of ceilings covers every year to come. The check of prerequisites is only tested.
+The first two are proved of a new agency, and of each change from data that keeps them. They're also checked at run time, on every save and on the rows that a new release finds (src/invariants.stet). It's proved that each check passes exactly when its rule holds.
+
+**Proved of today's decisions** (src/decisions.stet):
+- Accepting one request succeeds exactly when a director may decide on it, it's the revision that they saw, and the start is on offer. It then has that start, and no other request changes.
+- Accepting several different requests, or returning or ending one, succeeds only for the revisions that were seen. Each of the several then has the start that was asked for.
+
+**Proved of the search** (share/soundness.stet, together.stet and shifts.stet):
+- The plan that it's given has just the saved requests, with their costs, prerequisites and starts, and the saved ceilings (`plan_at`, in src/budget.stet).
+- A start is offered exactly when it's in the ten years, and accepting it would leave every project after its prerequisite and every year to come within its ceiling.
+- Starts for several different requests pass together exactly when that's true of them all at once, even if none could be accepted alone.
+- The earliest start is the first that's offered, and there's none only if none is offered.
+- The list of requests that slip or come forward has each waiting request whose earliest start changes, once, with the right years, and no other.
+
+**Proved of histories** (src/privacy.stet): unless a lead asks for the history of their own request, no query's reply or refusal depends on any history. When they do, only entries that they own can be opened. The proof covers the queries that are listed in that file, and not mutations, the spreadsheet or timing.
 
 **Only tested:**
-- That the server accepts what it should, and refuses the rest with a clear message. src/ledger.tests compares it with a plain ledger over random years of decisions, and src/decisions.tests has races, crashes and several starts at once.
-- That other leads can't read a request's history. The compiler does check that only one function can look inside one.
-- Everything that the page shows, including which requests slip. src/scenes/ reads it back against figures that were worked out by hand.
+- Which year it is, including at midnight and when the clock is set back.
+- That the other mutations accept what they should, including `accept_together`, and that each refusal has a clear message. src/ledger.tests compares the server with a plain ledger over random years of decisions, revisions and new ceilings. src/decisions.tests has races and crashes.
+- That names are unique, and that no request names a withdrawn prerequisite or one that waits for it in turn.
+- That a visitor sees nothing, that only directors see email addresses, and that no other route gives away a history (src/access.tests).
+- Everything that the page shows, and the spreadsheet. The page runs the proved search, but as JavaScript that no proof reads. So src/scenes/ reads it back against figures that were worked out by hand, and reads the board and a request's screen against the ledger on generated plans.
 
 ## The code
 
