@@ -2,6 +2,7 @@ import server/scenarios { anonymous, kill, start }
 import ./account { joined, signed_in }
 import ./agency { details_for, hand_in, proposal, revise, seen_by, withdraw }
 import ./main { play }
+import ./people { invited }
 
 with scenarios
 
@@ -21,6 +22,18 @@ test "neither a visitor nor a director can hand in a request" {
   play(() => {
     expect anonymous().send(Server.requests.hand_in(dish)) fails e and e.kind is :signed_out
     expect signed_in("admin").send(Server.requests.hand_in(dish)) fails e and e.kind is :forbidden
+  })
+}
+
+test "a lead who has become a director can withdraw their request, but not hand it in again" {
+  play(() => {
+    (ann, ann_id) = invited("ann")
+    id = hand_in(ann, "Dish", [4, 2], 1)
+    signed_in("admin").send(Server.people.set_role(ann_id, :director))
+    if each(true, false) { withdraw(ann, id) }
+    expect revise(ann, id, proposal("Palace", [9], 1)) fails e
+      and e.message == "A finance director decides on requests, and so can't hand one in."
+    expect not details_for(ann, id).allowed.has(:revise)
   })
 }
 
