@@ -15,6 +15,13 @@ pub fn is_revised_only_by_lead(was: Request?, now: Request?, user_id: Str) -> Bo
   not is_leads_move or earlier.lead_id == user_id
 }
 
+// Whether the change writes a proposal, or puts one before the directors.
+pub fn asks_for_something(was: Request?, now: Request?) -> Bool {
+  request = now else return false
+  earlier = was else return true
+  request.proposal != earlier.proposal or request.status is :waiting
+}
+
 pub fn is_unaltered_while_accepted(was: Request?, now: Request?) -> Bool {
   (some(earlier), some(request)) = (was, now) else return true
   earlier.status.start() is none

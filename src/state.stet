@@ -124,8 +124,10 @@ pub State is saved_state.Stored {
       tx.keeps_rule("a returned or withdrawn request isn't accepted", only_live_is_accepted)
     proved require kept_only_live_is_accepted
 
-    only_leads_hand_in =
-      requests.all_changes(before.requests, (_, was, _) => was is not none or not is_director)
+    only_leads_hand_in = requests.all_changes(
+      before.requests,
+      (_, was, now) => not (is_director and rules.asks_for_something(was, now)),
+    )
     kept_only_leads_hand_in =
       tx.keeps_rule("a director doesn't hand in requests", only_leads_hand_in)
     proved require kept_only_leads_hand_in

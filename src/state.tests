@@ -171,8 +171,14 @@ test "a returned or withdrawn request isn't accepted" {
 }
 
 test "a director doesn't hand in requests" {
-  expect verdict("di", director, state => state.requests.put("new", request_by("di")))
-    == "a director doesn't hand in requests"
+  rule = "a director doesn't hand in requests"
+  expect verdict("di", director, state => state.requests.put("new", request_by("di"))) == rule
+
+  // Ann has been made a director since she handed these in.
+  id = each("dish", "pad", "rover")
+  expect verdict("ann", director, state => cut_costs(edit state, id)) == rule
+  expect verdict("ann", director, state => set_status(edit state, id, :waiting)) == rule
+  expect verdict("ann", director, state => set_status(edit state, id, :withdrawn)) == allowed
 }
 
 test "each change to a request raises its revision" {
