@@ -16,7 +16,7 @@ Each has the answer that the app uses today.
 - Everyone who is signed in sees the plan, the ceilings and every request, and can try out other starts without saving them.
 - A project lead hands in requests. Only its own lead can revise a request, withdraw it or hand it in again.
 - Only a finance director sets ceilings, accepts, moves, returns or ends a request, and manages people.
-- A director doesn't hand in requests, and nobody decides on a request of their own.
+- A director doesn't hand in or revise requests, and nobody decides on a request of their own. A lead who is made a director can still withdraw theirs.
 - A request's history, with its notes, is seen only by its lead and the directors.
 - Only directors see people's email addresses.
 

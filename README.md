@@ -26,7 +26,7 @@ The proofs take Stet's store on trust, including that it saves one change at a t
 - A start is only given within the ten years, and none is given, moved or taken away in a year that has passed. New ceilings begin with this year.
 - Nobody alters a request while it stands accepted, and one that's returned or withdrawn isn't accepted.
 - Only its own lead revises or withdraws a request. It stays in their name, and is never deleted.
-- Only a director sets ceilings or decides on a request, and never on their own. A director doesn't hand one in. Only a director sets someone else's name.
+- Only a director sets ceilings or decides on a request, and never on their own. A director doesn't hand one in or revise one, even if it's from their time as a lead. Only a director sets someone else's name.
 - Each change to a request raises its revision, and adds to its history. Only its lead and the directors add to that, and nothing in it is rewritten or removed. What each line says is only tested.
 
 The first two are proved of a new agency, and of each change from data that keeps them. They're also checked at run time, on every save and on the rows that a new release finds (src/invariants.stet). It's proved that each check passes exactly when its rule holds.

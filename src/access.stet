@@ -3,6 +3,7 @@ import calls
 import server/backend { User }
 import server/private_rows { Private }
 import ../share/project { Status, Year }
+import ../share/wording { directors_dont_hand_in }
 import ./roles
 import ./state { Entry, Request, State }
 
@@ -11,9 +12,7 @@ pub fn is_director(user: User) -> Bool { roles.with_rank(user.role) is :director
 pub fn is_own(user: User, request: Request) -> Bool { request.lead_id == user.id }
 
 pub fn check_may_hand_in(user: User) {
-  if is_director(user) {
-    fail calls.forbidden("A finance director decides on requests, and so can't hand one in.")
-  }
+  if is_director(user) { fail calls.forbidden(directors_dont_hand_in) }
 }
 
 pub type Action = see | discuss | revise | withdraw | accept | send_back | end
@@ -29,6 +28,8 @@ pub fn refusal(user: User, request: Request, action: Action, this_year: Year) ->
     :see => none
     :discuss if is_own(user, request) or is_director(user) => none
     :discuss => "A request's history is only for its lead and the finance director."
+    // A lead who has been made a director can still withdraw what they handed in before.
+    :revise if is_own(user, request) and is_director(user) => directors_dont_hand_in
     :revise | :withdraw => lead_refusal(is_own(user, request), request.status, action)
     :accept | :send_back | :end if not is_director(user) =>
       "Only a finance director can decide that."

@@ -4,6 +4,7 @@ import router
 import widgets/toasts
 import ../../share/plan { Plan }
 import ../../share/project { Project, Proposal }
+import ../../share/wording { directors_dont_hand_in }
 import ../../src/account
 import ../../src/budget
 import ../../src/requests
@@ -23,7 +24,7 @@ view NewRequestScreen() at "/new" in Shell {
   <main class="flow">
     <h1>"New request"</h1>
     if @me.is_director {
-      <p class="alert">"A finance director decides on requests, and so can't hand one in."</p>
+      <p class="alert">{directors_dont_hand_in}</p>
     } else {
       <form
         edits={edit @draft}
@@ -55,6 +56,7 @@ view NewRequestScreen() at "/new" in Shell {
 }
 
 view ReviseScreen(id: Text) at "/requests/{id}/revise" in Shell {
+  live me = await Server.account.me()
   live request = await Server.requests.details(id)
   live plan = await Server.budget.current()
   live may_revise = @request.allowed.has(:revise)
@@ -67,7 +69,9 @@ view ReviseScreen(id: Text) at "/requests/{id}/revise" in Shell {
     // The form stays, so that an acceptance doesn't wipe what was being typed.
     if not @may_revise {
       <p class="alert warning" role="alert">
-        if @request.status.start() is none {
+        if @me.is_director {
+          {directors_dont_hand_in}
+        } else if @request.status.start() is none {
           "Only its own lead can change a request."
         } else {
           "This request has been accepted, so it can't be changed."
