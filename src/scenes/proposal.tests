@@ -1,6 +1,6 @@
 import test_tabs { css }
 import server/scenarios { becomes_true, wait }
-import ../agency { accept, details_for, plan_for, proposal }
+import ../agency { accept, details_for, plan_for, proposal, send_back }
 import ../main { play }
 import ./request { offered }
 import ./sample { sample_agency }
@@ -68,5 +68,24 @@ test "a request that's accepted while its lead types is locked, and they're told
       () => tab.is_visible("This request has been accepted, so it can't be changed."),
     )
     expect tab.is_disabled("Hand in again") and tab.value("Year 1") == "4"
+  })
+}
+
+test "a request that's returned while its lead types isn't handed in again until they've seen why" {
+  play(() => {
+    sample = sample_agency()
+    id = sample.id_of("Rocket range")
+    tab = sample.kofi.open_tab("/requests/{id}/revise")
+    tab.type("Year 1", "5")
+    send_back(sample.director, id, reason: "Find a partner first.")
+    wait(each(0s, 5s))
+    tab.click("Hand in again")
+    wait(5s)
+    expect details_for(sample.kofi, id).status is :returned
+    expect tab.is_visible("Finance director returned this: “Find a partner first.”")
+
+    tab.click("Hand in again")
+    expect tab.is_visible("Waiting")
+      and details_for(sample.kofi, id).proposal == proposal("Rocket range", [5, 9, 7], 4)
   })
 }
