@@ -1,0 +1,74 @@
+// A press can reach the server after the request has changed. It must then undo nothing, whichever
+// button it was and whatever the change.
+import test_tabs { BrowserTab }
+import server/scenarios { TestClient, wait }
+import ../account { joined }
+import ../agency {
+  accept, details_for, director_with, hand_in, proposal, revise, send_back, withdraw,
+}
+import ../main { play }
+
+with scenarios, test_tabs
+
+type Press = revise | withdraw | accept | accept_trial | send_back
+type Change = revised | withdrawn | accepted | returned | returned_and_handed_in
+
+// Gets as far as the last button, and returns the tab and that button's label.
+fn begin(press: Press, director: TestClient, lead: TestClient, id: Str) -> (BrowserTab, Text) {
+  tab = match press {
+    :revise => lead.open_tab("/requests/{id}/revise")
+    :withdraw => lead.open_tab("/requests/{id}")
+    :accept | :send_back => director.open_tab("/requests/{id}")
+    :accept_trial => director.open_tab("/?trying={id}.1.2027")
+  }
+
+  match press {
+    :revise => {
+      tab.type("Year 1", "5")
+      (tab, "Hand in again")
+    }
+    :withdraw => {
+      tab.click("Withdraw")
+      (tab, "Withdraw it")
+    }
+    :accept | :accept_trial => {
+      tab.click(if press is :accept { "Accept for 2027" } else { "Accept" })
+      (tab, "Confirm")
+    }
+    :send_back => {
+      tab.click("Return to its lead")
+      tab.type("Why", "Too dear.")
+      (tab, "Return it")
+    }
+  }
+}
+
+fn make(change: Change, director: TestClient, lead: TestClient, id: Str) {
+  match change {
+    :revised => revise(lead, id, proposal("Dish", [6], 1))
+    :withdrawn => withdraw(lead, id)
+    :accepted => accept(director, id, 2030)
+    :returned => send_back(director, id)
+    :returned_and_handed_in => {
+      send_back(director, id)
+      revise(lead, id, details_for(lead, id).proposal)
+    }
+  }
+}
+
+test "a late press is saved exactly when the request hasn't changed meanwhile" {
+  set_time_limit(5m)
+  play(() => {
+    (director, ann) = (director_with(10), joined("ann"))
+    id = hand_in(ann, "Dish", [4], 1)
+    (tab, button) = begin(each(Press.all), director, ann, id)
+    tab.set_network(:late_request(5s))
+    tab.click(button)
+
+    is_changed = each(true, false)
+    if is_changed { make(each(Change.all), director, ann, id) }
+    before = details_for(ann, id)
+    wait(20s)
+    expect (details_for(ann, id) == before) == is_changed
+  })
+}
