@@ -28,7 +28,7 @@ Each has the answer that the app uses today.
 - No accepted project starts before its prerequisite is finished.
 - Nobody alters a request while it stands accepted.
 - Nothing is accepted for a year that has passed, and a project that began in an earlier year can't be moved or returned. It can be ended, which stops its costs after this year and can't be undone.
-- The director decides on the request that they saw. If it has changed since, nothing is saved.
+- The director decides on the request that they saw, and a lead revises or withdraws the one that they saw. If it has changed since, nothing is saved.
 - A request is never deleted, and its history is never rewritten.
 
 ## Other rules that a user would notice

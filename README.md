@@ -31,9 +31,9 @@ The proofs take Stet's store on trust, including that it saves one change at a t
 
 The first two are proved of a new agency, and of each change from data that keeps them. They're also checked at run time, on every save and on the rows that a new release finds (src/invariants.stet). It's proved that each check passes exactly when its rule holds.
 
-**Proved of today's decisions** (src/decisions.stet):
+**Proved of today's decisions** (src/decisions.stet and requests.stet):
 - Accepting one request succeeds exactly when a director may decide on it, it's the revision that they saw, and the start is on offer. It then has that start, and no other request changes.
-- Accepting several different requests, or returning or ending one, succeeds only for the revisions that were seen. Each of the several then has the start that was asked for.
+- Accepting several different requests, or returning, ending, revising or withdrawing one, succeeds only for the revisions that were seen. Each of the several then has the start that was asked for.
 
 **Proved of the search** (share/soundness.stet, together.stet and shifts.stet):
 - The plan that it's given has just the saved requests, with their costs, prerequisites and starts, and the saved ceilings (`plan_at`, in src/budget.stet).

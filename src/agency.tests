@@ -54,7 +54,8 @@ pub fn seen_by(person: TestClient, id: Str) -> Seen<Version> {
 }
 
 pub fn revise(lead: TestClient, id: Str, revised: Proposal) {
-  _ = lead.send(Server.requests.revise(id, Edit.of(details_for(lead, id).proposal, revised)))
+  saved = details_for(lead, id)
+  _ = lead.send(Server.requests.revise(Seen.of(saved.version), Edit.of(saved.proposal, revised)))
 }
 
 pub fn withdraw(lead: TestClient, id: Str) {

@@ -12,6 +12,7 @@ import ../share/wording
 import ./budget
 import ./history
 import ./requests
+import ./requests { is_as_seen }
 import ./roles { Role }
 import ./solvency
 import ./state { Request, State }
@@ -128,11 +129,6 @@ fn check_not_needed(db: State, id: Str) {
 }
 
 spec fn status_of(db: State, id: Text) -> Status? { db.requests.row(id)?.status }
-
-// A saved rule raises a request's revision with each change, so the same one means no change.
-spec fn is_as_seen(db: State, version: Version) -> Bool {
-  db.requests.row(version.id)?.revision == version.revision
-}
 
 spec fn are_saved_as_seen(before: State, after: State, choices: [Choice]) -> Bool {
   every choice in choices {

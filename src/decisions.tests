@@ -52,7 +52,7 @@ test "when a revision races an acceptance, what's accepted is what the director 
     dearer = calls.Edit.of(proposal("Dish", [4], 1), proposal("Dish", [9], 1))
     statuses = race(
       director.new_call(Server.decisions.accept(seen_by(director, dish), 2027)),
-      ann.new_call(Server.requests.revise(dish, dearer)),
+      ann.new_call(Server.requests.revise(seen_by(ann, dish), dearer)),
     )
     expect statuses.count(status => status == 200) == 1
     expect plan_for(ann).committed(2027) == if statuses[0] == 200 { 4 } else { 0 }

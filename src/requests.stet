@@ -53,15 +53,19 @@ export mutation hand_in(user: User, edit db: State, edit tx: Tx, proposal: Propo
   id
 }
 
-// This also hands in again a request that was returned or withdrawn.
+// This also hands in again a request that was returned or withdrawn. Neither changes the proposal,
+// so it takes `seen` to notice one that the lead hasn't been shown.
 export mutation revise(
   user: User,
   edit db: State,
   edit tx: Tx,
-  id: Text,
+  seen: Seen<Version>,
   change: Edit<Proposal>,
 ) -> Proposal {
-  saved = access.request(db, user, tx.now, id, :revise)
+  claim if succeeds { is_as_seen(old db, seen.value) }
+
+  id = seen.value.id
+  saved = as_seen(db, user, tx.now, seen, :revise)
   proposal = change.over(saved.proposal)
   check_title(db, id, proposal.title)
   check_prerequisite(db, id, proposal)
@@ -74,6 +78,8 @@ export mutation revise(
 }
 
 export mutation withdraw(user: User, edit db: State, edit tx: Tx, seen: Seen<Version>) {
+  claim if succeeds { is_as_seen(old db, seen.value) }
+
   saved = as_seen(db, user, tx.now, seen, :withdraw)
   db.requests.put(seen.value.id, saved.with_status(:withdrawn))
   history.record(edit db, edit tx, seen.value.id, :withdrawn)
@@ -85,6 +91,11 @@ pub fn as_seen(db: State, user: User, now: Moment, seen: Seen<Version>, action: 
   saved = access.request(db, user, now, id, action)
   seen.check_unchanged(Version { id, revision: saved.revision })
   saved
+}
+
+// A saved rule raises a request's revision with each change, so the same one means no change.
+pub spec fn is_as_seen(db: State, version: Version) -> Bool {
+  db.requests.row(version.id)?.revision == version.revision
 }
 
 // People pick a prerequisite by its name, so two live requests can't share one.

@@ -73,7 +73,8 @@ test "a screen that's behind can't withdraw a request or overwrite it" {
     revise(ann, id, proposal("Dish", [9], 1))
     expect ann.send(Server.requests.withdraw(as_it_was)) fails e and e.code == "changed_elsewhere"
     late = Edit.of(dish, proposal("Dish", [1], 1))
-    expect ann.send(Server.requests.revise(id, late)) fails e and e.code == "changed_elsewhere"
+    seen = each(as_it_was, seen_by(ann, id))
+    expect ann.send(Server.requests.revise(seen, late)) fails e and e.code == "changed_elsewhere"
   })
 }
 

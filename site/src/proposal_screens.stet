@@ -1,4 +1,5 @@
 // Where a lead writes a request, or revises one, and sees its place in the plan as they type.
+import calls
 import editing { Draft }
 import router
 import widgets/toasts
@@ -8,6 +9,7 @@ import ../../share/wording { directors_dont_hand_in }
 import ../../src/account
 import ../../src/budget
 import ../../src/requests
+import ./history_list { ReturnNotice }
 import ./layout { Shell }
 import ./outlook { Outlook }
 import ./proposal_fields { ProposalFields }
@@ -60,11 +62,13 @@ view ReviseScreen(id: Text) at "/requests/{id}/revise" in Shell {
   live request = await Server.requests.details(id)
   live plan = await Server.budget.current()
   live may_revise = @request.allowed.has(:revise)
+  live decision = calls.deciding_on(@request.version)
   var draft = Draft.of(@request.proposal)
 
   <title>"Revise {@request.proposal.title}"</title>
   <main class="flow">
     <h1>"Revise {@request.proposal.title}"</h1>
+    if @may_revise and @request.status is :returned { <ReturnNotice id={id}/> }
 
     // The form stays, so that an acceptance doesn't wipe what was being typed.
     if not @may_revise {
@@ -82,7 +86,7 @@ view ReviseScreen(id: Text) at "/requests/{id}/revise" in Shell {
       edits={edit @draft}
       key={id}
       on.submit={
-        await Server.requests.revise(id, form)
+        await Server.requests.revise(@decision.seen, form)
         show_handed_in(id)
       }
     >
