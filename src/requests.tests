@@ -106,3 +106,13 @@ test "two requests can't have the same name, unless one has been withdrawn" {
     expect revise(ann, first, dish) fails e and e.message == "Another request has that name."
   })
 }
+
+test "a name that only differs in its spaces is taken, and one that can't be seen is refused" {
+  play(() => {
+    (ann, bo) = (joined("ann"), joined("bo"))
+    _ = hand_in(ann, "Ground station", [4], 1)
+    expect hand_in(bo, each("Ground  station", "Ground\u{a0}station"), [1], 1) fails e
+      and e.message == "Another request has that name."
+    expect hand_in(bo, "\u{ad}", [1], 1) fails e and e.message == "Name the project."
+  })
+}
