@@ -116,3 +116,56 @@ test "a name that only differs in its spaces is taken, and one that can't be see
     expect hand_in(bo, "\u{ad}", [1], 1) fails e and e.message == "Name the project."
   })
 }
+
+type Letter = a | b
+type Gap = space | two_spaces | tab | new_line | no_break | thin
+type Unseen = nothing | zero_width | soft_hyphen | direction_mark | filler
+
+// One letter of a name as it's typed. A gap before it begins a new word.
+data Stroke { letter: Letter, is_capital: Bool, gap: Gap?, unseen: Unseen }
+type Strokes = List<Stroke> where 1 <= it.size <= 3
+
+table Gap.typed(self) -> Str {
+  :space      => " "
+  :two_spaces => " \u{200b} "
+  :tab        => "\t"
+  :new_line   => "\n"
+  :no_break   => "\u{a0}"
+  :thin       => "\u{2009}"
+}
+
+table Unseen.typed(self) -> Str {
+  :nothing        => ""
+  :zero_width     => "\u{200b}"
+  :soft_hyphen    => "\u{ad}"
+  :direction_mark => "\u{200e}"
+  :filler         => "\u{3164}"
+}
+
+fn as_typed(strokes: [Stroke]) -> Text {
+  strokes
+    .map(it => {
+      letter = if it.is_capital { it.letter.name.upper_ascii() } else { Text(it.letter.name) }
+      "{it.gap?.typed() else ""}{it.unseen.typed()}{letter}"
+    })
+    .join("")
+}
+
+fn as_read(strokes: [Stroke]) -> Text {
+  Text(strokes.map(it => "{if it.gap is none { "" } else { " " }}{it.letter.name}").join("").trim())
+}
+
+test "a name is taken exactly when it reads the same as another" (first: Strokes, second: Strokes) {
+  var db = State {}
+  db.requests.insert("first", Request {
+    lead_id: "ann",
+    proposal: proposal(as_typed(first), [1], 1),
+  })
+
+  expect check_title(db, "second", as_read(first)) fails _
+  if as_read(second) == as_read(first) {
+    expect check_title(db, "second", as_typed(second)) fails _
+  } else {
+    check_title(db, "second", as_typed(second))
+  }
+}
