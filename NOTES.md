@@ -33,7 +33,7 @@ Each has the answer that the app uses today.
 
 ## Other rules that a user would notice
 - Building takes from 1 to 10 years. Each amount is from 0 to 1,000,000 million.
-- Two requests can't have the same name, unless one of them is withdrawn.
+- Two requests can't have the same name, unless one of them is withdrawn. Case, extra spaces and invisible characters don't make a name different, and a name can't be wholly invisible.
 - A request has at most one prerequisite. That can't be a withdrawn request, or one that waits for it in turn.
 - No start is offered while the prerequisite is only waiting, but the director can accept both in one step.
 - A project that an accepted one needs can't be returned, delayed past that one's start, or ended unfinished. One that's ended after it was built still counts as finished.

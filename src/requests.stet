@@ -100,13 +100,29 @@ pub spec fn is_as_seen(db: State, version: Version) -> Bool {
 
 // People pick a prerequisite by its name, so two live requests can't share one.
 fn check_title(db: State, id: Str, title: Str) {
-  name = unicode.name_key(title)
+  name = visible_name(title)
+  if name.is_empty() { fail calls.invalid("Name the project.", field: "title") }
   for (other_id, other) in db.requests.all().to_list() {
     is_rival = other_id != id and other.status is not :withdrawn
-    if is_rival and unicode.name_key(other.proposal.title) == name {
+    if is_rival and visible_name(other.proposal.title) == name {
       fail calls.invalid("Another request has that name.", field: "title")
     }
   }
+}
+
+// A key for what a reader sees of a name, since a browser draws any run of spaces as one.
+fn visible_name(title: Str) -> Text {
+  var visible = ""
+  for char in title.chars {
+    if unicode.is_default_ignorable(char) { continue }
+    if not char.is_space() {
+      visible.push_char(char)
+    } else if not visible.ends_with(" ") {
+      visible.push(' ')
+    }
+  }
+
+  unicode.name_key(visible)
 }
 
 fn check_prerequisite(db: State, id: Str, proposal: Proposal) {
