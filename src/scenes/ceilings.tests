@@ -1,7 +1,7 @@
 import test_tabs { css }
 import server/scenarios
 import ../account { joined, signed_in }
-import ../agency { plan_for }
+import ../agency { director_with, plan_for }
 import ../main { play }
 import ./chart { figures }
 import ./sample { sample_agency }
@@ -40,5 +40,24 @@ test "new ceilings show whom they'd let in, and can't undercut what's committed"
     expect tab.texts(css(".fields .field-error"))
       == ["$18m is already committed in 2030, so this can't be less."]
     expect plan_for(director).ceilings.in_year(2030) == 24
+  })
+}
+
+test "ceilings that are half typed last through a reload, or a look at the plan" {
+  play(() => {
+    director = director_with(10)
+    tab = director.open_tab("/ceilings")
+    tab.type("2027", "12")
+    tab.click("Use 2027's for every year")
+    tab.type("2036", "20")
+    if each(true, false) {
+      tab.reload()
+    } else {
+      tab.click("Plan")
+      tab.click("Ceilings")
+    }
+
+    tab.click("Save ceilings")
+    expect plan_for(director).ceilings.amounts == [12, 12, 12, 12, 12, 12, 12, 12, 12, 20]
   })
 }

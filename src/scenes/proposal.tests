@@ -1,5 +1,6 @@
 import test_tabs { css }
 import server/scenarios { becomes_true, wait }
+import ../../share/project { Proposal }
 import ../agency { accept, details_for, plan_for, proposal, send_back }
 import ../main { play }
 import ./request { offered }
@@ -87,5 +88,35 @@ test "a request that's returned while its lead types isn't handed in again until
     tab.click("Hand in again")
     expect tab.is_visible("Waiting")
       and details_for(sample.kofi, id).proposal == proposal("Rocket range", [5, 9, 7], 4)
+  })
+}
+
+test "a request that's half written lasts through a reload, or a look at the plan" {
+  play(() => {
+    sample = sample_agency()
+    address = each("/new", "/requests/{sample.id_of("Schools CubeSat")}/revise")
+    tab = sample.kofi.open_tab(address)
+    tab.type("Project", "Telescope")
+    tab.type("What it's for", "To track debris.")
+    tab.type("Has to follow", "Test lab")
+    for _ in 0..(if address == "/new" { 2 } else { 1 }) { tab.click("Add a year") }
+    for year in 1..=3 { tab.type("Year {year}", "{year}.5") }
+    tab.type("Cost to run each year, in millions", "1")
+    if each(true, false) {
+      tab.reload()
+    } else {
+      tab.click("Plan")
+      tab.back()
+    }
+
+    expect tab.value("Project") == "Telescope" and tab.is_visible("$7.5m in all")
+    tab.click(if address == "/new" { "Hand in" } else { "Hand in again" })
+    expect details_for(sample.kofi, sample.id_of("Telescope")).proposal == Proposal {
+      ..proposal("Telescope", [1.5, 2.5, 3.5], 1, needs: sample.id_of("Test lab")),
+      purpose: "To track debris.",
+    }
+
+    tab.visit("/new")
+    expect tab.value("Project") == ""
   })
 }
