@@ -40,5 +40,6 @@ Each has the answer that the app uses today.
 - A ceiling can't be set below what's committed. All ceilings are 0 until the director first sets them.
 - Returning or ending a request takes a reason. A returned or withdrawn request can't be accepted until its lead hands it in again.
 - If the server's clock is set back, the ten years go back with it, but not to before the year in which the ceilings were last set. A start that's then after the tenth year still stands, and its costs count.
+- A half-written request or set of ceilings is kept on that device, for that account, until it's saved or cancelled, even through a sign-out.
 - A trial is dropped when its request changes, and the spreadsheet never includes trials.
 - A lead who is disabled keeps their requests. The director can still decide on them, but nobody can revise them.

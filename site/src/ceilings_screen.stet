@@ -1,4 +1,5 @@
 // Where the director sets the ceilings, and sees what new ones would do before saving them.
+import drafts
 import editing { Draft }
 import widgets/toasts
 import ../../share/ceilings { Ceilings }
@@ -71,6 +72,7 @@ view CeilingsForm(plan: Plan) {
         }
       </div>
     </div>
+    <drafts.Autosave name="ceilings"/>
     <footer>
       <button type="button" class="ghost" on.click={repeat_first()}>
         "Use {plan.this_year()}'s for every year"

@@ -1,5 +1,6 @@
 // Where a lead writes a request, or revises one, and sees its place in the plan as they type.
 import calls
+import drafts
 import editing { Draft }
 import router
 import widgets/toasts
@@ -39,6 +40,7 @@ view NewRequestScreen() at "/new" in Shell {
       >
         <ProposalFields draft={edit @draft} plan={@plan} id={unsaved_id}/>
         <Preview draft={@draft} plan={@plan} id={unsaved_id}/>
+        <drafts.Autosave name="new request"/>
         <footer>
           <button class="primary">"Hand in"</button>
           <button
@@ -92,6 +94,7 @@ view ReviseScreen(id: Text) at "/requests/{id}/revise" in Shell {
     >
       <ProposalFields draft={edit @draft} plan={@plan} id={id}/>
       if @may_revise { <Preview draft={@draft} plan={@plan} id={id}/> }
+      <drafts.Autosave name="revision"/>
       <footer>
         <button class="primary" disabled={not @may_revise}>"Hand in again"</button>
         <button

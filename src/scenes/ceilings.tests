@@ -1,5 +1,5 @@
 import test_tabs { css }
-import server/scenarios
+import server/scenarios { wait }
 import ../account { joined, signed_in }
 import ../agency { director_with, plan_for }
 import ../main { play }
@@ -59,5 +59,19 @@ test "ceilings that are half typed last through a reload, or a look at the plan"
 
     tab.click("Save ceilings")
     expect plan_for(director).ceilings.amounts == [12, 12, 12, 12, 12, 12, 12, 12, 12, 20]
+  })
+}
+
+test "ceilings that were typed last year aren't put back under other years" {
+  play(() => {
+    _ = director_with(10)
+    wait(24h * 305 + 14h)  // An hour before the new year.
+    director = signed_in("admin")
+    tab = director.open_tab("/ceilings")
+    tab.type("2030", "99")
+    tab.click("Plan")
+    wait(2h)
+    tab.visit("/ceilings")
+    for year in 2028..=2037 { expect tab.value("{year}") == "10.00" }
   })
 }

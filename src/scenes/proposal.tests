@@ -1,6 +1,7 @@
 import test_tabs { css }
 import server/scenarios { becomes_true, wait }
 import ../../share/project { Proposal }
+import ../account { joined }
 import ../agency { accept, details_for, plan_for, proposal, send_back }
 import ../main { play }
 import ./request { offered }
@@ -117,6 +118,16 @@ test "a request that's half written lasts through a reload, or a look at the pla
     }
 
     tab.visit("/new")
+    expect tab.value("Project") == ""
+  })
+}
+
+test "a request that's cancelled doesn't come back" {
+  play(() => {
+    tab = joined("ann").open_tab("/new")
+    tab.type("Project", "Telescope")
+    tab.click("Cancel")
+    tab.click("New request")
     expect tab.value("Project") == ""
   })
 }
