@@ -75,3 +75,14 @@ test "ceilings that were typed last year aren't put back under other years" {
     for year in 2028..=2037 { expect tab.value("{year}") == "10.00" }
   })
 }
+
+test "only a first ceiling that reads as an amount is copied to the other years" {
+  play(() => {
+    tab = sample_agency().director.open_tab("/ceilings")
+    tab.type("2027", each("40,5", "", "-1", "1.005", "5000000"))
+    expect tab.is_disabled("Use 2027's for every year")
+    tab.type("2027", "40.5")
+    tab.click("Use 2027's for every year")
+    expect figures(tab, "room") == "27.5 26.5 26 22.5 28.5 33.5 33.5 33.5 33.5 33.5"
+  })
+}
