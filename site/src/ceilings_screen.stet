@@ -42,8 +42,11 @@ view CeilingsForm(plan: Plan) {
   )
   live preview = Plan { ..plan, ceilings: Ceilings { ..plan.ceilings, amounts: @amounts } }
 
+  live first = @draft.amounts[0].value()
+
   fn repeat_first() {
-    for index in 1..@amounts.size { @draft.amounts[index].set(@amounts[0]) }
+    amount = @first else return
+    for index in 1..@amounts.size { @draft.amounts[index].set(amount) }
   }
 
   <form
@@ -74,7 +77,7 @@ view CeilingsForm(plan: Plan) {
     </div>
     <drafts.Autosave name="ceilings"/>
     <footer>
-      <button type="button" class="ghost" on.click={repeat_first()}>
+      <button type="button" class="ghost" disabled={@first is none} on.click={repeat_first()}>
         "Use {plan.this_year()}'s for every year"
       </button>
       <button class="primary">"Save ceilings"</button>
