@@ -1,6 +1,7 @@
 import test_tabs { BrowserTab, css }
 import server/scenarios
-import ../account { signed_in }
+import ../account { joined, signed_in }
+import ../agency { accept, director_with, hand_in }
 import ../main { play }
 import ./sample { sample_agency }
 
@@ -74,5 +75,32 @@ test "a tried start is hatched, in its lane's color, and stays on the chart abov
       tab.bounding_box(css("[data-year='2032'] .tried")),
     )
     expect (top.y - column.y).abs() < 1.0
+  })
+}
+
+test "on a phone, no figure runs into the next, and no name widens the page" {
+  set_time_limit(2m)
+  play(() => {
+    (director, ann) = (director_with(2_400.55), joined("ann"))
+    (first, second) = (
+      hand_in(ann, "W".repeat(80), [112.25, 1_300.75], 10.25),
+      hand_in(ann, "M".repeat(80), [2_300], 1),
+    )
+    accept(director, first, 2027)
+    third = hand_in(ann, "N".repeat(80), [1], 1, needs: second)
+    tab = director.open_tab(
+      each(
+        "/",
+        "/?trying={second}.1.2028",
+        "/?trying={second}.1.2029",
+        "/requests/{second}",
+        "/requests/{third}",
+        "/ceilings",
+      )
+    )
+
+    tab.resize(390, 800)
+    expect not tab.overflows_horizontally(css("html"))
+    expect not tab.overflows_horizontally(css(".figures > span, .ceiling, .cell .block"))
   })
 }
