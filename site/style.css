@@ -52,5 +52,5 @@ fieldset[name=code] { display: contents }
 
 /* What people have written keeps its line breaks, and can't widen the page. */
 .prose { white-space: pre-wrap; overflow-wrap: anywhere }
-h1, .stats dd { overflow-wrap: anywhere }
+h1, h2, p, small, li, .stats dd { overflow-wrap: anywhere }
 .stats dd.words { font-size: 1.15rem; line-height: 2.1rem; letter-spacing: 0 }

@@ -87,7 +87,7 @@ button.cell:hover {
 @container (width < 44rem) {
   .no-start { grid-row: 2 }
   .label { margin-bottom: .3rem }
-  .cell { font-size: .68rem }
+  .cell { font-size: .68rem; line-height: 1.1; text-align: center }
   .earliest {
     padding-inline: 0;
     width: 100%;

@@ -1,9 +1,9 @@
 // The chart, and under it a lane for each project in which any year can be tried as its start.
-import ../../share/money { dollars, figure }
+import ../../share/money { dollars }
 import ../../share/plan { Plan }
 import ../../share/project { Project, Year }
 import ../../share/wording
-import ./chart { Chart }
+import ./chart { Chart, Figure }
 import ./columns { color_number }
 
 // `tried` is `saved` with the trials in it, and `tried_ids` says which projects those are.
@@ -86,7 +86,7 @@ view ProjectLane(plan: Plan, id: Text, project: Project, is_tried: Bool, on.pick
 view Cost(project: Project, year: Year, is_tried: Bool) {
   if project.is_funded_in(year) {
     <span class="block" class.running={project.is_running_in(year)} class.tried={is_tried}>
-      {figure(project.cost_in(year))}
+      <span><Figure sum={project.cost_in(year)}/></span>
     </span>
   }
 }

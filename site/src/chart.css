@@ -73,6 +73,7 @@ figcaption span { display: flex; align-items: center; gap: .45rem }
 @container (width < 44rem) {
   figcaption { display: flex; flex-wrap: wrap; gap: .2rem .9rem; margin: -1.4rem 0 1.4rem }
   .figures { font-size: .7rem; line-height: 1.5 }
+  .ceiling span { font-size: .7rem; line-height: 1 }
   .column > .block { margin-inline: 6% }
   .column > .block span { display: none }
 }

@@ -1,6 +1,6 @@
 // The ten-year chart. It's a grid of boxes and not a picture, so that rows of the same ten years
 // line up under it.
-import ../../share/money { dollars, figure }
+import ../../share/money { Millions, dollars, figure }
 import ../../share/plan { Plan }
 import ./columns { Block, Column, color_number, columns_of, peak, percent }
 
@@ -30,7 +30,7 @@ pub view Chart(plan: Plan, tried: [Text] = [], focus: Text? = none) {
             <BlockBox block={block} height={percent(block.amount, @top)} color={color}/>
           }
           <div class="ceiling" style.bottom="{percent(column.ceiling, @top)}%">
-            <span>{figure(column.ceiling)}</span>
+            <span><Figure sum={column.ceiling}/></span>
           </div>
         </div>
       }
@@ -38,6 +38,12 @@ pub view Chart(plan: Plan, tried: [Text] = [], focus: Text? = none) {
     <Figures columns={@columns} has_tried={not tried.is_empty()}/>
     <LaterYears plan={plan}/>
   </figure>
+}
+
+// In a column that's too narrow for it, as on a phone, this wraps after a comma or before its point.
+pub view Figure(sum: Millions) {
+  spaced = figure(sum).replace(",", ", ").replace(".", " .")
+  for index, piece in spaced.split(' ').list() key index { {piece}<wbr/> }
 }
 
 fn describe(column: Column) -> Text {
@@ -86,12 +92,12 @@ view Figures(columns: [Column], has_tried: Bool) {
     <div>
       if has_tried { "Would commit" } else { "Committed" }
     </div>
-    for column in columns { <span>{figure(column.committed)}</span> }
+    for column in columns { <span><Figure sum={column.committed}/></span> }
   </div>
   <div class="lane figures room">
     <div>"Room left"</div>
     for column in columns {
-      <span class.short={column.room() < 0}>{figure(column.room())}</span>
+      <span class.short={column.room() < 0}><Figure sum={column.room()}/></span>
     }
   </div>
 }

@@ -32,7 +32,14 @@
 }
 .verdict > .stack { flex: 1 1 20rem; --gap: .5rem }
 .shifts { display: flex; flex-wrap: wrap; gap: .35rem; margin: 0; padding: 0; list-style: none }
-.shifts li { height: auto; margin: 0; padding-block: .15rem; white-space: normal; font-size: .8rem }
+.shifts li {
+  max-width: 100%;
+  height: auto;
+  margin: 0;
+  padding-block: .15rem;
+  white-space: normal;
+  font-size: .8rem;
+}
 
 @container (width < 44rem) {
   .starts button { flex-direction: column; font-size: .68rem }
