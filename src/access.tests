@@ -1,9 +1,10 @@
 import server/access_test { Customer }
-import server/scenarios { anonymous }
+import server/scenarios { anonymous, wait }
 import server/two_worlds
 import ./account { joined, signed_in }
 import ./agency {
-  accept, accept_together, hand_in, proposal, revise, seen_by, send_back, set_ceilings,
+  accept, accept_together, director_with, end, hand_in, plan_for, proposal, revise, seen_by,
+  send_back, set_ceilings,
 }
 import ./main { play }
 import ./people { invited }
@@ -14,7 +15,7 @@ import ./history
 // finds each export by itself, so only what's meant to be shared is listed.
 test "each route keeps users apart" with scenarios {
   set_time_limit(5m)
-  access_test.run(play, set_up_users, [
+  access_test.run(play_a_year_on, set_up_users, [
     :shared("/_calls/account/join"),
     :shared("/_calls/reset/*"),
     :shared("/_calls/budget/current"),
@@ -23,9 +24,6 @@ test "each route keeps users apart" with scenarios {
 
     // A project may wait for another lead's.
     :shared_input("/_calls/requests/hand_in /_calls/requests/revise", "prerequisite"),
-
-    // This only works once a year has passed, so decisions.tests tries it as a lead.
-    :untested("POST /_calls/decisions/end"),
   ])
 }
 
@@ -71,10 +69,23 @@ test "another lead can't tell what was said about a request" with scenarios {
   })
 }
 
+// Only a project that began in an earlier year can be ended, so each user is given one.
+fn play_a_year_on(scene: fn()) {
+  play(() => {
+    director = director_with(1_000)
+    for name in access_test.names {
+      accept(director, hand_in(joined(name), "Office of {name}", [1], 1), 2027)
+    }
+
+    wait(24h * 310)
+    scene()
+  })
+}
+
 // This is called for each of two users, on one server. It makes the calls that the test can't
 // work out by itself.
 fn set_up_users(name: Str) -> Customer {
-  (user, signed_out, admin) = (joined(name), joined("old-{name}"), signed_in("admin"))
+  (user, signed_out, admin) = (signed_in(name), joined("old-{name}"), signed_in("admin"))
   expect signed_out.post("/_calls/sign_out", "").status() == 204
   (leaver, leaver_id) = invited("left-{name}", :director)
 
@@ -84,6 +95,9 @@ fn set_up_users(name: Str) -> Customer {
   accept(admin, dish, 2028)
   accept_together(admin, [(dish, 2029)])
   send_back(admin, hand_in(user, "Rover of {name}", [9], 1), reason: "Not yet, {name}.")
+  for id, project in plan_for(admin).projects {
+    if project.title == "Office of {name}" { end(admin, id) }
+  }
 
   Customer {
     people: [user],
