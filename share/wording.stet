@@ -4,7 +4,8 @@ import ./plan { Obstacle, Plan }
 import ./project { Choice }
 import ./together
 
-pub const directors_dont_hand_in = "A finance director decides on requests, and so can't hand one in."
+pub const directors_dont_hand_in =
+  "A finance director decides on requests, and so can't hand one in."
 
 // Says why the first of these starts that isn't on offer isn't, or returns none if they all are.
 pub fn first_problem(plan: Plan, choices: [Choice]) -> Text? {

@@ -11,8 +11,9 @@ pub data Line { key id: Text, at: Moment, author: Text, event: Event }
 // Gives the oldest first.
 export query lines(user: User, db: State, now: Now, id: Text) -> List<Line> {
   _ = access.request(db, user, now, id, :discuss)
-  db.history.all().under(id).to_list().filter_map((((_, entry_id), stored)) => {
-    entry = try access.entry(user, stored)
+  db.history.all().under(id).to_list().map((((_, entry_id), stored)) => {
+    entry =
+      access.entry(user, stored) else panic("whoever may discuss a request can read its history")
     Line {
       id: entry_id,
       at: entry.at,

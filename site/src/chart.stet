@@ -40,9 +40,11 @@ pub view Chart(plan: Plan, tried: [Text] = [], focus: Text? = none) {
   </figure>
 }
 
-// In a column that's too narrow for it, as on a phone, this wraps after a comma or before its point.
+// In a column that's too narrow for it, as on a phone, this wraps after a comma or before its
+// point.
 pub view Figure(sum: Millions) {
   spaced = figure(sum).replace(",", ", ").replace(".", " .")
+
   for index, piece in spaced.split(' ').list() key index { {piece}<wbr/> }
 }
 
