@@ -33,7 +33,9 @@ The first two are proved of a new agency, and of each change from data that keep
 
 **Proved of today's decisions** (src/decisions.stet and requests.stet):
 - Accepting one request succeeds exactly when a director may decide on it, it's the revision that they saw, and the start is on offer. It then has that start, and no other request changes.
-- Accepting several different requests, or returning, ending, revising or withdrawing one, succeeds only for the revisions that were seen. Each of the several then has the start that was asked for.
+- Accepting several different requests, or returning, ending, revising or withdrawing one, succeeds only for the revisions that were seen. Each of the several then has the start that was asked for, and no other request changes.
+- Returning a request succeeds exactly when a director may decide on it and no accepted or ended project needs it. It's then returned, and no other request changes.
+- Only a project that began in an earlier year is ended. It keeps its start, and this year is its last.
 
 **Proved of the search** (share/soundness.stet, together.stet and shifts.stet):
 - The plan that it's given has just the saved requests, with their costs, prerequisites and starts, and the saved ceilings (`plan_at`, in src/budget.stet).

@@ -22,7 +22,7 @@ export mutation accept(user: User, edit db: State, edit tx: Tx, seen: Seen<Versi
   // It's refused only if the director may not decide it, or the start isn't on offer.
   claim if budget.plan_at(old db, old tx.now) returns plan {
     succeeds
-      == (may_schedule(user, old db, seen.value, plan.this_year())
+      == (may_decide(user, old db, seen.value, plan.this_year())
         and may_start(plan, seen.value.id, start))
   }
 
@@ -39,6 +39,11 @@ export mutation accept(user: User, edit db: State, edit tx: Tx, seen: Seen<Versi
 export mutation accept_together(user: User, edit db: State, edit tx: Tx, choices: List<Choice>) {
   claim if succeeds and solvency.is_sound(old db) { solvency.is_sound(db) }
   claim if succeeds and names_each_once(choices) { are_saved_as_seen(old db, db, choices) }
+
+  // It changes no request that wasn't named, and no ceiling.
+  claim if succeeds {
+    solvency.has_starts(old db, db, choices, (old db).this_year(old tx.now))
+  }
 
   for done, choice in choices {
     invariant if names_each_once(choices) { are_saved_as_seen(old db, db, choices[..done]) }
@@ -85,8 +90,11 @@ export mutation send_back(
   seen: Seen<Version>,
   reason: Remark,
 ) {
+  claim succeeds
+    == (may_decide(user, old db, seen.value, (old db).this_year(old tx.now))
+      and is_unneeded(old db, seen.value.id))
   claim if succeeds {
-    is_as_seen(old db, seen.value) and is_same_but_for(old db, db, seen.value.id)
+    status_of(db, seen.value.id) is some(:returned) and is_same_but_for(old db, db, seen.value.id)
   }
 
   id = seen.value.id
@@ -102,6 +110,13 @@ export mutation end(user: User, edit db: State, edit tx: Tx, seen: Seen<Version>
     is_as_seen(old db, seen.value) and is_same_but_for(old db, db, seen.value.id)
   }
 
+  // It can't be undone, so it's only for a project that's under way, and this year is paid for.
+  claim if succeeds {
+    status_of(old db, seen.value.id) is some(:accepted(began))
+      and began < (old db).this_year(old tx.now)
+      and status_of(db, seen.value.id) == :ended(began, (old db).this_year(old tx.now))
+  }
+
   id = seen.value.id
   saved = requests.as_seen(db, user, tx.now, seen, :end)
   start = saved.status.start() else panic("only a project that's under way can be ended")
@@ -113,11 +128,7 @@ export mutation end(user: User, edit db: State, edit tx: Tx, seen: Seen<Version>
 }
 
 fn check_not_needed(db: State, id: Str) {
-  claim succeeds == every other_id: Text {
-    if db.requests.row(other_id) is some(other) and other.proposal.prerequisite == id {
-      other.status.start() is none
-    }
-  }
+  claim succeeds == is_unneeded(db, id)
 
   for other in db.requests.all().values() {
     if other.proposal.prerequisite == id and other.status.start() is not none {
@@ -129,6 +140,14 @@ fn check_not_needed(db: State, id: Str) {
 }
 
 spec fn status_of(db: State, id: Text) -> Status? { db.requests.row(id)?.status }
+
+spec fn is_unneeded(db: State, id: Str) -> Bool {
+  every other_id: Text {
+    if db.requests.row(other_id) is some(other) and other.proposal.prerequisite == id {
+      other.status.start() is none
+    }
+  }
+}
 
 spec fn are_saved_as_seen(before: State, after: State, choices: [Choice]) -> Bool {
   every choice in choices {
@@ -143,9 +162,9 @@ spec fn is_same_but_for(before: State, after: State, id: Text) -> Bool {
   }
 }
 
-// A director may give a start to someone else's request, as they saw it, if it's waiting or hasn't
-// begun in an earlier year.
-spec fn may_schedule(user: User, db: State, version: Version, this_year: Year) -> Bool {
+// A director may give a start to someone else's request or return it, as they saw it, if it's
+// waiting or hasn't begun in an earlier year.
+spec fn may_decide(user: User, db: State, version: Version, this_year: Year) -> Bool {
   user.role >= Role.director.rank()
     and is_as_seen(db, version)
     and db.requests.row(version.id) is some(request)
