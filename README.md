@@ -48,8 +48,9 @@ The first two are proved of a new agency, and of each change from data that keep
 
 **Only tested:**
 - Which year it is, including at midnight and when the clock is set back.
-- That the other mutations accept what they should, including `accept_together`, and that each refusal has a clear message. src/ledger.tests compares the server with a plain ledger over random years of decisions, revisions and new ceilings. src/decisions.tests has races and crashes.
-- That names are unique, and that no request names a withdrawn prerequisite or one that waits for it in turn.
+- That the other mutations accept what they should, including `accept_together`, and that each refusal has a clear message. src/ledger.tests compares the server with a plain ledger over random years of decisions, revisions and new ceilings. src/decisions.tests has races and crashes, and src/scenes/late.tests has presses that arrive after the request has changed.
+- That no two live requests' names read the same, though letters that look alike in two alphabets aren't caught.
+- That a request isn't handed in with a prerequisite that's withdrawn, or that waits for it in turn. One can be withdrawn afterward.
 - That a visitor sees nothing, that only directors see email addresses, and that no other route gives away a history (src/access.tests).
 - Everything that the page shows, and the spreadsheet. The page runs the proved search, but as JavaScript that no proof reads. So src/scenes/ reads it back against figures that were worked out by hand, and reads the board and a request's screen against the ledger on generated plans.
 
@@ -61,7 +62,7 @@ The first two are proved of a new agency, and of each change from data that keep
 | src/ | The server. state.stet has what's saved, and access.stet says who may do what |
 | site/src/ | The page. plan_screen.stet is its first screen |
 
-The lists of requests and people use extra/data_table. The lanes under the chart don't, since their columns have to line up with the chart's, and stay as ten columns on a phone. The prerequisite is a plain select and not a combobox, since an agency has dozens of projects and not thousands. For the same reason the page is sent the whole plan, and searches it there.
+The lists of requests and people use extra/data_table. The lanes under the chart don't, since their columns have to line up with the chart's, and stay as ten columns on a phone. The prerequisite is a plain select and not a combobox, since an agency has dozens of projects and not thousands. For the same reason the page is sent the whole plan, and searches it there. Trying a start took about 0.1 s with 60 requests, 0.3 s with 200 and 2.5 s with 800.
 
 ## Putting it online
 Stet's pages are experimental.
