@@ -6,7 +6,7 @@ A ten-year budget for a young space agency, in which every request carries its f
 - **The finance director** sets the ceilings, and accepts each request for a year or returns it with a reason. Before deciding, they see which waiting requests would slip or no longer fit.
 - **Everyone** sees the commitments stacked on a chart, and can try out starts and delays on it. A trial is in the address, so it can be sent to the director, who can accept it in one step.
 
-NOTES.md has the rules, and the questions that the brief left open.
+NOTES.md has the rules.
 
 ## Starting it
 
@@ -73,3 +73,7 @@ For a hosting service, run `stet release --verify --target x86_64-linux-gnu` and
 - DATA is the folder that it saves in, which has to be on a disk that lasts. After the first start, set DATA_THERE=1, so that it won't start empty if that disk is missing. Back it up with `out/backup --from FOLDER --to NEW_FOLDER`, and never with cp.
 - ADMIN_EMAIL and ADMIN_PASSWORD add a finance director. Use an address that's yours, since its mail can reset the password. If no director can sign in, a new address adds another.
 - SMTP is the mail relay's HOST:PORT, and SMTP_LOGIN is user:password@HOST if it needs a login. MAIL_FROM is the sender's address, and SITE_URL is where a mail's links lead.
+
+**Keep the server's clock right,** since it says which year it is.
+- If it's set back over a new year, a director can return or move a project that began in the old year, whose money has been spent.
+- If it's ahead by a year or more, or just past a new year that hasn't come, the plan shows the wrong ten years. Saving the ceilings then moves the plan on for good. Putting the clock right doesn't bring those years back, and only a backup does.
