@@ -1,9 +1,12 @@
 // A director gives a request to another lead, from its screen.
 import test_tabs { BrowserTab, css }
-import server/scenarios
-import ../agency { details_for, director_with, hand_in, plan_for, send_back }
+import server/scenarios { wait }
+import ../account { signed_in }
+import ../agency { accept, details_for, director_with, end, hand_in, plan_for, send_back, withdraw }
+import ../history
 import ../main { play }
 import ../people { invited }
+import ../requests { Details }
 
 with scenarios, test_tabs
 
@@ -44,5 +47,34 @@ test "a returned request goes on under another lead when its own has left" {
     office.click("Confirm")
     expect details_for(kofi, id).status == :accepted(2027)
     expect [2027, 2028, 2029].map(year => plan_for(kofi).committed(year)) == [5, 4, 1.5]
+  })
+}
+
+type Stage = waiting | returned | withdrawn | accepted | under_way | ended
+type Departure = stays | disabled | made_director
+
+test "whatever becomes of a request and its lead, another can take it up where they left off" {
+  set_time_limit(5m)
+  play(() => {
+    (first, (amina, amina_id), _) = (director_with(10), invited("Amina"), invited("Kofi"))
+    (id, stage) = (hand_in(amina, "Ground station", [6, 5], 1.5), each(Stage.all))
+    if stage is :returned { send_back(first, id) }
+    if stage is :withdrawn { withdraw(amina, id) }
+    if stage is :accepted | :under_way | :ended { accept(first, id, 2027) }
+    if stage is :under_way | :ended { wait(24h * 310) }
+    (director, lead, kofi) = (signed_in("admin"), signed_in("Amina"), signed_in("Kofi"))
+    if stage is :ended { end(director, id) }
+
+    (left, lines) = (details_for(lead, id), lead.send(Server.history.lines(id)))
+    match each(Departure.all) {
+      :stays => {}
+      :disabled => director.send(Server.people.set_disabled(amina_id, true))
+      :made_director => director.send(Server.people.set_role(amina_id, :director))
+    }
+
+    hand_to(director.open_tab("/requests/{id}"), "Kofi")
+    taken = details_for(kofi, id)
+    expect taken == Details { ..left, lead: "Kofi", version: taken.version }
+    expect kofi.send(Server.history.lines(id)).starts_with(lines)
   })
 }
