@@ -1,7 +1,7 @@
 // Who may see and do what. Queries and mutations ask here, and don't test the user themselves.
 import calls
 import server/backend { User }
-import server/private_rows { Private }
+import server/private_rows
 import ../share/project { Status, Year }
 import ../share/wording { directors_dont_hand_in }
 import ./roles
@@ -71,14 +71,14 @@ pub fn request(db: State, user: User, now: Moment, id: Str, action: Action) -> R
   saved
 }
 
-// This is the only way to look inside a request's history. It returns none for another lead's.
-pub fn entry(user: User, stored: Private<Entry>) -> read Entry? {
-  from stored
-
+// This is the only way to look inside a request's history. It goes by who leads the request now,
+// and not by who did when the entry was added.
+pub fn entry(db: State, user: User, id: Text, entry_id: Text) -> Entry? {
   claim if result is not none {
-    stored.owner == user.id or user.role >= roles.Role.director.rank()
+    db.requests.row(id)?.lead_id == user.id or user.role >= roles.Role.director.rank()
   }
 
-  reader_id = if is_director(user) { stored.owner } else { user.id }
-  stored.read(private_rows.read_as(reader_id))
+  if not (is_own(user, try db.requests.get(id)) or is_director(user)) { return none }
+  stored = try db.history.get((id, entry_id))
+  stored.read(private_rows.read_as(stored.owner))
 }

@@ -11,9 +11,9 @@ pub data Line { key id: Text, at: Moment, author: Text, event: Event }
 // Gives the oldest first.
 export query lines(user: User, db: State, now: Now, id: Text) -> List<Line> {
   _ = access.request(db, user, now, id, :discuss)
-  db.history.all().under(id).to_list().map((((_, entry_id), stored)) => {
-    entry =
-      access.entry(user, stored) else panic("whoever may discuss a request can read its history")
+  db.history.all().under(id).keys().map(((_, entry_id)) => {
+    entry = access.entry(db, user, id, entry_id)
+      else panic("whoever may discuss a request can read its history")
     Line {
       id: entry_id,
       at: entry.at,

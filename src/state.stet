@@ -31,7 +31,8 @@ pub type State {
   pub requests: store.Table<Text, Request> = store.Table(),  // by id
   pub ceilings: Ceilings = Ceilings {},
 
-  // By the request's id and then the entry's. Each entry's owner is the request's lead.
+  // By the request's id and then the entry's. An entry's owner is whoever led the request when it
+  // was added, but access.entry says who may read it.
   pub history: store.Table<(Text, Text), Private<Entry>> = store.Table(),
 }
 
@@ -150,7 +151,6 @@ pub State is saved_state.Stored {
     kept_history_is_fixed = tx.keeps_rule("a history is never rewritten", history_is_fixed)
     proved require kept_history_is_fixed
 
-    // An entry's owner decides who can read it.
     history_is_leads = history.all_changes(before.history, ((id, _), _, entry) => {
       entry is not some(added)
         or (requests.get(id) is some(request)
