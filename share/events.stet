@@ -14,3 +14,5 @@ pub type Event =
   | returned(reason: Remark)
   | ended(last_year: Year, reason: Remark)
   | commented(remark: Remark)
+  // The two leads are saved by their ids, and sent to the page by their names.
+  | handed_over(from: Text, to: Text)

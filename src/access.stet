@@ -1,6 +1,7 @@
 // Who may see and do what. Queries and mutations ask here, and don't test the user themselves.
 import calls
 import server/backend { User }
+import server/members { Member }
 import server/private_rows
 import ../share/project { Status, Year }
 import ../share/wording { directors_dont_hand_in }
@@ -15,7 +16,7 @@ pub fn check_may_hand_in(user: User) {
   if is_director(user) { fail calls.forbidden(directors_dont_hand_in) }
 }
 
-pub type Action = see | discuss | revise | withdraw | accept | send_back | end
+pub type Action = see | discuss | revise | withdraw | accept | send_back | end | hand_over
 
 // Returns why `user` may not do `action` to this request, or none if they may. The page is sent the
 // same answers, so it offers only what the server would allow.
@@ -36,6 +37,9 @@ pub fn refusal(user: User, request: Request, action: Action, this_year: Year) ->
     :accept | :send_back | :end if is_own(user, request) =>
       "Another director has to decide on your own request."
     :accept | :send_back | :end => decision_refusal(request.status, action, this_year)
+    :hand_over if not is_director(user) => "Only a finance director can hand a request over."
+    :hand_over if is_own(user, request) => "Another director has to hand over your own request."
+    :hand_over => none
   }
 }
 
@@ -69,6 +73,11 @@ pub fn request(db: State, user: User, now: Moment, id: Str, action: Action) -> R
   }
 
   saved
+}
+
+pub fn may_take_over(member: Member, request: Request) -> Bool {
+  is_active = not member.invited and not member.disabled
+  is_active and roles.with_rank(member.role) is :lead and member.id != request.lead_id
 }
 
 // This is the only way to look inside a request's history. It goes by who leads the request now,

@@ -3,8 +3,8 @@ import server/scenarios { anonymous, wait }
 import server/two_worlds
 import ./account { joined, signed_in }
 import ./agency {
-  accept, accept_together, director_with, end, hand_in, plan_for, proposal, revise, seen_by,
-  send_back, set_ceilings,
+  accept, accept_together, director_with, end, hand_in, hand_over, plan_for, proposal, revise,
+  seen_by, send_back, set_ceilings,
 }
 import ./main { play }
 import ./people { invited }
@@ -69,6 +69,20 @@ test "another lead can't tell what was said about a request" with scenarios {
   })
 }
 
+test "a former lead can't tell what has been said about a request since" with scenarios {
+  set_time_limit(5m)
+  two_worlds.run(play, worlds => {
+    (ann, (bo, bo_id)) = (joined("ann"), invited("bo"))
+    dish = hand_in(ann, "Dish", [4], 1)
+    hand_over(signed_in("admin"), dish, bo_id)
+    _ = worlds.secretly(
+      owner: bo,
+      outsiders: [ann],
+      () => bo.post_call(Server.history.comment(dish, "Ann's quote was padded.")),
+    )
+  })
+}
+
 // Only a project that began in an earlier year can be ended, so each user is given one.
 fn play_a_year_on(scene: fn()) {
   play(() => {
@@ -95,6 +109,8 @@ fn set_up_users(name: Str) -> Customer {
   accept(admin, dish, 2028)
   accept_together(admin, [(dish, 2029)])
   send_back(admin, hand_in(user, "Rover of {name}", [9], 1), reason: "Not yet, {name}.")
+  heir_id = invited("heir-{name}").1
+  hand_over(admin, hand_in(user, "Maps of {name}", [1], 1), heir_id)
   for id, project in plan_for(admin).projects {
     if project.title == "Office of {name}" { end(admin, id) }
   }

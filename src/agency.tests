@@ -79,3 +79,7 @@ pub fn end(director: TestClient, id: Str) {
 pub fn send_back(director: TestClient, id: Str, reason: Str = "Not yet.") {
   director.send(Server.decisions.send_back(seen_by(director, id), reason))
 }
+
+pub fn hand_over(director: TestClient, id: Str, lead_id: Str) {
+  director.send(Server.decisions.hand_over(seen_by(director, id), lead_id))
+}

@@ -2,6 +2,7 @@
 // against all the earlier ones, whatever the director's screen showed.
 import calls { Seen }
 import server/backend { Tx, User }
+import server/members { Member }
 import ../share/ceilings { plan_years }
 import ../share/events { Event, Remark }
 import ../share/plan { Plan }
@@ -9,6 +10,7 @@ import ../share/project { Choice, Status, Version, Year }
 import ../share/soundness { may_start }
 import ../share/together { names_each_once }
 import ../share/wording
+import ./access
 import ./budget
 import ./history
 import ./requests
@@ -127,6 +129,40 @@ export mutation end(user: User, edit db: State, edit tx: Tx, seen: Seen<Version>
   history.record(edit db, edit tx, id, :ended(this_year, reason))
 }
 
+// Gives a request to another lead, whatever its status.
+export mutation hand_over(
+  user: User,
+  edit db: State,
+  edit tx: Tx,
+  seen: Seen<Version>,
+  lead_id: Text,
+) {
+  claim succeeds == may_hand_over(user, old db, seen.value, (old tx.members).get(lead_id))
+  claim if succeeds {
+    (old db).requests.row(seen.value.id) is some(was)
+      and db.requests.row(seen.value.id) == Request { ..was, lead_id, revision: was.revision + 1 }
+      and is_same_but_for(old db, db, seen.value.id)
+  }
+
+  // It changes nothing in the budget.
+  claim db.ceilings == (old db).ceilings
+  claim every year: Year {
+    solvency.committed(db, year) == solvency.committed(old db, year)
+  }
+
+  id = seen.value.id
+  saved = requests.as_seen(db, user, tx.now, seen, :hand_over)
+  if not (tx.members.get(lead_id) is some(member) and access.may_take_over(member, saved)) {
+    fail calls.invalid(
+      "Choose another project lead, who has joined and isn't disabled.",
+      field: "lead_id",
+    )
+  }
+
+  db.requests.put(id, Request { ..saved, lead_id, revision: saved.revision + 1 })
+  history.record(edit db, edit tx, id, :handed_over(saved.lead_id, lead_id))
+}
+
 fn check_not_needed(db: State, id: Str) {
   claim succeeds == is_unneeded(db, id)
 
@@ -170,4 +206,17 @@ spec fn may_decide(user: User, db: State, version: Version, this_year: Year) -> 
     and db.requests.row(version.id) is some(request)
     and request.lead_id != user.id
     and (request.status is :waiting or (request.status is :accepted(start) and start >= this_year))
+}
+
+// A director may hand someone else's request, as they saw it, to another project lead who has
+// joined and isn't disabled.
+spec fn may_hand_over(user: User, db: State, version: Version, to: Member?) -> Bool {
+  user.role >= Role.director.rank()
+    and is_as_seen(db, version)
+    and db.requests.row(version.id) is some(request)
+    and request.lead_id != user.id
+    and to is some(member)
+    and member.id != request.lead_id
+    and member.role < Role.director.rank()
+    and not (member.invited or member.disabled)
 }

@@ -41,7 +41,7 @@ test "two directors race to accept five requests, and only the two that fit are 
 }
 
 // Sends both calls at the same time, and returns their statuses.
-fn race(first: Call, second: Call) -> List<Int> {
+pub fn race(first: Call, second: Call) -> List<Int> {
   simulate(only: [], () => tasks.map([copy first, copy second], call => call.send().status()))
 }
 

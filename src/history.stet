@@ -18,9 +18,14 @@ export query lines(user: User, db: State, now: Now, id: Text) -> List<Line> {
       id: entry_id,
       at: entry.at,
       author: account.name_of(db, entry.author_id),
-      event: entry.event,
+      event: with_names(db, entry.event),
     }
   })
+}
+
+fn with_names(db: State, event: Event) -> Event {
+  :handed_over(from, to) = event else return event
+  :handed_over(account.name_of(db, from), account.name_of(db, to))
 }
 
 // A comment doesn't alter the request, so it's allowed on an accepted one too.

@@ -3,9 +3,25 @@
 import ../share/project { Year }
 import ./state { Request }
 
-pub fn stays_with_its_lead(was: Request?, now: Request?, user_id: Str) -> Bool {
+pub fn is_added_by_lead_and_kept(was: Request?, now: Request?, user_id: Str) -> Bool {
   request = now else return false
-  if was is some(earlier) { request.lead_id == earlier.lead_id } else { request.lead_id == user_id }
+  was is not none or request.lead_id == user_id
+}
+
+pub fn is_handed_over_only_by_director(
+  was: Request?,
+  now: Request?,
+  user_id: Str,
+  is_director: Bool,
+) -> Bool {
+  (some(earlier), some(request)) = (was, now) else return true
+  request.lead_id == earlier.lead_id or (is_director and earlier.lead_id != user_id)
+}
+
+pub fn is_unaltered_by_hand_over(was: Request?, now: Request?) -> Bool {
+  (some(earlier), some(request)) = (was, now) else return true
+  request.lead_id == earlier.lead_id
+    or (request.proposal == earlier.proposal and request.status == earlier.status)
 }
 
 pub fn is_revised_only_by_lead(was: Request?, now: Request?, user_id: Str) -> Bool {
@@ -15,11 +31,13 @@ pub fn is_revised_only_by_lead(was: Request?, now: Request?, user_id: Str) -> Bo
   not is_leads_move or earlier.lead_id == user_id
 }
 
-// Whether the change writes a proposal, or puts one before the directors.
+// Whether the change writes a proposal, or puts one before the directors. Handing over a request
+// that's already waiting does neither.
 pub fn asks_for_something(was: Request?, now: Request?) -> Bool {
   request = now else return false
   earlier = was else return true
-  request.proposal != earlier.proposal or request.status is :waiting
+  is_hand_over = request.lead_id != earlier.lead_id and request.status == earlier.status
+  request.proposal != earlier.proposal or (request.status is :waiting and not is_hand_over)
 }
 
 pub fn is_unaltered_while_accepted(was: Request?, now: Request?) -> Bool {

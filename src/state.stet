@@ -71,13 +71,31 @@ pub State is saved_state.Stored {
     kept_may_name = tx.keeps_rule("only a director can set someone else's name", may_name)
     proved require kept_may_name
 
-    stays_with_lead = requests.all_changes(
+    added_by_lead = requests.all_changes(
       before.requests,
-      (_, was, now) => rules.stays_with_its_lead(was, now, tx.user_id),
+      (_, was, now) => rules.is_added_by_lead_and_kept(was, now, tx.user_id),
     )
-    kept_stays_with_lead =
-      tx.keeps_rule("a request stays in the name of whoever handed it in", stays_with_lead)
-    proved require kept_stays_with_lead
+    kept_added_by_lead =
+      tx.keeps_rule("a request is handed in by its lead, and never deleted", added_by_lead)
+    proved require kept_added_by_lead
+
+    only_director_hands_over = requests.all_changes(
+      before.requests,
+      (_, was, now) => rules.is_handed_over_only_by_director(was, now, tx.user_id, is_director),
+    )
+    kept_only_director_hands_over = tx.keeps_rule(
+      "only a director changes a request's lead, and not for their own request",
+      only_director_hands_over,
+    )
+    proved require kept_only_director_hands_over
+
+    only_lead_changes = requests.all_changes(
+      before.requests,
+      (_, was, now) => rules.is_unaltered_by_hand_over(was, now),
+    )
+    kept_only_lead_changes =
+      tx.keeps_rule("a hand-over changes only a request's lead", only_lead_changes)
+    proved require kept_only_lead_changes
 
     only_lead_revises = requests.all_changes(
       before.requests,

@@ -63,6 +63,13 @@ fn cut_costs(edit state: State, id: Str) {
   })
 }
 
+fn give_to_bo(edit state: State, id: Str) {
+  _ = state.requests.update(id, request => {
+    request.lead_id = "bo"
+    request.revision += 1
+  })
+}
+
 // What the rules say if the director gives that request this status.
 fn decided(id: Str, status: Status) -> Text {
   verdict("di", director, state => set_status(edit state, id, status))
@@ -75,12 +82,28 @@ test "only a director can set someone else's name" {
   expect verdict("bo", director, state => state.names.put("ann", "Ann")) == allowed
 }
 
-test "a request stays in the name of whoever handed it in" {
-  rule = "a request stays in the name of whoever handed it in"
+test "a request is handed in by its lead, and never deleted" {
+  rule = "a request is handed in by its lead, and never deleted"
   expect verdict("bo", state => state.requests.put("new", request_by("bo"))) == allowed
   expect verdict("bo", state => state.requests.put("new", request_by("ann"))) == rule
-  expect verdict("bo", state => state.requests.put("dish", request_by("bo"))) == rule
   expect verdict("ann", state => state.requests.remove("dish")) == rule
+}
+
+test "only a director changes a request's lead, and not for their own request" {
+  rule = "only a director changes a request's lead, and not for their own request"
+  id = each("dish", "lab", "office", "pad", "rover")
+  expect verdict("di", director, state => give_to_bo(edit state, id)) == allowed
+  expect verdict(each("ann", "bo"), state => give_to_bo(edit state, id)) == rule
+  expect verdict("ann", director, state => give_to_bo(edit state, id)) == rule
+  expect verdict("bo", state => state.requests.put("dish", request_by("bo"))) == rule
+}
+
+test "a hand-over changes only a request's lead" {
+  is_cut = each(true, false)
+  expect verdict("di", director, state => {
+    give_to_bo(edit state, "dish")
+    if is_cut { cut_costs(edit state, "dish") } else { set_status(edit state, "dish", :returned) }
+  }) == "a hand-over changes only a request's lead"
 }
 
 test "only a director sets the ceilings" {

@@ -56,6 +56,7 @@ fn describe(event: Event) -> Text {
     :returned(_) => "returned it"
     :ended(last_year, _) => "ended it after {last_year}"
     :commented(_) => "wrote"
+    :handed_over(from, to) => "handed it from {from} to {to}"
   }
 }
 
