@@ -3,10 +3,13 @@
 //
 // Nothing here sets a password or an address, since whoever can do that can sign in as anyone, and
 // read what's private to them. People choose their own passwords, by a link that's mailed to them.
+import calls
 import fields
+import unicode
 import server/backend { After, Staff, Tx }
 import server/members
 import server/password_reset
+import ./access
 import ./account
 import ./account { UserName }
 import ./account_mail
@@ -48,6 +51,22 @@ export query list(staff: Staff) -> List<Person> {
     is_disabled: member.disabled,
     may_change: member.id != staff.id,
   })
+}
+
+pub data Successor { key id: Text, name: Text, email: Text }
+
+// The leads to whom that request could be handed, by name.
+export query successors(_: Staff, id: Text) -> List<Successor> {
+  db = database.state()
+  request = db.requests.get(id) else fail calls.not_found("There's no such request.")
+  database.members().list().items
+    .filter(member => access.may_take_over(member, request))
+    .map(member => Successor {
+      id: member.id,
+      name: account.name_of(db, member.id),
+      email: member.name,
+    })
+    .sorted_by(lead => (unicode.name_key(lead.name), lead.email[..]))
 }
 
 // Adds a member, and mails them a link. Until they've used it, inviting them again sends a new one.

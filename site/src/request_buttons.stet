@@ -7,6 +7,7 @@ import ../../share/events { Remark }
 import ../../share/money { dollars }
 import ../../share/project { Version, Year }
 import ../../src/decisions
+import ../../src/people
 import ../../src/requests { Details }
 
 pub view AcceptButton(request: Details, decision: calls.deciding_on<Version>, start: Year) {
@@ -28,7 +29,7 @@ pub view AcceptButton(request: Details, decision: calls.deciding_on<Version>, st
   }
 }
 
-type Asking = nothing | why_returned | why_ended
+type Asking = nothing | why_returned | why_ended | new_lead
 
 pub view RequestButtons(request: Details, decision: calls.deciding_on<Version>, this_year: Year) {
   var asking = Asking.nothing
@@ -57,6 +58,9 @@ pub view RequestButtons(request: Details, decision: calls.deciding_on<Version>, 
         "Revise"
       </a>
     }
+    if request.allowed.has(:hand_over) {
+      <button class="ghost" on.click={@asking = :new_lead}>"Hand over"</button>
+    }
     if request.allowed.has(:send_back) {
       <button on.click={@asking = :why_returned}>"Return to its lead"</button>
     }
@@ -84,7 +88,47 @@ pub view RequestButtons(request: Details, decision: calls.deciding_on<Version>, 
     >
       "Its costs leave the plan after {this_year}. This can't be undone."
     </ReasonDialog>
+    :new_lead => <HandOverDialog request={request} decision={decision} on.close={@asking = :nothing}/>
   }
+}
+
+view HandOverDialog(request: Details, decision: calls.deciding_on<Version>, on.close) {
+  live successors = Server.people.successors(request.version.id)
+  live title = "Hand over {request.proposal.title}"
+
+  <dialog.Dialog aria-label={@title} on.close={on.close()}>
+    <form
+      on.submit={
+        await Server.decisions.hand_over(decision.seen, form)
+        await on.close()
+      }
+    >
+      <h2>{@title}</h2>
+      <p>
+        "Its new lead takes the place of {request.lead}, and can read its whole history. Nothing else changes."
+      </p>
+      <div>
+        <label>
+          "New lead"
+          <select name="lead_id" required autofocus>
+            <option value="">"Choose a project lead"</option>
+            for lead in @successors else [] {
+              <option value={lead.id}>"{lead.name} ({lead.email})"</option>
+            }
+          </select>
+        </label>
+      </div>
+      if @successors is some([]) {
+        <p class="alert">
+          <span>"No other project lead can take it. " <a href="/people">"Invite one"</a> "."</span>
+        </p>
+      }
+      <footer>
+        <button class="primary">"Hand it over"</button>
+        <button type="button" class="ghost" on.click={on.close()}>"Cancel"</button>
+      </footer>
+    </form>
+  </dialog.Dialog>
 }
 
 view ReasonDialog(title: Text, verb: Text, children: view(), on.send: Remark, on.close) {

@@ -1,12 +1,16 @@
 // A director gives a request to another lead, from its screen.
 import test_tabs { BrowserTab, css }
-import server/scenarios { wait }
+import server/scenarios { becomes_true, wait }
 import ../account { signed_in }
-import ../agency { accept, details_for, director_with, end, hand_in, plan_for, send_back, withdraw }
+import ../agency {
+  accept, details_for, director_with, end, hand_in, hand_over, plan_for, revise, proposal,
+  send_back, withdraw,
+}
 import ../history
 import ../main { play }
 import ../people { invited }
 import ../requests { Details }
+import ../succession { Cast, new_cast }
 
 with scenarios, test_tabs
 
@@ -76,5 +80,65 @@ test "whatever becomes of a request and its lead, another can take it up where t
     taken = details_for(kofi, id)
     expect taken == Details { ..left, lead: "Kofi", version: taken.version }
     expect kofi.send(Server.history.lines(id)).starts_with(lines)
+  })
+}
+
+test "the director picks from the other leads who can sign in, by name and address" {
+  play(() => {
+    Cast { director, amina, kofi_id, id, .. } = new_cast()
+    _ = invited("deputy", :director)
+    director.send(Server.people.invite("New", "new@example.com", :lead))
+    director.send(Server.people.set_disabled(kofi_id, true))
+    tab = director.open_tab("/requests/{id}")
+    tab.click("Hand over")
+    expect tab.texts(css("option")) == ["Choose a project lead"]
+    expect tab.is_visible("No other project lead can take it. Invite one.")
+
+    tab.click("Cancel")
+    _ = invited("bo")
+    director.send(Server.people.set_disabled(kofi_id, false))
+    tab.click("Hand over")
+    expect tab.texts(css("option"))
+      == ["Choose a project lead", "bo (bo@example.com)", "Kofi (kofi@example.com)"]
+    tab.click("Hand it over")
+    expect details_for(director, id).lead == "Amina"
+
+    expect not amina.open_tab("/requests/{id}").is_visible("Hand over")
+    expect amina.send(Server.people.successors(id)) fails e and e.kind is :forbidden
+  })
+}
+
+test "a hand-over is stopped if the request is revised while the director is choosing" {
+  play(() => {
+    Cast { director, amina, id, .. } = new_cast()
+    tab = director.open_tab("/requests/{id}")
+    tab.click("Hand over")
+    tab.type("New lead", "Kofi (kofi@example.com)")
+    revise(amina, id, proposal("Ground station", [5, 4], 1.5))
+    wait(each(0s, 5s))
+    tab.click("Hand it over")
+    expect tab.has_text(css("body"), "changed") and details_for(director, id).lead == "Amina"
+  })
+}
+
+test "a former lead's open tabs become like any other lead's" {
+  play(() => {
+    Cast { director, amina, kofi, kofi_id, id, .. } = new_cast()
+    send_back(director, id, reason: "Too dear.")
+    addresses = ["/", "/requests/{id}", "/requests/{id}/revise"]
+    tabs = addresses.map(address => amina.open_tab(address))
+    expect tabs[1].has_text(css("main"), "Too dear.") and tabs[2].has_text(css("main"), "Too dear.")
+
+    hand_over(director, id, kofi_id)
+    kofi.send(Server.history.comment(id, "The quote was padded."))
+    wait(10s)
+    other = invited("Other").0
+    for index, tab in tabs {
+      expect tab.texts(css("main")) == other.open_tab(addresses[index]).texts(css("main"))
+      expect not tab.received_text().contains("padded") and tab.count(css(".toast")) == 0
+    }
+
+    expect tabs[1].texts(css("main > header p")) == ["Returned Led by Kofi"]
+    expect tabs[2].is_disabled("Hand in again")
   })
 }
