@@ -102,6 +102,7 @@ fn set_up_users(name: Str) -> Customer {
   (user, signed_out, admin) = (signed_in(name), joined("old-{name}"), signed_in("admin"))
   expect signed_out.post("/_calls/sign_out", "").status() == 204
   (leaver, leaver_id) = invited("left-{name}", :director)
+  (_, heir_id) = invited("heir-{name}")
 
   set_ceilings(admin, List.filled(10, 1_000))
   (dish, lab) = (hand_in(user, "Dish of {name}", [4], 1), hand_in(user, "Lab of {name}", [2], 1))
@@ -109,7 +110,6 @@ fn set_up_users(name: Str) -> Customer {
   accept(admin, dish, 2028)
   accept_together(admin, [(dish, 2029)])
   send_back(admin, hand_in(user, "Rover of {name}", [9], 1), reason: "Not yet, {name}.")
-  heir_id = invited("heir-{name}").1
   hand_over(admin, hand_in(user, "Maps of {name}", [1], 1), heir_id)
   for id, project in plan_for(admin).projects {
     if project.title == "Office of {name}" { end(admin, id) }

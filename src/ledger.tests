@@ -5,10 +5,12 @@ import ../share/money { Amount }
 import ../share/project { Proposal, Status }
 import ./account { joined, signed_in }
 import ./agency {
-  accept, accept_together, director_with, end, plan_for, proposal, revise, send_back, set_ceilings,
-  withdraw,
+  accept, accept_together, director_with, end, hand_over, plan_for, proposal, revise, send_back,
+  set_ceilings, withdraw,
 }
+import ./history
 import ./main { play }
+import ./people { id_of }
 import ./requests
 
 type Small = Int where 0 <= it <= 6
@@ -17,6 +19,7 @@ type Running = Int where 0 <= it <= 4
 type Shift = Int where -2 <= it <= 3
 pub type Which = Int where 0 <= it <= 3
 pub type Offset = Int where -1 <= it <= 10
+pub type Lead = ann | bo
 
 // Building takes the first `length` of the `costs`.
 pub data Ask { costs: [Small; 10], length: Length, running: Running, needs: Which? }
@@ -32,6 +35,7 @@ pub type Step =
   | hand_in_again(Which)
   | send_back(Which)
   | end(Which)
+  | hand_over(Which, Lead)
   | set_ceiling(Offset, Small)
   | new_year
 
@@ -73,6 +77,7 @@ pub fn Line.status(self) -> Status {
 
 pub data Ledger {
   lines: List<Line> = [],
+  leads: List<Lead> = List.filled(4, Lead.ann),
   ceilings: List<Int> = List.filled(span, first_ceiling),
   now: Int = 0,
 }
@@ -166,6 +171,7 @@ fn Ledger.after(self, step: Step) -> Ledger? {
     }
     :end(which) if @has_begun(which) and @lines[which].stop == span =>
       next.lines[which].stop = @now + 1
+    :hand_over(which, lead) if lead != @leads[which] => next.leads[which] = lead
     :set_ceiling(offset, amount) => {
       year = @now + offset.clamp(0, 9)
       for later in year..(if offset >= 9 { span } else { year + 1 }) {
@@ -185,12 +191,12 @@ fn Ledger.may_need(self, which: Int, needs: Int?) -> Bool {
 }
 
 // The real server, and the ledger that it should agree with. Line 0 is the request P0, and so on.
-pub data Twins { director: TestClient, lead: TestClient, ids: List<Text>, ledger: Ledger }
+pub data Twins { director: TestClient, leads: List<TestClient>, ids: List<Text>, ledger: Ledger }
 
 pub fn twins_with(asks: [Ask]) -> Twins {
   var twins = Twins {
     director: director_with(first_ceiling),
-    lead: joined("ann"),
+    leads: Lead.all.map(lead => joined(lead.name)),
     ids: [],
     ledger: Ledger {},
   }
@@ -199,12 +205,15 @@ pub fn twins_with(asks: [Ask]) -> Twins {
     // At first, a request can only name one that was handed in before it.
     var line = line_for(ask)
     line.needs = if which > 0 { line.needs.map(needed => needed % which) } else { none }
-    twins.ids.push(twins.lead.send(Server.requests.hand_in(twins.proposal_for(which, line))))
+    handing_in = Server.requests.hand_in(twins.proposal_for(which, line))
+    twins.ids.push(twins.lead_of(which).send(handing_in))
     twins.ledger.lines.push(line)
   }
 
   twins
 }
+
+fn Twins.lead_of(self, which: Int) -> TestClient { @leads[Int(@ledger.leads[which])] }
 
 fn Twins.proposal_for(self, which: Int, line: Line) -> Proposal {
   building = line.building.map(cost => Amount(cost))
@@ -222,7 +231,7 @@ pub fn Twins.play(edit self, step: Step) {
 
   if step is :new_year {
     @director = signed_in("admin")
-    @lead = signed_in("ann")
+    @leads = Lead.all.map(lead => signed_in(lead.name))
   }
 }
 
@@ -232,11 +241,13 @@ fn Twins.send(self, step: Step) {
   match step {
     :accept(_, _) | :accept_earliest(_) => accept(@director, starts[0].0, starts[0].1)
     :accept_together(_, _) | :slide(_, _) => accept_together(@director, starts)
-    :revise(which, ask) => revise(@lead, @ids[which], @proposal_for(which, line_for(ask)))
-    :hand_in_again(which) => revise(@lead, @ids[which], @proposal_for(which, @ledger.lines[which]))
-    :withdraw(which) => withdraw(@lead, @ids[which])
+    :revise(which, ask) => revise(@lead_of(which), @ids[which], @proposal_for(which, line_for(ask)))
+    :hand_in_again(which) =>
+      revise(@lead_of(which), @ids[which], @proposal_for(which, @ledger.lines[which]))
+    :withdraw(which) => withdraw(@lead_of(which), @ids[which])
     :send_back(which) => send_back(@director, @ids[which])
     :end(which) => end(@director, @ids[which])
+    :hand_over(which, lead) => hand_over(@director, @ids[which], id_of(@director, lead.name))
     :set_ceiling(offset, amount) => {
       var amounts = copy plan_for(@director).ceilings.amounts
       amounts[offset.clamp(0, 9)] = Amount(amount * 3)
@@ -256,6 +267,7 @@ pub fn Twins.expect_to_agree(self) {
 
   for which, id in @ids {
     expect plan.projects.get(id)?.status == @ledger.lines[which].status()
+    expect plan.projects.get(id)?.lead == @ledger.leads[which].name
     if not @ledger.is_open(which) { continue }
     offered = @ledger.offered(which).map(offset => 2027 + now + offset)
     expect plan.years().filter(year => plan.obstacle(id, year) is none) == offered
@@ -282,6 +294,13 @@ test "the server decides as a plain ledger does" (
     for step in openings(starts) + steps {
       twins.play(step)
       twins.expect_to_agree()
+    }
+
+    for which, id in twins.ids {
+      for lead in Lead.all {
+        status = twins.leads[Int(lead)].post_call(Server.history.lines(id)).status()
+        expect status == if lead == twins.ledger.leads[which] { 200 } else { 403 }
+      }
     }
   })
 }

@@ -4,21 +4,30 @@ import test_tabs { BrowserTab }
 import server/scenarios { TestClient, wait }
 import ../account { joined }
 import ../agency {
-  accept, details_for, director_with, hand_in, proposal, revise, send_back, withdraw,
+  accept, details_for, director_with, hand_in, hand_over, proposal, revise, send_back, withdraw,
 }
 import ../main { play }
+import ../people { id_of }
 
 with scenarios, test_tabs
 
-type Press = revise | withdraw | accept | accept_trial | send_back
-type Change = revised | withdrawn | accepted | returned | returned_and_handed_in
+type Press = revise | withdraw | accept | accept_trial | send_back | hand_over
+
+type Change =
+  | revised
+  | withdrawn
+  | accepted
+  | returned
+  | returned_and_handed_in
+  | handed_over
+  | handed_back
 
 // Gets as far as the last button, and returns the tab and that button's label.
 fn begin(press: Press, director: TestClient, lead: TestClient, id: Str) -> (BrowserTab, Text) {
   tab = match press {
     :revise => lead.open_tab("/requests/{id}/revise")
     :withdraw => lead.open_tab("/requests/{id}")
-    :accept | :send_back => director.open_tab("/requests/{id}")
+    :accept | :send_back | :hand_over => director.open_tab("/requests/{id}")
     :accept_trial => director.open_tab("/?trying={id}.1.2027")
   }
 
@@ -40,6 +49,11 @@ fn begin(press: Press, director: TestClient, lead: TestClient, id: Str) -> (Brow
       tab.type("Why", "Too dear.")
       (tab, "Return it")
     }
+    :hand_over => {
+      tab.click("Hand over")
+      tab.type("New lead", "bo (bo@example.com)")
+      (tab, "Hand it over")
+    }
   }
 }
 
@@ -53,13 +67,17 @@ fn make(change: Change, director: TestClient, lead: TestClient, id: Str) {
       send_back(director, id)
       revise(lead, id, details_for(lead, id).proposal)
     }
+    :handed_over | :handed_back => {
+      hand_over(director, id, id_of(director, "cy"))
+      if change is :handed_back { hand_over(director, id, id_of(director, "ann")) }
+    }
   }
 }
 
 test "a late press is saved exactly when the request hasn't changed meanwhile" {
   set_time_limit(5m)
   play(() => {
-    (director, ann) = (director_with(10), joined("ann"))
+    (director, ann, _, _) = (director_with(10), joined("ann"), joined("bo"), joined("cy"))
     id = hand_in(ann, "Dish", [4], 1)
     (tab, button) = begin(each(Press.all), director, ann, id)
     tab.set_network(:late_request(5s))
