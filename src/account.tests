@@ -89,3 +89,12 @@ test "the first director can give their own name" with scenarios, test_tabs {
     expect tab.has_text(test_tabs.css(".me"), "Ngozi Eze")
   })
 }
+
+test "a lead can't take the director's name, or any other" with scenarios {
+  play(() => {
+    amina = joined("Amina")
+    borrowed: Edit<UserName> = Edit.of("Amina", each("Finance director", "Kofi", "Amina Diallo"))
+    expect amina.send(Server.account.rename(borrowed)) fails e and e.kind is :forbidden
+    expect amina.send(Server.account.me()).name == "Amina"
+  })
+}
