@@ -66,9 +66,8 @@ pub State is saved_state.Stored {
     State { names, requests, ceilings, history } = after
     is_director = tx.role >= Role.director.rank()
 
-    only_own_name = names.all_changes(before.names, (member_id, _, _) => member_id == tx.user_id)
-    may_name = only_own_name or is_director
-    kept_may_name = tx.keeps_rule("only a director can set someone else's name", may_name)
+    may_name = names.all_changes(before.names, (_, _, _) => is_director)
+    kept_may_name = tx.keeps_rule("only a director sets or changes a name", may_name)
     proved require kept_may_name
 
     added_by_lead = requests.all_changes(

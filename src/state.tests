@@ -18,6 +18,7 @@ fn verdict(
   make_edit: fn(edit State),
 ) -> Text {
   var before = State { ceilings: flat(8) }
+  before.names.insert("ann", "Ann")
   before.requests.insert("dish", request_by("ann"))
   before.requests.insert("lab", request_by("ann").with_status(:accepted(2028)))
   before.requests.insert("office", request_by("ann").with_status(:accepted(2020)))
@@ -75,11 +76,12 @@ fn decided(id: Str, status: Status) -> Text {
   verdict("di", director, state => set_status(edit state, id, status))
 }
 
-test "only a director can set someone else's name" {
-  rule = "only a director can set someone else's name"
-  expect verdict("ann", state => state.names.put("ann", "Ann")) == allowed
-  expect verdict("bo", state => state.names.put("ann", "Ann")) == rule
-  expect verdict("bo", director, state => state.names.put("ann", "Ann")) == allowed
+test "only a director sets or changes a name" {
+  rule = "only a director sets or changes a name"
+  (user_id, named_id) = (each("ann", "bo"), each("ann", "bo"))
+  expect verdict(user_id, state => state.names.put(named_id, "Di")) == rule
+  expect verdict(user_id, state => state.names.remove("ann")) == rule
+  expect verdict(user_id, director, state => state.names.put(named_id, "Di")) == allowed
 }
 
 test "a request is handed in by its lead, and never deleted" {
