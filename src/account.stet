@@ -1,5 +1,5 @@
 // Joining, signing in, and a user's own account.
-import calls { Edit }
+import calls
 import server/backend { Password, Session, User }
 import ../share/joining { anyone_may_join }
 import ./access
@@ -15,12 +15,6 @@ pub data Me { name: UserName, is_director: Bool }
 export query me(user: User, db: State) -> Me {
   name = db.names.get(user.id) else panic("every account is added with a name")
   Me { name, is_director: access.is_director(user) }
-}
-
-export mutation rename(user: User, edit db: State, change: Edit<UserName>) -> UserName {
-  name = change.over(db.names.get(user.id) else panic("every account is added with a name"))
-  db.names.put(user.id, name)
-  name
 }
 
 // The page calls this twice: the first call mails a code, and the second brings it. Without that, a
@@ -39,6 +33,8 @@ export mutation join(
   if not anyone_may_join { fail calls.forbidden("You need an invitation to join.") }
   account_mail.check_can_send()
   backend.sign_up_with_code(edit session, email, password, code, database, (draft, user) => {
+    // The saved rules' proofs only see what's tested in here.
+    if not anyone_may_join { panic("that was refused above") }
     draft.state.names.insert(user.id, name)
   })
 }

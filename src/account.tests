@@ -81,20 +81,17 @@ test "nobody joins without the code that was mailed to their address" with scena
   })
 }
 
-test "the first director can give their own name" with scenarios, test_tabs {
+test "a lead can't take the director's name, or any other" with scenarios, test_tabs {
   play(() => {
-    tab = signed_in("admin").open_tab("/account")
-    tab.type("Your name", "Ngozi Eze")
-    tab.click("Change name")
-    expect tab.has_text(test_tabs.css(".me"), "Ngozi Eze")
-  })
-}
-
-test "a lead can't take the director's name, or any other" with scenarios {
-  play(() => {
-    amina = joined("Amina")
-    borrowed: Edit<UserName> = Edit.of("Amina", each("Finance director", "Kofi", "Amina Diallo"))
-    expect amina.send(Server.account.rename(borrowed)) fails e and e.kind is :forbidden
+    (amina, amina_id) = invited("Amina")
+    borrowed: calls.Edit<UserName> =
+      calls.Edit.of("Amina", each("Finance director", "Kofi", "Amina Diallo"))
+    expect amina.send(Server.people.rename(amina_id, borrowed)) fails e and e.kind is :forbidden
     expect amina.send(Server.account.me()).name == "Amina"
+
+    tab = amina.open_tab("/account")
+    expect tab.is_visible("Your name is Amina.")
+      and tab.is_visible("Ask a finance director to change it.")
+    expect tab.count(test_tabs.css("input:not([type=password])")) == 0
   })
 }

@@ -1,9 +1,9 @@
-// What a finance director does to other people's accounts, including other directors'. Nobody can
-// change their own, so a director is always left.
+// What a finance director does to people's accounts, including other directors'. Nobody can change
+// their own role or disable themselves, so a director is always left.
 //
 // Nothing here sets a password or an address, since whoever can do that can sign in as anyone, and
 // read what's private to them. People choose their own passwords, by a link that's mailed to them.
-import calls
+import calls { Edit }
 import fields
 import unicode
 import server/backend { After, Staff, Tx }
@@ -25,7 +25,11 @@ pub fn add_first_director() {
     "ADMIN_PASSWORD",
     database,
     Role.director.rank(),
-    (draft, director) => { draft.state.names.insert(director.id, "Finance director") },
+    (draft, director) => {
+      // The proof that only directors set names isn't told this by the library.
+      if draft.tx.role < Role.director.rank() { panic("this change is the new director's own") }
+      draft.state.names.insert(director.id, "Finance director")
+    },
   )
 }
 
@@ -59,7 +63,8 @@ pub data Successor { key id: Text, name: Text, email: Text }
 export query successors(_: Staff, id: Text) -> List<Successor> {
   db = database.state()
   request = db.requests.get(id) else fail calls.not_found("There's no such request.")
-  database.members().list().items
+  database.members()
+    .list().items
     .filter(member => access.may_take_over(member, request))
     .map(member => Successor {
       id: member.id,
@@ -85,6 +90,13 @@ Invitation is backend.Change {
     members.set_role(edit tx, member.id, @role.rank(), members.as_staff(staff), database)
     db.names.put(member.id, @name)
   }
+}
+
+// A name is all that tells a reader who wrote a line, so a lead can't choose their own.
+export mutation rename(_: Staff, edit db: State, id: Text, change: Edit<UserName>) -> UserName {
+  name = change.over(db.names.get(id) else fail calls.not_found("There's no such person."))
+  db.names.put(id, name)
+  name
 }
 
 // Removes someone who hasn't accepted, which ends their link and frees their address.

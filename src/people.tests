@@ -1,6 +1,7 @@
-import test_tabs { open_tab }
+import test_tabs { BrowserTab, css, open_tab }
 import server/scenarios { TestClient, anonymous, checkpoint }
 import ./account { mailed_code, signed_in }
+import ./agency { hand_in, hand_over }
 import ./main { play }
 import ./people
 import ./reset
@@ -57,5 +58,52 @@ test "a director can disable another, even the first, but not themselves" with s
     ann.send(Server.people.set_disabled(id_of(ann, "admin"), true))
     expect first.send(Server.people.list()) fails e and e.kind is :signed_out
     expect ann.send(Server.people.set_disabled(ann_id, true)) fails e and e.kind is :forbidden
+  })
+}
+
+fn rename_by_form(tab: BrowserTab, email: Str, name: Str) {
+  tab.click("Rename {email}")
+  tab.type("Name", name)
+  tab.click("Change name")
+}
+
+test "a director changes anyone's name, even their own, and histories follow"
+    with scenarios, test_tabs {
+  play(() => {
+    (director, (amina, amina_id), (_, kofi_id)) =
+      (signed_in("admin"), invited("Amina"), invited("Kofi"))
+    id = hand_in(amina, "Ground station", [6, 5], 1.5)
+    for lead_id in [kofi_id, amina_id] { hand_over(director, id, lead_id) }
+
+    office = director.open_tab("/account")
+    office.click("Change it at People.")
+    rename_by_form(office, "amina@example.com", "Amina Diallo")
+    rename_by_form(office, "admin@example.com", "Ngozi")
+    expect office.has_text(css(".me"), "Ngozi")
+
+    tab = amina.open_tab("/requests/{id}")
+    expect tab.texts(css("main > header p")) == ["Waiting Led by Amina Diallo"]
+    expect tab.texts(css(".event")) == [
+      "Amina Diallo handed it in, at $11m and then $1.5m a year",
+      "Ngozi handed it from Amina Diallo to Kofi",
+      "Ngozi handed it from Kofi to Amina Diallo",
+    ]
+
+    rename_by_form(office, "amina@example.com", "  ")
+    expect office.has_text(css("dialog"), "Enter a name")
+    expect amina.send(Server.account.me()).name == "Amina Diallo"
+  })
+}
+
+test "two people may share a name, but a change is only saved over the name that was seen"
+    with scenarios {
+  play(() => {
+    (director, (amina, amina_id), _) = (signed_in("admin"), invited("Amina"), invited("Kofi"))
+    _ = director.send(Server.people.rename(amina_id, Edit.of("Amina", "Kofi")))
+    expect director.send(Server.people.rename(amina_id, Edit.of("Amina", "Ami"))) fails e
+      and e.code == "changed_elsewhere"
+    expect director.send(Server.people.rename("nobody", Edit.of("Amina", "Ami"))) fails e
+      and e.kind is :not_found
+    expect amina.send(Server.account.me()).name == "Kofi"
   })
 }

@@ -1,7 +1,6 @@
 // A user's own account.
-import editing { Draft }
 import widgets/toasts
-import ../../src/account { UserName }
+import ../../src/account
 import ./layout { Field, Shell }
 
 view AccountScreen() at "/account" in Shell {
@@ -15,26 +14,18 @@ view AccountScreen() at "/account" in Shell {
         if @me.is_director { "You're a finance director." } else { "You're a project lead." }
       </p>
     </hgroup>
-    <NameForm name={@me.name}/>
+    <div class="card">
+      <p>"Your name is " <strong>{@me.name}</strong> "."</p>
+      <small class="muted">
+        if @me.is_director {
+          <a href="/people">"Change it at People."</a>
+        } else {
+          "Ask a finance director to change it."
+        }
+      </small>
+    </div>
     <PasswordForm/>
   </main>
-}
-
-view NameForm(name: UserName) {
-  var draft = Draft.of(name)
-
-  <form
-    class="card"
-    edits={edit @draft}
-    key={1}
-    on.submit={
-      await Server.account.rename(form)
-      toasts.show("Your name has been changed.", kind: :success)
-    }
-  >
-    <Field label="Your name" value={edit @draft} required autocomplete="name"/>
-    <footer><button>"Change name"</button></footer>
-  </form>
 }
 
 view PasswordForm() {

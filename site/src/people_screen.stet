@@ -1,7 +1,10 @@
 // The directors' list of accounts. For anyone else the query is refused, and they get the error
 // page.
+import editing { Draft }
 import extra/data_table
+import widgets/dialog
 import widgets/toasts
+import ../../src/account { UserName }
 import ../../src/people { Person }
 import ../../src/roles { Role }
 import ./layout { Field, Shell }
@@ -12,12 +15,13 @@ table role_label(role: Role) -> Str {
 }
 
 view PeopleScreen() at "/people" in Shell {
+  var renamed_id: Text? = none
   live everyone = await Server.people.list()
   live columns = [
     data_table.column("name", "Name"),
     data_table.column("email", "Email"),
     data_table.column("role", "Role"),
-    data_table.actions_column("Changes", width: 340),
+    data_table.actions_column("Changes", width: 400),
   ]
   live table = data_table.table(
     @everyone,
@@ -35,12 +39,43 @@ view PeopleScreen() at "/people" in Shell {
       view cell(person, field) {
         match field {
           "role" => <RoleCell person={person}/>
-          "actions" => if person.may_change { <PersonButtons person={person}/> }
+          "actions" => {
+            <button class="ghost small" aria-label="Rename {person.email}" on.click={@renamed_id = person.id}>
+              "Rename"
+            </button>
+            if person.may_change { <PersonButtons person={person}/> }
+          }
           else => "{@table.cell_text(person, field)}"
         }
       }
     </data_table.Table>
+    if @everyone.first_where(person => person.id == @renamed_id) is some(person) {
+      <RenameDialog person={person} on.close={@renamed_id = none}/>
+    }
   </main>
+}
+
+view RenameDialog(person: Person, on.close) {
+  var draft = Draft.of(UserName(person.name))
+
+  <dialog.Dialog aria-label="Change a name" on.close={on.close()}>
+    <form
+      edits={edit @draft}
+      key={person.id}
+      on.submit={
+        await Server.people.rename(person.id, form)
+        await on.close()
+      }
+    >
+      <h2>"Rename {person.email}"</h2>
+      <p>"Their requests will show the new name, and so will all that they've written."</p>
+      <Field label="Name" value={edit @draft} required autofocus autocomplete="off"/>
+      <footer>
+        <button class="primary">"Change name"</button>
+        <button type="button" class="ghost" on.click={on.close()}>"Cancel"</button>
+      </footer>
+    </form>
+  </dialog.Dialog>
 }
 
 view InvitationForm() {
