@@ -133,6 +133,23 @@ pub fn Ledger.offered(self, which: Int) -> List<Int> {
   List.filled_by(10, offset => offset).filter(offset => @with_starts([(which, offset)]).is_sound())
 }
 
+// How far each year from now on is over its ceiling, which is negative if it has room.
+pub fn Ledger.excesses(self) -> List<Int> {
+  totals = @totals()
+  List.filled_by(span - @now, offset => totals[@now + offset] - @ceilings[@now + offset])
+}
+
+// Whether that start follows the line's prerequisite, and holds up no other line.
+pub fn Ledger.is_in_turn(self, which: Int, offset: Int) -> Bool {
+  (line, start) = (@lines[which], @now + offset)
+  if line.needs is some(needs) {
+    needed = @lines[needs]
+    if (needed.start else span) + needed.building.size > min(start, needed.stop) { return false }
+  }
+
+  @lines.all(other => other.needs != which or (other.start else span) >= start + line.building.size)
+}
+
 fn Ledger.starts_in(self, step: Step) -> List<(Int, Int)> {
   all = List.filled_by(4, which => which)
   match step {

@@ -4,7 +4,7 @@ import test_tabs { BrowserTab, css }
 import server/scenarios
 import ../ledger { Ask, Ledger, Offset, Step, Twins, Which, openings, twins_with }
 import ../main { play }
-import ./board { earliest_starts }
+import ./board { earliest_starts, in_lane }
 import ./chart { figures }
 import ./request { offered }
 
@@ -53,6 +53,36 @@ fn expect_lanes(tab: BrowserTab, ledger: Ledger) {
   }
 }
 
+// What a waiting lane should say about the ceilings, which is nothing if it has a start on offer or
+// the order of the projects is to blame.
+fn ceilings_reason(ledger: Ledger, which: Int) -> Text {
+  if not ledger.is_in_turn(which, 9) { return "" }
+  for offset, excess in ledger.excesses() {
+    if excess > 0 {
+      return "No start is offered while the trial puts {year_of(ledger, offset)} over its ceiling by ${excess}m."
+    }
+  }
+
+  var misses = List<(Int, Int, Int)>()
+  for start in 0..10 {
+    if not ledger.is_in_turn(which, start) { continue }
+    excesses = ledger.with_starts([(which, start)]).excesses()
+    worst = excesses.max() else never
+    misses.push((worst, year_of(ledger, start), year_of(ledger, excesses.find(worst) else never)))
+  }
+
+  (excess, start, year) = misses.sorted()[0]
+  if excess <= 0 { return "" }
+  "No start fits the ceilings. The nearest miss is a start in {start}, with {year} over by ${excess}m."
+}
+
+fn expect_reasons(tab: BrowserTab, ledger: Ledger) {
+  for which in waiting(ledger) {
+    said = in_lane(tab, "P{which}", ".no-start")
+    expect (if said.contains("ceiling") { said } else { "" }) == ceilings_reason(ledger, which)
+  }
+}
+
 fn expect_shifts(tab: BrowserTab, before: Ledger, after: Ledger) {
   expect tab.texts(css(".shifts li")) == waiting(after).filter_map(which => {
     match (earliest(before, which), earliest(after, which)) {
@@ -72,6 +102,7 @@ test "the board and its trials agree with a plain ledger" (past: Past, picks: [P
     (saved, tab) = (copy twins.ledger, twins.director.open_tab("/"))
     expect_chart(tab, saved)
     expect_lanes(tab, saved)
+    expect_reasons(tab, saved)
     expect earliest_starts(tab) == waiting(saved)
       .map(which => "P{which}: {earliest(saved, which).map(year => "{year}") else ""}")
 
@@ -82,6 +113,7 @@ test "the board and its trials agree with a plain ledger" (past: Past, picks: [P
       tab.click("Start P{which} in {year_of(saved, offset)}")
       tried = tried.with_starts([(which, offset)])
       expect_chart(tab, tried)
+      expect_reasons(tab, tried)
       expect tab.is_disabled("Accept") == not tried.is_sound()
       if tried.is_sound() {
         expect_lanes(tab, tried)
