@@ -29,7 +29,7 @@ pub fn Plan.horizon(self) -> Year {
   horizon
 }
 
-fn Plan.years_to_horizon(self) -> List<Year> {
+pub fn Plan.years_to_horizon(self) -> List<Year> {
   claim result.size == @horizon() - @this_year() + 1
   claim every index, year in result { year == @this_year() + index }
 

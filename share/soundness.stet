@@ -94,6 +94,23 @@ pub spec fn may_start(plan: Plan, id: Str, start: Year) -> Bool {
     and fits(plan, project, start)
 }
 
+// How far over its ceiling that year would be, if the project had that start.
+pub spec fn excess_in(plan: Plan, project: Project, start: Year, year: Year) -> Int {
+  spending(plan, year)
+    - cost(project, year)
+    + cost_from(project.costs, start, year)
+    - ceiling(plan.ceilings, year)
+}
+
+// The ceilings rule the start out, and nothing else does.
+pub spec fn is_only_unaffordable(plan: Plan, id: Str, start: Year) -> Bool {
+  plan.projects.get(id) is some(project)
+    and is_in_ten_years(plan, start)
+    and (project.prerequisite is not some(needed) or is_built_before(plan, needed, start))
+    and is_unneeded_before(plan, id, start + project.costs.building.size)
+    and not fits(plan, project, start)
+}
+
 // `found` is the first year in which the project may start, or none if there's no such year.
 pub spec fn is_earliest_start(plan: Plan, id: Str, found: Year?) -> Bool {
   (found is not some(start) or may_start(plan, id, start)) and every year: Year {

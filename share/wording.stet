@@ -1,4 +1,5 @@
 // The plan's answers as sentences, which the page's previews and the server's refusals share.
+import ./misses { nearest_miss }
 import ./money { dollars }
 import ./plan { Obstacle, Plan }
 import ./project { Choice }
@@ -25,9 +26,19 @@ pub fn first_problem(plan: Plan, choices: [Choice]) -> Text? {
 // last year.
 pub fn why_no_start(plan: Plan, id: Str) -> Text {
   match plan.obstacle(id, plan.last_year()) {
-    some(:over_ceiling(_, _)) | none => "No start fits the ceilings."
+    some(:over_ceiling(_, _)) | none => why_none_fits(plan, id)
     some(obstacle) => explain(plan, obstacle)
   }
+}
+
+// The saved plan is never over a ceiling, so only a trial can be.
+fn why_none_fits(plan: Plan, id: Str) -> Text {
+  if plan.overspent_years().first() is some(year) {
+    return "No start is offered while the trial puts {year} over its ceiling by {dollars(-plan.room(year))}."
+  }
+
+  miss = nearest_miss(plan, id) else panic("only the ceilings rule out the last start")
+  "No start fits the ceilings. The nearest miss is a start in {miss.start}, with {miss.year} over by {dollars(miss.excess)}."
 }
 
 pub fn explain(plan: Plan, obstacle: Obstacle) -> Text {

@@ -85,7 +85,15 @@ button.cell:hover {
 }
 
 @container (width < 44rem) {
-  .no-start { grid-row: 2 }
+  /* Here it would hide the years, so it goes under them. */
+  .no-start {
+    position: static;
+    grid-column: 1 / -1;
+    justify-self: start;
+    padding-block: .2rem;
+    text-align: start;
+    line-height: 1.3;
+  }
   .label { margin-bottom: .3rem }
   .cell { font-size: .68rem; line-height: 1.1; text-align: center }
   .earliest {

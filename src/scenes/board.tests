@@ -29,7 +29,8 @@ test "the board has each waiting request's earliest start, and each accepted pro
       "Launch site: ",
     ]
     expect tab.count(css("[data-project='Rocket range'] .offered")) == 7
-    expect in_lane(tab, "Launch site", ".warning") == "No start fits the ceilings."
+    expect in_lane(tab, "Launch site", ".warning")
+      == "No start fits the ceilings. The nearest miss is a start in 2034, with 2035 over by $10m."
     expect tab.texts(css("[aria-label=Accepted] a"))
       == ["Ground station", "Engineer training", "Test lab", "Baobab-1 satellite"]
     expect in_lane(tab, "Baobab-1 satellite", ".block") == "9 14 8 3 3 3 3 3"

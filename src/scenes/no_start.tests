@@ -1,7 +1,8 @@
 // What a waiting request's lane says when it has no start on offer.
 import test_tabs { BrowserTab, css }
 import server/scenarios
-import ../agency { accept, hand_in }
+import ../account { joined }
+import ../agency { accept, director_with, hand_in }
 import ../main { play }
 import ../succession { Cast, new_cast }
 import ./board { in_lane }
@@ -48,5 +49,33 @@ test "a trial that's over a ceiling is blamed for the starts that it takes away"
 
     tab.click("Clear")
     expect in_lane(tab, "CubeSat", ".earliest") == "2027" and reason(tab, "CubeSat") == ""
+  })
+}
+
+test "a trial is blamed for its first year that's over, even one after the tenth" {
+  play(() => {
+    cast = crowded_agency()
+    _ = hand_in(cast.kofi, "Launch site", [1, 9, 50], 1)
+    tab = cast.kofi.open_tab("/")
+    tab.click("Start Launch site in 2036")
+    expect reason(tab, "Test lab")
+      == "No start is offered while the trial puts 2037 over its ceiling by $0.5m."
+  })
+}
+
+test "the reason stays inside its lane at any width, and on a phone hides none of the years" {
+  set_time_limit(2m)
+  play(() => {
+    (_, ann) = (director_with(10), joined("ann"))
+    _ = hand_in(ann, "Dish", [999_999.75], 1)
+    tab = ann.open_tab("/")
+    for width in [320, 390, 800, 1280] {
+      tab.resize(width, 800)
+      (lane, text) = (tab.bounding_box(css(".project")), tab.bounding_box(css(".no-start")))
+      expect lane.y <= text.y and text.y + text.height <= lane.y + lane.height
+      expect lane.x <= text.x and text.x + text.width <= lane.x + lane.width + 0.5
+      expect not text.overlaps(tab.bounding_box(css(".project .label")))
+      expect width > 390 or not tab.bounding_boxes(css(".cell")).any(cell => cell.overlaps(text))
+    }
   })
 }
