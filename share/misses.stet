@@ -1,46 +1,88 @@
-// How near a request with no start on offer comes to having one.
+// How far a plan, or a request with no start on offer, is from fitting the ceilings.
 import ./money { Millions }
 import ./plan { Plan }
 import ./project { Project, Year }
-import ./soundness { excess_in, is_only_unaffordable }
+import ./soundness
+import ./soundness { ceiling, excess_in, is_only_unaffordable, spending }
+
+// A plan, with the room in each year from this one to its horizon. That takes a pass over the
+// projects for each year, so a board works it out once for all its lanes.
+pub type Headroom { pub readonly plan: Plan, rooms: List<Millions> }
+  claim @rooms.size >= 20 and soundness.is_all_built_by(@plan, @plan.this_year() + @rooms.size - 1)
+  claim every index, room in @rooms { room.units == room_in(@plan, @plan.this_year() + index) }
+
+pub fn Headroom.new(take plan: Plan) -> Headroom {
+  claim identical(result.plan, old plan)
+
+  rooms = plan.years_to_horizon().map(year => plan.room(year))
+  Headroom { plan, rooms }
+}
+
+// Returns the first year that's over its ceiling, and by how much.
+pub fn Headroom.first_overspent(self) -> (Year, Millions)? {
+  claim (result is none) == soundness.is_affordable(@plan)
+  claim if result is some((over, excess)) {
+    over >= @plan.this_year()
+      and excess > 0
+      and excess.units == -room_in(@plan, over)
+      and every year in @plan.this_year()..over { room_in(@plan, year) >= 0 }
+  }
+
+  index = try @rooms.find_where(room => room < 0)
+  (@plan.this_year() + index, -@rooms[index])
+}
 
 // `year` is the worst of that start's years, and is over its ceiling by `excess`.
 pub data Miss { start: Year, year: Year, excess: Millions }
 
 // Of the starts that only the ceilings rule out, returns the one whose worst year is over by the
 // least, or none if there's no such start.
-pub fn nearest_miss(plan: Plan, id: Str) -> Miss? {
-  require plan.projects.has(id)
+pub fn Headroom.nearest_miss(self, id: Str) -> Miss? {
+  require @plan.projects.has(id)
 
-  spec asked = plan.projects.get(id) else never
+  spec asked = @plan.projects.get(id) else never
   claim if result is some(miss) {
-    is_only_unaffordable(plan, id, miss.start) and miss.excess > 0 and is_worst(plan, asked, miss)
+    is_only_unaffordable(@plan, id, miss.start) and miss.excess > 0 and is_worst(@plan, asked, miss)
   }
 
   // Every other such start has a year that's worse, or is later and has one that's as bad.
   claim every start: Year {
-    if is_only_unaffordable(plan, id, start) {
+    if is_only_unaffordable(@plan, id, start) {
       result is some(miss) and any year: Year {
-        year >= plan.this_year()
-          and (excess_in(plan, asked, start, year), start) >= (miss.excess.units, miss.start)
+        year >= @plan.this_year()
+          and (excess_in(@plan, asked, start, year), start) >= (miss.excess.units, miss.start)
       }
     }
   }
 
-  project = plan.projects.get(id) else never
-  rooms = plan.years_to_horizon().map(year => plan.room(year) + project.cost_in(year))
-  starts = plan.years().filter(start => plan.obstacle(id, start) is some(:over_ceiling(_, _)))
-  starts.map(start => worst_year(plan, project, rooms, start)).min_by(miss => miss.excess)
+  var nearest: Miss? = none
+  for start in @plan.this_year()..=@plan.last_year() {
+    if @plan.order_obstacle(id, start) is not none { continue }
+    miss = @worst_year(id, start)
+    if miss.excess > 0 and (nearest is not some(best) or miss.excess < best.excess) {
+      nearest = miss
+    }
+  }
+
+  nearest
 }
 
-// `rooms` has what the other projects leave in each year, from this one to the horizon.
-fn worst_year(plan: Plan, project: Project, rooms: [Millions], start: Year) -> Miss {
-  misses = List.filled_by(rooms.size, index => {
-    year = plan.this_year() + index
-    Miss { start, year, excess: project.costs.in_year(start, year) - rooms[index] }
+fn Headroom.worst_year(self, id: Str, start: Year) -> Miss {
+  proved require @plan.projects.has(id) and start <= @plan.last_year()
+  claim result.start == start and is_worst(@plan, @plan.projects.get(id) else never, result)
+
+  project = @plan.projects.get(id) else never
+  misses = List.filled_by(@rooms.size, index => {
+    year = @plan.this_year() + index
+    added = project.costs.in_year(start, year) - project.cost_in(year)
+    Miss { start, year, excess: added - @rooms[index] }
   })
 
   misses.min_by(miss => -miss.excess) else never
+}
+
+spec fn room_in(plan: Plan, year: Year) -> Int {
+  ceiling(plan.ceilings, year) - spending(plan, year)
 }
 
 // The amount is right, no year to come is worse, however far off, and no earlier one is as bad.

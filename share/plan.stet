@@ -101,14 +101,18 @@ pub fn Plan.obstacle(self, id: Str, start: Year) -> Obstacle? {
   require @projects.has(id)
   claim (result is none) == soundness.may_start(self, id, start)
 
-  project = @projects.get(id) else never
   if not (@this_year() <= start <= @last_year()) { return some(:outside_plan) }
-  if @prerequisite_obstacle(project, start) is some(obstacle) { return obstacle }
-  if @dependent_obstacle(id, start + project.costs.building.size) is some(obstacle) {
-    return obstacle
-  }
+  if @order_obstacle(id, start) is some(obstacle) { return obstacle }
+  @ceiling_obstacle(id, @projects.get(id) else never, start)
+}
 
-  @ceiling_obstacle(id, project, start)
+// Returns none if that start follows the project's prerequisite, and holds up no other project.
+pub fn Plan.order_obstacle(self, id: Str, start: Year) -> Obstacle? {
+  require @projects.has(id)
+
+  project = @projects.get(id) else never
+  if @prerequisite_obstacle(project, start) is some(obstacle) { return obstacle }
+  @dependent_obstacle(id, start + project.costs.building.size)
 }
 
 fn Plan.prerequisite_obstacle(self, project: Project, start: Year) -> Obstacle? {

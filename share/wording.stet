@@ -1,5 +1,5 @@
 // The plan's answers as sentences, which the page's previews and the server's refusals share.
-import ./misses { nearest_miss }
+import ./misses { Headroom }
 import ./money { dollars }
 import ./plan { Obstacle, Plan }
 import ./project { Choice }
@@ -24,20 +24,21 @@ pub fn first_problem(plan: Plan, choices: [Choice]) -> Text? {
 
 // For a request that has no earliest start. Its prerequisite is to blame if that rules out even the
 // last year.
-pub fn why_no_start(plan: Plan, id: Str) -> Text {
+pub fn why_no_start(headroom: Headroom, id: Str) -> Text {
+  plan = headroom.plan
   match plan.obstacle(id, plan.last_year()) {
-    some(:over_ceiling(_, _)) | none => why_none_fits(plan, id)
+    some(:over_ceiling(_, _)) | none => why_none_fits(headroom, id)
     some(obstacle) => explain(plan, obstacle)
   }
 }
 
 // The saved plan is never over a ceiling, so only a trial can be.
-fn why_none_fits(plan: Plan, id: Str) -> Text {
-  if plan.overspent_years().first() is some(year) {
-    return "No start is offered while the trial puts {year} over its ceiling by {dollars(-plan.room(year))}."
+fn why_none_fits(headroom: Headroom, id: Str) -> Text {
+  if headroom.first_overspent() is some((year, excess)) {
+    return "No start is offered while the trial puts {year} over its ceiling by {dollars(excess)}."
   }
 
-  miss = nearest_miss(plan, id) else panic("only the ceilings rule out the last start")
+  miss = headroom.nearest_miss(id) else panic("only the ceilings rule out the last start")
   "No start fits the ceilings. The nearest miss is a start in {miss.start}, with {miss.year} over by {dollars(miss.excess)}."
 }
 

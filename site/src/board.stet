@@ -1,4 +1,5 @@
 // The chart, and under it a lane for each project in which any year can be tried as its start.
+import ../../share/misses { Headroom }
 import ../../share/money { dollars }
 import ../../share/plan { Plan }
 import ../../share/project { Project, Year }
@@ -8,6 +9,7 @@ import ./columns { color_number }
 
 // `tried` is `saved` with the trials in it, and `tried_ids` says which projects those are.
 pub view Board(saved: Plan, tried: Plan, tried_ids: [Text], on.pick: (Text, Year)) {
+  live headroom = Headroom(tried)
   live groups = [
     ("Waiting", "Pick a year to try it. A ring marks each start on offer.", saved.waiting_ids()),
     ("Accepted", "Pick another year to see what a delay would do.", saved.funded_ids()),
@@ -33,6 +35,7 @@ pub view Board(saved: Plan, tried: Plan, tried_ids: [Text], on.pick: (Text, Year
           project = tried.projects.get(id) else continue
           <ProjectLane
             plan={tried}
+            headroom={@headroom}
             id={id}
             project={project}
             is_tried={tried_ids.has(id)}
@@ -44,7 +47,7 @@ pub view Board(saved: Plan, tried: Plan, tried_ids: [Text], on.pick: (Text, Year
   </div>
 }
 
-view ProjectLane(plan: Plan, id: Text, project: Project, is_tried: Bool, on.pick: Year) {
+view ProjectLane(plan: Plan, headroom: Headroom, id: Text, project: Project, is_tried: Bool, on.pick: Year) {
   live is_open = project.is_open_in(plan.this_year())
   live earliest = if project.status is :waiting { plan.earliest_start(id) } else { none }
 
@@ -78,7 +81,7 @@ view ProjectLane(plan: Plan, id: Text, project: Project, is_tried: Bool, on.pick
       }
     }
     if project.status is :waiting and @earliest is none {
-      <small class="warning no-start">{wording.why_no_start(plan, id)}</small>
+      <small class="warning no-start">{wording.why_no_start(headroom, id)}</small>
     }
   </div>
 }
