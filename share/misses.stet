@@ -39,24 +39,22 @@ pub data Miss { start: Year, year: Year, excess: Millions }
 // least, or none if there's no such start.
 pub fn Headroom.nearest_miss(self, id: Str) -> Miss? {
   require @plan.projects.has(id)
-
-  spec asked = @plan.projects.get(id) else never
-  claim if result is some(miss) {
-    is_only_unaffordable(@plan, id, miss.start) and miss.excess > 0 and is_worst(@plan, asked, miss)
-  }
-
-  // Every other such start has a year that's worse, or is later and has one that's as bad.
+  claim if result is some(miss) { is_miss(@plan, id, miss) }
   claim every start: Year {
     if is_only_unaffordable(@plan, id, start) {
-      result is some(miss) and any year: Year {
-        year >= @plan.this_year()
-          and (excess_in(@plan, asked, start, year), start) >= (miss.excess.units, miss.start)
-      }
+      result is some(miss) and is_no_nearer(@plan, id, start, miss)
     }
   }
 
   var nearest: Miss? = none
   for start in @plan.this_year()..=@plan.last_year() {
+    invariant if nearest is some(best) { is_miss(@plan, id, best) and best.start < start }
+    invariant every earlier in @plan.this_year()..start {
+      if is_only_unaffordable(@plan, id, earlier) {
+        nearest is some(best) and is_no_nearer(@plan, id, earlier, best)
+      }
+    }
+
     if @plan.order_obstacle(id, start) is not none { continue }
     miss = @worst_year(id, start)
     if miss.excess > 0 and (nearest is not some(best) or miss.excess < best.excess) {
@@ -72,6 +70,7 @@ fn Headroom.worst_year(self, id: Str, start: Year) -> Miss {
   claim result.start == start and is_worst(@plan, @plan.projects.get(id) else never, result)
 
   project = @plan.projects.get(id) else never
+  proof soundness.others_cost_no_more_later(@plan, id, @plan.this_year() + @rooms.size - 1)
   misses = List.filled_by(@rooms.size, index => {
     year = @plan.this_year() + index
     added = project.costs.in_year(start, year) - project.cost_in(year)
@@ -95,4 +94,20 @@ spec fn is_worst(plan: Plan, project: Project, miss: Miss) -> Bool {
         excess < miss.excess.units or (excess == miss.excess.units and year >= miss.year)
       }
     }
+}
+
+spec fn is_miss(plan: Plan, id: Str, miss: Miss) -> Bool {
+  plan.projects.get(id) is some(project)
+    and is_only_unaffordable(plan, id, miss.start)
+    and miss.excess > 0
+    and is_worst(plan, project, miss)
+}
+
+// That start has a year that's worse than the miss, or it's no earlier and has one that's as bad.
+spec fn is_no_nearer(plan: Plan, id: Str, start: Year, miss: Miss) -> Bool {
+  plan.projects.get(id) is some(project) and any year: Year {
+    excess = excess_in(plan, project, start, year)
+    year >= plan.this_year()
+      and (excess > miss.excess.units or (excess == miss.excess.units and start >= miss.start))
+  }
 }

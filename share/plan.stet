@@ -109,6 +109,7 @@ pub fn Plan.obstacle(self, id: Str, start: Year) -> Obstacle? {
 // Returns none if that start follows the project's prerequisite, and holds up no other project.
 pub fn Plan.order_obstacle(self, id: Str, start: Year) -> Obstacle? {
   require @projects.has(id)
+  claim (result is none) == soundness.is_in_turn(self, id, start)
 
   project = @projects.get(id) else never
   if @prerequisite_obstacle(project, start) is some(obstacle) { return obstacle }

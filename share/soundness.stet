@@ -102,12 +102,18 @@ pub spec fn excess_in(plan: Plan, project: Project, start: Year, year: Year) -> 
     - ceiling(plan.ceilings, year)
 }
 
+// The start follows the project's prerequisite, and holds up no other project.
+pub spec fn is_in_turn(plan: Plan, id: Str, start: Year) -> Bool {
+  plan.projects.get(id) is some(project)
+    and (project.prerequisite is not some(needed) or is_built_before(plan, needed, start))
+    and is_unneeded_before(plan, id, start + project.costs.building.size)
+}
+
 // The ceilings rule the start out, and nothing else does.
 pub spec fn is_only_unaffordable(plan: Plan, id: Str, start: Year) -> Bool {
   plan.projects.get(id) is some(project)
     and is_in_ten_years(plan, start)
-    and (project.prerequisite is not some(needed) or is_built_before(plan, needed, start))
-    and is_unneeded_before(plan, id, start + project.costs.building.size)
+    and is_in_turn(plan, id, start)
     and not fits(plan, project, start)
 }
 

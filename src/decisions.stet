@@ -16,6 +16,7 @@ import ./history
 import ./requests
 import ./requests { is_as_seen }
 import ./roles { Role }
+import ./rules
 import ./solvency
 import ./state { Request, State }
 
@@ -50,6 +51,14 @@ export mutation accept_together(user: User, edit db: State, edit tx: Tx, choices
   for done, choice in choices {
     invariant if names_each_once(choices) { are_saved_as_seen(old db, db, choices[..done]) }
     invariant history.records_changes(old db, db)
+    invariant every id: Text {
+      db.requests.row(id)?.lead_id == (old db).requests.row(id)?.lead_id
+    }
+
+    invariant every id: Text {
+      rules.is_accepted_only_if_handed_in((old db).requests.row(id), db.requests.row(id))
+    }
+
     invariant solvency.has_starts(old db, db, choices[..done], (old db).this_year(tx.now))
 
     saved = requests.as_seen(db, user, tx.now, Seen.of(choice.version), :accept)

@@ -47,7 +47,14 @@ pub view Board(saved: Plan, tried: Plan, tried_ids: [Text], on.pick: (Text, Year
   </div>
 }
 
-view ProjectLane(plan: Plan, headroom: Headroom, id: Text, project: Project, is_tried: Bool, on.pick: Year) {
+view ProjectLane(
+  plan: Plan,
+  headroom: Headroom,
+  id: Text,
+  project: Project,
+  is_tried: Bool,
+  on.pick: Year,
+) {
   live is_open = project.is_open_in(plan.this_year())
   live earliest = if project.status is :waiting { plan.earliest_start(id) } else { none }
 

@@ -40,7 +40,11 @@ view PeopleScreen() at "/people" in Shell {
         match field {
           "role" => <RoleCell person={person}/>
           "actions" => {
-            <button class="ghost small" aria-label="Rename {person.email}" on.click={@renamed_id = person.id}>
+            <button
+              class="ghost small"
+              aria-label="Rename {person.email}"
+              on.click={@renamed_id = person.id}
+            >
               "Rename"
             </button>
             if person.may_change { <PersonButtons person={person}/> }

@@ -88,7 +88,11 @@ pub view RequestButtons(request: Details, decision: calls.deciding_on<Version>, 
     >
       "Its costs leave the plan after {this_year}. This can't be undone."
     </ReasonDialog>
-    :new_lead => <HandOverDialog request={request} decision={decision} on.close={@asking = :nothing}/>
+    :new_lead => <HandOverDialog
+      request={request}
+      decision={decision}
+      on.close={@asking = :nothing}
+    />
   }
 }
 
