@@ -1,15 +1,16 @@
 // A director gives a request to another lead, from its screen.
 import test_tabs { BrowserTab, css }
-import server/scenarios { becomes_true, wait }
-import ../account { signed_in }
+import server/scenarios { TestClient, anonymous, checkpoint, wait }
+import ../account { mailed_code, signed_in }
 import ../agency {
   accept, details_for, director_with, end, hand_in, hand_over, plan_for, revise, proposal,
   send_back, withdraw,
 }
 import ../history
-import ../main { play }
+import ../main { play, play_on }
 import ../people { invited }
 import ../requests { Details }
+import ../reset
 import ../succession { Cast, new_cast }
 
 with scenarios, test_tabs
@@ -20,6 +21,33 @@ fn hand_to(tab: BrowserTab, name: Str) {
   tab.click("Hand it over")
 }
 
+// Amina's ground station has been returned as too dear, and she has been disabled.
+fn finish_under_kofi(director: TestClient, kofi: TestClient, id: Str) {
+  office = director.open_tab("/requests/{id}")
+  hand_to(office, "Kofi")
+  expect office.texts(css("main > header p")) == ["Returned Led by Kofi"]
+
+  tab = kofi.open_tab("/")
+  expect tab.is_visible("Ground station has been returned to you.")
+  tab.click("Ground station")
+  expect tab.is_visible("Finance director returned this: “Too dear.”")
+  expect tab.texts(css(".event")) == [
+    "Amina handed it in, at $11m and then $1.5m a year",
+    "Finance director returned it",
+    "Finance director handed it from Amina to Kofi",
+  ]
+
+  tab.click("Revise")
+  tab.type("Year 1", "5")
+  tab.type("Year 2", "4")
+  tab.click("Hand in again")
+  office.reload()
+  office.click("Accept for 2027")
+  office.click("Confirm")
+  expect details_for(kofi, id).status == :accepted(2027)
+  expect [2027, 2028, 2029].map(year => plan_for(kofi).committed(year)) == [5, 4, 1.5]
+}
+
 test "a returned request goes on under another lead when its own has left" {
   play(() => {
     (director, (amina, amina_id), (kofi, _)) =
@@ -27,30 +55,26 @@ test "a returned request goes on under another lead when its own has left" {
     id = hand_in(amina, "Ground station", [6, 5], 1.5)
     send_back(director, id, reason: "Too dear.")
     director.send(Server.people.set_disabled(amina_id, true))
+    finish_under_kofi(director, kofi, id)
+  })
+}
 
-    office = director.open_tab("/requests/{id}")
-    hand_to(office, "Kofi")
-    expect office.texts(css("main > header p")) == ["Returned Led by Kofi"]
+// The release before hand-overs saved this, by the steps in the test above.
+const old_data = embed "before_hand_overs/"
 
-    tab = kofi.open_tab("/")
-    expect tab.is_visible("Ground station has been returned to you.")
-    tab.click("Ground station")
-    expect tab.is_visible("Finance director returned this: “Too dear.”")
-    expect tab.texts(css(".event")) == [
-      "Amina handed it in, at $11m and then $1.5m a year",
-      "Finance director returned it",
-      "Finance director handed it from Amina to Kofi",
-    ]
+// A scene can't check a password that was saved outside it.
+fn with_new_password(name: Str) -> TestClient {
+  since = checkpoint()
+  anonymous().send(Server.reset.send_link("{name}@example.com"))
+  anonymous().send(Server.reset.set_password(mailed_code(name, since), "a-password"))
+  signed_in(name)
+}
 
-    tab.click("Revise")
-    tab.type("Year 1", "5")
-    tab.type("Year 2", "4")
-    tab.click("Hand in again")
-    office.reload()
-    office.click("Accept for 2027")
-    office.click("Confirm")
-    expect details_for(kofi, id).status == :accepted(2027)
-    expect [2027, 2028, 2029].map(year => plan_for(kofi).committed(year)) == [5, 4, 1.5]
+test "so does one that was stranded before there were hand-overs" {
+  paths = old_data.map(((name, _)) => "data/{name}")
+  play_on(List.filled_by(paths.size, i => (paths[i][..], old_data[i].1[..])), () => {
+    (director, kofi) = (with_new_password("admin"), with_new_password("kofi"))
+    finish_under_kofi(director, kofi, plan_for(kofi).projects.keys()[0])
   })
 }
 

@@ -1,0 +1,2 @@
+
+3169277307 10581 21 2 4705
