@@ -39,7 +39,7 @@ fn outcome<E>(ask: fn() -> Reply fails E) -> Outcome<E> {
 }
 
 // Any other histories at all would give a lead the same reply, or the same refusal, unless they ask
-// for the history of a request of their own.
+// for the history of a request that they lead now.
 pub fn histories_change_no_reply(
   user: User,
   edit db: State,
