@@ -28,7 +28,7 @@ The proofs take Stet's store on trust, including that it saves one change at a t
 - A request is handed in under its lead's own name, and is never deleted. Only its present lead revises or withdraws it.
 - Only a director changes a request's lead, and never for their own request. Its name, purpose, costs, prerequisite, status and start then stay as they were.
 - Only a director sets ceilings or decides on a request, and never on their own. A director doesn't hand one in or revise one, even if it's from their time as a lead.
-- Only a director sets or changes anyone's name.
+- Only a director sets or changes anyone's name. For the director whom ADMIN_EMAIL adds, that's checked as they're added.
 - Each change to a request raises its revision, and adds to its history. Only its present lead and the directors add to that, and nothing in it is rewritten or removed. What each line says is only tested.
 
 The first two are proved of a new agency, and of each change from data that keeps them. They're also checked at run time, on every save and on the rows that a new release finds (src/invariants.stet). It's proved that each check passes exactly when its rule holds.
