@@ -7,10 +7,11 @@ There are none.
 
 ### Who may see and do what
 - A visitor sees nothing. People get in only by a finance director's invitation.
-- Everyone who is signed in sees the plan, the ceilings and every request, whoever leads it, and can try out other starts without saving them.
+- Everyone who is signed in sees the plan, the ceilings and every request, whoever leads it, and can try out other starts and waiting estimates without saving them.
 - A project lead hands in requests. Only its own lead can revise a request, withdraw it or hand it in again.
 - Only a finance director sets ceilings, accepts, moves, returns or ends a request, and manages people.
 - A director doesn't hand in or revise requests, and nobody decides on a request of their own. A lead who is made a director can still withdraw theirs.
+- Who may hand in, withdraw and decide on a new estimate is as for requests. Everyone sees its figures, but its reasons are part of the history.
 - Only a director changes a request's lead, never for their own request, and doing so changes nothing in the budget.
 - Only a request's present lead and the directors can read its history, with its notes, or add to it.
 - Only a director sets or changes anyone's name.
@@ -20,11 +21,15 @@ There are none.
 - No year is ever committed beyond its ceiling, running costs included. Every year after the tenth is held to the tenth's ceiling, so that a late start can't push its costs off the chart.
 - A start is offered only if it's in the ten years, follows the prerequisite's completion, and keeps every year within its ceiling. Only an offered start can be accepted.
 - The earliest start that's shown is the first that's offered.
-- Two acceptances can't spend the same room in the budget.
+- Two acceptances, of starts or of estimates, can't spend the same room in the budget.
 - No accepted project starts before its prerequisite is finished.
-- Nobody alters a request while it stands accepted.
+- Nobody alters a request while it stands accepted, with one exception. Its costs change when a director accepts its lead's estimate, exactly as it was handed in.
+- A year that has passed keeps its cost, and stays a year of building or of running.
+- An estimate that isn't accepted changes nothing in the budget.
+- An estimate can be accepted exactly when it leaves the past alone, every year to come then stays within its ceiling, and no accepted project would start before its prerequisite is finished.
+- A trial of estimates and starts is accepted whole or not at all, and nothing moves unless the director chose it.
 - Nothing is accepted for a year that has passed, and a project that began in an earlier year can't be moved or returned. It can be ended, which stops its costs after this year and can't be undone.
-- The director decides on or hands over the request that they saw, and a lead revises or withdraws the one that they saw. If it has changed since, nothing is saved.
+- The director decides on or hands over the request that they saw, and a lead revises or withdraws the one that they saw. If it has changed since, nothing is saved. The same goes for each step with an estimate.
 - A request is never deleted, and its history is never rewritten.
 
 ## Other rules that a user would notice
@@ -47,8 +52,18 @@ There are none.
 - Returning or ending a request takes a reason. A returned or withdrawn request can't be accepted until its lead hands it in again. Its screen shows the starts that it would then be offered.
 - If no start fits the ceilings, a waiting request's lane gives its nearest miss. Of the starts that only the ceilings rule out, that's the one whose worst year is over by the least, and the earliest in a tie. Years after the tenth count, and of equally bad years the first is named.
 - If the plan as tried is already over a ceiling, that lane blames the trial instead, with the first year that's over and the amount.
-- A half-written request or set of ceilings is kept on that device, for that account, until it's saved or cancelled, even through a sign-out.
+- A half-written request, estimate or set of ceilings is kept on that device, for that account, until it's saved or cancelled, even through a sign-out.
 - A trial is dropped when its request changes, even by a hand-over, and the spreadsheet never includes trials.
+
+### New estimates
+- The lead of an accepted project that isn't ended can hand in a new estimate, whether or not it has begun. That gives each year's building cost, the running cost and a reason, and needn't fit the ceilings.
+- The form opens with the project's present figures, even if another estimate is waiting. One that changes none of them is refused.
+- A project has one waiting estimate at most. Another replaces it, and the lead can withdraw it. A director accepts it, or declines it with a reason.
+- A new running cost counts from the year in which the estimate is accepted, or from the year after building if that's later. Earlier years keep theirs, even if the clock is set back to one of them.
+- A waiting estimate stays through a hand-over, and its years move with the project's start. Returning or ending the project drops it for good. A returned request keeps the figures of an estimate that was accepted.
+- If a new year has come, and an estimate would now change a past year's building, it can't be tried or accepted. It waits until it's declined, withdrawn or replaced.
+- The refusal of an estimate, or of a trial that has one, names the project that's held up, or else the first year that's over and the amount.
+- Each step with an estimate, and each drop, goes in the history with its figures. It counts as a change to the request, so it drops any trial of that request.
 
 ### People
 - A director can hand over a request of any status, to any other project lead who has joined and isn't disabled. Only its lead changes, and its history gains a line that names the director and both leads.
