@@ -1,7 +1,7 @@
 // A director gives a request to another lead, from its screen.
 import test_tabs { BrowserTab, css }
-import server/scenarios { TestClient, anonymous, checkpoint, wait }
-import ../account { mailed_code, signed_in }
+import server/scenarios { TestClient, wait }
+import ../account { signed_in, with_new_password }
 import ../agency {
   accept, details_for, director_with, end, hand_in, hand_over, plan_for, revise, proposal,
   send_back, withdraw,
@@ -10,7 +10,6 @@ import ../history
 import ../main { play, play_on }
 import ../people { invited }
 import ../requests { Details }
-import ../reset
 import ../succession { Cast, new_cast }
 
 with scenarios, test_tabs
@@ -61,14 +60,6 @@ test "a returned request goes on under another lead when its own has left" {
 
 // The release before hand-overs saved this, by the steps in the test above.
 const old_data = embed "before_hand_overs/"
-
-// A scene can't check a password that was saved outside it.
-fn with_new_password(name: Str) -> TestClient {
-  since = checkpoint()
-  anonymous().send(Server.reset.send_link("{name}@example.com"))
-  anonymous().send(Server.reset.set_password(mailed_code(name, since), "a-password"))
-  signed_in(name)
-}
 
 test "so does one that was stranded before there were hand-overs" {
   paths = old_data.map(((name, _)) => "data/{name}")

@@ -1,0 +1,2 @@
+
+2363663341 15548 25 2 4678

@@ -1,0 +1,70 @@
+// The agency that the tests of new estimates start from. It's 2028, and every ceiling is 10.
+//
+//                  2027  2028  2029  2030  2031
+//   Ground station    6     5   1.5   1.5   1.5   Amina's
+//   Satellite                     8     7     2   Kofi's, which needs the station
+//   Committed         6     5   9.5   8.5   3.5
+//
+// Kofi's test lab is waiting, at 4 to build and 0.5 a year.
+import server/scenarios { TestClient, wait }
+import ../share/money { figure }
+import ./account { joined, signed_in, with_new_password }
+import ./agency { accept, director_with, hand_in, plan_for }
+import ./main { play, play_on }
+
+// The last three are ids.
+pub data Agency {
+  director: TestClient,
+  amina: TestClient,
+  kofi: TestClient,
+  station: Text,
+  satellite: Text,
+  lab: Text,
+}
+
+pub fn agency_in_2028() -> Agency {
+  (director, amina, kofi) = (director_with(10), joined("Amina"), joined("Kofi"))
+  station = hand_in(amina, "Ground station", [6, 5], 1.5)
+  accept(director, station, 2027)
+  accept(director, hand_in(kofi, "Satellite", [8, 7], 2, needs: station), 2029)
+  _ = hand_in(kofi, "Test lab", [4], 0.5)
+  a_year_on()
+}
+
+// Sessions don't last that long, so everyone signs in again.
+pub fn a_year_on() -> Agency {
+  wait(24h * 365)
+  signed_in_again()
+}
+
+pub fn signed_in_again() -> Agency {
+  (director, amina, kofi) = (signed_in("admin"), signed_in("Amina"), signed_in("Kofi"))
+  ids = plan_for(director).projects.keys()
+  Agency { director, amina, kofi, station: ids[0], satellite: ids[1], lab: ids[2] }
+}
+
+// The release before estimates saved this in 2027, by the steps in `agency_in_2028`.
+const old_data = embed "scenes/before_estimates/"
+
+pub fn play_in_2028(on_old_data: Bool = false, scene: fn(Agency)) {
+  if not on_old_data { return play(() => scene(agency_in_2028())) }
+  paths = old_data.map(((name, _)) => "data/{name}")
+  play_on(List.filled_by(paths.size, i => (paths[i][..], old_data[i].1[..])), () => {
+    for name in ["admin", "amina", "kofi"] { _ = with_new_password(name) }
+    scene(a_year_on())
+  })
+}
+
+// What's committed in this year and the four after it.
+pub fn Agency.totals(self) -> Text {
+  plan = plan_for(@kofi)
+  plan.years()[..5].map(year => figure(plan.committed(year))).join(" ")
+}
+
+test "the agency is the same in data that was saved before there were estimates" with scenarios {
+  play_in_2028(on_old_data: each(false, true), agency => {
+    plan = plan_for(agency.kofi)
+    expect plan.this_year() == 2028 and agency.totals() == "5 9.5 8.5 3.5 3.5"
+    expect plan.title_of(agency.lab) == "Test lab" and plan.earliest_start(agency.lab) == 2028
+  })
+}
