@@ -107,3 +107,19 @@ test "two people may share a name, but a change is only saved over the name that
     expect amina.send(Server.account.me()).name == "Kofi"
   })
 }
+
+test "a badge doesn't cover the role beside it" with scenarios, test_tabs {
+  play(() => {
+    director = signed_in("admin")
+    director.send(Server.people.invite("Ngozi", "ngozi@example.com", :director))
+    if each(true, false) {
+      director.send(Server.people.set_disabled(id_of(director, "ngozi"), true))
+    }
+
+    tab = director.open_tab("/people")
+    tab.resize(each(1280, 800, 390), 800)
+    (role, badge) = (tab.bounding_boxes(css(".role"))[1], tab.bounding_box(css("td .badge")))
+    expect badge.x >= role.x + role.width + 2.0 or badge.y >= role.y + role.height
+    expect not tab.overflows_horizontally(css("td:has(.badge)"))
+  })
+}

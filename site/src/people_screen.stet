@@ -20,7 +20,7 @@ view PeopleScreen() at "/people" in Shell {
   live columns = [
     data_table.column("name", "Name"),
     data_table.column("email", "Email"),
-    data_table.column("role", "Role"),
+    data_table.column("role", "Role", width: 210),
     data_table.actions_column("Changes", width: 400),
   ]
   live table = data_table.table(
@@ -111,7 +111,8 @@ view InvitationForm() {
 }
 
 view RoleCell(person: Person) {
-  "{role_label(person.role)} "
+  // The table pulls a cell's first element to the left if it's a badge, so the role goes in a span.
+  <span class="role">{role_label(person.role)}</span> " "
   if person.is_disabled {
     <span class="badge danger">"Disabled"</span>
   } else if person.is_invited {
