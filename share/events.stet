@@ -16,3 +16,9 @@ pub type Event =
   | commented(remark: Remark)
   // The two leads are saved by their ids, and sent to the page by their names.
   | handed_over(from: Text, to: Text)
+  // Each step with a new estimate has that estimate's figures.
+  | estimated(costs: Costs, reason: Remark)
+  | estimate_replaced(costs: Costs, reason: Remark)
+  | estimate_withdrawn(costs: Costs)
+  | estimate_declined(costs: Costs, reason: Remark)
+  | estimate_dropped(costs: Costs)

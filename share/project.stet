@@ -55,7 +55,8 @@ pub data Version { id: Text, revision: Int }
 // A start for a request, as it was seen.
 pub data Choice { version: Version, start: Year }
 
-// A request, as the plan needs it. `lead` is its lead's name.
+// A request, as the plan needs it. `lead` is its lead's name, and `estimate` has any new figures
+// that are waiting for a decision.
 pub data Project {
   title: Text,
   lead: Text = "",
@@ -63,6 +64,7 @@ pub data Project {
   prerequisite: Text? = none,
   status: Status = :waiting,
   revision: Int = 1,
+  estimate: Costs? = none,
 }
 
 // Only an accepted project costs anything.
@@ -93,4 +95,14 @@ pub fn Project.ready_year(self) -> Year? {
 
 pub fn Project.is_running_in(self, year: Year) -> Bool {
   @ready_year() is some(ready_year) and year >= ready_year
+}
+
+// Returns the first year that has passed whose building those figures would change, add or remove.
+pub fn Project.past_year_changed_by(self, estimate: Costs, this_year: Year) -> Year? {
+  start = try @status.start()
+  for index in 0..min(this_year - start, max_building_years) {
+    if estimate.building.get(index) != @costs.building.get(index) { return start + index }
+  }
+
+  none
 }

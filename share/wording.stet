@@ -2,7 +2,7 @@
 import ./misses { Headroom }
 import ./money { dollars }
 import ./plan { Obstacle, Plan }
-import ./project { Choice }
+import ./project { Choice, Costs, Project, Year }
 import ./together
 
 pub const directors_dont_hand_in =
@@ -20,6 +20,14 @@ pub fn first_problem(plan: Plan, choices: [Choice]) -> Text? {
   }
 
   none
+}
+
+// Says why those figures can't be an accepted project's estimate, or returns none if they can.
+pub fn estimate_problem(project: Project, estimate: Costs, this_year: Year) -> Text? {
+  if estimate == project.costs { return "This changes none of the present figures." }
+  year = try project.past_year_changed_by(estimate, this_year)
+  if project.is_running_in(year) { return "{year} has passed, so it stays a year of running." }
+  "{year} has passed, so it stays a year of building, at {dollars(project.cost_in(year))}."
 }
 
 // For a request that has no earliest start. Its prerequisite is to blame if that rules out even the

@@ -16,7 +16,18 @@ pub fn check_may_hand_in(user: User) {
   if is_director(user) { fail calls.forbidden(directors_dont_hand_in) }
 }
 
-pub type Action = see | discuss | revise | withdraw | accept | send_back | end | hand_over
+pub type Action =
+  | see
+  | discuss
+  | revise
+  | withdraw
+  | accept
+  | send_back
+  | end
+  | hand_over
+  | estimate
+  | withdraw_estimate
+  | decide_estimate
 
 // Returns why `user` may not do `action` to this request, or none if they may. The page is sent the
 // same answers, so it offers only what the server would allow.
@@ -30,13 +41,18 @@ pub fn refusal(user: User, request: Request, action: Action, this_year: Year) ->
     :discuss if is_own(user, request) or is_director(user) => none
     :discuss => "A request's history is only for its lead and the finance director."
     // A lead who has been made a director can still withdraw what they handed in before.
-    :revise if is_own(user, request) and is_director(user) => directors_dont_hand_in
+    :revise | :estimate if is_own(user, request) and is_director(user) => directors_dont_hand_in
     :revise | :withdraw => lead_refusal(is_own(user, request), request.status, action)
-    :accept | :send_back | :end if not is_director(user) =>
+    :estimate | :withdraw_estimate if not is_own(user, request) =>
+      "Only its own lead can hand in or withdraw a project's estimate."
+    :accept | :send_back | :end | :decide_estimate if not is_director(user) =>
       "Only a finance director can decide that."
-    :accept | :send_back | :end if is_own(user, request) =>
+    :accept | :send_back | :end | :decide_estimate if is_own(user, request) =>
       "Another director has to decide on your own request."
     :accept | :send_back | :end => decision_refusal(request.status, action, this_year)
+    :estimate => estimate_refusal(request.status)
+    :withdraw_estimate | :decide_estimate if request.estimate is none => "No estimate is waiting."
+    :withdraw_estimate | :decide_estimate => none
     :hand_over if not is_director(user) => "Only a finance director can hand a request over."
     :hand_over if is_own(user, request) => "Another director has to hand over your own request."
     :hand_over => none
@@ -63,6 +79,12 @@ table lead_refusal(is_own: Bool, status: Status, action: Action) -> Str? {
   _     | :ended(_, _) | _         => "This project has been ended."
   _     | :withdrawn   | :withdraw => "This request has already been withdrawn."
   _     | _            | _         => none
+}
+
+table estimate_refusal(status: Status) -> Str? {
+  :accepted(_) => none
+  :ended(_, _) => "This project has been ended."
+  _            => "Only an accepted project can have a new estimate."
 }
 
 // Returns the request if `user` may do `action` to it. Otherwise the page shows why they may not.

@@ -1,14 +1,16 @@
 import server/access_test { Customer }
-import server/scenarios { anonymous, wait }
+import server/scenarios { Reply, TestClient, anonymous, wait }
 import server/two_worlds
+import ../share/project { Costs }
 import ./account { joined, signed_in }
 import ./agency {
-  accept, accept_together, director_with, end, hand_in, hand_over, plan_for, proposal, revise,
-  seen_by, send_back, set_ceilings,
+  accept, accept_together, decline_estimate, director_with, end, estimate, hand_in, hand_over,
+  plan_for, proposal, revise, seen_by, send_back, set_ceilings, withdraw_estimate,
 }
 import ./main { play }
 import ./people { invited }
 import ./decisions
+import ./estimates { Estimate }
 import ./history
 
 // This fails if a user can see or change what's another's, or use what's only for directors. It
@@ -54,6 +56,34 @@ test "another lead can't tell why a request was returned" with scenarios {
       () => admin.post_call(Server.decisions.send_back(seen, "Wait for the grant.")),
     )
   })
+}
+
+test "another lead can't tell why an estimate was handed in or declined" with scenarios {
+  set_time_limit(5m)
+  is_declined = each(true, false)
+  two_worlds.run(play, worlds => {
+    (admin, ann, bo) = (director_with(10), joined("ann"), joined("bo"))
+    dish = hand_in(ann, "Dish", [4], 1)
+    accept(admin, dish, 2028)
+    estimate(ann, dish, [5], 1)
+    _ = worlds.secretly_either(
+      owner: if is_declined { admin } else { ann },
+      outsiders: [bo, anonymous()],
+      () => give_reason(if is_declined { admin } else { ann }, dish, "The quote was padded."),
+      () => give_reason(if is_declined { admin } else { ann }, dish, "Steel costs more."),
+    )
+  })
+}
+
+// A director declines the estimate with that reason, and a lead replaces it.
+fn give_reason(person: TestClient, id: Str, reason: Str) -> Reply {
+  seen = seen_by(person, id)
+  if person.send(Server.account.me()).is_director {
+    return person.post_call(Server.decisions.decline_estimate(seen, reason))
+  }
+
+  costs = Costs { building: [6], running: 1 }
+  person.post_call(Server.estimates.hand_in(seen, Estimate { costs, reason }))
 }
 
 test "another lead can't tell what was said about a request" with scenarios {
@@ -109,6 +139,11 @@ fn set_up_users(name: Str) -> Customer {
   revise(user, lab, proposal("Lab of {name}", [2], 1, needs: dish))
   accept(admin, dish, 2028)
   accept_together(admin, [(dish, 2029)])
+  estimate(user, dish, [5], 1)
+  withdraw_estimate(user, dish)
+  estimate(user, dish, [6], 1)
+  decline_estimate(admin, dish, reason: "Too dear, {name}.")
+  estimate(user, dish, [7], 1, reason: "Steel costs {name} more.")
   send_back(admin, hand_in(user, "Rover of {name}", [9], 1), reason: "Not yet, {name}.")
   hand_over(admin, hand_in(user, "Maps of {name}", [1], 1), heir_id)
   for id, project in plan_for(admin).projects {

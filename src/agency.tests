@@ -8,6 +8,7 @@ import ../share/project { BuildingCosts, Choice, Costs, Proposal, Version, Year 
 import ./account { signed_in }
 import ./budget
 import ./decisions
+import ./estimates { Estimate }
 import ./requests { Details }
 
 pub fn plan_for(person: TestClient) -> Plan { person.send(Server.budget.current()) }
@@ -82,4 +83,23 @@ pub fn send_back(director: TestClient, id: Str, reason: Str = "Not yet.") {
 
 pub fn hand_over(director: TestClient, id: Str, lead_id: Str) {
   director.send(Server.decisions.hand_over(seen_by(director, id), lead_id))
+}
+
+pub fn estimate(
+  lead: TestClient,
+  id: Str,
+  building: BuildingCosts,
+  running: Amount,
+  reason: Str = "Steel costs more.",
+) {
+  sent = Estimate { costs: Costs { building, running }, reason }
+  lead.send(Server.estimates.hand_in(seen_by(lead, id), sent))
+}
+
+pub fn withdraw_estimate(lead: TestClient, id: Str) {
+  lead.send(Server.estimates.withdraw(seen_by(lead, id)))
+}
+
+pub fn decline_estimate(director: TestClient, id: Str, reason: Str = "Too dear.") {
+  director.send(Server.decisions.decline_estimate(seen_by(director, id), reason))
 }

@@ -37,7 +37,7 @@ pub fn plan_at(db: State, now: Moment) -> Plan {
   plan
 }
 
-fn as_project(db: State, request: Request) -> Project {
+pub fn as_project(db: State, request: Request) -> Project {
   Project {
     title: request.proposal.title,
     lead: account.name_of(db, request.lead_id),
@@ -45,6 +45,7 @@ fn as_project(db: State, request: Request) -> Project {
     prerequisite: request.proposal.prerequisite,
     status: request.status,
     revision: request.revision,
+    estimate: request.estimate,
   }
 }
 

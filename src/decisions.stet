@@ -111,8 +111,9 @@ export mutation send_back(
   id = seen.value.id
   saved = requests.as_seen(db, user, tx.now, seen, :send_back)
   check_not_needed(db, id)
-  db.requests.put(id, saved.with_status(:returned))
+  db.requests.put(id, Request { ..saved.with_status(:returned), estimate: none })
   history.record(edit db, edit tx, id, :returned(reason))
+  record_drop(edit db, edit tx, id, saved)
 }
 
 // Stops paying for a project that's under way, once this year is over.
@@ -134,8 +135,26 @@ export mutation end(user: User, edit db: State, edit tx: Tx, seen: Seen<Version>
   this_year = db.this_year(tx.now)
   is_left_unfinished = start + saved.proposal.costs.building.size > this_year + 1
   if is_left_unfinished { check_not_needed(db, id) }
-  db.requests.put(id, saved.with_status(:ended(start, this_year)))
+  db.requests.put(id, Request { ..saved.with_status(:ended(start, this_year)), estimate: none })
   history.record(edit db, edit tx, id, :ended(this_year, reason))
+  record_drop(edit db, edit tx, id, saved)
+}
+
+fn record_drop(edit db: State, edit tx: Tx, id: Str, saved: Request) {
+  if saved.estimate is some(costs) { history.record(edit db, edit tx, id, :estimate_dropped(costs)) }
+}
+
+export mutation decline_estimate(
+  user: User,
+  edit db: State,
+  edit tx: Tx,
+  seen: Seen<Version>,
+  reason: Remark,
+) {
+  saved = requests.as_seen(db, user, tx.now, seen, :decide_estimate)
+  costs = saved.estimate else panic("only a waiting estimate can be declined")
+  db.requests.put(seen.value.id, saved.with_estimate(none))
+  history.record(edit db, edit tx, seen.value.id, :estimate_declined(costs, reason))
 }
 
 // Gives a request to another lead, whatever its status.

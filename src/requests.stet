@@ -2,7 +2,7 @@
 import calls { Edit, Seen }
 import unicode
 import server/backend { Now, Tx, User }
-import ../share/project { Proposal, Status, Version }
+import ../share/project { Costs, Proposal, Status, Version }
 import ./access { Action }
 import ./account
 import ./history
@@ -14,6 +14,7 @@ pub data Details {
   lead: Text,
   proposal: Proposal,
   status: Status,
+  estimate: Costs?,
   allowed: List<Action>,
 }
 
@@ -24,6 +25,7 @@ export query details(user: User, db: State, now: Now, id: Text) -> Details {
     lead: account.name_of(db, request.lead_id),
     proposal: request.proposal,
     status: request.status,
+    estimate: request.estimate,
     allowed: Action.all.filter(
       action => access.refusal(user, request, action, db.this_year(now)) is none
     ),

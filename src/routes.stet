@@ -5,6 +5,7 @@ import ./account
 import ./account_mail
 import ./budget
 import ./decisions
+import ./estimates
 import ./history
 import ./requests
 import ./people
@@ -24,6 +25,7 @@ pub fn add(edit router: backend.Router) {
   account.add_routes(edit router)
   budget.add_routes(edit router)
   decisions.add_routes(edit router)
+  estimates.add_routes(edit router)
   history.add_routes(edit router)
   requests.add_routes(edit router)
   people.add_routes(edit router)

@@ -21,7 +21,7 @@ pub fn is_handed_over_only_by_director(
 pub fn is_unaltered_by_hand_over(was: Request?, now: Request?) -> Bool {
   (some(earlier), some(request)) = (was, now) else return true
   request.lead_id == earlier.lead_id
-    or (request.proposal == earlier.proposal and request.status == earlier.status)
+    or request == Request { ..earlier, lead_id: request.lead_id, revision: request.revision }
 }
 
 pub fn is_revised_only_by_lead(was: Request?, now: Request?, user_id: Str) -> Bool {
@@ -31,13 +31,15 @@ pub fn is_revised_only_by_lead(was: Request?, now: Request?, user_id: Str) -> Bo
   not is_leads_move or earlier.lead_id == user_id
 }
 
-// Whether the change writes a proposal, or puts one before the directors. Handing over a request
-// that's already waiting does neither.
+// Whether the change writes a proposal or an estimate, or puts one before the directors. Handing
+// over a request that's already waiting does neither.
 pub fn asks_for_something(was: Request?, now: Request?) -> Bool {
   request = now else return false
   earlier = was else return true
   is_hand_over = request.lead_id != earlier.lead_id and request.status == earlier.status
-  request.proposal != earlier.proposal or (request.status is :waiting and not is_hand_over)
+  request.proposal != earlier.proposal
+    or (request.status is :waiting and not is_hand_over)
+    or (request.estimate is not none and request.estimate != earlier.estimate)
 }
 
 pub fn is_unaltered_while_accepted(was: Request?, now: Request?) -> Bool {
@@ -55,6 +57,23 @@ pub fn is_decided_only_by_director(
   request = now else return true
   is_decision = request.status != was?.status and request.status is not :waiting | :withdrawn
   not is_decision or (is_director and request.lead_id != user_id)
+}
+
+pub fn is_estimated_only_by_lead(
+  was: Request?,
+  now: Request?,
+  user_id: Str,
+  is_director: Bool,
+) -> Bool {
+  (some(earlier), some(request)) = (was, now) else return true
+  request.estimate == earlier.estimate
+    or earlier.lead_id == user_id
+    or (is_director and request.estimate is none)
+}
+
+pub fn has_estimate_only_while_accepted(now: Request?) -> Bool {
+  request = now else return true
+  request.estimate is none or request.status is :accepted(_)
 }
 
 pub fn leaves_the_past_alone(was: Request?, now: Request?, this_year: Year) -> Bool {

@@ -63,6 +63,7 @@ pub spec fn is_same(saved: Request?, shown: Project?) -> Bool {
     and project.prerequisite == request.proposal.prerequisite
     and project.status == request.status
     and project.revision == request.revision
+    and project.estimate == request.estimate
 }
 
 pub proof fn new_state_is_sound() { claim is_sound(State {}) }

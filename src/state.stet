@@ -7,7 +7,7 @@ import server/saved_state
 import server/store
 import ../share/ceilings { Ceilings, FirstYear }
 import ../share/events { Event }
-import ../share/project { Proposal, Status }
+import ../share/project { Costs, Proposal, Status }
 import ./invariants
 import ./roles { Role }
 import ./rules
@@ -17,10 +17,21 @@ import ./solvency
 pub type UserName = Text
   where not it.is_blank() and it.char_count() <= 100, "Enter a name of up to 100 characters."
 
-pub data Request { lead_id: Text, proposal: Proposal, status: Status = :waiting, revision: Int = 1 }
+// `estimate` has any new figures that are waiting for a decision.
+pub data Request {
+  lead_id: Text,
+  proposal: Proposal,
+  status: Status = :waiting,
+  revision: Int = 1,
+  estimate: Costs? = none,
+}
 
 pub fn Request.with_status(self, status: Status) -> Request {
   Request { ..self, status, revision: @revision + 1 }
+}
+
+pub fn Request.with_estimate(self, estimate: Costs?) -> Request {
+  Request { ..self, estimate, revision: @revision + 1 }
 }
 
 pub data Entry { at: Moment, author_id: Text, event: Event }
@@ -119,6 +130,24 @@ pub State is saved_state.Stored {
     kept_only_director_decides =
       tx.keeps_rule("only a director decides, and not on their own request", only_director_decides)
     proved require kept_only_director_decides
+
+    only_lead_estimates = requests.all_changes(
+      before.requests,
+      (_, was, now) => rules.is_estimated_only_by_lead(was, now, tx.user_id, is_director),
+    )
+    kept_only_lead_estimates = tx.keeps_rule(
+      "only its lead hands in an estimate, and only they or a director take it away",
+      only_lead_estimates,
+    )
+    proved require kept_only_lead_estimates
+
+    only_accepted_has_estimate = requests.all_changes(
+      before.requests,
+      (_, _, now) => rules.has_estimate_only_while_accepted(now),
+    )
+    kept_only_accepted_has_estimate =
+      tx.keeps_rule("only an accepted project has an estimate", only_accepted_has_estimate)
+    proved require kept_only_accepted_has_estimate
 
     past_is_fixed = requests.all_changes(
       before.requests,

@@ -7,14 +7,17 @@ import ../share/project { Costs }
 const in_2027 = time.parse("2027-03-01T09:00:00Z") else panic("that's a time")
 const director = Role.director.rank()
 const allowed = "allowed"
+const dearer = Costs { building: [0], running: 0.5 }
 
 // Returns `allowed`, or the first rule that `user_id` breaks by this edit. It starts from a State
 // in which Ann's dish is waiting, her lab is accepted for 2028, her office was built from 2020, her
-// pad is returned, her rover is withdrawn, and each year's ceiling is 8.
+// pad is returned, her rover is withdrawn, and each year's ceiling is 8. Her mast was built from
+// 2025, has cost nothing, and has `estimate` waiting.
 fn verdict(
   user_id: Str,
   role: Int = 0,
   is_recorded: Bool = true,
+  estimate: Costs = dearer,
   make_edit: fn(edit State),
 ) -> Text {
   var before = State { ceilings: flat(8) }
@@ -24,6 +27,7 @@ fn verdict(
   before.requests.insert("office", request_by("ann").with_status(:accepted(2020)))
   before.requests.insert("pad", request_by("ann").with_status(:returned))
   before.requests.insert("rover", request_by("ann").with_status(:withdrawn))
+  before.requests.insert("mast", mast(estimate))
   record(edit before, "dish", "first", "ann")
   var after = copy before, tx = saved_state.fake_tx(user_id, in_2027, role)
   make_edit(edit after)
@@ -46,6 +50,15 @@ fn request_by(lead_id: Str) -> Request {
     lead_id,
     proposal: Proposal { title: "Dish", costs: Costs { building: [4, 2], running: 1 } },
   }
+}
+
+fn mast(estimate: Costs) -> Request {
+  proposal = Proposal { title: "Mast", costs: Costs { building: [0], running: 0 } }
+  Request { lead_id: "ann", proposal, status: :accepted(2025), estimate }
+}
+
+fn set_estimate(edit state: State, id: Str, estimate: Costs?) {
+  _ = state.requests.update(id, request => { request = request.with_estimate(estimate) })
 }
 
 fn record(edit state: State, id: Str, entry_id: Str, owner: Str) {
@@ -106,6 +119,11 @@ test "a hand-over changes only a request's lead" {
     give_to_bo(edit state, "dish")
     if is_cut { cut_costs(edit state, "dish") } else { set_status(edit state, "dish", :returned) }
   }) == "a hand-over changes only a request's lead"
+
+  expect verdict("di", director, state => {
+    give_to_bo(edit state, "mast")
+    set_estimate(edit state, "mast", none)
+  }) == "a hand-over changes only a request's lead"
 }
 
 test "only a director sets the ceilings" {
@@ -147,6 +165,26 @@ test "only a director decides, and not on their own request" {
   expect verdict("ann", director, state => set_status(edit state, id, status)) == rule
   expect verdict("bo", state => state.requests.put("new", request_by("bo").with_status(status)))
     == rule
+}
+
+test "only its lead hands in an estimate, and only they or a director take it away" {
+  rule = "only its lead hands in an estimate, and only they or a director take it away"
+  (id, other) = (each("lab", "mast"), Costs { building: [9], running: 9 })
+  expect verdict("ann", state => set_estimate(edit state, id, other)) == allowed
+  expect verdict("bo", each(0, director), state => set_estimate(edit state, id, other)) == rule
+  expect verdict("ann", director, state => set_estimate(edit state, id, other))
+    == "a director doesn't hand in requests"
+
+  expect verdict("ann", state => set_estimate(edit state, "mast", none)) == allowed
+  expect verdict("di", director, state => set_estimate(edit state, "mast", none)) == allowed
+  expect verdict("bo", state => set_estimate(edit state, "mast", none)) == rule
+}
+
+test "only an accepted project has an estimate" {
+  rule = "only an accepted project has an estimate"
+  id = each("dish", "pad", "rover")
+  expect verdict("ann", state => set_estimate(edit state, id, dearer)) == rule
+  expect decided("mast", :ended(2025, 2027)) == rule
 }
 
 test "no decision changes a year that has passed" {

@@ -57,7 +57,18 @@ fn describe(event: Event) -> Text {
     :ended(last_year, _) => "ended it after {last_year}"
     :commented(_) => "wrote"
     :handed_over(from, to) => "handed it from {from} to {to}"
+    :estimated(costs, _) => "handed in a new estimate of {year_by_year(costs)}"
+    :estimate_replaced(costs, _) => "replaced the estimate with one of {year_by_year(costs)}"
+    :estimate_withdrawn(costs) => "withdrew the estimate of {year_by_year(costs)}"
+    :estimate_declined(costs, _) => "declined the estimate of {year_by_year(costs)}"
+    :estimate_dropped(costs) => "thereby dropped the estimate of {year_by_year(costs)}"
   }
+}
+
+// An estimate may only move money between years, which a total wouldn't show.
+pub fn year_by_year(costs: Costs) -> Text {
+  building = costs.building.map(amount => dollars(amount)).join(" + ")
+  "{building} to build and {dollars(costs.running)} a year"
 }
 
 fn summary(costs: Costs) -> Text {
@@ -65,5 +76,9 @@ fn summary(costs: Costs) -> Text {
 }
 
 fn remark_in(event: Event) -> Text? {
-  if event is :returned(remark) | :ended(_, remark) | :commented(remark) { remark } else { none }
+  match event {
+    :returned(remark) | :ended(_, remark) | :commented(remark) => remark
+    :estimated(_, reason) | :estimate_replaced(_, reason) | :estimate_declined(_, reason) => reason
+    else => none
+  }
 }
