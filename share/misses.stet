@@ -8,7 +8,7 @@ import ./soundness { ceiling, excess_in, is_only_unaffordable, spending }
 // A plan, with the room in each year from this one to its horizon. That takes a pass over the
 // projects for each year, so a board works it out once for all its lanes.
 pub type Headroom { pub readonly plan: Plan, rooms: List<Millions> }
-  claim @rooms.size >= 20 and soundness.is_all_built_by(@plan, @plan.this_year() + @rooms.size - 1)
+  claim @rooms.size >= 20 and soundness.is_settled_by(@plan, @plan.this_year() + @rooms.size - 1)
   claim every index, room in @rooms { room.units == room_in(@plan, @plan.this_year() + index) }
 
 pub fn Headroom.new(take plan: Plan) -> Headroom {
@@ -73,7 +73,7 @@ fn Headroom.worst_year(self, id: Str, start: Year) -> Miss {
   proof soundness.others_cost_no_more_later(@plan, id, @plan.this_year() + @rooms.size - 1)
   misses = List.filled_by(@rooms.size, index => {
     year = @plan.this_year() + index
-    added = project.costs.in_year(start, year) - project.cost_in(year)
+    added = project.cost_from(start, year) - project.cost_in(year)
     Miss { start, year, excess: added - @rooms[index] }
   })
 

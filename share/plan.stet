@@ -4,7 +4,7 @@ import ./ceilings { Ceilings, plan_years }
 import ./money { Millions }
 import ./project { Choice, Project, Year, max_building_years }
 import ./soundness
-import ./soundness { is_all_built_by, spending }
+import ./soundness { is_settled_by, spending }
 import ./together
 
 // `projects` has every request, by id, in the order that they were first handed in.
@@ -16,12 +16,13 @@ pub fn Plan.years(self) -> List<Year> { List.filled_by(plan_years, index => @thi
 
 // No cost rises after this year, so it stands for all that follow. It's the twentieth, by when a
 // project that starts in the tenth is running, unless the clock has been set back since a start
-// was given.
+// was given or an estimate accepted.
 pub fn Plan.horizon(self) -> Year {
-  claim result >= @this_year() + 19 and is_all_built_by(self, result)
+  claim result >= @this_year() + 19 and is_settled_by(self, result)
 
   var horizon = @last_year() + max_building_years
   for _, project in @projects {
+    horizon = max(horizon, project.past_running.before)
     start = project.status.start() else continue
     horizon = max(horizon, start + project.costs.building.size)
   }
@@ -141,7 +142,7 @@ fn Plan.ceiling_obstacle(self, id: Str, project: Project, start: Year) -> Obstac
   horizon = @horizon()
   proof soundness.others_cost_no_more_later(self, id, horizon)
   for year in @this_year()..=horizon {
-    excess = project.costs.in_year(start, year) - project.cost_in(year) - @room(year)
+    excess = project.cost_from(start, year) - project.cost_in(year) - @room(year)
     if excess > 0 { return some(:over_ceiling(year, excess)) }
   }
 

@@ -102,3 +102,33 @@ test "an ended project costs nothing after its last year, and only counts as bui
   expect plan.committed(2027) == 5 and plan.committed(2028) == 0
   expect plan.earliest_start("satellite") == 2028 and plan.earliest_start("rocket") is none
 }
+
+test "a new running cost counts from its own year, or after building, and earlier years keep theirs" {
+  dish = Project {
+    title: "dish",
+    costs: Costs { building: [4, 2], running: 1 },
+    status: :accepted(2027),
+  }
+
+  (at_2, at_3) = (Costs { building: [4, 2], running: 2 }, Costs { building: [4, 2], running: 3 })
+  expect yearly(dish.with_costs(at_2, each(2026, 2027, 2028, 2029))) == [4, 2, 2, 2, 2, 2, 2]
+
+  dearer = dish.with_costs(at_2, 2030)
+  expect yearly(dearer) == [4, 2, 1, 2, 2, 2, 2]
+  expect yearly(dearer.with_costs(at_3, 2030)) == [4, 2, 1, 3, 3, 3, 3]
+  expect yearly(dearer.with_costs(at_3, 2032)) == [4, 2, 1, 2, 2, 3, 3]
+
+  // The clock has been set back.
+  expect yearly(dearer.with_costs(at_3, 2029)) == [4, 2, 3, 3, 3, 3, 3]
+}
+
+fn yearly(project: Project) -> List<Millions> { List.filled_by(7, i => project.cost_in(2027 + i)) }
+
+test "if the clock is set back decades, a running cost that rises after them still counts" {
+  var plan = flat_plan(10)
+  add(edit plan, "dish", [1], 1, status: :accepted(2027))
+  add(edit plan, "lab", [1], 2)
+  dish = plan.projects.get("dish") else never
+  later = plan.with_project("dish", dish.with_costs(Costs { building: [1], running: 9 }, 2070))
+  expect later.obstacle("lab", 2027) == some(:over_ceiling(2070, 1))
+}

@@ -32,6 +32,10 @@ pub fn Costs.in_year(self, start: Year, year: Year) -> Amount {
 
 pub fn Costs.to_build(self) -> Millions { @building.sum(amount => Millions(amount)) }
 
+// What a project cost to run in the years before its last estimate was accepted, which keep those
+// costs. The first amount is for the year just before, and the rest go back from there.
+pub data PastRunning { before: Year = 0, amounts: List<Amount> = [] }
+
 // All that a lead writes in a request. `prerequisite` is the id of a request whose project has to
 // be finished first.
 pub data Proposal { title: Title, purpose: Purpose = "", costs: Costs, prerequisite: Text? = none }
@@ -65,12 +69,24 @@ pub data Project {
   status: Status = :waiting,
   revision: Int = 1,
   estimate: Costs? = none,
+  past_running: PastRunning = PastRunning {},
+}
+
+// What it costs in `year`, if building begins in `start`.
+pub fn Project.cost_from(self, start: Year, year: Year) -> Amount {
+  if year < @past_running.before
+      and year >= start + @costs.building.size
+      and @past_running.amounts.get(@past_running.before - 1 - year) is some(amount) {
+    return amount
+  }
+
+  @costs.in_year(start, year)
 }
 
 // Only an accepted project costs anything.
 pub fn Project.cost_in(self, year: Year) -> Millions {
   start = @status.start() else return 0
-  if @is_funded_in(year) { @costs.in_year(start, year) } else { 0 }
+  if @is_funded_in(year) { @cost_from(start, year) } else { 0 }
 }
 
 pub fn Project.is_funded_in(self, year: Year) -> Bool {
@@ -105,4 +121,11 @@ pub fn Project.past_year_changed_by(self, estimate: Costs, this_year: Year) -> Y
   }
 
   none
+}
+
+// The project as it would be if an estimate with those figures were accepted this year.
+pub fn Project.with_costs(self, costs: Costs, this_year: Year) -> Project {
+  years_run = max(0, this_year - (@ready_year() else this_year))
+  amounts = List.filled_by(years_run, ago => Amount(@cost_in(this_year - 1 - ago)))
+  Project { ..self, costs, estimate: none, past_running: PastRunning { before: this_year, amounts } }
 }

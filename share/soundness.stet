@@ -2,12 +2,15 @@
 // built into the program. Sums are in hundredths of a million, and can't overflow.
 import ./ceilings { Ceilings }
 import ./plan { Plan }
-import ./project { Costs, Project, Year }
+import ./project { Project, Year }
 
-pub spec fn cost_from(costs: Costs, start: Year, year: Year) -> Int {
+pub spec fn cost_from(project: Project, start: Year, year: Year) -> Int {
+  (costs, past) = (project.costs, project.past_running)
   if year < start { return 0 }
   if year < start + costs.building.size {
     costs.building[year - start].units
+  } else if past.before - past.amounts.size <= year < past.before {
+    past.amounts[past.before - 1 - year].units
   } else {
     costs.running.units
   }
@@ -16,7 +19,7 @@ pub spec fn cost_from(costs: Costs, start: Year, year: Year) -> Int {
 pub spec fn cost(project: Project, year: Year) -> Int {
   if project.status is :ended(_, last_year) and year > last_year { return 0 }
   if project.status is :accepted(start) | :ended(start, _) {
-    cost_from(project.costs, start, year)
+    cost_from(project, start, year)
   } else {
     0
   }
@@ -54,11 +57,12 @@ pub spec fn is_in_order(plan: Plan) -> Bool {
   }
 }
 
-pub spec fn is_all_built_by(plan: Plan, year: Year) -> Bool {
+// By that year, every accepted project is built, and each has its latest running cost.
+pub spec fn is_settled_by(plan: Plan, year: Year) -> Bool {
   every _, project in plan.projects {
-    if project.status is :accepted(start) | :ended(start, _) {
-      start + project.costs.building.size <= year
-    }
+    project.past_running.before <= year
+      and (project.status is not :accepted(start) | :ended(start, _)
+        or start + project.costs.building.size <= year)
   }
 }
 
@@ -66,7 +70,7 @@ pub spec fn is_all_built_by(plan: Plan, year: Year) -> Bool {
 pub spec fn fits(plan: Plan, project: Project, start: Year) -> Bool {
   every year: Year {
     if year >= plan.ceilings.first_year {
-      spending(plan, year) - cost(project, year) + cost_from(project.costs, start, year)
+      spending(plan, year) - cost(project, year) + cost_from(project, start, year)
         <= ceiling(plan.ceilings, year)
     }
   }
@@ -98,7 +102,7 @@ pub spec fn may_start(plan: Plan, id: Str, start: Year) -> Bool {
 pub spec fn excess_in(plan: Plan, project: Project, start: Year, year: Year) -> Int {
   spending(plan, year)
     - cost(project, year)
-    + cost_from(project.costs, start, year)
+    + cost_from(project, start, year)
     - ceiling(plan.ceilings, year)
 }
 
@@ -139,7 +143,7 @@ pub proof fn offers_just_the_sound_starts(plan: Plan, id: Text, start: Year) {
   project = plan.projects.get(id) else never
   prove every year: Year {
     spending(after, year)
-      == spending(plan, year) - cost(project, year) + cost_from(project.costs, start, year)
+      == spending(plan, year) - cost(project, year) + cost_from(project, start, year)
   }
 
   prove is_affordable(after) == fits(plan, project, start)
@@ -155,7 +159,7 @@ pub proof fn offers_just_the_sound_starts(plan: Plan, id: Text, start: Year) {
 
 // Once every project is running, what the others cost never rises.
 pub proof fn others_cost_no_more_later(plan: Plan, id: Str, horizon: Year) {
-  require is_all_built_by(plan, horizon)
+  require is_settled_by(plan, horizon)
 
   claim every year: Year {
     if year >= horizon and plan.projects.get(id) is some(project) {
@@ -166,7 +170,7 @@ pub proof fn others_cost_no_more_later(plan: Plan, id: Str, horizon: Year) {
 
 // Once every project is running and the ceiling is level, no later year is worse.
 pub proof fn no_later_year_is_worse(plan: Plan, horizon: Year) {
-  require is_all_built_by(plan, horizon) and horizon >= plan.ceilings.first_year + 9
+  require is_settled_by(plan, horizon) and horizon >= plan.ceilings.first_year + 9
 
   claim is_affordable(plan) == every year in plan.ceilings.first_year..=horizon {
     spending(plan, year) <= ceiling(plan.ceilings, year)

@@ -46,6 +46,7 @@ pub fn as_project(db: State, request: Request) -> Project {
     status: request.status,
     revision: request.revision,
     estimate: request.estimate,
+    past_running: request.past_running,
   }
 }
 

@@ -20,8 +20,9 @@ fn fit_under(requests: [Request], ceilings: Ceilings) -> Bool {
     if year >= ceilings.first_year { total(requests, year) <= ceiling(ceilings, year) }
   }
 
-  // Once the last project is running and the ceilings have run out, no later year is worse.
-  last_year = max(ceilings.first_year + plan_years, year_all_are_built(requests))
+  // Once every project is running at its latest cost and the ceilings have run out, no later year
+  // is worse.
+  last_year = max(ceilings.first_year + plan_years, year_all_are_settled(requests))
   for year in ceilings.first_year..=last_year {
     limit = ceilings.amounts[min(year - ceilings.first_year, plan_years - 1)]
     if total_spending(requests, year) > limit { return false }
@@ -42,7 +43,8 @@ fn total_spending(requests: [Request], year: Year) -> Millions {
   sum
 }
 
-fn year_all_are_built(requests: [Request]) -> Year {
+fn year_all_are_settled(requests: [Request]) -> Year {
+  claim every request in requests { request.past_running.before <= result }
   claim every request in requests {
     if request.status.start() is some(start) {
       start + request.proposal.costs.building.size <= result
@@ -51,6 +53,7 @@ fn year_all_are_built(requests: [Request]) -> Year {
 
   var latest = 0
   for request in requests {
+    latest = max(latest, request.past_running.before)
     start = request.status.start() else continue
     latest = max(latest, start + request.proposal.costs.building.size)
   }
@@ -78,7 +81,9 @@ fn spending(request: Request, year: Year) -> Millions {
   start = request.status.start() else return 0
   costs = request.proposal.costs
   if year < start or is_over_by(request, year) { return 0 }
-  if year - start < costs.building.size { costs.building[year - start] } else { costs.running }
+  if year - start < costs.building.size { return costs.building[year - start] }
+  past = request.past_running
+  past.amounts.get(past.before - 1 - year) else costs.running
 }
 
 fn ready_year(request: Request) -> Year? {

@@ -1,5 +1,5 @@
 import ../share/money { Amount }
-import ../share/project { BuildingCosts, Status }
+import ../share/project { BuildingCosts, PastRunning, Status }
 import ./agency { proposal }
 
 // Each year's ceiling is 10.
@@ -46,4 +46,12 @@ test "an ended project counts until its last year, and as a prerequisite only if
   lab = request("lab", [1], 1, :accepted(2030), needs: "dish")
   expect is_in_order(state_with([dish, lab]))
   expect not is_in_order(state_with([request("dish", [4, 4, 4], 3, :ended(2026, 2027)), lab]))
+}
+
+test "each year counts at the running cost that it had, however far off the latest begins" {
+  var dish = request("dish", [1], 9, :accepted(2027))
+  dish.past_running = PastRunning { before: 2070, amounts: List.filled(42, 1) }
+  lab = request("lab", [9, 9], 1, :accepted(2027))
+  expect is_within_ceilings(state_with([dish, lab]))
+  expect not is_within_ceilings(state_with([dish, request("lab", [1], 1.01, :accepted(2027))]))
 }

@@ -7,7 +7,8 @@ import ../share/together
 import ./state { Request, State }
 
 pub spec fn owed(request: Request, year: Year) -> Int {
-  cost(Project { title: "", costs: request.proposal.costs, status: request.status }, year)
+  Request { proposal, status, past_running, .. } = request
+  cost(Project { title: "", costs: proposal.costs, status, past_running }, year)
 }
 
 pub spec fn committed(db: State, year: Year) -> Int {
@@ -64,6 +65,7 @@ pub spec fn is_same(saved: Request?, shown: Project?) -> Bool {
     and project.status == request.status
     and project.revision == request.revision
     and project.estimate == request.estimate
+    and project.past_running == request.past_running
 }
 
 pub proof fn new_state_is_sound() { claim is_sound(State {}) }

@@ -7,7 +7,7 @@ import server/saved_state
 import server/store
 import ../share/ceilings { Ceilings, FirstYear }
 import ../share/events { Event }
-import ../share/project { Costs, Proposal, Status }
+import ../share/project { Costs, PastRunning, Proposal, Status }
 import ./invariants
 import ./roles { Role }
 import ./rules
@@ -24,6 +24,7 @@ pub data Request {
   status: Status = :waiting,
   revision: Int = 1,
   estimate: Costs? = none,
+  past_running: PastRunning = PastRunning {},
 }
 
 pub fn Request.with_status(self, status: Status) -> Request {
