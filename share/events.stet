@@ -20,5 +20,6 @@ pub type Event =
   | estimated(costs: Costs, reason: Remark)
   | estimate_replaced(costs: Costs, reason: Remark)
   | estimate_withdrawn(costs: Costs)
+  | estimate_accepted(costs: Costs)
   | estimate_declined(costs: Costs, reason: Remark)
   | estimate_dropped(costs: Costs)

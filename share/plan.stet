@@ -117,6 +117,12 @@ pub fn Plan.order_obstacle(self, id: Str, start: Year) -> Obstacle? {
   @dependent_obstacle(id, start + project.costs.building.size)
 }
 
+// Returns the first year that's over its ceiling, if there is one.
+pub fn Plan.overspending(self) -> Obstacle? {
+  year = try @overspent_years().first()
+  some(:over_ceiling(year, -@room(year)))
+}
+
 fn Plan.prerequisite_obstacle(self, project: Project, start: Year) -> Obstacle? {
   id = try project.prerequisite
   ready_year = @ready_year_of(id) else return some(:prerequisite_not_planned(id))

@@ -22,10 +22,25 @@ pub fn first_problem(plan: Plan, choices: [Choice]) -> Text? {
   none
 }
 
+// Says why an estimate can't be accepted, given the plan as it would then be.
+pub fn estimate_refusal(tried: Plan, id: Str, start: Year) -> Text? {
+  obstacle = tried.order_obstacle(id, start) else try tried.overspending()
+  "The new estimate for {tried.title_of(id)} can't be accepted. {explain(tried, obstacle)}"
+}
+
+// Says why a waiting estimate can no longer be tried or accepted, or returns none if it can.
+pub fn why_out_of_date(project: Project, estimate: Costs, this_year: Year) -> Text? {
+  year = try project.past_year_changed_by(estimate, this_year)
+  "The new estimate for {project.title} is out of date, and can't be tried or accepted. {why_fixed(project, year)}"
+}
+
 // Says why those figures can't be an accepted project's estimate, or returns none if they can.
 pub fn estimate_problem(project: Project, estimate: Costs, this_year: Year) -> Text? {
   if estimate == project.costs { return "This changes none of the present figures." }
-  year = try project.past_year_changed_by(estimate, this_year)
+  why_fixed(project, try project.past_year_changed_by(estimate, this_year))
+}
+
+fn why_fixed(project: Project, year: Year) -> Text {
   if project.is_running_in(year) { return "{year} has passed, so it stays a year of running." }
   "{year} has passed, so it stays a year of building, at {dollars(project.cost_in(year))}."
 }

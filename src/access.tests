@@ -4,8 +4,8 @@ import server/two_worlds
 import ../share/project { Costs }
 import ./account { joined, signed_in }
 import ./agency {
-  accept, accept_together, decline_estimate, director_with, end, estimate, hand_in, hand_over,
-  plan_for, proposal, revise, seen_by, send_back, set_ceilings, withdraw_estimate,
+  accept, accept_estimate, accept_together, decline_estimate, director_with, end, estimate, hand_in,
+  hand_over, plan_for, proposal, revise, seen_by, send_back, set_ceilings, withdraw_estimate,
 }
 import ./main { play }
 import ./people { invited }
@@ -143,6 +143,8 @@ fn set_up_users(name: Str) -> Customer {
   withdraw_estimate(user, dish)
   estimate(user, dish, [6], 1)
   decline_estimate(admin, dish, reason: "Too dear, {name}.")
+  estimate(user, dish, [6], 2)
+  accept_estimate(admin, dish)
   estimate(user, dish, [7], 1, reason: "Steel costs {name} more.")
   send_back(admin, hand_in(user, "Rover of {name}", [9], 1), reason: "Not yet, {name}.")
   hand_over(admin, hand_in(user, "Maps of {name}", [1], 1), heir_id)

@@ -103,3 +103,7 @@ pub fn withdraw_estimate(lead: TestClient, id: Str) {
 pub fn decline_estimate(director: TestClient, id: Str, reason: Str = "Too dear.") {
   director.send(Server.decisions.decline_estimate(seen_by(director, id), reason))
 }
+
+pub fn accept_estimate(director: TestClient, id: Str) {
+  director.send(Server.decisions.accept_estimate(seen_by(director, id)))
+}

@@ -6,7 +6,7 @@ import server/members { Member }
 import ../share/ceilings { plan_years }
 import ../share/events { Event, Remark }
 import ../share/plan { Plan }
-import ../share/project { Choice, Status, Version, Year }
+import ../share/project { Choice, PastRunning, Proposal, Status, Version, Year }
 import ../share/soundness { may_start }
 import ../share/together { names_each_once }
 import ../share/wording
@@ -111,7 +111,7 @@ export mutation send_back(
   id = seen.value.id
   saved = requests.as_seen(db, user, tx.now, seen, :send_back)
   check_not_needed(db, id)
-  db.requests.put(id, Request { ..saved.with_status(:returned), estimate: none })
+  db.requests.put(id, Request { ..saved.with_status(:returned), estimate: none, past_running: PastRunning {} })
   history.record(edit db, edit tx, id, :returned(reason))
   record_drop(edit db, edit tx, id, saved)
 }
@@ -142,6 +142,31 @@ export mutation end(user: User, edit db: State, edit tx: Tx, seen: Seen<Version>
 
 fn record_drop(edit db: State, edit tx: Tx, id: Str, saved: Request) {
   if saved.estimate is some(costs) { history.record(edit db, edit tx, id, :estimate_dropped(costs)) }
+}
+
+// Gives a project the figures of its waiting estimate. It keeps its start.
+export mutation accept_estimate(user: User, edit db: State, edit tx: Tx, seen: Seen<Version>) {
+  id = seen.value.id
+  saved = requests.as_seen(db, user, tx.now, seen, :decide_estimate)
+  start = saved.status.start() else panic("only an accepted project has an estimate")
+  save_estimate(edit db, edit tx, id, saved)
+  if wording.estimate_refusal(budget.plan_at(db, tx.now), id, start) is some(refusal) {
+    fail calls.invalid(refusal)
+  }
+}
+
+fn save_estimate(edit db: State, edit tx: Tx, id: Str, saved: Request) {
+  (some(costs), :accepted(_)) = (saved.estimate, saved.status)
+    else panic("only an accepted project's waiting estimate can be accepted")
+  (project, this_year) = (budget.as_project(db, saved), db.this_year(tx.now))
+  if wording.why_out_of_date(project, costs, this_year) is some(why) { fail calls.invalid(why) }
+
+  db.requests.put(id, Request {
+    ..saved.with_estimate(none),
+    proposal: Proposal { ..saved.proposal, costs },
+    past_running: project.with_costs(costs, this_year).past_running,
+  })
+  history.record(edit db, edit tx, id, :estimate_accepted(costs))
 }
 
 export mutation decline_estimate(

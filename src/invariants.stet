@@ -77,7 +77,7 @@ pub fn is_in_order(state: State) -> Bool {
   })
 }
 
-fn spending(request: Request, year: Year) -> Millions {
+pub fn spending(request: Request, year: Year) -> Millions {
   start = request.status.start() else return 0
   costs = request.proposal.costs
   if year < start or is_over_by(request, year) { return 0 }

@@ -144,7 +144,7 @@ pub State is saved_state.Stored {
 
     only_accepted_has_estimate = requests.all_changes(
       before.requests,
-      (_, _, now) => rules.has_estimate_only_while_accepted(now),
+      (_, was, now) => rules.gains_no_stray_estimate(was, now),
     )
     kept_only_accepted_has_estimate =
       tx.keeps_rule("only an accepted project has an estimate", only_accepted_has_estimate)
@@ -156,6 +156,27 @@ pub State is saved_state.Stored {
     )
     kept_past_is_fixed = tx.keeps_rule("no decision changes a year that has passed", past_is_fixed)
     proved require kept_past_is_fixed
+
+    past_costs_stay = requests.all_changes(
+      before.requests,
+      (_, was, now) => rules.keeps_past_costs(was, now, before.this_year(tx.now)),
+    )
+    kept_past_costs_stay = tx.keeps_rule(
+      "a year that has passed keeps its cost, and stays a year of building or of running",
+      past_costs_stay,
+    )
+    proved require kept_past_costs_stay
+
+    only_estimate_changes_costs = requests.all_changes(before.requests, (_, was, now) => {
+      this_year = before.this_year(tx.now)
+      rules.has_new_costs_only_by_accepted_estimate(was, now, tx.user_id, is_director, this_year)
+    })
+
+    kept_only_estimate_changes_costs = tx.keeps_rule(
+      "an accepted project's costs change only when another director accepts its estimate",
+      only_estimate_changes_costs,
+    )
+    proved require kept_only_estimate_changes_costs
 
     starts_in_plan = requests.all_changes(
       before.requests,

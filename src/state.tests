@@ -185,6 +185,57 @@ test "only an accepted project has an estimate" {
   id = each("dish", "pad", "rover")
   expect verdict("ann", state => set_estimate(edit state, id, dearer)) == rule
   expect decided("mast", :ended(2025, 2027)) == rule
+  expect verdict("ann", state => {
+    cut_costs(edit state, id)
+    _ = state.requests.update(id, request => { request.past_running.before = 2040 })
+  }) == rule
+}
+
+// Gives the mast those figures in place of its estimate. It ran in 2026, for `in_2026`.
+fn give_costs(edit state: State, costs: Costs, in_2026: Amount = 0) {
+  _ = state.requests.update("mast", request => {
+    request = request.with_estimate(none)
+    request.proposal.costs = costs
+    request.past_running = PastRunning { before: 2027, amounts: [in_2026] }
+  })
+}
+
+test "an accepted project's costs change only when another director accepts its estimate" {
+  rule = "an accepted project's costs change only when another director accepts its estimate"
+  expect verdict("di", director, state => give_costs(edit state, dearer)) == allowed
+  expect verdict("ann", each(0, director), state => give_costs(edit state, dearer)) == rule
+
+  // The new running cost is put off for a year.
+  expect verdict("di", director, state => {
+    give_costs(edit state, dearer)
+    _ = state.requests.update("mast", request => {
+      request.past_running = PastRunning { before: 2028, amounts: [0, 0] }
+    })
+  }) == rule
+}
+
+test "an estimate is accepted exactly as it was handed in, and changes nothing but the costs" {
+  rule = "only its lead revises or withdraws a request"
+  expect verdict("di", director, state => give_costs(edit state, Costs { ..dearer, running: 0.25 }))
+    == rule
+  expect verdict("di", director, state => {
+    give_costs(edit state, dearer)
+    _ = state.requests.update("mast", request => { request.proposal.title = "Tower" })
+  }) == rule
+}
+
+test "a year that has passed keeps its cost, and stays a year of building or of running" {
+  (estimate, in_2026) = each(
+    (dearer, Amount(0.5)),
+    (Costs { ..dearer, building: [1] }, Amount(0)),
+    (Costs { ..dearer, building: [0, 0] }, Amount(0)),
+  )
+  expect verdict(
+    "di",
+    director,
+    estimate: estimate,
+    state => give_costs(edit state, estimate, in_2026: in_2026),
+  ) == "a year that has passed keeps its cost, and stays a year of building or of running"
 }
 
 test "no decision changes a year that has passed" {

@@ -60,6 +60,7 @@ fn describe(event: Event) -> Text {
     :estimated(costs, _) => "handed in a new estimate of {year_by_year(costs)}"
     :estimate_replaced(costs, _) => "replaced the estimate with one of {year_by_year(costs)}"
     :estimate_withdrawn(costs) => "withdrew the estimate of {year_by_year(costs)}"
+    :estimate_accepted(costs) => "accepted the estimate of {year_by_year(costs)}"
     :estimate_declined(costs, _) => "declined the estimate of {year_by_year(costs)}"
     :estimate_dropped(costs) => "thereby dropped the estimate of {year_by_year(costs)}"
   }
