@@ -184,6 +184,13 @@ pub fn Plan.with_start(self, id: Str, start: Year) -> Plan {
   @with_project(id, Project { ..(@projects.get(id) else never), status: :accepted(start) })
 }
 
+// The same, with that project's waiting estimate accepted.
+fn Plan.with_estimate(self, id: Str) -> Plan {
+  project = @projects.get(id) else panic("requests are never deleted")
+  costs = project.estimate else panic("only a waiting estimate can be tried")
+  @with_project(id, project.with_costs(costs, @this_year()))
+}
+
 pub fn Plan.with_choices(self, choices: [Choice]) -> Plan {
   claim together.has_starts(self, result, choices)
 
@@ -191,6 +198,7 @@ pub fn Plan.with_choices(self, choices: [Choice]) -> Plan {
   for done, choice in choices {
     invariant together.has_starts(self, plan, choices[..done])
 
+    if choice.takes_estimate { plan = plan.with_estimate(choice.version.id) }
     plan = plan.with_start(choice.version.id, choice.start)
   }
 

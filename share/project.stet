@@ -56,8 +56,9 @@ pub fn Status.start(self) -> Year? {
 // Names a request as someone saw it. Its revision goes up with every change.
 pub data Version { id: Text, revision: Int }
 
-// A start for a request, as it was seen.
-pub data Choice { version: Version, start: Year }
+// A start for a request, as it was seen. If the choice takes its waiting estimate, that may be the
+// start that it already has, even in a year that has passed.
+pub data Choice { version: Version, start: Year, takes_estimate: Bool = false }
 
 // A request, as the plan needs it. `lead` is its lead's name, and `estimate` has any new figures
 // that are waiting for a decision.

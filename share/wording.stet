@@ -8,24 +8,36 @@ import ./together
 pub const directors_dont_hand_in =
   "A finance director decides on requests, and so can't hand one in."
 
-// Says why the first of these starts that isn't on offer isn't, or returns none if they all are.
+// Says why these choices can't be accepted, or returns none if they can. `plan` has them all.
 pub fn first_problem(plan: Plan, choices: [Choice]) -> Text? {
   claim (result is none) == together.may_all_start(plan, choices)
 
-  for choice in choices {
-    (id, start) = (choice.version.id, choice.start)
-    if plan.obstacle(id, start) is some(obstacle) {
-      return "{plan.title_of(id)} can't start in {start}. {explain(plan, obstacle)}"
+  // With an estimate among them, a project that's held up is named before any year that's over.
+  if choices.any(choice => choice.takes_estimate) {
+    for choice in choices {
+      if plan.order_obstacle(choice.version.id, choice.start) is some(obstacle) {
+        return refusal(plan, choice, obstacle)
+      }
     }
+  }
+
+  for choice in choices {
+    found = if choice.takes_estimate {
+      plan.overspending()
+    } else {
+      plan.obstacle(choice.version.id, choice.start)
+    }
+
+    if found is some(obstacle) { return refusal(plan, choice, obstacle) }
   }
 
   none
 }
 
-// Says why an estimate can't be accepted, given the plan as it would then be.
-pub fn estimate_refusal(tried: Plan, id: Str, start: Year) -> Text? {
-  obstacle = tried.order_obstacle(id, start) else try tried.overspending()
-  "The new estimate for {tried.title_of(id)} can't be accepted. {explain(tried, obstacle)}"
+fn refusal(plan: Plan, choice: Choice, obstacle: Obstacle) -> Text {
+  (title, why) = (plan.title_of(choice.version.id), explain(plan, obstacle))
+  if choice.takes_estimate { return "The new estimate for {title} can't be accepted. {why}" }
+  "{title} can't start in {choice.start}. {why}"
 }
 
 // Says why a waiting estimate can no longer be tried or accepted, or returns none if it can.

@@ -67,9 +67,14 @@ pub fn accept(director: TestClient, id: Str, start: Year) {
   director.send(Server.decisions.accept(seen_by(director, id), start))
 }
 
-pub fn accept_together(director: TestClient, starts: [(Text, Year)]) {
-  choices =
-    starts.map(((id, start)) => Choice { version: details_for(director, id).version, start })
+// `estimates` has the ids of those among them whose estimates are accepted too.
+pub fn accept_together(director: TestClient, starts: [(Text, Year)], estimates: [Text] = []) {
+  choices = starts.map(((id, start)) => Choice {
+    version: details_for(director, id).version,
+    start,
+    takes_estimate: estimates.has(id),
+  })
+
   director.send(Server.decisions.accept_together(choices))
 }
 

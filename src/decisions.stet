@@ -10,7 +10,7 @@ import ../share/project { Choice, PastRunning, Proposal, Status, Version, Year }
 import ../share/soundness { may_start }
 import ../share/together { names_each_once }
 import ../share/wording
-import ./access
+import ./access { Action }
 import ./budget
 import ./history
 import ./requests
@@ -37,8 +37,8 @@ export mutation accept(user: User, edit db: State, edit tx: Tx, seen: Seen<Versi
   save_start(edit db, edit tx, seen.value.id, saved, start)
 }
 
-// Saves all of these starts or none of them. They're judged together, so that two projects can
-// trade places, or a prerequisite can move along with the project that needs it.
+// Saves all of these starts and estimates or none of them. They're judged together, so that two
+// projects can trade places, or one can move to wait for a prerequisite that has slipped.
 export mutation accept_together(user: User, edit db: State, edit tx: Tx, choices: List<Choice>) {
   claim if succeeds and solvency.is_sound(old db) { solvency.is_sound(db) }
   claim if succeeds and names_each_once(choices) { are_saved_as_seen(old db, db, choices) }
@@ -61,14 +61,26 @@ export mutation accept_together(user: User, edit db: State, edit tx: Tx, choices
 
     invariant solvency.has_starts(old db, db, choices[..done], (old db).this_year(tx.now))
 
-    saved = requests.as_seen(db, user, tx.now, Seen.of(choice.version), :accept)
-    check_in_plan(db.this_year(tx.now), choice.start)
-    save_start(edit db, edit tx, choice.version.id, saved, choice.start)
+    save_choice(user, edit db, edit tx, choice)
   }
 
   plan = budget.plan_at(db, tx.now)
   check_offered(plan, choices)
   proof solvency.offered_starts_are_sound(old db, db, plan, choices)
+}
+
+fn save_choice(user: User, edit db: State, edit tx: Tx, choice: Choice) {
+  id = choice.version.id
+  action: Action = if choice.takes_estimate { :decide_estimate } else { :accept }
+  seen = requests.as_seen(db, user, tx.now, Seen.of(choice.version), action)
+  if choice.takes_estimate {
+    save_estimate(edit db, edit tx, id, seen)
+    if seen.status.start() == choice.start { return }
+  }
+
+  saved = access.request(db, user, tx.now, id, :accept)
+  check_in_plan(db.this_year(tx.now), choice.start)
+  save_start(edit db, edit tx, id, saved, choice.start)
 }
 
 fn check_in_plan(this_year: Year, start: Year) {
@@ -111,7 +123,12 @@ export mutation send_back(
   id = seen.value.id
   saved = requests.as_seen(db, user, tx.now, seen, :send_back)
   check_not_needed(db, id)
-  db.requests.put(id, Request { ..saved.with_status(:returned), estimate: none, past_running: PastRunning {} })
+  db.requests.put(id, Request {
+    ..saved.with_status(:returned),
+    estimate: none,
+    past_running: PastRunning {},
+  })
+
   history.record(edit db, edit tx, id, :returned(reason))
   record_drop(edit db, edit tx, id, saved)
 }
@@ -141,7 +158,9 @@ export mutation end(user: User, edit db: State, edit tx: Tx, seen: Seen<Version>
 }
 
 fn record_drop(edit db: State, edit tx: Tx, id: Str, saved: Request) {
-  if saved.estimate is some(costs) { history.record(edit db, edit tx, id, :estimate_dropped(costs)) }
+  if saved.estimate is some(costs) {
+    history.record(edit db, edit tx, id, :estimate_dropped(costs))
+  }
 }
 
 // Gives a project the figures of its waiting estimate. It keeps its start.
@@ -150,9 +169,8 @@ export mutation accept_estimate(user: User, edit db: State, edit tx: Tx, seen: S
   saved = requests.as_seen(db, user, tx.now, seen, :decide_estimate)
   start = saved.status.start() else panic("only an accepted project has an estimate")
   save_estimate(edit db, edit tx, id, saved)
-  if wording.estimate_refusal(budget.plan_at(db, tx.now), id, start) is some(refusal) {
-    fail calls.invalid(refusal)
-  }
+  choice = Choice { version: seen.value, start, takes_estimate: true }
+  check_offered(budget.plan_at(db, tx.now), [choice])
 }
 
 fn save_estimate(edit db: State, edit tx: Tx, id: Str, saved: Request) {
@@ -166,6 +184,7 @@ fn save_estimate(edit db: State, edit tx: Tx, id: Str, saved: Request) {
     proposal: Proposal { ..saved.proposal, costs },
     past_running: project.with_costs(costs, this_year).past_running,
   })
+
   history.record(edit db, edit tx, id, :estimate_accepted(costs))
 }
 

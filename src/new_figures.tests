@@ -2,8 +2,8 @@
 import server/scenarios { move_clock }
 import ./account { signed_in }
 import ./agency {
-  accept, accept_estimate, decline_estimate, details_for, estimate, hand_over, plan_for, proposal,
-  revise, seen_by, send_back, withdraw_estimate,
+  accept, accept_estimate, accept_together, decline_estimate, details_for, estimate, hand_over,
+  plan_for, proposal, revise, seen_by, send_back, withdraw_estimate,
 }
 import ./decisions { race }
 import ./estimates { costs, events }
@@ -174,5 +174,76 @@ test "an estimate's years move with its project, whoever leads that by then" {
     hand_over(it.director, it.satellite, id_of(it.director, "Amina"))
     accept_estimate(it.director, it.satellite)
     expect it.totals() == "5 1.5 9.5 9.5 3.5"
+  })
+}
+
+test "a slip is accepted together with the move that it needs, or not at all" {
+  play_in_2028(it => {
+    estimate(it.amina, it.station, [6, 3, 2], 1.5)
+    (before, is_reversed) = (plan_for(it.kofi), each(false, true))
+    all = [(it.station, 2027), (it.satellite, 2030), (it.lab, 2030)]
+    expect accept_together(
+      it.director,
+      if is_reversed { all.reversed() } else { all.list() },
+      estimates: [it.station],
+    ) fails e and e.message.ends_with("2030 would be $3.5m over its ceiling.")
+    expect plan_for(it.kofi) == before
+
+    // The lab comes first, and would put 2029 over, but it's the satellite that's named.
+    expect accept_together(it.director, [(it.lab, 2029), (it.station, 2027)], estimates: [
+      it.station,
+    ]) fails e and e.message.ends_with("It wouldn't be finished before Satellite starts in 2029.")
+
+    accept_together(
+      it.director,
+      if is_reversed { all[..2].reversed() } else { all[..2].list() },
+      estimates: [it.station],
+    )
+    expect it.totals() == "3 2 9.5 8.5 3.5"
+  })
+}
+
+test "building can go on into the very year in which it was to be over" {
+  play_in_2028(_ => {
+    it = a_year_on()
+    estimate(it.amina, it.station, [6, 5, 1], 1.5)
+    accept_together(it.director, [(it.station, 2027), (it.satellite, 2030)], estimates: [
+      it.station,
+    ])
+    expect it.totals() == "1 9.5 8.5 3.5 3.5"
+  })
+}
+
+test "two estimates can pass together, though neither could alone" {
+  play_in_2028(it => {
+    accept(it.director, it.lab, 2028)
+    estimate(it.amina, it.station, [6, 7], 0.5)
+    estimate(it.kofi, it.lab, [3], 1.5)
+    expect accept_estimate(it.director, each(it.station, it.lab)) fails e and e.kind is :invalid
+    accept_together(it.director, [(it.station, 2027), (it.lab, 2028)], estimates: [
+      it.station,
+      it.lab,
+    ])
+    expect it.totals() == "10 10 9 4 4"
+  })
+}
+
+test "a project can move and take its estimate in one step, but not once it has begun" {
+  play_in_2028(it => {
+    estimate(it.amina, it.station, [6, 4], 1.5)
+    expect accept_together(it.director, [(it.station, each(2026, 2028))], estimates: [
+      it.station,
+    ]) fails e and e.message.contains("began in an earlier year")
+
+    estimate(it.kofi, it.satellite, [8, 8], 2)
+    expect accept_together(it.director, [(it.satellite, each(2027, 2038))], estimates: [
+      it.satellite,
+    ]) fails e and e.message == "A start has to be from 2028 to 2037."
+    expect accept_together(it.director, [(it.lab, 2028)], estimates: [it.lab]) fails e
+      and e.message == "No estimate is waiting."
+    accept_together(it.director, [(it.satellite, 2030)], estimates: [it.satellite])
+    expect it.totals() == "5 1.5 9.5 9.5 3.5"
+    expect events(it.kofi, it.satellite)[3..]
+      == [:estimate_accepted(costs([8, 8], 2)), :moved(2029, 2030)]
   })
 }
