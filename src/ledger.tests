@@ -2,11 +2,11 @@
 // have to agree on what's refused, on every total and on every start that's offered.
 import server/scenarios { TestClient, wait }
 import ../share/money { Amount }
-import ../share/project { Proposal, Status }
+import ../share/project { Costs, Proposal, Status }
 import ./account { joined, signed_in }
 import ./agency {
-  accept, accept_together, director_with, end, hand_over, plan_for, proposal, revise, send_back,
-  set_ceilings, withdraw,
+  accept, accept_estimate, accept_together, decline_estimate, director_with, end, estimate,
+  hand_over, plan_for, proposal, revise, send_back, set_ceilings, withdraw, withdraw_estimate,
 }
 import ./history
 import ./main { play }
@@ -38,6 +38,13 @@ pub type Step =
   | hand_over(Which, Lead)
   | set_ceiling(Offset, Small)
   | new_year
+  // Few random figures would suit a project that has begun, unless they follow what it has built.
+  | estimate(Which, Ask, follows_past: Bool)
+  | withdraw_estimate(Which)
+  | decline_estimate(Which)
+  | accept_estimate(Which)
+  // Takes those of the estimates that are waiting, with those of the starts whose lines are open.
+  | accept_trial(estimates: [Bool; 4], starts: [Offset?; 4])
 
 type Steps = List<Step> where it.size <= 25
 
@@ -48,6 +55,10 @@ const first_ceiling = 12
 
 type Standing = handed_in | returned | withdrawn
 
+pub data Figures { building: List<Int>, running: Int }
+
+// `built` has what each year that has passed cost to build, or none if it wasn't a year of
+// building.
 pub data Line {
   building: List<Int>,
   running: Int,
@@ -55,6 +66,18 @@ pub data Line {
   start: Int? = none,
   stop: Int = span,
   standing: Standing = :handed_in,
+  estimate: Figures? = none,
+  built: List<Int?> = [],
+}
+
+fn Line.building_in(self, year: Int, building: [Int]) -> Int? { building.get(year - (try @start)) }
+
+fn Line.would_change_past(self, figures: Figures) -> Bool {
+  for year, cost in @built {
+    if @building_in(year, figures.building) != cost { return true }
+  }
+
+  false
 }
 
 fn line_for(ask: Ask) -> Line {
@@ -80,6 +103,7 @@ pub data Ledger {
   leads: List<Lead> = List.filled(4, Lead.ann),
   ceilings: List<Int> = List.filled(span, first_ceiling),
   now: Int = 0,
+  spent: List<Int> = [],  // in each year that has passed, as it was written down at the time
 }
 
 pub fn Ledger.totals(self) -> List<Int> {
@@ -91,7 +115,7 @@ pub fn Ledger.totals(self) -> List<Int> {
     }
   }
 
-  totals
+  @spent + totals[@now..]
 }
 
 pub fn Ledger.is_sound(self) -> Bool {
@@ -128,6 +152,38 @@ pub fn Ledger.with_starts(self, starts: [(Int, Int)]) -> Ledger {
   next
 }
 
+pub fn Ledger.with_estimates(self, chosen: [Int]) -> Ledger {
+  var next = copy self
+  for which in chosen {
+    Figures { building, running } = @lines[which].estimate else panic("none is waiting")
+    next.lines[which] = Line { ..@lines[which], building, running, estimate: none }
+  }
+
+  next
+}
+
+pub fn Ledger.may_try_estimate(self, which: Int) -> Bool {
+  @lines[which].estimate is some(figures) and not @lines[which].would_change_past(figures)
+}
+
+fn Ledger.figures_for(self, which: Int, ask: Ask, follows_past: Bool) -> Figures {
+  Line { building, running, .. } = line_for(ask)
+  past = @lines[which].built.filter_map(cost => cost)
+  if not follows_past or past.is_empty() { return Figures { building, running } }
+  whole = past + building[1..]
+  Figures { building: whole[..min(whole.size, 10)], running }
+}
+
+fn Ledger.estimates_in(self, step: Step) -> List<Int> {
+  match step {
+    :accept_estimate(which) => [which]
+    :accept_trial(is_picked, _) => List
+      .filled_by(4, which => which)
+      .filter(which => is_picked[which] and @lines[which].estimate is not none)
+    else => []
+  }
+}
+
 // Gives each start on offer as a number of years from now.
 pub fn Ledger.offered(self, which: Int) -> List<Int> {
   List.filled_by(10, offset => offset).filter(offset => @with_starts([(which, offset)]).is_sound())
@@ -159,6 +215,8 @@ fn Ledger.starts_in(self, step: Step) -> List<(Int, Int)> {
       order = if is_reversed { all.reversed() } else { all }
       order.filter_map(which => (which, Int(try offsets[which])))
     }
+    :accept_trial(_, offsets) =>
+      all.filter(which => @is_open(which)).filter_map(which => (which, Int(try offsets[which])))
     :slide(needed, shift) => all
       .filter(which => @waits_for(which, needed))
       .filter_map(which => (which, max(-1, (try @lines[which].start) - @now + shift)))
@@ -171,11 +229,19 @@ fn Ledger.after(self, step: Step) -> Ledger? {
   starts = @starts_in(step)
   if not starts.all(((which, offset)) => @is_open(which) and 0 <= offset <= 9) { return none }
 
-  var next = @with_starts(starts)
+  estimates = @estimates_in(step)
+  if not estimates.all(which => @may_try_estimate(which)) { return none }
+
+  var next = @with_estimates(estimates).with_starts(starts)
   match step {
+    :accept_estimate(_) | :accept_trial(_, _) => {}
     :accept(_, _) | :accept_earliest(_) | :accept_together(_, _) | :slide(_, _) => {}
-    :revise(which, ask) if @lines[which].start is none and @may_need(which, line_for(ask).needs) =>
-      next.lines[which] = line_for(ask)
+    :revise(which, ask)
+      if @lines[which].start is none
+        and @may_need(which, line_for(ask).needs) => next.lines[which] = Line {
+          ..line_for(ask),
+          built: @lines[which].built,
+        }
     :hand_in_again(which)
       if @lines[which].start is none and @may_need(which, @lines[which].needs) =>
         next.lines[which].standing = :handed_in
@@ -185,9 +251,13 @@ fn Ledger.after(self, step: Step) -> Ledger? {
       ..@lines[which],
       start: none,
       standing: :returned,
+      estimate: none,
     }
-    :end(which) if @has_begun(which) and @lines[which].stop == span =>
-      next.lines[which].stop = @now + 1
+    :end(which) if @has_begun(which) and @lines[which].stop == span => next.lines[which] = Line {
+      ..@lines[which],
+      stop: @now + 1,
+      estimate: none,
+    }
     :hand_over(which, lead) if lead != @leads[which] => next.leads[which] = lead
     :set_ceiling(offset, amount) => {
       year = @now + offset.clamp(0, 9)
@@ -195,7 +265,19 @@ fn Ledger.after(self, step: Step) -> Ledger? {
         next.ceilings[later] = amount * 3
       }
     }
-    :new_year => next.now += 1
+    :new_year => {
+      next.spent.push(@totals()[@now])
+      for edit line in next.lines { line.built.push(line.building_in(@now, line.building)) }
+      next.now += 1
+    }
+    :estimate(which, ask, follows_past) if @lines[which].status() is :accepted(_) => {
+      (line, figures) = (@lines[which], @figures_for(which, ask, follows_past))
+      is_same = figures.building == line.building and figures.running == line.running
+      if is_same or line.would_change_past(figures) { return none }
+      next.lines[which].estimate = figures
+    }
+    :withdraw_estimate(which) | :decline_estimate(which) if @lines[which].estimate is not none =>
+      next.lines[which].estimate = none
     else => return none
   }
 
@@ -271,25 +353,45 @@ fn Twins.send(self, step: Step) {
       set_ceilings(@director, amounts)
     }
     :new_year => wait(24h * 365)
+    :estimate(which, ask, follows_past) => {
+      Figures { building, running } = @ledger.figures_for(which, ask, follows_past)
+      estimate(@lead_of(which), @ids[which], building.map(cost => Amount(cost)), Amount(running))
+    }
+    :withdraw_estimate(which) => withdraw_estimate(@lead_of(which), @ids[which])
+    :decline_estimate(which) => decline_estimate(@director, @ids[which])
+    :accept_estimate(which) => accept_estimate(@director, @ids[which])
+    :accept_trial(_, _) => {
+      chosen = @ledger.estimates_in(step)
+      unmoved = chosen
+        .map(which => (@ids[which], 2027 + (@ledger.lines[which].start else never)))
+        .filter(((id, _)) => not starts.any(start => start.0 == id))
+      accept_together(@director, starts + unmoved, estimates: chosen.map(which => @ids[which]))
+    }
   }
 }
 
 pub fn Twins.expect_to_agree(self) {
   (plan, now) = (plan_for(@director), @ledger.now)
   expect plan.this_year() == 2027 + now
+  for year, total in @ledger.totals() { expect plan.committed(2027 + year).units == total * 100 }
   for year in now..span {
-    expect plan.committed(2027 + year).units == @ledger.totals()[year] * 100
     expect plan.ceilings.in_year(2027 + year).units == @ledger.ceilings[year] * 100
   }
 
   for which, id in @ids {
     expect plan.projects.get(id)?.status == @ledger.lines[which].status()
     expect plan.projects.get(id)?.lead == @ledger.leads[which].name
+    expect plan.projects.get(id)?.estimate.map(figures_of) == @ledger.lines[which].estimate
     if not @ledger.is_open(which) { continue }
     offered = @ledger.offered(which).map(offset => 2027 + now + offset)
     expect plan.years().filter(year => plan.obstacle(id, year) is none) == offered
     expect plan.earliest_start(id) == offered.first()
   }
+}
+
+fn figures_of(costs: Costs) -> Figures {
+  building = costs.building.map(amount => amount.units / 100)
+  Figures { building, running: costs.running.units / 100 }
 }
 
 // These try to accept each request, so that later steps have a plan to upset.
@@ -318,6 +420,39 @@ test "the server decides as a plain ledger does" (
         status = twins.leads[Int(lead)].post_call(Server.history.lines(id)).status()
         expect status == if lead == twins.ledger.leads[which] { 200 } else { 403 }
       }
+    }
+  })
+}
+
+// Among random steps, few estimates last until they're accepted. So in each round, estimates are
+// handed in, a year may pass, and the director tries a trial and then each estimate alone.
+data Round { asks: [Ask?; 4], waits: Bool, picks: [Bool; 4], starts: [Offset?; 4] }
+
+pub fn estimating(asks: [Ask?; 4]) -> List<Step> {
+  List
+    .filled_by(4, which => which)
+    .filter_map(which => Step.estimate(Which(which), try asks[which], follows_past: true))
+}
+
+test "the server decides on years of estimates as a plain ledger does" (
+  asks: [Ask; 4],
+  starts: [Offset?; 4],
+  rounds: [Round; 4],
+) with scenarios {
+  set_time_limit(3m)
+  play(() => {
+    var twins = twins_with(asks), steps = openings(starts)
+    for round in rounds {
+      steps += estimating(round.asks)
+      if round.waits { steps.push(:new_year) }
+      steps.push(:accept_trial(round.picks, round.starts))
+      steps += List.filled_by(4, which => Step.accept_estimate(Which(which)))
+      steps.push(:new_year)
+    }
+
+    for step in steps {
+      twins.play(step)
+      twins.expect_to_agree()
     }
   })
 }
