@@ -79,6 +79,7 @@ pub view RequestButtons(request: Details, decision: calls.deciding_on<Version>, 
     >
       if request.status is :accepted(_) { "It leaves the plan, and its room is free for others. " }
       "{request.lead} can revise it and hand it in again."
+      if request.estimate is not none { " Its new estimate is dropped." }
     </ReasonDialog>
     :why_ended => <ReasonDialog
       title="End {@title}"
@@ -87,6 +88,7 @@ pub view RequestButtons(request: Details, decision: calls.deciding_on<Version>, 
       on.send={await Server.decisions.end(decision.seen, value)}
     >
       "Its costs leave the plan after {this_year}. This can't be undone."
+      if request.estimate is not none { " Its new estimate is dropped." }
     </ReasonDialog>
     :new_lead => <HandOverDialog
       request={request}
@@ -135,7 +137,7 @@ view HandOverDialog(request: Details, decision: calls.deciding_on<Version>, on.c
   </dialog.Dialog>
 }
 
-view ReasonDialog(title: Text, verb: Text, children: view(), on.send: Remark, on.close) {
+pub view ReasonDialog(title: Text, verb: Text, children: view(), on.send: Remark, on.close) {
   <dialog.Dialog aria-label={title} on.close={on.close()}>
     <form
       on.submit={

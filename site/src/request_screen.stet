@@ -2,10 +2,11 @@
 import calls
 import ../../share/money { dollars }
 import ../../share/plan { Plan }
-import ../../share/project { Proposal }
+import ../../share/project { PastRunning, Proposal }
 import ../../src/budget
 import ../../src/requests { Details }
 import ./chart { Chart }
+import ./estimate_card { EstimateCard }
 import ./history_list { HistoryList, ReturnNotice }
 import ./layout { Shell }
 import ./outlook { Outlook }
@@ -18,6 +19,7 @@ view RequestScreen(id: Text) at "/requests/{id}" in Shell {
   live decision = calls.deciding_on(@request.version)
   live may_discuss = @request.allowed.has(:discuss)
   live is_under_way = @request.status.start() is some(start) and start < @plan.this_year()
+  live past_running = @plan.projects.get(id)?.past_running else PastRunning {}
 
   <title>{@request.proposal.title}</title>
   <main class="flow">
@@ -29,7 +31,18 @@ view RequestScreen(id: Text) at "/requests/{id}" in Shell {
       <RequestButtons request={@request} decision={@decision} this_year={@plan.this_year()}/>
     </header>
     if @may_discuss and @request.status is :returned { <ReturnNotice id={id}/> }
-    <Facts request={@request} plan={@plan}/>
+    <Facts request={@request} plan={@plan} past_running={@past_running}/>
+    if @request.estimate is some(costs)
+        and @plan.projects.get(id) is some(project)
+        and project.status is :accepted(start) {
+      <EstimateCard
+        request={@request}
+        plan={@plan}
+        project={project}
+        costs={costs}
+        start={start}
+      />
+    }
     if @is_under_way {
       <div class="card sheet"><Chart plan={@plan} focus={some(id)}/></div>
     } else {
@@ -42,13 +55,13 @@ view RequestScreen(id: Text) at "/requests/{id}" in Shell {
       </Outlook>
     }
     <div class="columns">
-      <Asked proposal={@request.proposal}/>
+      <Asked proposal={@request.proposal} past_running={@past_running}/>
       if @may_discuss { <HistoryList id={id}/> }
     </div>
   </main>
 }
 
-view Facts(request: Details, plan: Plan) {
+view Facts(request: Details, plan: Plan, past_running: PastRunning) {
   live costs = request.proposal.costs
 
   <dl class="stats">
@@ -86,7 +99,13 @@ view Facts(request: Details, plan: Plan) {
       <dd>"over {@costs.building.size.with_noun("year", "years")}"</dd>
     </div>
     <div>
-      <dt>"To run"</dt><dd>{dollars(@costs.running)}</dd><dd>"in every year after that"</dd>
+      <dt>"To run"</dt>
+      <dd>{dollars(@costs.running)}</dd>
+      if past_running.amounts.is_empty() {
+        <dd>"in every year after that"</dd>
+      } else {
+        <dd>"in every year from {past_running.before}"</dd>
+      }
     </div>
     <div>
       <dt>"Has to follow"</dt>
@@ -106,7 +125,7 @@ view Facts(request: Details, plan: Plan) {
   </dl>
 }
 
-view Asked(proposal: Proposal) {
+view Asked(proposal: Proposal, past_running: PastRunning) {
   <section class="stack">
     <h2>"The request"</h2>
     if not proposal.purpose.is_blank() { <p class="prose">{proposal.purpose}</p> }
@@ -115,6 +134,10 @@ view Asked(proposal: Proposal) {
         <li>
           <div>"Building, year {index + 1}"</div><span class="number">{dollars(amount)}</span>
         </li>
+      }
+      for index, amount in past_running.amounts.reversed() key index {
+        year = past_running.before - past_running.amounts.size + index
+        <li><div>"Running, in {year}"</div><span class="number">{dollars(amount)}</span></li>
       }
       <li>
         <div>"Running, each later year"</div>
