@@ -4,6 +4,7 @@ import site
 import ./layout { Entrance, Layout }
 import ./account_screen
 import ./ceilings_screen
+import ./estimate_screen
 import ./list_screen
 import ./plan_screen
 import ./people_screen

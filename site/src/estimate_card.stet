@@ -49,7 +49,7 @@ pub view EstimateCard(
     }
   }
 
-  <section class="card stack" aria-label="New estimate">
+  <section class="card stack" aria-label="Waiting estimate">
     <hgroup>
       <h2>"A new estimate is waiting"</h2>
       <p>"It changes nothing in the plan unless a finance director accepts it."</p>

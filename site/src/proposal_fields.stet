@@ -3,7 +3,7 @@ import editing { Draft }
 import icons { Icon }
 import ../../share/money { Millions, dollars }
 import ../../share/plan { Plan }
-import ../../share/project { Costs, Proposal, max_building_years }
+import ../../share/project { Costs, Proposal, Year, max_building_years }
 import ./layout { Field }
 
 pub view ProposalFields(edit draft: Draft<Proposal>, plan: Plan, id: Text) {
@@ -30,7 +30,9 @@ pub view ProposalFields(edit draft: Draft<Proposal>, plan: Plan, id: Text) {
   </div>
 }
 
-view CostFields(edit costs: Draft<Costs>) {
+// With a `start`, the years have their calendar names. One that has passed isn't locked, since a
+// draft with a locked field isn't put back after a reload.
+pub view CostFields(edit costs: Draft<Costs>, start: Year? = none) {
   live total = @costs.building.sum(amount => Millions(amount.value() else 0))
 
   <div class="card stack">
@@ -39,7 +41,7 @@ view CostFields(edit costs: Draft<Costs>) {
       <div class="amounts">
         for index, _ in @costs.building key index {
           <Field
-            label="Year {index + 1}"
+            label={if start is some(first) { "{first + index}" } else { "Year {index + 1}" }}
             value={edit @costs.building[index]}
             inputmode="decimal"
             required

@@ -112,7 +112,7 @@ view ReviseScreen(id: Text) at "/requests/{id}/revise" in Shell {
   </main>
 }
 
-fn show_handed_in(id: Str) {
+pub fn show_handed_in(id: Str) {
   toasts.show("It's with the finance director.", kind: :success)
   router.replace("/requests/{id}")
 }

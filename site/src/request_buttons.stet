@@ -58,6 +58,9 @@ pub view RequestButtons(request: Details, decision: calls.deciding_on<Version>, 
         "Revise"
       </a>
     }
+    if request.allowed.has(:estimate) {
+      <a class="button" href="/requests/{request.version.id}/estimate">"New estimate"</a>
+    }
     if request.allowed.has(:hand_over) {
       <button class="ghost" on.click={@asking = :new_lead}>"Hand over"</button>
     }
