@@ -34,6 +34,7 @@
 }
 .label a { color: inherit; font-weight: 600; text-decoration: none }
 .label a:hover { text-decoration: underline }
+.estimate-mark { --gap: .5rem; padding-top: .2rem }
 
 .cell {
   display: grid;

@@ -6,9 +6,11 @@ import ../../share/project { Project, Year }
 import ../../share/wording
 import ./chart { Chart, Figure }
 import ./columns { color_number }
+import ./status { EstimateBadge }
+import ./trials { may_try_estimate }
 
 // `tried` is `saved` with the trials in it, and `tried_ids` says which projects those are.
-pub view Board(saved: Plan, tried: Plan, tried_ids: [Text], on.pick: (Text, Year)) {
+pub view Board(saved: Plan, tried: Plan, tried_ids: [Text], on.pick: (Text, Year), on.pick_estimate: Text) {
   live headroom = Headroom(tried)
   live groups = [
     ("Waiting", "Pick a year to try it. A ring marks each start on offer.", saved.waiting_ids()),
@@ -40,19 +42,49 @@ pub view Board(saved: Plan, tried: Plan, tried_ids: [Text], on.pick: (Text, Year
             project={project}
             is_tried={tried_ids.has(id)}
             on.pick={on.pick((id, value))}
-          />
+          >
+            if saved.projects.get(id) is some(present) and present.estimate is not none {
+              <EstimateMark
+                project={present}
+                this_year={saved.this_year()}
+                is_tried={project.estimate is none}
+                on.pick={on.pick_estimate(id)}
+              />
+            }
+          </ProjectLane>
         }
       </div>
     }
   </div>
 }
 
+view EstimateMark(project: Project, this_year: Year, is_tried: Bool, on.pick) {
+  <div class="row estimate-mark">
+    <EstimateBadge/>
+    if may_try_estimate(project, this_year) {
+      <button
+        class="small"
+        class.primary={is_tried}
+        aria-label="Try the new estimate for {project.title}"
+        aria-pressed={is_tried}
+        on.click={on.pick()}
+      >
+        "Try it"
+      </button>
+    } else {
+      <small class="muted">"Out of date"</small>
+    }
+  </div>
+}
+
+// `children` go under the project's name.
 view ProjectLane(
   plan: Plan,
   headroom: Headroom,
   id: Text,
   project: Project,
   is_tried: Bool,
+  children: view(),
   on.pick: Year,
 ) {
   live is_open = project.is_open_in(plan.this_year())
@@ -62,6 +94,7 @@ view ProjectLane(
     <div class="label">
       <a href="/requests/{id}">{project.title}</a>
       <small class="muted">{summary(plan, project)}</small>
+      children()
     </div>
     for year in plan.years() {
       if @is_open {
@@ -84,7 +117,7 @@ view ProjectLane(
           }
         </button>
       } else {
-        <div class="cell"><Cost project={project} year={year} is_tried={false}/></div>
+        <div class="cell"><Cost project={project} year={year} is_tried={is_tried}/></div>
       }
     }
     if project.status is :waiting and @earliest is none {

@@ -11,7 +11,7 @@ pub data Column { key year: Year, blocks: List<Block>, committed: Millions, ceil
 
 pub fn Column.room(self) -> Millions { @ceiling - @committed }
 
-// `tried` has the ids of the projects whose starts in this plan haven't been saved.
+// `tried` has the ids of the projects whose starts or figures here haven't been saved.
 pub fn columns_of(plan: Plan, tried: [Text]) -> List<Column> {
   plan.years().map(year => Column {
     year,

@@ -12,6 +12,7 @@ import ../../src/requests { Details }
 import ./estimate_figures { Comparison, Verdict }
 import ./history_list { EstimateReason, year_by_year }
 import ./request_buttons { ReasonDialog }
+import ./trials { write_trials }
 
 pub view EstimateCard(
   request: Details,
@@ -68,6 +69,9 @@ pub view EstimateCard(
           "Accept the estimate"
         </button>
         <button on.click={@is_declining = true}>"Decline"</button>
+      }
+      if @out_of_date is none {
+        <a class="button" href="/?trying={write_trials([@choice])}">"Try it on the plan"</a>
       }
       if request.allowed.has(:withdraw_estimate) {
         <button on.click={await withdraw()}>"Withdraw the estimate"</button>

@@ -8,7 +8,7 @@ import ../../share/project { Project, Year }
 import ../../src/account
 import ../../src/budget
 import ./layout { Shell }
-import ./status { StatusBadge, status_label }
+import ./status { EstimateBadge, StatusBadge, status_label }
 
 // `start` is the accepted start, or for a waiting request the earliest on offer.
 data Row {
@@ -73,7 +73,10 @@ view ListScreen() at "/requests" in Shell {
         status = @plan.projects.get(row.id)?.status else return
         match field {
           "title" => <a class="row-link" href="/requests/{row.id}">{row.title}</a>
-          "status" => <StatusBadge status={status}/>
+          "status" => {
+            <StatusBadge status={status}/>
+            if @plan.projects.get(row.id)?.estimate is not none { " " <EstimateBadge/> }
+          }
           "to_build" => "{dollars(row.to_build)}"
           "to_run" => "{dollars(row.to_run)}"
           "start" => "{start_text(row.start, is_waiting: status is :waiting)}"

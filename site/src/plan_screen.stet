@@ -9,7 +9,7 @@ import ./board { Board }
 import ./columns { percent }
 import ./layout { Shell }
 import ./trial_bar { TrialBar }
-import ./trials { after_pick, read_trials, write_trials }
+import ./trials { after_estimate_pick, after_pick, read_trials, write_trials }
 
 view PlanScreen(edit trying: Text = "") at "/" in Shell {
   live me = await Server.account.me()
@@ -49,6 +49,7 @@ view PlanScreen(edit trying: Text = "") at "/" in Shell {
       tried={@tried}
       tried_ids={@trials.map(trial => trial.version.id)}
       on.pick={@trying = write_trials(after_pick(@plan, @trials, value.0, value.1))}
+      on.pick_estimate={@trying = write_trials(after_estimate_pick(@plan, @trials, value))}
     />
     if not @trials.is_empty() {
       <TrialBar

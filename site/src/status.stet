@@ -19,3 +19,6 @@ pub view StatusBadge(status: Status) {
     {status_label(status)}
   </span>
 }
+
+// Marks a project that has an estimate waiting.
+pub view EstimateBadge() {<span class="badge warning">"New estimate"</span>}

@@ -1,4 +1,5 @@
-// Says whether the starts that are being tried could all be accepted, and what they'd do.
+// Says whether the starts and estimates that are being tried could all be accepted, and what they'd
+// do.
 import widgets/dialog
 import widgets/toasts
 import ../../share/plan { Plan }
@@ -10,12 +11,13 @@ import ./outlook { ShiftList }
 
 pub view TrialBar(saved: Plan, tried: Plan, trials: List<Choice>, may_accept: Bool, on.clear) {
   live problem = wording.first_problem(tried, trials)
-  live names = trials.map(trial => "{tried.title_of(trial.version.id)} in {trial.start}").join(", ")
+  live names = trials.map(trial => describe(saved, trial)).join(", ")
+  live kind = if trials.any(trial => trial.takes_estimate) { "changes" } else { "starts" }
 
   fn accept() {
     // What's confirmed is what's sent, even if the plan changes while the question is open.
     choices = copy trials
-    if await dialog.confirm("Accept these starts?", detail: "{@names}.", accept: "Confirm") {
+    if await dialog.confirm("Accept these {@kind}?", detail: "{@names}.", accept: "Confirm") {
       await Server.decisions.accept_together(choices)
       toasts.show("The plan has been saved.", kind: :success)
       await on.clear()
@@ -40,4 +42,11 @@ pub view TrialBar(saved: Plan, tried: Plan, trials: List<Choice>, may_accept: Bo
       }
     </div>
   </aside>
+}
+
+fn describe(saved: Plan, trial: Choice) -> Text {
+  title = saved.title_of(trial.version.id)
+  if not trial.takes_estimate { return "{title} in {trial.start}" }
+  is_moved = saved.projects.get(trial.version.id)?.status.start() != trial.start
+  "{title}{if is_moved { " in {trial.start}" } else { "" }} at its new estimate"
 }

@@ -99,6 +99,7 @@ test "an estimate that a new year has overtaken says why it can't be accepted" {
       "The new estimate for Ground station is out of date, and can't be tried or accepted. 2028 has passed, so it stays a year of building, at $5m."
     )
     expect tab.is_disabled("Accept the estimate") and tab.is_enabled("Decline")
+    expect not tab.is_visible("Try it on the plan")
   })
 }
 
