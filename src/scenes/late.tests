@@ -4,7 +4,8 @@ import test_tabs { BrowserTab }
 import server/scenarios { TestClient, wait }
 import ../account { joined }
 import ../agency {
-  accept, details_for, director_with, hand_in, hand_over, proposal, revise, send_back, withdraw,
+  accept, accept_estimate, decline_estimate, details_for, director_with, estimate, hand_in,
+  hand_over, proposal, revise, send_back, withdraw, withdraw_estimate,
 }
 import ../main { play }
 import ../people { id_of }
@@ -88,5 +89,60 @@ test "a late press is saved exactly when the request hasn't changed meanwhile" {
     before = details_for(ann, id)
     wait(20s)
     expect (details_for(ann, id) == before) == is_changed
+  })
+}
+
+type EstimatePress = replace | withdraw | accept | accept_trial | decline | send_back
+type EstimateChange = unchanged | replaced | withdrawn_and_handed_in | accepted | declined | moved
+
+// As `begin`, for an accepted project with an estimate waiting.
+fn begin_with_estimate(
+  press: EstimatePress,
+  director: TestClient,
+  lead: TestClient,
+  id: Str,
+) -> (BrowserTab, Text) {
+  if press is :send_back { return begin(:send_back, director, lead, id) }
+  tab = (if press is :replace | :withdraw { lead } else { director }).open_tab("/requests/{id}")
+  (clicks, button): (List<Text>, Text) = match press {
+    :replace => (["New estimate", "Remove the last"], "Hand in")
+    :withdraw => (["Withdraw the estimate"], "Withdraw it")
+    :accept => (["Accept the estimate"], "Confirm")
+    :accept_trial => (["Try it on the plan", "Accept"], "Confirm")
+    else => (["Decline"], "Decline it")
+  }
+
+  for label in clicks { tab.click(label) }
+  if press is :replace | :decline { tab.type("Why", "Think again.") }
+  (tab, button)
+}
+
+test "so is a late press on an estimate" {
+  set_time_limit(5m)
+  play(() => {
+    (director, ann) = (director_with(10), joined("ann"))
+    id = hand_in(ann, "Dish", [4, 4], 1)
+    accept(director, id, 2028)
+    estimate(ann, id, [5, 5], 1)
+    (tab, button) = begin_with_estimate(each(EstimatePress.all), director, ann, id)
+    tab.set_network(:late_request(5s))
+    tab.click(button)
+
+    change = each(EstimateChange.all)
+    match change {
+      :unchanged => {}
+      :replaced => estimate(ann, id, [6, 6], 1)
+      :withdrawn_and_handed_in => {
+        withdraw_estimate(ann, id)
+        estimate(ann, id, [5, 5], 1, reason: "For another reason.")
+      }
+      :accepted => accept_estimate(director, id)
+      :declined => decline_estimate(director, id)
+      :moved => accept(director, id, 2030)
+    }
+
+    before = details_for(ann, id)
+    wait(20s)
+    expect (details_for(ann, id) != before) == (change is :unchanged)
   })
 }

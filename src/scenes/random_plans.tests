@@ -2,7 +2,7 @@
 // source, and the page's build of it has disagreed with the server's before (AGENTS.md).
 import test_tabs { BrowserTab, css }
 import server/scenarios
-import ../ledger { Ask, Ledger, Offset, Step, Twins, Which, openings, twins_with }
+import ../ledger { Ask, Ledger, Offset, Step, Twins, Which, estimating, openings, twins_with }
 import ../main { play }
 import ./board { earliest_starts, in_lane }
 import ./chart { figures }
@@ -13,11 +13,13 @@ with scenarios, test_tabs
 type Steps = List<Step> where it.size <= 8
 type Pick = Int where 0 <= it <= 9
 
-data Past { asks: [Ask; 4], starts: [Offset?; 4], steps: Steps }
+// The estimates are handed in last, and may then wait over a new year.
+data Past { asks: [Ask; 4], starts: [Offset?; 4], steps: Steps, estimates: [Ask?; 4], waits: Bool }
 
 fn twins_after(past: Past) -> Twins {
   var twins = twins_with(past.asks)
-  for step in openings(past.starts) + past.steps { twins.play(step) }
+  for step in openings(past.starts) + past.steps + estimating(past.estimates) { twins.play(step) }
+  if past.waits { twins.play(:new_year) }
   twins
 }
 
@@ -41,7 +43,7 @@ fn expect_chart(tab: BrowserTab, ledger: Ledger) {
 fn expect_lanes(tab: BrowserTab, ledger: Ledger) {
   for which in 0..4 {
     if not ledger.is_open(which) {
-      expect tab.count(css("[data-project='P{which}'] button")) == 0
+      expect tab.count(css("[data-project='P{which}'] > button")) == 0
       continue
     }
 
@@ -83,8 +85,8 @@ fn expect_reasons(tab: BrowserTab, ledger: Ledger) {
   }
 }
 
-fn expect_shifts(tab: BrowserTab, before: Ledger, after: Ledger) {
-  expect tab.texts(css(".shifts li")) == waiting(after).filter_map(which => {
+fn expect_shifts(tab: BrowserTab, before: Ledger, after: Ledger, within: Str) {
+  expect tab.texts(css("{within} .shifts li")) == waiting(after).filter_map(which => {
     match (earliest(before, which), earliest(after, which)) {
       (some(_), none) => some("P{which} no longer fits")
       (none, some(now)) => "P{which} can start in {now}"
@@ -95,7 +97,21 @@ fn expect_shifts(tab: BrowserTab, before: Ledger, after: Ledger) {
   })
 }
 
-test "the board and its trials agree with a plain ledger" (past: Past, picks: [Pick?; 4]) {
+fn expect_trial(tab: BrowserTab, saved: Ledger, tried: Ledger) {
+  expect_chart(tab, tried)
+  expect_reasons(tab, tried)
+  expect tab.is_disabled("Accept") == not tried.is_sound()
+  if tried.is_sound() {
+    expect_lanes(tab, tried)
+    expect_shifts(tab, saved, tried, ".trial-bar")
+  }
+}
+
+test "the board and its trials agree with a plain ledger" (
+  past: Past,
+  picks: [Pick?; 4],
+  tries: [Bool; 4],
+) {
   set_time_limit(5m)
   play(() => {
     var twins = twins_after(past)
@@ -108,17 +124,19 @@ test "the board and its trials agree with a plain ledger" (past: Past, picks: [P
 
     var tried = copy saved
     for which, pick in picks {
+      try_estimate = "Try the new estimate for P{which}"
+      expect tab.is_visible(try_estimate) == saved.may_try_estimate(which)
+      if tries[which] and saved.may_try_estimate(which) {
+        tab.click(try_estimate)
+        tried = tried.with_estimates([which])
+        expect_trial(tab, saved, tried)
+      }
+
       offset = pick else continue
       if not saved.is_open(which) or saved.lines[which].start == saved.now + offset { continue }
       tab.click("Start P{which} in {year_of(saved, offset)}")
       tried = tried.with_starts([(which, offset)])
-      expect_chart(tab, tried)
-      expect_reasons(tab, tried)
-      expect tab.is_disabled("Accept") == not tried.is_sound()
-      if tried.is_sound() {
-        expect_lanes(tab, tried)
-        expect_shifts(tab, saved, tried)
-      }
+      expect_trial(tab, saved, tried)
     }
 
     if tried != saved and tried.is_sound() {
@@ -136,6 +154,14 @@ test "a request's screen agrees with a plain ledger" (past: Past, which: Which) 
   play(() => {
     twins = twins_after(past)
     (saved, tab) = (twins.ledger, twins.director.open_tab("/requests/{twins.ids[which]}"))
+    if saved.lines[which].estimate is not none {
+      may_accept = saved.may_try_estimate(which) and saved.with_estimates([which]).is_sound()
+      expect tab.is_enabled("Accept the estimate") == may_accept
+      if may_accept {
+        expect_shifts(tab, saved, saved.with_estimates([which]), ".estimate-verdict")
+      }
+    }
+
     if not saved.is_open(which) {
       expect tab.count(css(".verdict button")) == 0
       return
@@ -148,7 +174,7 @@ test "a request's screen agrees with a plain ledger" (past: Past, which: Which) 
       expect_chart(tab, tried)
       is_offered = tried != saved and tried.is_sound()
       expect (tab.is_visible("Accept for {year}") or tab.is_visible("Move to {year}")) == is_offered
-      if is_offered { expect_shifts(tab, saved, tried) }
+      if is_offered { expect_shifts(tab, saved, tried, ".outlook") }
     }
   })
 }
