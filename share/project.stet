@@ -86,8 +86,11 @@ pub fn Project.cost_from(self, start: Year, year: Year) -> Amount {
 
 // Only an accepted project costs anything.
 pub fn Project.cost_in(self, year: Year) -> Millions {
-  start = @status.start() else return 0
-  if @is_funded_in(year) { @cost_from(start, year) } else { 0 }
+  match @status {
+    :accepted(start) => @cost_from(start, year)
+    :ended(start, last_year) if year <= last_year => @cost_from(start, year)
+    else => 0
+  }
 }
 
 pub fn Project.is_funded_in(self, year: Year) -> Bool {
