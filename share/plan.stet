@@ -119,7 +119,21 @@ pub fn Plan.order_obstacle(self, id: Str, start: Year) -> Obstacle? {
 
 // Returns the first year that's over its ceiling, if there is one.
 pub fn Plan.overspending(self) -> Obstacle? {
-  year = try @overspent_years().first()
+  claim (result is none) == soundness.is_affordable(self)
+  claim if result is some(obstacle) {
+    obstacle is :over_ceiling(over, excess)
+      and over >= @this_year()
+      and excess > 0
+      and excess.units == spending(self, over) - soundness.ceiling(@ceilings, over)
+      and every year in @this_year()..over {
+        spending(self, year) <= soundness.ceiling(@ceilings, year)
+      }
+  }
+
+  years = @years_to_horizon()
+  proof soundness.no_later_year_is_worse(self, @horizon())
+  prove every year in @this_year()..=@horizon() { years[year - @this_year()] == year }
+  year = try years.first_where(it => @room(it) < 0)
   some(:over_ceiling(year, -@room(year)))
 }
 

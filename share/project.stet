@@ -1,5 +1,6 @@
 // What a project asks for, and where its request stands.
 import ./money { Amount, Millions }
+import ./soundness { builds_the_same, cost, estimated }
 
 pub const max_building_years = 10
 
@@ -119,8 +120,14 @@ pub fn Project.is_running_in(self, year: Year) -> Bool {
 
 // Returns the first year that has passed whose building those figures would change, add or remove.
 pub fn Project.past_year_changed_by(self, estimate: Costs, this_year: Year) -> Year? {
+  claim if @status.start() is some(start) {
+    (result is none) == builds_the_same(@costs, estimate, this_year - start)
+  }
+
   start = try @status.start()
   for index in 0..min(this_year - start, max_building_years) {
+    invariant builds_the_same(@costs, estimate, index)
+
     if estimate.building.get(index) != @costs.building.get(index) { return start + index }
   }
 
@@ -129,7 +136,24 @@ pub fn Project.past_year_changed_by(self, estimate: Costs, this_year: Year) -> Y
 
 // The project as it would be if an estimate with those figures were accepted this year.
 pub fn Project.with_costs(self, costs: Costs, this_year: Year) -> Project {
+  claim result == Project { ..self, costs, estimate: none, past_running: result.past_running }
+  claim result.past_running.before == this_year
+  claim if @status is :accepted(start) {
+    every year: Year {
+      if year >= this_year {
+        cost(result, year) == estimated(costs, start, year)
+      } else if builds_the_same(@costs, costs, this_year - start) {
+        cost(result, year) == cost(self, year)
+      }
+    }
+  }
+
   years_run = max(0, this_year - (@ready_year() else this_year))
   amounts = List.filled_by(years_run, ago => Amount(@cost_in(this_year - 1 - ago)))
-  Project { ..self, costs, estimate: none, past_running: PastRunning { before: this_year, amounts } }
+  Project {
+    ..self,
+    costs,
+    estimate: none,
+    past_running: PastRunning { before: this_year, amounts },
+  }
 }

@@ -2,7 +2,7 @@
 // built into the program. Sums are in hundredths of a million, and can't overflow.
 import ./ceilings { Ceilings }
 import ./plan { Plan }
-import ./project { Project, Year }
+import ./project { Costs, Project, Year }
 
 pub spec fn cost_from(project: Project, start: Year, year: Year) -> Int {
   (costs, past) = (project.costs, project.past_running)
@@ -23,6 +23,20 @@ pub spec fn cost(project: Project, year: Year) -> Int {
   } else {
     0
   }
+}
+
+// Each year that has passed would cost the same to build, or else be a year of building in neither.
+pub spec fn builds_the_same(present: Costs, new: Costs, years_passed: Int) -> Bool {
+  min(new.building.size, years_passed) == min(present.building.size, years_passed)
+    and every index, amount in present.building {
+      if index < years_passed { new.building[index] == amount }
+    }
+}
+
+// What those figures come to in that year, for a project that has never had others.
+pub spec fn estimated(costs: Costs, start: Year, year: Year) -> Int {
+  if year < start { return 0 }
+  (costs.building.get(year - start) else costs.running).units
 }
 
 pub spec fn spending(plan: Plan, year: Year) -> Int {

@@ -1,8 +1,10 @@
-// Proves that several starts can be judged by asking the search about each, in the plan that
+// Proves that several starts and estimates can be judged by asking about each, in the plan that
 // already has them all. That plan may be out of order. None of this is built into the program.
 import ./plan { Plan }
-import ./project { Choice, Project }
-import ./soundness { is_affordable, is_built_before, is_in_order, is_in_ten_years, may_start }
+import ./project { Choice, Project, Year }
+import ./soundness {
+  is_affordable, is_built_before, is_in_order, is_in_ten_years, is_in_turn, may_start,
+}
 import ./wording
 
 // The trial bar finds no problem exactly when every start is in the ten years, and together they
@@ -24,11 +26,18 @@ pub proof fn offers_just_the_sound_trials(plan: Plan, choices: [Choice]) {
 }
 
 pub spec fn may_all_start(plan: Plan, choices: [Choice]) -> Bool {
-  every choice in choices { may_start(plan, choice.version.id, choice.start) }
+  every choice in choices {
+    if choice.takes_estimate {
+      is_in_turn(plan, choice.version.id, choice.start) and is_affordable(plan)
+    } else {
+      may_start(plan, choice.version.id, choice.start)
+    }
+  }
 }
 
+// A project that takes its estimate may have begun already.
 pub spec fn are_in_ten_years(plan: Plan, choices: [Choice]) -> Bool {
-  every choice in choices { is_in_ten_years(plan, choice.start) }
+  every choice in choices { choice.takes_estimate or is_in_ten_years(plan, choice.start) }
 }
 
 pub spec fn names_each_once(choices: [Choice]) -> Bool {
@@ -47,17 +56,37 @@ pub spec fn is_chosen(plan: Plan, choices: [Choice], id: Str) -> Bool {
   any choice in choices { choice.version.id == id and stands_in(plan, choice) }
 }
 
-// `after` is `before` with those starts, and nothing else has changed.
+// `after` is `before` with those starts and estimates, and nothing else has changed.
 pub spec fn has_starts(before: Plan, after: Plan, choices: [Choice]) -> Bool {
   after.ceilings == before.ceilings
     and (not names_each_once(choices) or every choice in choices { stands_in(after, choice) })
     and every id: Text {
-      after.projects.get(id) == before.projects.get(id)
+      (after.projects.get(id) == before.projects.get(id) and not is_estimate_taken(choices, id))
         or (is_chosen(after, choices, id)
           and before.projects.get(id) is some(was)
           and after.projects.get(id) is some(now)
-          and now == Project { ..was, status: now.status })
+          and if is_estimate_taken(choices, id) {
+            has_its_estimate(was, now, before.ceilings.first_year)
+          } else {
+            now == Project { ..was, status: now.status }
+          })
     }
+}
+
+pub spec fn is_estimate_taken(choices: [Choice], id: Str) -> Bool {
+  any choice in choices { choice.version.id == id and choice.takes_estimate }
+}
+
+spec fn has_its_estimate(was: Project, now: Project, this_year: Year) -> Bool {
+  was.estimate is some(costs)
+    and now == Project {
+      ..was,
+      status: now.status,
+      costs,
+      estimate: none,
+      past_running: now.past_running,
+    }
+    and now.past_running.before == this_year
 }
 
 // Wherever a project is ahead of its prerequisite, one of the two is among the choices.

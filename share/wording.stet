@@ -36,7 +36,10 @@ pub fn first_problem(plan: Plan, choices: [Choice]) -> Text? {
 
 fn refusal(plan: Plan, choice: Choice, obstacle: Obstacle) -> Text {
   (title, why) = (plan.title_of(choice.version.id), explain(plan, obstacle))
-  if choice.takes_estimate { return "The new estimate for {title} can't be accepted. {why}" }
+  if choice.takes_estimate {
+    return "The new estimate for {title} can't be accepted. {why}"
+  }
+
   "{title} can't start in {choice.start}. {why}"
 }
 

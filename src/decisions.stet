@@ -16,7 +16,6 @@ import ./history
 import ./requests
 import ./requests { is_as_seen }
 import ./roles { Role }
-import ./rules
 import ./solvency
 import ./state { Request, State }
 
@@ -48,17 +47,18 @@ export mutation accept_together(user: User, edit db: State, edit tx: Tx, choices
     solvency.has_starts(old db, db, choices, (old db).this_year(old tx.now))
   }
 
+  // These are all that the proofs of `State.rules` know of the loop.
+  claim if succeeds {
+    has_only_acceptances(user, old db, db, (old db).this_year(old tx.now))
+      and history.records_changes(old db, db)
+      and history.is_only_added_to(old db, db, user)
+  }
+
   for done, choice in choices {
     invariant if names_each_once(choices) { are_saved_as_seen(old db, db, choices[..done]) }
     invariant history.records_changes(old db, db)
-    invariant every id: Text {
-      db.requests.row(id)?.lead_id == (old db).requests.row(id)?.lead_id
-    }
-
-    invariant every id: Text {
-      rules.is_accepted_only_if_handed_in((old db).requests.row(id), db.requests.row(id))
-    }
-
+    invariant history.is_only_added_to(old db, db, user)
+    invariant has_only_acceptances(user, old db, db, (old db).this_year(tx.now))
     invariant solvency.has_starts(old db, db, choices[..done], (old db).this_year(tx.now))
 
     save_choice(user, edit db, edit tx, choice)
@@ -165,17 +165,32 @@ fn record_drop(edit db: State, edit tx: Tx, id: Str, saved: Request) {
 
 // Gives a project the figures of its waiting estimate. It keeps its start.
 export mutation accept_estimate(user: User, edit db: State, edit tx: Tx, seen: Seen<Version>) {
+  spec this_year = (old db).this_year(old tx.now)
+  claim if solvency.is_in_order(old db) {
+    succeeds
+      == (may_decide_estimate(user, old db, seen.value)
+        and solvency.estimate_fits(old db, seen.value.id, this_year))
+  }
+
+  claim if succeeds {
+    (old db).requests.row(seen.value.id) is some(was)
+      and db.requests.row(seen.value.id) is some(now)
+      and solvency.has_taken_estimate(was, now, this_year)
+      and now.status == was.status
+      and is_same_but_for(old db, db, seen.value.id)
+  }
+
   id = seen.value.id
   saved = requests.as_seen(db, user, tx.now, seen, :decide_estimate)
   start = saved.status.start() else panic("only an accepted project has an estimate")
   save_estimate(edit db, edit tx, id, saved)
-  choice = Choice { version: seen.value, start, takes_estimate: true }
-  check_offered(budget.plan_at(db, tx.now), [choice])
+  plan = budget.plan_at(db, tx.now)
+  proof solvency.estimate_fits_as_shown(old db, db, plan, id)
+  check_offered(plan, [Choice { version: seen.value, start, takes_estimate: true }])
 }
 
 fn save_estimate(edit db: State, edit tx: Tx, id: Str, saved: Request) {
-  (some(costs), :accepted(_)) = (saved.estimate, saved.status)
-    else panic("only an accepted project's waiting estimate can be accepted")
+  costs = saved.waiting_estimate()
   (project, this_year) = (budget.as_project(db, saved), db.this_year(tx.now))
   if wording.why_out_of_date(project, costs, this_year) is some(why) { fail calls.invalid(why) }
 
@@ -195,8 +210,13 @@ export mutation decline_estimate(
   seen: Seen<Version>,
   reason: Remark,
 ) {
+  claim succeeds == may_decide_estimate(user, old db, seen.value)
+  claim if succeeds {
+    solvency.has_only_estimate_changed(old db, db, seen.value.id, none)
+  }
+
   saved = requests.as_seen(db, user, tx.now, seen, :decide_estimate)
-  costs = saved.estimate else panic("only a waiting estimate can be declined")
+  costs = saved.waiting_estimate()
   db.requests.put(seen.value.id, saved.with_estimate(none))
   history.record(edit db, edit tx, seen.value.id, :estimate_declined(costs, reason))
 }
@@ -260,8 +280,46 @@ spec fn is_unneeded(db: State, id: Str) -> Bool {
 spec fn are_saved_as_seen(before: State, after: State, choices: [Choice]) -> Bool {
   every choice in choices {
     is_as_seen(before, choice.version)
-      and status_of(after, choice.version.id) == :accepted(choice.start)
+      and before.requests.row(choice.version.id) is some(was)
+      and after.requests.row(choice.version.id) is some(now)
+      and now.status == :accepted(choice.start)
+      and if choice.takes_estimate {
+        was.estimate == now.proposal.costs
+      } else {
+        solvency.has_same_figures(was, now)
+      }
   }
+}
+
+spec fn has_only_acceptances(user: User, before: State, after: State, this_year: Year) -> Bool {
+  every id: Text {
+    is_kept_or_accepted(user, before.requests.row(id), after.requests.row(id), this_year)
+  }
+}
+
+// All that any number of a director's choices can do to one request.
+spec fn is_kept_or_accepted(
+  user: User,
+  before: Request?,
+  after: Request?,
+  this_year: Year,
+) -> Bool {
+  identical(after, before)
+    or (before is some(was)
+      and after is some(now)
+      and user.role >= Role.director.rank()
+      and was.lead_id != user.id
+      and now.lead_id == was.lead_id
+      and now.revision > was.revision
+      and solvency.has_same_past(was, now, this_year)
+      and now.status is :accepted(start)
+      and (now.status == was.status
+        or (is_open(was, this_year) and this_year <= start < this_year + 10))
+      and (solvency.has_same_figures(was, now) or solvency.has_taken_estimate(was, now, this_year)))
+}
+
+spec fn is_open(request: Request, this_year: Year) -> Bool {
+  request.status is :waiting or (request.status is :accepted(start) and start >= this_year)
 }
 
 spec fn is_same_but_for(before: State, after: State, id: Text) -> Bool {
@@ -277,7 +335,16 @@ spec fn may_decide(user: User, db: State, version: Version, this_year: Year) -> 
     and is_as_seen(db, version)
     and db.requests.row(version.id) is some(request)
     and request.lead_id != user.id
-    and (request.status is :waiting or (request.status is :accepted(start) and start >= this_year))
+    and is_open(request, this_year)
+}
+
+// A director may decide on the estimate that's waiting for someone else's project, as they saw it.
+spec fn may_decide_estimate(user: User, db: State, version: Version) -> Bool {
+  user.role >= Role.director.rank()
+    and is_as_seen(db, version)
+    and db.requests.row(version.id) is some(request)
+    and request.lead_id != user.id
+    and request.estimate is not none
 }
 
 // A director may hand someone else's request, as they saw it, to another project lead who has

@@ -4,6 +4,7 @@ import server/private_rows { Private }
 import ../share/events { Event, Remark }
 import ./access
 import ./account
+import ./roles { Role }
 import ./state { Entry, State }
 
 pub data Line { key id: Text, at: Moment, author: Text, event: Event }
@@ -54,5 +55,16 @@ pub spec fn records_changes(before: State, after: State) -> Bool {
     } else {
       length(after, id) > length(before, id)
     }
+  }
+}
+
+// No entry has changed, and each new one is a director's, and is kept for its request's lead.
+pub spec fn is_only_added_to(before: State, after: State, user: User) -> Bool {
+  every key: (Text, Text) {
+    identical(after.history.row(key), before.history.row(key))
+      or (before.history.row(key) is none
+        and after.history.row(key) is some(entry)
+        and after.requests.row(key.0)?.lead_id == entry.owner
+        and user.role >= Role.director.rank())
   }
 }

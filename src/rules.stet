@@ -2,6 +2,7 @@
 // is none for one that's being removed.
 import ../share/project { PastRunning, Proposal, Year }
 import ./invariants { spending }
+import ./solvency { has_same_past }
 import ./state { Request }
 
 pub fn is_added_by_lead_and_kept(was: Request?, now: Request?, user_id: Str) -> Bool {
@@ -59,7 +60,6 @@ fn takes_its_estimate(earlier: Request, request: Request) -> Bool {
   earlier.estimate is some(costs)
     and request.proposal == Proposal { ..earlier.proposal, costs }
     and request.estimate is none
-    and earlier.status is :accepted(_)
     and request.status is :accepted(_)
 }
 
@@ -129,6 +129,8 @@ pub fn leaves_the_past_alone(was: Request?, now: Request?, this_year: Year) -> B
 }
 
 pub fn keeps_past_costs(was: Request?, now: Request?, this_year: Year) -> Bool {
+  claim if was is some(a) and now is some(b) { result == has_same_past(a, b, this_year) }
+
   (some(earlier), some(request)) = (was, now) else return true
   start = earlier.status.start() else return true
   for year in start..this_year {

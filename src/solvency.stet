@@ -1,8 +1,8 @@
 // The brief's two main rules, said of the saved rows. None of this is built into the program. Sums
 // are in hundredths of a million, and can't overflow.
 import ../share/plan { Plan }
-import ../share/project { Choice, Project, Year }
-import ../share/soundness { ceiling, cost, spending }
+import ../share/project { Choice, Costs, Project, Proposal, Year }
+import ../share/soundness { builds_the_same, ceiling, cost, estimated, spending }
 import ../share/together
 import ./state { Request, State }
 
@@ -70,6 +70,72 @@ pub spec fn is_same(saved: Request?, shown: Project?) -> Bool {
 
 pub proof fn new_state_is_sound() { claim is_sound(State {}) }
 
+// That request now has that estimate waiting, and nothing else has changed, in the budget or not.
+pub spec fn has_only_estimate_changed(
+  before: State,
+  after: State,
+  id: Text,
+  estimate: Costs?,
+) -> Bool {
+  before.requests.row(id) is some(was)
+    and after.requests.row(id) == Request { ..was, estimate, revision: was.revision + 1 }
+    and (every other: Text {
+      other == id or identical(after.requests.row(other), before.requests.row(other))
+    })
+    and after.ceilings == before.ceilings
+    and every year: Year { committed(after, year) == committed(before, year) }
+}
+
+// The project's waiting estimate leaves the past alone, keeps every year to come within its
+// ceiling, and holds up no other project.
+pub spec fn estimate_fits(db: State, id: Text, this_year: Year) -> Bool {
+  db.requests.row(id) is some(request)
+    and request.status is :accepted(start)
+    and request.estimate is some(costs)
+    and builds_the_same(request.proposal.costs, costs, this_year - start)
+    and (every year: Year {
+      if year >= this_year {
+        committed(db, year) - owed(request, year) + estimated(costs, start, year)
+          <= ceiling(db.ceilings, year)
+      }
+    })
+    and every other_id: Text {
+      if db.requests.row(other_id) is some(other)
+          and other.proposal.prerequisite == id
+          and other.status is :accepted(other_start) | :ended(other_start, _) {
+        start + costs.building.size <= other_start
+      }
+    }
+}
+
+// `now` has the figures that were waiting in `was`, from this year on, and the past is as it was.
+pub spec fn has_taken_estimate(was: Request, now: Request, this_year: Year) -> Bool {
+  was.estimate is some(costs)
+    and now.proposal == Proposal { ..was.proposal, costs }
+    and now.estimate is none
+    and now.past_running.before == this_year
+    and (was.status is not :accepted(start)
+      or builds_the_same(was.proposal.costs, costs, this_year - start))
+    and every year: Year {
+      if year < this_year { owed(now, year) == owed(was, year) }
+    }
+}
+
+// Each year from its start that has passed costs the same, and is still one of building or not.
+pub spec fn has_same_past(was: Request, now: Request, this_year: Year) -> Bool {
+  was.status.start() is not some(start) or every year in start..this_year {
+    owed(now, year) == owed(was, year)
+      and (year < start + now.proposal.costs.building.size)
+        == (year < start + was.proposal.costs.building.size)
+  }
+}
+
+pub spec fn has_same_figures(was: Request, now: Request) -> Bool {
+  now.proposal == was.proposal
+    and now.estimate == was.estimate
+    and now.past_running == was.past_running
+}
+
 spec fn is_chosen(db: State, choices: [Choice], id: Text) -> Bool {
   any choice in choices {
     choice.version.id == id
@@ -78,7 +144,7 @@ spec fn is_chosen(db: State, choices: [Choice], id: Text) -> Bool {
   }
 }
 
-// `after` is `before` with some of those starts, none of which changes a year that has passed.
+// `after` is `before` with some of those choices, none of which changes a year that has passed.
 pub spec fn has_starts(before: State, after: State, choices: [Choice], this_year: Year) -> Bool {
   after.ceilings == before.ceilings
     and (every id: Text {
@@ -105,5 +171,29 @@ pub proof fn offered_starts_are_sound(before: State, after: State, plan: Plan, c
   prove is_in_order(after)
   if every id: Text { identical(after.requests.row(id), before.requests.row(id)) } {
     prove identical(after.requests.entries(), before.requests.entries())
+  }
+}
+
+// `plan` is what the search is shown, once that project's estimate has been written to `after`.
+pub proof fn estimate_fits_as_shown(before: State, after: State, plan: Plan, id: Text) {
+  spec this_year = plan.ceilings.first_year
+
+  require is_shown_by(after, plan) and after.ceilings == before.ceilings
+  require every other: Text {
+    other == id or identical(after.requests.row(other), before.requests.row(other))
+  }
+
+  require before.requests.row(id) is some(was)
+    and after.requests.row(id) is some(now)
+    and was.status is :accepted(_)
+    and now.status == was.status
+    and has_taken_estimate(was, now, this_year)
+    and every year: Year {
+      committed(after, year) == committed(before, year) - owed(was, year) + owed(now, year)
+    }
+
+  claim if is_in_order(before) and before.requests.row(id)?.status is some(:accepted(start)) {
+    estimate_fits(before, id, this_year)
+      == (soundness.is_in_turn(plan, id, start) and soundness.is_affordable(plan))
   }
 }

@@ -31,6 +31,12 @@ pub fn Request.with_status(self, status: Status) -> Request {
   Request { ..self, status, revision: @revision + 1 }
 }
 
+// For a caller whom access.stet has allowed to withdraw or decide on it.
+pub fn Request.waiting_estimate(self) -> Costs {
+  if @status is :accepted(_) and @estimate is some(costs) { return costs }
+  panic("an estimate is waiting, and only an accepted project has one")
+}
+
 pub fn Request.with_estimate(self, estimate: Costs?) -> Request {
   Request { ..self, estimate, revision: @revision + 1 }
 }

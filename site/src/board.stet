@@ -10,7 +10,13 @@ import ./status { EstimateBadge }
 import ./trials { may_try_estimate }
 
 // `tried` is `saved` with the trials in it, and `tried_ids` says which projects those are.
-pub view Board(saved: Plan, tried: Plan, tried_ids: [Text], on.pick: (Text, Year), on.pick_estimate: Text) {
+pub view Board(
+  saved: Plan,
+  tried: Plan,
+  tried_ids: [Text],
+  on.pick: (Text, Year),
+  on.pick_estimate: Text,
+) {
   live headroom = Headroom(tried)
   live groups = [
     ("Waiting", "Pick a year to try it. A ring marks each start on offer.", saved.waiting_ids()),

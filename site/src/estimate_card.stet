@@ -14,13 +14,7 @@ import ./history_list { EstimateReason, year_by_year }
 import ./request_buttons { ReasonDialog }
 import ./trials { write_trials }
 
-pub view EstimateCard(
-  request: Details,
-  plan: Plan,
-  project: Project,
-  costs: Costs,
-  start: Year,
-) {
+pub view EstimateCard(request: Details, plan: Plan, project: Project, costs: Costs, start: Year) {
   var is_declining = false
   live decision = calls.deciding_on(request.version)
   live id = request.version.id
@@ -64,7 +58,8 @@ pub view EstimateCard(
     }
     <div class="row">
       if request.allowed.has(:decide_estimate) {
-        is_refused = @out_of_date is not none or wording.first_problem(@tried, [@choice]) is not none
+        is_refused =
+          @out_of_date is not none or wording.first_problem(@tried, [@choice]) is not none
         <button class="primary" disabled={is_refused} on.click={await accept()}>
           "Accept the estimate"
         </button>

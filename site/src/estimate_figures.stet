@@ -30,8 +30,9 @@ fn cost_text(project: Project, year: Year) -> Text {
 
 pub view Comparison(project: Project, costs: Costs, this_year: Year) {
   live rows = rows_for(project, project.with_costs(costs, this_year), this_year)
-  live columns = [("year", "Year"), ("present", "Present"), ("new", "New")]
-    .map(((field, label)) => data_table.column(field, label, sortable: false))
+  live columns = [("year", "Year"), ("present", "Present"), ("new", "New")].map(
+    ((field, label)) => data_table.column(field, label, sortable: false)
+  )
   live one_page = data_table.Query { page_size: @rows.size }
   live table = data_table.table(@rows, row => row.year, @columns, @one_page)
 

@@ -26,7 +26,9 @@ view EstimateScreen(id: Text) at "/requests/{id}/estimate" in Shell {
   <main class="flow">
     <hgroup>
       <h1>"New estimate for {@request.proposal.title}"</h1>
-      <p>"A year that has passed keeps its cost, and a new running cost counts once it's accepted."</p>
+      <p>
+        "A year that has passed keeps its cost, and a new running cost counts once it's accepted."
+      </p>
     </hgroup>
 
     // The form stays, so that a decision doesn't wipe what was being typed.

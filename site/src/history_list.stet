@@ -49,7 +49,8 @@ pub view ReturnNotice(id: Text) {
 // Shows the latest estimate's reason beside its figures.
 pub view EstimateReason(id: Text) {
   live lines = Server.history.lines(id)
-  live latest = (@lines else []).last_where(line => line.event is :estimated(_, _) | :estimate_replaced(_, _))
+  live latest =
+    (@lines else []).last_where(line => line.event is :estimated(_, _) | :estimate_replaced(_, _))
 
   if @latest is some(line) {
     <p class="prose">"{line.author} gave this reason: “{remark_in(line.event) else ""}”"</p>

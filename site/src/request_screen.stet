@@ -35,13 +35,7 @@ view RequestScreen(id: Text) at "/requests/{id}" in Shell {
     if @request.estimate is some(costs)
         and @plan.projects.get(id) is some(project)
         and project.status is :accepted(start) {
-      <EstimateCard
-        request={@request}
-        plan={@plan}
-        project={project}
-        costs={costs}
-        start={start}
-      />
+      <EstimateCard request={@request} plan={@plan} project={project} costs={costs} start={start}/>
     }
     if @is_under_way {
       <div class="card sheet"><Chart plan={@plan} focus={some(id)}/></div>

@@ -21,4 +21,4 @@ pub view StatusBadge(status: Status) {
 }
 
 // Marks a project that has an estimate waiting.
-pub view EstimateBadge() {<span class="badge warning">"New estimate"</span>}
+pub view EstimateBadge() { <span class="badge warning">"New estimate"</span> }
