@@ -91,6 +91,22 @@ test "an estimate that's replaced while the director has it open isn't accepted"
   })
 }
 
+test "the director's own moves and hand-overs don't stop their next press" {
+  play_in_2028(it => {
+    estimate(it.kofi, it.satellite, [8, 8], 2)
+    tab = it.director.open_tab("/requests/{it.satellite}")
+    for label in ["Start in 2030", "Move to 2030", "Confirm", "Hand over"] { tab.click(label) }
+    tab.type("New lead", "Amina (amina@example.com)")
+    tab.click("Hand it over")
+    expect compared(tab)[1] == "2031|$7m to build|$8m to build"
+
+    for label in ["Accept the estimate", "Confirm"] { tab.click(label) }
+    expect it.totals() == "5 1.5 9.5 9.5 3.5"
+    for label in ["Start in 2029", "Move to 2029", "Confirm"] { tab.click(label) }
+    expect it.totals() == "5 9.5 9.5 3.5 3.5"
+  })
+}
+
 test "an estimate that a new year has overtaken says why it can't be accepted" {
   play_in_2028(first => {
     estimate(first.amina, first.station, [6, 7], 1.5)
