@@ -2,9 +2,9 @@
 
 A ten-year budget for a young space agency, in which every request carries its future running costs.
 
-- **Project leads** hand in requests, with a cost for each year of building, a yearly running cost, and any project that has to be finished first. They see the earliest affordable start as they type.
-- **The finance director** sets the ceilings, and accepts each request for a year or returns it with a reason. Before deciding, they see which waiting requests would slip or no longer fit. They also set people's names, and can hand a request to another lead.
-- **Everyone** sees the commitments stacked on a chart, and can try out starts and delays on it. A trial is in the address, so it can be sent to the director, who can accept it in one step. A request that fits no year shows its nearest miss.
+- **Project leads** hand in requests, with a cost for each year of building, a yearly running cost, and any project that has to be finished first. They see the earliest affordable start as they type. If an accepted project slips or overruns, they hand in a new estimate from its screen.
+- **The finance director** sets the ceilings, and accepts each request for a year or returns it with a reason. Before deciding, they see which waiting requests would slip or no longer fit. They accept or decline estimates, set people's names, and can hand a request to another lead.
+- **Everyone** sees the commitments stacked on a chart, and can try out starts, delays and waiting estimates on it. A trial is in the address, so it can be sent to the director, who can accept it in one step. A request that fits no year shows its nearest miss.
 
 NOTES.md has the rules.
 
@@ -24,26 +24,31 @@ The proofs take Stet's store on trust, including that it saves one change at a t
 - No year from this one on, however far off, goes over its ceiling, running costs included. So two acceptances can't spend the same room.
 - No project is left starting before its prerequisite is finished.
 - A start is only given within the ten years, and none is given, moved or taken away in a year that has passed. New ceilings begin with this year.
-- Nobody alters a request while it stands accepted, and one that's returned or withdrawn isn't accepted.
+- Nobody alters a request while it stands accepted, except that a director who doesn't lead it can give it the figures of its waiting estimate. Those are taken exactly, and count from that year on. Its name, purpose and prerequisite stay.
+- A year that has passed keeps each project's cost, and stays a year of building or of running.
+- Only a project's present lead sets its estimate's figures, and not if they've been made a director. Only they or a director take it away. Only an accepted project has one, so returning or ending the project drops it.
+- A request that's returned or withdrawn isn't accepted.
 - A request is handed in under its lead's own name, and is never deleted. Only its present lead revises or withdraws it.
-- Only a director changes a request's lead, and never for their own request. Its name, purpose, costs, prerequisite, status and start then stay as they were.
+- Only a director changes a request's lead, and never for their own request. Its name, purpose, costs, prerequisite, status, start and estimate then stay as they were.
 - Only a director sets ceilings or decides on a request, and never on their own. A director doesn't hand one in or revise one, even if it's from their time as a lead.
 - Only a director sets or changes anyone's name. For the director whom ADMIN_EMAIL adds, that's checked as they're added.
 - Each change to a request raises its revision, and adds to its history. Only its present lead and the directors add to that, and nothing in it is rewritten or removed. What each line says is only tested.
 
 The first two are proved of a new agency, and of each change from data that keeps them. They're also checked at run time, on every save and on the rows that a new release finds (src/invariants.stet). It's proved that each check passes exactly when its rule holds.
 
-**Proved of today's decisions** (src/decisions.stet and requests.stet):
+**Proved of today's decisions** (src/decisions.stet, requests.stet and estimates.stet):
 - Accepting one request succeeds exactly when a director may decide on it, it's the revision that they saw, and the start is on offer. It then has that start, and no other request changes.
-- Accepting several different requests, or returning, ending, revising or withdrawing one, succeeds only for the revisions that were seen. Each of the several then has the start that was asked for, and no other request changes.
+- Accepting several different requests, or returning, ending, revising or withdrawing one, succeeds only for the revisions that were seen. Each of the several then has the start that was asked for, takes its estimate's figures only if that was asked for too, and no other request changes.
 - Returning a request succeeds exactly when a director may decide on it and no accepted or ended project needs it. It's then returned, and no other request changes.
 - Only a project that began in an earlier year is ended. It keeps its start, and this year is its last.
 - A hand-over succeeds exactly when a director asks it of someone else's request, as they saw it, for another project lead who has joined and isn't disabled. That lead then has it, and no other request, no ceiling and no year's total changes.
+- Handing in an estimate succeeds exactly when it's for the lead's own accepted project, as they saw it, and changes some figure but no past year's building. Declining one succeeds exactly when a director may decide on it as they saw it, and withdrawing one only as it was seen. None of the three changes any other request, any ceiling or any year's total.
+- Accepting one estimate succeeds exactly when a director may decide on it as they saw it, it changes no past year's building, every year to come stays within its ceiling, and it holds up no accepted project. The project keeps its start, and no other request changes.
 
 **Proved of the search** (share/soundness.stet, together.stet, shifts.stet and misses.stet):
-- The plan that it's given has just the saved requests, with their costs, prerequisites and starts, and the saved ceilings (`plan_at`, in src/budget.stet).
+- The plan that it's given has just the saved requests, with their costs, estimates, prerequisites and starts, and the saved ceilings (`plan_at`, in src/budget.stet).
 - A start is offered exactly when it's in the ten years, and accepting it would leave every project after its prerequisite and every year to come within its ceiling.
-- Starts for several different requests pass together exactly when that's true of them all at once, even if none could be accepted alone.
+- Starts and estimates for several different requests pass together exactly when that's true of them all at once, even if none could be accepted alone. A project that takes its estimate isn't held to the ten years there, since it may have begun. That the page leaves an out-of-date estimate out of a trial is only tested.
 - The earliest start is the first that's offered, and there's none only if none is offered.
 - The list of requests that slip or come forward has each waiting request whose earliest start changes, once, with the right years, and no other.
 - The nearest miss is a start that only the ceilings rule out, with its worst year, however far off, and the right amount. No other such start is nearer, and a tie goes to the earliest start and the first year. There's none only if there's no such start.
@@ -53,10 +58,11 @@ The first two are proved of a new agency, and of each change from data that keep
 
 **Only tested:**
 - Which year it is, including at midnight and when the clock is set back.
-- That the other mutations accept what they should, including `accept_together`, and that each refusal has a clear message. src/ledger.tests compares the server with a plain ledger over random years of decisions, revisions, hand-overs and new ceilings. src/decisions.tests and succession.tests have races and crashes, and src/scenes/late.tests has presses that arrive after the request has changed.
+- That the other mutations accept what they should, including `accept_together`, and that each refusal has a clear message, which for an estimate names a project that's held up before any year. src/ledger.tests compares the server with a plain ledger over random years of decisions, revisions, estimates, hand-overs and new ceilings. src/decisions.tests, new_figures.tests and succession.tests have races and crashes, and src/scenes/late.tests has presses that arrive after the request has changed.
 - That no two live requests' names read the same, though letters that look alike in two alphabets aren't caught.
 - That a request isn't handed in with a prerequisite that's withdrawn, or that waits for it in turn. One can be withdrawn afterward.
 - That a new lead is shown the whole history, even one that an earlier release saved, and that the director is offered the right leads to choose from.
+- That an estimate's reasons are kept in the history and nowhere else, that a drop gets its own line there, and that data from before estimates opens as it was.
 - That a visitor sees nothing, that only directors see email addresses, and that no other route gives away a history (src/access.tests).
 - Everything that the page shows, and the spreadsheet. The page runs the proved search, but as JavaScript that no proof reads. So src/scenes/ reads it back against figures that were worked out by hand, and reads the board and a request's screen against the ledger on generated plans.
 
@@ -68,7 +74,7 @@ The first two are proved of a new agency, and of each change from data that keep
 | src/ | The server. state.stet has what's saved, and access.stet says who may do what |
 | site/src/ | The page. plan_screen.stet is its first screen |
 
-The lists of requests and people use extra/data_table. The lanes under the chart don't, since their columns have to line up with the chart's, and stay as ten columns on a phone. The prerequisite and a request's new lead are plain selects and not comboboxes, since an agency has dozens of projects and leads, and not thousands. For the same reason the page is sent the whole plan, and searches it there. Trying a start took about 0.1 s with 60 requests, 0.3 s with 200 and 2.5 s with 800.
+The lists of requests and people, and an estimate's figures, use extra/data_table. The lanes under the chart don't, since their columns have to line up with the chart's, and stay as ten columns on a phone. The prerequisite and a request's new lead are plain selects and not comboboxes, since an agency has dozens of projects and leads, and not thousands. For the same reason the page is sent the whole plan, and searches it there. Trying a start took about 0.1 s with 60 requests, 0.3 s with 200 and 2.5 s with 800.
 
 ## Putting it online
 Stet's pages are experimental.
@@ -81,5 +87,5 @@ For a hosting service, run `stet release --verify --target x86_64-linux-gnu` and
 - SMTP is the mail relay's HOST:PORT, and SMTP_LOGIN is user:password@HOST if it needs a login. MAIL_FROM is the sender's address, and SITE_URL is where a mail's links lead.
 
 **Keep the server's clock right,** since it says which year it is.
-- If it's set back over a new year, a director can return or move a project that began in the old year, whose money has been spent.
-- If it's set ahead into a later year, the plan shows the wrong ten years. Saving the ceilings then moves the plan on for good, so that putting the clock right doesn't bring the skipped years back. Only a backup from before does.
+- If it's set back over a new year, a director can return or move a project that began in the old year, or accept an estimate that changes that year, whose money has been spent.
+- If it's set ahead into a later year, the plan shows the wrong ten years. Saving the ceilings then moves the plan on for good, so that putting the clock right doesn't bring the skipped years back. Only a backup from before does. An estimate that's accepted meanwhile keeps the old running cost until the wrong year.
