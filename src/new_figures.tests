@@ -1,12 +1,15 @@
 // What the server does when a director accepts an estimate.
+import tasks
 import server/scenarios { move_clock }
-import ./account { signed_in }
+import ../share/project { Choice }
+import ./account { joined, signed_in }
 import ./agency {
-  accept, accept_estimate, accept_together, decline_estimate, details_for, estimate, hand_over,
-  plan_for, proposal, revise, seen_by, send_back, withdraw_estimate,
+  accept, accept_estimate, accept_together, decline_estimate, details_for, director_with, estimate,
+  hand_in, hand_over, plan_for, proposal, revise, seen_by, send_back, withdraw_estimate,
 }
 import ./decisions { race }
 import ./estimates { costs, events }
+import ./main { play }
 import ./people { id_of, invited }
 import ./station { a_year_on, play_in_2028, signed_in_again }
 
@@ -129,6 +132,30 @@ test "an estimate and a start race for the same room, and exactly one is saved" 
     )
     expect statuses.sorted() == [200, 400]
     expect it.totals() == if statuses[0] == 200 { "7 9.5 8.5 3.5 3.5" } else { "9 10 9 4 4" }
+  })
+}
+
+// This lets no year pass, so it's short enough to be run in many more orders.
+test "two estimates, a trial and a start all race for one year's room, and one of them gets it" {
+  play(() => {
+    (director, ann) = (director_with(10), joined("ann"))
+    ids = ["A", "B", "C", "D"].map(title => hand_in(ann, title, [1], 0))
+    for id in ids[..3] {
+      accept(director, id, 2027)
+      estimate(ann, id, [8], 0)
+    }
+
+    seen = ids.map(id => seen_by(director, id))
+    trial = [Choice { version: seen[2].value, start: 2027, takes_estimate: true }]
+    racing = [
+      director.new_call(Server.decisions.accept_estimate(seen[0])),
+      director.new_call(Server.decisions.accept_estimate(seen[1])),
+      director.new_call(Server.decisions.accept_together(trial)),
+      director.new_call(Server.decisions.accept(seen[3], 2027)),
+    ]
+    statuses = simulate(only: [], () => tasks.map(racing, call => call.send().status()))
+    expect statuses.sorted() == [200, 400, 400, 400]
+    expect plan_for(ann).committed(2027) == if statuses[3] == 200 { 4 } else { 10 }
   })
 }
 
