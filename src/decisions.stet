@@ -70,6 +70,23 @@ export mutation accept_together(user: User, edit db: State, edit tx: Tx, choices
 }
 
 fn save_choice(user: User, edit db: State, edit tx: Tx, choice: Choice) {
+  spec this_year = (old db).this_year(old tx.now)
+  claim if succeeds { are_saved_as_seen(old db, db, [choice]) }
+  claim if succeeds {
+    is_same_but_for(old db, db, choice.version.id) and db.ceilings == (old db).ceilings
+  }
+
+  claim if succeeds { has_only_acceptances(user, old db, db, this_year) }
+  claim if succeeds {
+    history.records_changes(old db, db) and history.is_only_added_to(old db, db, user)
+  }
+
+  claim every year: Year {
+    if succeeds and year < this_year {
+      solvency.committed(db, year) == solvency.committed(old db, year)
+    }
+  }
+
   id = choice.version.id
   action: Action = if choice.takes_estimate { :decide_estimate } else { :accept }
   seen = requests.as_seen(db, user, tx.now, Seen.of(choice.version), action)
