@@ -1,7 +1,7 @@
 # Notes
 
 ## Open questions about the spec
-There are none.
+- **Should a lead see the "Why" of other leads' requests?** Its ticket gives each request a reason, and doesn't say for whom. But reasons are part of the history, and each form promises that only the lead and the directors can read them. That rule is kept, so other leads get an empty cell, in the list and in their spreadsheet. A director's spreadsheet has every reason, and shouldn't be passed round the leads.
 
 ## Rules that must always hold
 
@@ -13,7 +13,8 @@ There are none.
 - A director doesn't hand in or revise requests, and nobody decides on a request of their own. A lead who is made a director can still withdraw theirs.
 - Who may hand in, withdraw and decide on a new estimate is as for requests. Everyone sees its figures, but its reasons are part of the history.
 - Only a director changes a request's lead, never for their own request, and doing so changes nothing in the budget.
-- Only a request's present lead and the directors can read its history, with its notes, or add to it.
+- Only a request's present lead and the directors can read its history, with its notes, or add to it. That includes its reason under "Why", in the list and the spreadsheet.
+- A reason that's shown under "Why" belongs to that request as it stands now, and never to an estimate that wasn't accepted.
 - Only a director sets or changes anyone's name.
 - Only directors see people's email addresses.
 
@@ -64,6 +65,13 @@ There are none.
 - If a new year has come, and an estimate would now change a past year's building, it can't be tried or accepted. It waits until it's declined, withdrawn or replaced.
 - The refusal of an estimate, or of a trial that has one, names the project that's held up, or else the first year that's over and the amount.
 - Each step with an estimate, and each drop, goes in the history with its figures. It counts as a change to the request, so it drops any trial of that request.
+
+### The "Why" column
+- It's the last column of the list of requests and of the spreadsheet. It has a reason alone, word for word, however long ago that was given.
+- A returned request has the reason for its latest return, and an ended one the reason for ending it. An accepted one has the reason that came with its last accepted estimate, unless it has been handed in again since. Any other has nothing, and so do the rows for the totals.
+- A comment, a move, a hand-over or an estimate that isn't accepted leaves it as it is. After a hand-over, the new lead sees it and the former doesn't.
+- The list runs a reason's lines together and cuts it to two, but searches all of it.
+- The spreadsheet has all of it in one cell. As in a project's name, a ' goes before anything that could be run as a formula, even after a comma or a line break.
 
 ### People
 - A director can hand over a request of any status, to any other project lead who has joined and isn't disabled. Only its lead changes, and its history gains a line that names the director and both leads.
