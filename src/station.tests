@@ -48,11 +48,24 @@ const old_data = embed "scenes/before_estimates/"
 
 pub fn play_in_2028(on_old_data: Bool = false, scene: fn(Agency)) {
   if not on_old_data { return play(() => scene(agency_in_2028())) }
-  paths = old_data.map(((name, _)) => "data/{name}")
-  play_on(List.filled_by(paths.size, i => (paths[i][..], old_data[i].1[..])), () => {
+  play_on_store(old_data, () => {
     for name in ["admin", "amina", "kofi"] { _ = with_new_password(name) }
     scene(a_year_on())
   })
+}
+
+// The release before the "Why" column saved this in 2028. After the steps in `agency_in_2028`, the
+// lab was returned with "Get a second quote.", and the station's estimate of 6 and 7 was accepted,
+// which came with "Steel costs more."
+const old_reasons = embed "scenes/before_reasons/"
+
+pub fn play_on_old_reasons(scene: fn(Agency)) {
+  play_on_store(old_reasons, () => scene(a_year_on()))
+}
+
+fn play_on_store(files: [(Str, [u8])], scene: fn()) {
+  paths = files.map(((name, _)) => "data/{name}")
+  play_on(List.filled_by(paths.size, i => (paths[i][..], files[i].1[..])), scene)
 }
 
 // What's committed in this year and the four after it.
@@ -66,5 +79,13 @@ test "the agency is the same in data that was saved before there were estimates"
     plan = plan_for(agency.kofi)
     expect plan.this_year() == 2028 and agency.totals() == "5 9.5 8.5 3.5 3.5"
     expect plan.title_of(agency.lab) == "Test lab" and plan.earliest_start(agency.lab) == 2028
+  })
+}
+
+test "data that was saved before the column for reasons opens as it was" with scenarios {
+  play_on_old_reasons(agency => {
+    plan = plan_for(agency.kofi)
+    expect plan.this_year() == 2028 and agency.totals() == "7 9.5 8.5 3.5 3.5"
+    expect plan.projects.get(agency.lab)?.status is some(:returned)
   })
 }

@@ -1,0 +1,2 @@
+
+633055293 11062 11 5 7457
