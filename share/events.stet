@@ -23,3 +23,12 @@ pub type Event =
   | estimate_accepted(costs: Costs)
   | estimate_declined(costs: Costs, reason: Remark)
   | estimate_dropped(costs: Costs)
+
+// What was written with it, if anything was.
+pub fn Event.remark(self) -> Remark? {
+  match self {
+    :returned(remark) | :ended(_, remark) | :commented(remark) => remark
+    :estimated(_, reason) | :estimate_replaced(_, reason) | :estimate_declined(_, reason) => reason
+    else => none
+  }
+}

@@ -12,6 +12,10 @@ pub fn is_director(user: User) -> Bool { roles.with_rank(user.role) is :director
 
 pub fn is_own(user: User, request: Request) -> Bool { request.lead_id == user.id }
 
+pub fn may_read_history(user: User, request: Request) -> Bool {
+  is_own(user, request) or is_director(user)
+}
+
 pub fn check_may_hand_in(user: User) {
   if is_director(user) { fail calls.forbidden(directors_dont_hand_in) }
 }
@@ -38,7 +42,7 @@ pub fn refusal(user: User, request: Request, action: Action, this_year: Year) ->
 
   match action {
     :see => none
-    :discuss if is_own(user, request) or is_director(user) => none
+    :discuss if may_read_history(user, request) => none
     :discuss => "A request's history is only for its lead and the finance director."
     // A lead who has been made a director can still withdraw what they handed in before.
     :revise | :estimate if is_own(user, request) and is_director(user) => directors_dont_hand_in
@@ -109,7 +113,7 @@ pub fn entry(db: State, user: User, id: Text, entry_id: Text) -> Entry? {
     db.requests.row(id)?.lead_id == user.id or user.role >= roles.Role.director.rank()
   }
 
-  if not (is_own(user, try db.requests.get(id)) or is_director(user)) { return none }
+  if not may_read_history(user, try db.requests.get(id)) { return none }
   stored = try db.history.get((id, entry_id))
   stored.read(private_rows.read_as(stored.owner))
 }

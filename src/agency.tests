@@ -78,8 +78,8 @@ pub fn accept_together(director: TestClient, starts: [(Text, Year)], estimates: 
   director.send(Server.decisions.accept_together(choices))
 }
 
-pub fn end(director: TestClient, id: Str) {
-  director.send(Server.decisions.end(seen_by(director, id), "It has done its job."))
+pub fn end(director: TestClient, id: Str, reason: Str = "It has done its job.") {
+  director.send(Server.decisions.end(seen_by(director, id), reason))
 }
 
 pub fn send_back(director: TestClient, id: Str, reason: Str = "Not yet.") {

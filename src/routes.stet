@@ -7,6 +7,7 @@ import ./budget
 import ./decisions
 import ./estimates
 import ./history
+import ./reasons
 import ./requests
 import ./people
 import ./reset
@@ -27,6 +28,7 @@ pub fn add(edit router: backend.Router) {
   decisions.add_routes(edit router)
   estimates.add_routes(edit router)
   history.add_routes(edit router)
+  reasons.add_routes(edit router)
   requests.add_routes(edit router)
   people.add_routes(edit router)
   reset.add_routes(edit router)

@@ -17,7 +17,7 @@ pub view HistoryList(id: Text) {
           <Avatar name={line.author}/>
           <div>
             <p class="event"><strong>{line.author}</strong> " {describe(line.event)}"</p>
-            if remark_in(line.event) is some(remark) { <p class="remark prose">{remark}</p> }
+            if line.event.remark() is some(remark) { <p class="remark prose">{remark}</p> }
             <small class="muted"><RelativeTime at={line.at} is_past={true}/></small>
           </div>
         </li>
@@ -41,7 +41,7 @@ pub view ReturnNotice(id: Text) {
 
   if (@lines else []).last_where(line => line.event is :returned(_)) is some(line) {
     <p class="alert warning prose">
-      "{line.author} returned this: “{remark_in(line.event) else ""}”"
+      "{line.author} returned this: “{line.event.remark() else ""}”"
     </p>
   }
 }
@@ -53,7 +53,7 @@ pub view EstimateReason(id: Text) {
     (@lines else []).last_where(line => line.event is :estimated(_, _) | :estimate_replaced(_, _))
 
   if @latest is some(line) {
-    <p class="prose">"{line.author} gave this reason: “{remark_in(line.event) else ""}”"</p>
+    <p class="prose">"{line.author} gave this reason: “{line.event.remark() else ""}”"</p>
   }
 }
 
@@ -85,12 +85,4 @@ pub fn year_by_year(costs: Costs) -> Text {
 
 fn summary(costs: Costs) -> Text {
   "{dollars(costs.to_build())} and then {dollars(costs.running)} a year"
-}
-
-fn remark_in(event: Event) -> Text? {
-  match event {
-    :returned(remark) | :ended(_, remark) | :commented(remark) => remark
-    :estimated(_, reason) | :estimate_replaced(_, reason) | :estimate_declined(_, reason) => reason
-    else => none
-  }
 }
