@@ -75,7 +75,7 @@ test "another lead can't tell why an estimate was handed in or declined" with sc
   })
 }
 
-// A director declines the estimate with that reason, and a lead replaces it.
+// A director declines the estimate with that reason, and a lead hands in another.
 fn give_reason(person: TestClient, id: Str, reason: Str) -> Reply {
   seen = seen_by(person, id)
   if person.send(Server.account.me()).is_director {
@@ -84,6 +84,36 @@ fn give_reason(person: TestClient, id: Str, reason: Str) -> Reply {
 
   costs = Costs { building: [6], running: 1 }
   person.post_call(Server.estimates.hand_in(seen, Estimate { costs, reason }))
+}
+
+test "another lead can't tell why a project was ended" with scenarios {
+  set_time_limit(5m)
+  two_worlds.run(play_a_year_on, worlds => {
+    (admin, kofi) = (signed_in("admin"), joined("Kofi"))
+    seen = seen_by(admin, plan_for(admin).projects.keys()[0])
+    _ = worlds.secretly_either(
+      owner: admin,
+      outsiders: [kofi, anonymous()],
+      () => admin.post_call(Server.decisions.end(seen, "The roof leaks.")),
+      () => admin.post_call(Server.decisions.end(seen, "The rent rose.")),
+    )
+  })
+}
+
+test "another lead can't tell why a project was given new figures" with scenarios {
+  set_time_limit(5m)
+  two_worlds.run(play, worlds => {
+    (admin, ann, bo) = (director_with(10), joined("ann"), joined("bo"))
+    dish = hand_in(ann, "Dish", [4], 1)
+    accept(admin, dish, 2028)
+    _ = worlds.secretly_either(
+      owner: ann,
+      outsiders: [bo, anonymous()],
+      () => give_reason(ann, dish, "The quote was padded."),
+      () => give_reason(ann, dish, "Steel costs more."),
+    )
+    accept_estimate(admin, dish)
+  })
 }
 
 test "another lead can't tell what was said about a request" with scenarios {
