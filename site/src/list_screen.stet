@@ -7,6 +7,7 @@ import ../../share/plan { Plan }
 import ../../share/project { Project, Year }
 import ../../src/account
 import ../../src/budget
+import ../../src/reasons { Why }
 import ./layout { Shell }
 import ./status { EstimateBadge, StatusBadge, status_label }
 
@@ -20,6 +21,7 @@ data Row {
   to_run: Millions,
   start: Year?,
   follows: Text,
+  why: Text = "",
 }
 
 Row is fields.Fields
@@ -41,10 +43,19 @@ fn row_for(plan: Plan, id: Text, project: Project) -> Row {
   }
 }
 
+// The plan and the reasons come in separate replies, so one may be from before the last change.
+fn with_why(row: Row, plan: Plan, found: Map<Text, Why>) -> Row {
+  why = found.get(row.id) else return row
+  if plan.projects.get(row.id)?.revision != why.revision { return row }
+  Row { ..row, why: why.reason }
+}
+
 view ListScreen() at "/requests" in Shell {
   live me = await Server.account.me()
   live plan = await Server.budget.current()
+  live found = await Server.reasons.readable()
   live newest_first = @plan.projects.map((id, project) => row_for(@plan, id, project)).reversed()
+  live rows = @newest_first.map(row => with_why(row, @plan, @found))
   live columns = [
     data_table.column("title", "Project", cell_class: "wrap"),
     data_table.column("status", "Status", filter: true, cell_class: "card-top"),
@@ -53,8 +64,9 @@ view ListScreen() at "/requests" in Shell {
     data_table.column("to_build", "To build"),
     data_table.column("to_run", "To run a year"),
     data_table.column("start", "Start"),
+    data_table.column("why", "Why", cell_class: "wrap"),
   ]
-  live table = data_table.table(@newest_first, row => row.id, @columns)
+  live table = data_table.table(@rows, row => row.id, @columns)
 
   <title>"Requests"</title>
   <main class="flow">
@@ -80,6 +92,7 @@ view ListScreen() at "/requests" in Shell {
           "to_build" => "{dollars(row.to_build)}"
           "to_run" => "{dollars(row.to_run)}"
           "start" => "{start_text(row.start, is_waiting: status is :waiting)}"
+          "why" => if not row.why.is_empty() { <span class="why">{row.why}</span> }
           else => "{@table.cell_text(row, field)}"
         }
       }

@@ -9,12 +9,12 @@ with scenarios, test_tabs
 test "every request is listed, newest first, with its accepted or earliest start" {
   play(() => {
     tab = sample_agency().kofi.open_tab("/requests")
-    rows = tab.texts(css("tbody td")).chunks(7).map(cells => cells.join("|"))
+    rows = tab.texts(css("tbody td")).chunks(8).map(cells => cells.join("|"))
     expect rows.size == 10
-    expect rows[0] == "Lunar rover|Returned|Amina||$8m|$1m|"
-    expect rows[1] == "Launch site|Waiting|Kofi||$85m|$12m|None on offer"
-    expect rows[4] == "Drought warnings|Waiting|Amina|Baobab-1 satellite|$5m|$1.5m|Earliest 2032"
-    expect rows[6] == "Baobab-1 satellite|Accepted|Amina|Ground station|$31m|$3m|2029"
+    expect rows[0] == "Lunar rover|Returned|Amina||$8m|$1m||"
+    expect rows[1] == "Launch site|Waiting|Kofi||$85m|$12m|None on offer|"
+    expect rows[4] == "Drought warnings|Waiting|Amina|Baobab-1 satellite|$5m|$1.5m|Earliest 2032|"
+    expect rows[6] == "Baobab-1 satellite|Accepted|Amina|Ground station|$31m|$3m|2029|"
   })
 }
 
