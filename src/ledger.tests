@@ -1,5 +1,5 @@
 // A plain ledger, which shares no code with the app, and the steps that tests take in both. The two
-// have to agree on what's refused, on every total and on every start that's offered.
+// have to agree on what's refused, on every total, every start that's offered and every reason.
 import server/scenarios { TestClient, wait }
 import ../share/money { Amount }
 import ../share/project { Costs, Proposal, Status }
@@ -11,6 +11,7 @@ import ./agency {
 import ./history
 import ./main { play }
 import ./people { id_of }
+import ./reasons
 import ./requests
 
 type Small = Int where 0 <= it <= 6
@@ -58,7 +59,7 @@ type Standing = handed_in | returned | withdrawn
 pub data Figures { building: List<Int>, running: Int }
 
 // `built` has what each year that has passed cost to build, or none if it wasn't a year of
-// building.
+// building. `why` is what goes under "Why", and is written down as each step is taken.
 pub data Line {
   building: List<Int>,
   running: Int,
@@ -68,6 +69,8 @@ pub data Line {
   standing: Standing = :handed_in,
   estimate: Figures? = none,
   built: List<Int?> = [],
+  estimate_reason: Text = "",
+  why: Text = "",
 }
 
 fn Line.building_in(self, year: Int, building: [Int]) -> Int? { building.get(year - (try @start)) }
@@ -104,7 +107,11 @@ pub data Ledger {
   ceilings: List<Int> = List.filled(span, first_ceiling),
   now: Int = 0,
   spent: List<Int> = [],  // in each year that has passed, as it was written down at the time
+  step_count: Int = 0,
 }
+
+// What's typed with the next step, which no other step has.
+fn Ledger.next_reason(self) -> Text { "Reason {@step_count}." }
 
 pub fn Ledger.totals(self) -> List<Int> {
   var totals = List.filled(span, 0)
@@ -156,7 +163,8 @@ pub fn Ledger.with_estimates(self, chosen: [Int]) -> Ledger {
   var next = copy self
   for which in chosen {
     Figures { building, running } = @lines[which].estimate else panic("none is waiting")
-    next.lines[which] = Line { ..@lines[which], building, running, estimate: none }
+    why = @lines[which].estimate_reason
+    next.lines[which] = Line { ..@lines[which], building, running, estimate: none, why }
   }
 
   next
@@ -233,6 +241,7 @@ fn Ledger.after(self, step: Step) -> Ledger? {
   if not estimates.all(which => @may_try_estimate(which)) { return none }
 
   var next = @with_estimates(estimates).with_starts(starts)
+  next.step_count += 1
   match step {
     :accept_estimate(_) | :accept_trial(_, _) => {}
     :accept(_, _) | :accept_earliest(_) | :accept_together(_, _) | :slide(_, _) => {}
@@ -243,20 +252,29 @@ fn Ledger.after(self, step: Step) -> Ledger? {
           built: @lines[which].built,
         }
     :hand_in_again(which)
-      if @lines[which].start is none and @may_need(which, @lines[which].needs) =>
-        next.lines[which].standing = :handed_in
-    :withdraw(which) if @lines[which].status() is :waiting | :returned =>
-      next.lines[which].standing = :withdrawn
+      if @lines[which].start is none
+        and @may_need(which, @lines[which].needs) => next.lines[which] = Line {
+          ..@lines[which],
+          standing: :handed_in,
+          why: "",
+        }
+    :withdraw(which) if @lines[which].status() is :waiting | :returned => next.lines[which] = Line {
+      ..@lines[which],
+      standing: :withdrawn,
+      why: "",
+    }
     :send_back(which) if @is_open(which) => next.lines[which] = Line {
       ..@lines[which],
       start: none,
       standing: :returned,
       estimate: none,
+      why: @next_reason(),
     }
     :end(which) if @has_begun(which) and @lines[which].stop == span => next.lines[which] = Line {
       ..@lines[which],
       stop: @now + 1,
       estimate: none,
+      why: @next_reason(),
     }
     :hand_over(which, lead) if lead != @leads[which] => next.leads[which] = lead
     :set_ceiling(offset, amount) => {
@@ -275,6 +293,7 @@ fn Ledger.after(self, step: Step) -> Ledger? {
       is_same = figures.building == line.building and figures.running == line.running
       if is_same or line.would_change_past(figures) { return none }
       next.lines[which].estimate = figures
+      next.lines[which].estimate_reason = @next_reason()
     }
     :withdraw_estimate(which) | :decline_estimate(which) if @lines[which].estimate is not none =>
       next.lines[which].estimate = none
@@ -335,6 +354,7 @@ pub fn Twins.play(edit self, step: Step) {
 }
 
 fn Twins.send(self, step: Step) {
+  reason = @ledger.next_reason()
   starts =
     @ledger.starts_in(step).map(((which, offset)) => (@ids[which], 2027 + @ledger.now + offset))
   match step {
@@ -344,8 +364,8 @@ fn Twins.send(self, step: Step) {
     :hand_in_again(which) =>
       revise(@lead_of(which), @ids[which], @proposal_for(which, @ledger.lines[which]))
     :withdraw(which) => withdraw(@lead_of(which), @ids[which])
-    :send_back(which) => send_back(@director, @ids[which])
-    :end(which) => end(@director, @ids[which])
+    :send_back(which) => send_back(@director, @ids[which], reason)
+    :end(which) => end(@director, @ids[which], reason)
     :hand_over(which, lead) => hand_over(@director, @ids[which], id_of(@director, lead.name))
     :set_ceiling(offset, amount) => {
       var amounts = copy plan_for(@director).ceilings.amounts
@@ -355,10 +375,11 @@ fn Twins.send(self, step: Step) {
     :new_year => wait(24h * 365)
     :estimate(which, ask, follows_past) => {
       Figures { building, running } = @ledger.figures_for(which, ask, follows_past)
-      estimate(@lead_of(which), @ids[which], building.map(cost => Amount(cost)), Amount(running))
+      amounts = building.map(cost => Amount(cost))
+      estimate(@lead_of(which), @ids[which], amounts, Amount(running), reason)
     }
     :withdraw_estimate(which) => withdraw_estimate(@lead_of(which), @ids[which])
-    :decline_estimate(which) => decline_estimate(@director, @ids[which])
+    :decline_estimate(which) => decline_estimate(@director, @ids[which], reason)
     :accept_estimate(which) => accept_estimate(@director, @ids[which])
     :accept_trial(_, _) => {
       chosen = @ledger.estimates_in(step)
@@ -378,7 +399,9 @@ pub fn Twins.expect_to_agree(self) {
     expect plan.ceilings.in_year(2027 + year).units == @ledger.ceilings[year] * 100
   }
 
+  found = @director.send(Server.reasons.readable())
   for which, id in @ids {
+    expect (found.get(id)?.reason else "") == @ledger.lines[which].why
     expect plan.projects.get(id)?.status == @ledger.lines[which].status()
     expect plan.projects.get(id)?.lead == @ledger.leads[which].name
     expect plan.projects.get(id)?.estimate.map(figures_of) == @ledger.lines[which].estimate
@@ -418,7 +441,10 @@ test "the server decides as a plain ledger does" (
     for which, id in twins.ids {
       for lead in Lead.all {
         status = twins.leads[Int(lead)].post_call(Server.history.lines(id)).status()
-        expect status == if lead == twins.ledger.leads[which] { 200 } else { 403 }
+        is_theirs = lead == twins.ledger.leads[which]
+        expect status == if is_theirs { 200 } else { 403 }
+        why = twins.leads[Int(lead)].send(Server.reasons.readable()).get(id)?.reason else ""
+        expect why == if is_theirs { twins.ledger.lines[which].why } else { "" }
       }
     }
   })

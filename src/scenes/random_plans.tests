@@ -1,12 +1,13 @@
 // Reads the page back on generated plans, against the plain ledger. The proofs are about the
 // source, and the page's build of it has disagreed with the server's before (AGENTS.md).
 import test_tabs { BrowserTab, css }
-import server/scenarios
+import server/scenarios { becomes_true }
 import ../ledger { Ask, Ledger, Offset, Step, Twins, Which, estimating, openings, twins_with }
 import ../main { play }
 import ./board { earliest_starts, in_lane }
 import ./chart { figures }
 import ./request { offered }
+import ./why { whys }
 
 with scenarios, test_tabs
 
@@ -175,6 +176,22 @@ test "a request's screen agrees with a plain ledger" (past: Past, which: Which) 
       is_offered = tried != saved and tried.is_sound()
       expect (tab.is_visible("Accept for {year}") or tab.is_visible("Move to {year}")) == is_offered
       if is_offered { expect_shifts(tab, saved, tried, ".outlook") }
+    }
+  })
+}
+
+test "the reasons in an open list agree with a plain ledger" (past: Past, steps: Steps) {
+  set_time_limit(5m)
+  play(() => {
+    var twins = twins_after(past)
+    tab = twins.director.open_tab("/requests")
+
+    // A session doesn't last a year, so no year passes while the list is open.
+    for step in List.filled_by(4, which => Step.accept_estimate(Which(which))) + steps {
+      if step is :new_year { continue }
+      twins.play(step)
+      expected = twins.ledger.lines.map(line => copy line.why).reversed()
+      expect becomes_true(2s, () => whys(tab) == expected)
     }
   })
 }
