@@ -7,13 +7,14 @@ import ../share/plan { Plan }
 import ./account
 import ./budget
 import ./history
+import ./reasons
 import ./requests
 import ./roles { Role }
 import ./state { Entry, State }
 
-// Every query that a lead may call. Add a case for each new one. The spreadsheet is made from the
-// plan alone.
-pub type Query = me | plan | returned | details(id: Text) | lines(id: Text)
+// Every query that a lead may call. Add a case for each new one. `why` is one request's part of the
+// reply that has the reasons. The spreadsheet is made from the plan and those.
+pub type Query = me | plan | returned | details(id: Text) | lines(id: Text) | why(id: Text)
 
 type Reply =
   | me(account.Me)
@@ -21,6 +22,7 @@ type Reply =
   | returned(List<Text>)
   | details(requests.Details)
   | lines(List<history.Line>)
+  | why(reasons.Why?)
 
 type Outcome<E> = replied(Reply) | refused(E)
 
@@ -31,6 +33,7 @@ fn reply_to(user: User, db: State, now: Now, query: Query) -> Reply {
     :returned => :returned(requests.returned(user, db))
     :details(id) => :details(requests.details(user, db, now, id))
     :lines(id) => :lines(history.lines(user, db, now, id))
+    :why(id) => :why(reasons.readable(user, db).get(id))
   }
 }
 
@@ -39,7 +42,7 @@ fn outcome<E>(ask: fn() -> Reply fails E) -> Outcome<E> {
 }
 
 // Any other histories at all would give a lead the same reply, or the same refusal, unless they ask
-// for the history of a request that they lead now.
+// for the history or the reason of a request that they lead now.
 pub fn histories_change_no_reply(
   user: User,
   edit db: State,
@@ -50,7 +53,7 @@ pub fn histories_change_no_reply(
   claim result
 
   // This doesn't ask access.stet, or a mistake there would change the rule along with the code.
-  is_own = query is :lines(id) and db.requests.get(id)?.lead_id == user.id
+  is_own = query is :lines(id) | :why(id) and db.requests.get(id)?.lead_id == user.id
   if is_own or user.role >= Role.director.rank() { return proof_only(true) }
 
   before = outcome(() => reply_to(user, db, now, query))
