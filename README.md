@@ -6,6 +6,8 @@ A ten-year budget for a young space agency, in which every request carries its f
 - **The finance director** sets the ceilings, and accepts each request for a year or returns it with a reason. Before deciding, they see which waiting requests would slip or no longer fit. They accept or decline estimates, set people's names, and can hand a request to another lead.
 - **Everyone** sees the commitments stacked on a chart, and can try out starts, delays and waiting estimates on it. A trial is in the address, so it can be sent to the director, who can accept it in one step. A request that fits no year shows its nearest miss.
 
+The list of requests and the spreadsheet say why a request was returned, ended or given new figures. A director sees every such reason, and a lead only those of their own requests.
+
 NOTES.md has the rules.
 
 ## Starting it
@@ -54,17 +56,22 @@ The first two are proved of a new agency, and of each change from data that keep
 - The nearest miss is a start that only the ceilings rule out, with its worst year, however far off, and the right amount. No other such start is nearer, and a tie goes to the earliest start and the first year. There's none only if there's no such start.
 - A plan's first year that's over its ceiling is found, with the right amount, exactly when there is one. Which of these two a lane gives is only tested.
 
-**Proved of histories** (src/privacy.stet): unless a lead asks for the history of a request that they lead now, no query's reply or refusal depends on any history. When they do, only the entries of requests that they lead now can be opened (src/access.stet). The proof covers the queries that are listed in that file, and not mutations, the spreadsheet or timing.
+**Proved of histories** (src/privacy.stet): a lead may be sent the history and the "Why" of a request that they lead now. Nothing else in any query's reply or refusal to them depends on any history. For those two, only the entries of requests that they lead now can be opened (src/access.stet). The proof covers the queries that are listed in that file, and not mutations, the spreadsheet or timing.
+
+**Proved of the "Why" column** (src/reasons.stet):
+- A reason comes from that request's own history, and is only given to its present lead or a director. A waiting or withdrawn request has none.
+- From a status and a history, exactly the reason that NOTES.md describes is picked, word for word. An accepted project's is never that of an estimate which the history shows as waiting, replaced, withdrawn, declined or dropped.
 
 **Only tested:**
+- That each step writes the right line in the history, and that the "Why" is picked from all of those lines, in order, for everyone who may read them. src/ledger.tests compares that with reasons that it writes down step by step. The list also hides a reason that isn't for the revision that it shows.
 - Which year it is, including at midnight and when the clock is set back.
 - That the other mutations accept what they should, including `accept_together`, and that each refusal has a clear message, which for an estimate names a project that's held up before any year. src/ledger.tests compares the server with a plain ledger over random years of decisions, revisions, estimates, hand-overs and new ceilings. src/decisions.tests, new_figures.tests and succession.tests have races and crashes, and src/scenes/late.tests has presses that arrive after the request has changed.
 - That no two live requests' names read the same, though letters that look alike in two alphabets aren't caught.
 - That a request isn't handed in with a prerequisite that's withdrawn, or that waits for it in turn. One can be withdrawn afterward.
 - That a new lead is shown the whole history, even one that an earlier release saved, and that the director is offered the right leads to choose from.
-- That an estimate's reasons are kept in the history and nowhere else, that a drop gets its own line there, and that data from before estimates opens as it was.
+- That an estimate's reasons are kept in the history and nowhere else, that a drop gets its own line there, and that data from before estimates or the "Why" column opens as it was.
 - That a visitor sees nothing, that only directors see email addresses, and that no other route gives away a history (src/access.tests).
-- Everything that the page shows, and the spreadsheet. The page runs the proved search, but as JavaScript that no proof reads. So src/scenes/ reads it back against figures that were worked out by hand, and reads the board and a request's screen against the ledger on generated plans.
+- Everything that the page shows, and the spreadsheet. The page runs the proved search, but as JavaScript that no proof reads. So src/scenes/ reads it back against figures that were worked out by hand, and reads the board, a request's screen and the list's reasons against the ledger on generated plans.
 
 ## The code
 
@@ -74,7 +81,7 @@ The first two are proved of a new agency, and of each change from data that keep
 | src/ | The server. state.stet has what's saved, and access.stet says who may do what |
 | site/src/ | The page. plan_screen.stet is its first screen |
 
-The lists of requests and people, and an estimate's figures, use extra/data_table. The lanes under the chart don't, since their columns have to line up with the chart's, and stay as ten columns on a phone. The prerequisite and a request's new lead are plain selects and not comboboxes, since an agency has dozens of projects and leads, and not thousands. For the same reason the page is sent the whole plan, and searches it there. Trying a start took about 0.1 s with 60 requests, 0.3 s with 200 and 2.5 s with 800.
+The lists of requests and people, and an estimate's figures, use extra/data_table. The lanes under the chart don't, since their columns have to line up with the chart's, and stay as ten columns on a phone. The prerequisite and a request's new lead are plain selects and not comboboxes, since an agency has dozens of projects and leads, and not thousands. For the same reason the page is sent the whole plan, and searches it there. Trying a start took about 0.1 s with 60 requests, 0.3 s with 200 and 2.5 s with 800. The reasons aren't saved apart, but are read from the histories each time. That took 0.05 s for 800 requests with 20,000 comments, with every text at its longest.
 
 ## Putting it online
 Stet's pages are experimental.
