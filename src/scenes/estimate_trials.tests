@@ -29,7 +29,7 @@ test "an overrun goes from its lead, by a colleague's trial, into the plan, in o
     expect in_lane(kofis, "Ground station", ".badge") == "New estimate"
       and kofis.count(css(".project .badge")) == 1
     kofis.click("Requests")
-    expect kofis.texts(css("tbody td")).chunks(7).map(cells => cells[1])
+    expect kofis.texts(css("tbody td")).chunks(8).map(cells => cells[1])
       == ["Waiting", "Accepted", "Accepted New estimate"]
     kofis.click("Ground station")
     expect compared(kofis)[1] == "2028|$5m to build|$7m to build"
