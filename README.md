@@ -81,7 +81,7 @@ The first two are proved of a new agency, and of each change from data that keep
 | src/ | The server. state.stet has what's saved, and access.stet says who may do what |
 | site/src/ | The page. plan_screen.stet is its first screen |
 
-The lists of requests and people, and an estimate's figures, use extra/data_table. The lanes under the chart don't, since their columns have to line up with the chart's, and stay as ten columns on a phone. The prerequisite and a request's new lead are plain selects and not comboboxes, since an agency has dozens of projects and leads, and not thousands. For the same reason the page is sent the whole plan, and searches it there. Trying a start took about 0.1 s with 60 requests, 0.3 s with 200 and 2.5 s with 800. The reasons aren't saved apart, but are read from the histories each time. That took 0.05 s for 800 requests with 20,000 comments, with every text at its longest.
+The lists of requests and people, and an estimate's figures, use extra/data_table. The lanes under the chart don't, since their columns have to line up with the chart's, and stay as ten columns on a phone. The prerequisite and a request's new lead are plain selects and not comboboxes, since an agency has dozens of projects and leads, and not thousands. For the same reason the page is sent the whole plan, and searches it there. Trying a start took about 0.1 s with 60 requests, 0.3 s with 200 and 2.5 s with 800. The reasons aren't saved apart, but are read from the histories each time. That took 0.05 s for 800 requests with 20,000 comments, where each reason and comment had 2,000 characters.
 
 ## Putting it online
 Stet's pages are experimental.
