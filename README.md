@@ -20,27 +20,28 @@ Open http://127.0.0.1:8081 and sign in with those, as the finance director. Set 
 
 ## What's proved, and what's only tested
 
-The proofs take Stet's store on trust, including that it saves one change at a time. They say nothing of a call that panics, as on a sum that overflows, but such a call saves nothing.
+The proofs take Stet's store on trust, including that it saves one change at a time. They also take as given who is signed in, who is a director and which year it is. They say nothing of a call that panics, as on a sum that overflows, but such a call saves nothing.
 
-**Proved of every mutation,** including any that's added later (`State.rules`, src/rules.stet and src/solvency.stet):
+**Proved of every change that a user can make,** including any kind that's added later (`State.rules`, src/rules.stet and src/solvency.stet):
 - No year from this one on, however far off, goes over its ceiling, running costs included. So two acceptances can't spend the same room.
 - No project is left starting before its prerequisite is finished.
-- A start is only given within the ten years, and none is given, moved or taken away in a year that has passed. New ceilings begin with this year.
-- Nobody alters a request while it stands accepted, except that a director who doesn't lead it can give it the figures of its waiting estimate. Those are taken exactly, and count from that year on. Its name, purpose and prerequisite stay.
+- A start is only given within the ten years. A project that began in an earlier year can't be moved or returned. New ceilings begin with this year.
+- While a request stands accepted, its name, purpose and prerequisite can't change. Its costs change only when a director who doesn't lead it accepts its waiting estimate. Those figures are taken exactly, and count from that year on.
 - A year that has passed keeps each project's cost, and stays a year of building or of running.
 - Only a project's present lead sets its estimate's figures, and not if they've been made a director. Only they or a director take it away. Only an accepted project has one, so returning or ending the project drops it.
-- A request that's returned or withdrawn isn't accepted.
+- A returned or withdrawn request can't be accepted until it's handed in again.
 - A request is handed in under its lead's own name, and is never deleted. Only its present lead revises or withdraws it.
 - Only a director changes a request's lead, and never for their own request. Its name, purpose, costs, prerequisite, status, start and estimate then stay as they were.
-- Only a director sets ceilings or decides on a request, and never on their own. A director doesn't hand one in or revise one, even if it's from their time as a lead.
+- Only a director sets ceilings or decides on a request, and they never decide on one that they lead now. A director doesn't hand one in or revise one, even if it's from their time as a lead.
 - Only a director sets or changes anyone's name. For the director whom ADMIN_EMAIL adds, that's checked as they're added.
-- Each change to a request raises its revision, and adds to its history. Only its present lead and the directors add to that, and nothing in it is rewritten or removed. What each line says is only tested.
+- Each change to a request raises its revision, and adds to its history. Only its present lead and the directors add to that, and nothing in it is rewritten or removed.
 
-The first two are proved of a new agency, and of each change from data that keeps them. They're also checked at run time, on every save and on the rows that a new release finds (src/invariants.stet). It's proved that each check passes exactly when its rule holds.
+The first two hold for a new agency, and no change can break them. They're also checked on every save, and on the data that a new release finds (src/invariants.stet). It's proved that each check passes exactly when its rule holds.
 
-**Proved of today's decisions** (src/decisions.stet, requests.stet and estimates.stet):
+**Proved of each kind of decision** (src/decisions.stet, requests.stet and estimates.stet):
 - Accepting one request succeeds exactly when a director may decide on it, it's the revision that they saw, and the start is on offer. It then has that start, and no other request changes.
-- Accepting several different requests, or returning, ending, revising or withdrawing one, succeeds only for the revisions that were seen. Each of the several then has the start that was asked for, takes its estimate's figures only if that was asked for too, and no other request changes.
+- A request is returned, ended, revised or withdrawn only if it hasn't changed since the person saw it.
+- Several different requests are accepted together only if none has changed since it was seen. Each then gets the start that was asked for, and takes its estimate's figures only if that was asked for too. No other request changes.
 - Returning a request succeeds exactly when a director may decide on it and no accepted or ended project needs it. It's then returned, and no other request changes.
 - Only a project that began in an earlier year is ended. It keeps its start, and this year is its last.
 - A hand-over succeeds exactly when a director asks it of someone else's request, as they saw it, for another project lead who has joined and isn't disabled. That lead then has it, and no other request, no ceiling and no year's total changes.
@@ -48,25 +49,28 @@ The first two are proved of a new agency, and of each change from data that keep
 - Accepting one estimate succeeds exactly when a director may decide on it as they saw it, it changes no past year's building, every year to come stays within its ceiling, and it holds up no accepted project. The project keeps its start, and no other request changes.
 
 **Proved of the search** (share/soundness.stet, together.stet, shifts.stet and misses.stet):
-- The plan that it's given has just the saved requests, with their costs, estimates, prerequisites and starts, and the saved ceilings (`plan_at`, in src/budget.stet).
+- The plan that's searched has just the saved requests, with their costs, estimates, prerequisites and starts, and the saved ceilings (`plan_at`, in src/budget.stet).
 - A start is offered exactly when it's in the ten years, and accepting it would leave every project after its prerequisite and every year to come within its ceiling.
 - Starts and estimates for several different requests pass together exactly when that's true of them all at once, even if none could be accepted alone. A project that takes its estimate isn't held to the ten years there, since it may have begun. That the page leaves an out-of-date estimate out of a trial is only tested.
 - The earliest start is the first that's offered, and there's none only if none is offered.
 - The list of requests that slip or come forward has each waiting request whose earliest start changes, once, with the right years, and no other.
 - The nearest miss is a start that only the ceilings rule out, with its worst year, however far off, and the right amount. No other such start is nearer, and a tie goes to the earliest start and the first year. There's none only if there's no such start.
-- A plan's first year that's over its ceiling is found, with the right amount, exactly when there is one. Which of these two a lane gives is only tested.
+- If a plan has a year that's over its ceiling, the first such year is found, with the right amount. Whether the page shows that or the nearest miss is only tested.
 
-**Proved of histories** (src/privacy.stet): a lead may be sent the history and the "Why" of a request that they lead now. Nothing else in any query's reply or refusal to them depends on any history. For those two, only the entries of requests that they lead now can be opened (src/access.stet). The proof covers the queries that are listed in that file, and not mutations, the spreadsheet or timing.
+**Proved of histories and the "Why" column** (src/privacy.stet and reasons.stet):
+- A lead who asks for the history or the "Why" of someone else's request learns nothing of what's in it. Nor does any history affect the plan, a request's details or the other things that a lead can ask for. This covers the queries that are listed in privacy.stet, and not the replies to changes, the spreadsheet or timing.
+- A request's "Why" is only given to its present lead or a director. A waiting or withdrawn request has none.
+- Given a request's status and the lines of its history, the reason that NOTES.md describes is picked, word for word. For an accepted project, that's never the reason for an estimate that's waiting, or was replaced, withdrawn, declined or dropped.
 
-**Proved of the "Why" column** (src/reasons.stet):
-- A reason comes from that request's own history, and is only given to its present lead or a director. A waiting or withdrawn request has none.
-- From a status and a history, exactly the reason that NOTES.md describes is picked, word for word. An accepted project's is never that of an estimate which the history shows as waiting, replaced, withdrawn, declined or dropped.
+Fetching those lines is only tested. So it isn't proved that a request's history and its "Why" use all of its own lines, in order, and none of another request's.
 
 **Only tested:**
-- That each step writes the right line in the history, and that the "Why" is picked from all of those lines, in order, for everyone who may read them. src/ledger.tests compares that with reasons that it writes down step by step. The list also hides a reason that isn't for the revision that it shows.
+- That a request, a revision and new ceilings are saved as they were typed.
+- That each step writes the right line in the history, and that everyone who may read a "Why" is given it. src/ledger.tests compares that column with reasons that it writes down step by step. The list hides a reason that's out of date.
+- Who is signed in, and who is a director: that's signing in, invitations and changes of role.
 - Which year it is, including at midnight and when the clock is set back.
-- That the other mutations accept what they should, including `accept_together`, and that each refusal has a clear message, which for an estimate names a project that's held up before any year. src/ledger.tests compares the server with a plain ledger over random years of decisions, revisions, estimates, hand-overs and new ceilings. src/decisions.tests, new_figures.tests and succession.tests have races and crashes, and src/scenes/late.tests has presses that arrive after the request has changed.
-- That no two live requests' names read the same, though letters that look alike in two alphabets aren't caught.
+- That a step goes through when it should, unless the list above says "exactly when" of it. That includes accepting several requests together. Each refusal's message is only tested too. src/ledger.tests compares the server with a plain ledger over random years of decisions, revisions, estimates, hand-overs and new ceilings. src/decisions.tests, new_figures.tests and succession.tests have races and crashes, and src/scenes/late.tests has presses that arrive after the request has changed.
+- That no two requests have the same name, unless one is withdrawn. Letters that look alike in two alphabets aren't caught, and nor are a few invisible characters (see REVIEWS.md).
 - That a request isn't handed in with a prerequisite that's withdrawn, or that waits for it in turn. One can be withdrawn afterward.
 - That a new lead is shown the whole history, even one that an earlier release saved, and that the director is offered the right leads to choose from.
 - That an estimate's reasons are kept in the history and nowhere else, that a drop gets its own line there, and that data from before estimates or the "Why" column opens as it was.
