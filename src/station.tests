@@ -6,11 +6,12 @@
 //   Committed         6     5   9.5   8.5   3.5
 //
 // Kofi's test lab is waiting, at 4 to build and 0.5 a year.
-import server/scenarios { TestClient, wait }
+import server/scenarios { TestClient, anonymous, wait }
 import ../share/money { figure }
 import ./account { joined, signed_in, with_new_password }
 import ./agency { accept, director_with, hand_in, plan_for }
 import ./main { play, play_on }
+import ./reset
 
 // The last three are ids.
 pub data Agency {
@@ -63,6 +64,22 @@ pub fn play_on_old_reasons(scene: fn(Agency)) {
   play_on_store(old_reasons, () => scene(a_year_on()))
 }
 
+// The release before invitations had senders saved this in 2027, with every ceiling at 10. Ngozi is
+// a second director, and Sipho hasn't used his invitation. Three requests of Amina's wait, at 1
+// each: "Dish", "Dish" followed by U+2800, and "Mast" followed by U+202E.
+const old_invitation = embed "scenes/before_senders/"
+
+// The code in the link that Sipho was mailed.
+pub const old_code = "7ab719a7934b5e5cb86e253c9fabffen"
+
+// The scene is given the first director.
+pub fn play_before_senders(scene: fn(TestClient)) {
+  play_on_store(old_invitation, () => {
+    wait(48h)  // Until then, the store takes this scene's calls for repeats of those that made it.
+    scene(with_new_password("admin"))
+  })
+}
+
 fn play_on_store(files: [(Str, [u8])], scene: fn()) {
   paths = files.map(((name, _)) => "data/{name}")
   play_on(List.filled_by(paths.size, i => (paths[i][..], files[i].1[..])), scene)
@@ -87,5 +104,13 @@ test "data that was saved before the column for reasons opens as it was" with sc
     plan = plan_for(agency.kofi)
     expect plan.this_year() == 2028 and agency.totals() == "7 9.5 8.5 3.5 3.5"
     expect plan.projects.get(agency.lab)?.status is some(:returned)
+  })
+}
+
+test "data that was saved before invitations had senders opens, and its link works" with scenarios {
+  play_before_senders(director => {
+    expect plan_for(director).waiting_ids().size == 3
+    anonymous().send(Server.reset.set_password(old_code, "a-password"))
+    expect plan_for(signed_in("sipho")).this_year() == 2027
   })
 }
