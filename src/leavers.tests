@@ -91,3 +91,93 @@ test "an invitation whose sender isn't known goes when a director does, but not 
     expect listed(director) == ["admin", "amina", "ngozi"] and not joins_by(old_code)
   })
 }
+
+// Ada and Bo begin as directors, and the others with no account.
+type Who = ada | bo | cy | di
+
+type Step =
+  | invite(by: Who?, who: Who, role: Role)  // The first director is none.
+  | join(Who, has_lost_link: Bool)
+  | uninvite(Who)
+  | set_disabled(Who, Bool)
+  | set_role(Who, Role)
+
+type Steps = List<Step> where it.size <= 8
+
+// `sender` is none once they've joined.
+data Account { role: Role, sender: Text? = none, is_disabled: Bool = false }
+
+// A plain list of who should have an account, and the last code that each address was mailed.
+data Register { accounts: Map<Text, Account>, codes: Map<Text, Text> = Map() }
+
+fn Register.is_directing(self, name: Str) -> Bool {
+  @accounts.get(name) == Account { role: :director }
+}
+
+// Takes the step here and on the server, if there's anyone to take it with.
+fn Register.play(edit self, director: TestClient, step: Step) {
+  match step {
+    :invite(by, who, role) => {
+      sender = by?.name else "admin"
+      is_taken = @accounts.get(who.name) is some(it) and (it.sender is none or it.is_disabled)
+      if is_taken or not @is_directing(sender) { return }
+      @codes[who.name] = invite(signed_in(sender), who.name, role)
+      @accounts[who.name] = Account { role, sender }
+    }
+    :join(who, has_lost_link) => {
+      if not @codes.has(who.name) { return }
+      if has_lost_link and forgotten_code(who.name) is some(code) { @codes[who.name] = code }
+      may_join = @accounts.get(who.name)?.is_disabled == false
+      if @accounts.has(who.name) and not may_join { return }
+      expect joins_by(@codes.swap_remove(who.name) else never) == may_join
+      if edit @accounts.get(who.name) is some(account) { account.sender = none }
+    }
+    :uninvite(who) => {
+      if @accounts.get(who.name)?.sender is none { return }
+      director.send(Server.people.withdraw(id_of(director, who.name)))
+      _ = @accounts.swap_remove(who.name)
+    }
+    :set_disabled(who, is_disabled) => {
+      edit account = @accounts.get(who.name) else return
+      _ = director.send(Server.people.set_disabled(id_of(director, who.name), is_disabled))
+      account.is_disabled = is_disabled
+      if is_disabled { _ = @codes.swap_remove(who.name) }
+    }
+    :set_role(who, role) => {
+      edit account = @accounts.get(who.name) else return
+      _ = director.send(Server.people.set_role(id_of(director, who.name), role))
+      account.role = role
+    }
+  }
+}
+
+// Whatever the step was, an invitation stands only while its sender directs.
+fn Register.drop_lapsed(edit self) -> List<Text> {
+  lapsed = @accounts.filter((_, it) => it.sender is some(name) and not @is_directing(name)).keys()
+  @accounts.retain((name, _) => not lapsed.has(name))
+  lapsed
+}
+
+test "an invitation works just as long as its last sender has stayed a director" (
+  before: Steps,
+  is_disabled: Bool,
+  after: Steps,
+) {
+  set_time_limit(3m)
+  play(() => {
+    director = signed_in("admin")
+    _ = (invited("ada", :director), invited("bo", :director))
+    accounts = Map.of(["admin", "ada", "bo"], name => (Text(name), Account { role: :director }))
+    var register = Register { accounts }
+
+    // Few random steps would have a director invite someone and then leave.
+    opening = [Step.invite(Who.ada, :cy, :director), :invite(Who.bo, :di, :lead)]
+    leaving: Step = if is_disabled { :set_disabled(:ada, true) } else { :set_role(:ada, :lead) }
+    closing = Who.all.map(who => Step.join(who, has_lost_link: false))
+    for step in opening + before + [leaving] + after + closing {
+      register.play(director, step)
+      _ = register.drop_lapsed()
+      expect listed(director) == register.accounts.keys().sorted()
+    }
+  })
+}
