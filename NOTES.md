@@ -7,6 +7,7 @@
 
 ### Who may see and do what
 - A visitor sees nothing. People get in only by a finance director's invitation.
+- Nobody joins by an invitation whose sender has since been disabled or made a lead.
 - Everyone who is signed in sees the plan, the ceilings and every request, whoever leads it, and can try out other starts and waiting estimates without saving them.
 - A project lead hands in requests. Only its own lead can revise a request, withdraw it or hand it in again.
 - Only a finance director sets ceilings, accepts, moves, returns or ends a request, and manages people.
@@ -74,6 +75,8 @@
 - The spreadsheet has all of it in one cell. As in a project's name, a ' goes before anything that could be run as a formula, even after a comma or a line break.
 
 ### People
+- Disabling a director, or making them a lead, withdraws for good each unused invitation that they were the last to send, and each whose sender isn't known. Whoever did it is told those addresses. People who have joined stay.
+- Disabling a lead withdraws no invitation, and nor does a change to someone who is only invited as a director.
 - A director can hand over a request of any status, to any other project lead who has joined and isn't disabled. Only its lead changes, and its history gains a line that names the director and both leads.
 - After a hand-over, the new lead can do all that a request's own lead can, and reads its whole history. The former is like any other lead.
 - A director sets a name at the invitation, or later at People, for anyone, themselves included. A name can't be blank, and two people may share one. A history shows everyone's name as it is today.

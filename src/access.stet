@@ -106,6 +106,11 @@ pub fn may_take_over(member: Member, request: Request) -> Bool {
   is_active and roles.with_rank(member.role) is :lead and member.id != request.lead_id
 }
 
+// Someone who is only invited as a director has never been able to invite anyone.
+pub fn may_have_invited(member: Member) -> Bool {
+  roles.with_rank(member.role) is :director and not member.invited
+}
+
 // This is the only way to look inside a request's history. It goes by who leads the request now,
 // and not by who did when the entry was added.
 pub fn entry(db: State, user: User, id: Text, entry_id: Text) -> Entry? {

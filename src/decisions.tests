@@ -140,7 +140,7 @@ test "only a director decides, and never on a request of their own" {
       expect send_back(lead, dish) fails e and e.kind is :forbidden
     }
 
-    director.send(Server.people.set_role(ann_id, :director))
+    _ = director.send(Server.people.set_role(ann_id, :director))
     expect accept(signed_in("ann"), dish, 2027) fails e and e.message.contains("your own request")
   })
 }

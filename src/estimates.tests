@@ -100,7 +100,7 @@ test "only its lead hands an estimate in or withdraws it, and only another direc
     }
 
     expect decline_estimate(each(it.kofi, it.amina), it.station) fails e and e.kind is :forbidden
-    it.director.send(Server.people.set_role(id_of(it.director, "Amina"), :director))
+    _ = it.director.send(Server.people.set_role(id_of(it.director, "Amina"), :director))
     promoted = signed_in("Amina")
     expect decline_estimate(promoted, it.station) fails e and e.message.contains("your own request")
     expect estimate(promoted, it.station, [6, 8], 1.5) fails e and e.kind is :forbidden

@@ -1,7 +1,8 @@
 // What becomes of a director's invitations when they're disabled or made a lead.
 import test_tabs { css }
-import server/scenarios { TestClient, anonymous, checkpoint, wait }
+import server/scenarios { TestClient, anonymous, becomes_true, checkpoint, kill, start, wait }
 import ./account { mailed_code, signed_in }
+import ./decisions { race }
 import ./main { play }
 import ./people { id_of, invited }
 import ./reset
@@ -52,7 +53,6 @@ test "a director who leaves takes their unused invitations with them, for good" 
     for button in [leave, come_back] {
       tab.click(button)
       expect not joins_by(auditors) and not joins_by(tundes)
-      expect forgotten_code("auditor") is none and forgotten_code("tunde") is none
       expect tab.is_visible(
         "Unused invitations were withdrawn: auditor@example.com, tunde@example.com."
       )
@@ -60,6 +60,8 @@ test "a director who leaves takes their unused invitations with them, for good" 
         == ["Finance director", "ngozi", "sipho", "zola"]
     }
 
+    tab.close()
+    expect forgotten_code("auditor") is none and forgotten_code("tunde") is none
     expect signed_in("zola").send(Server.account.me()).name == "zola" and joins_by(siphos)
     expect joins_by(invite(director, "tunde"))
     expect signed_in("tunde").send(Server.account.me()).name == "tunde"
@@ -89,6 +91,68 @@ test "an invitation whose sender isn't known goes when a director does, but not 
     }
 
     expect listed(director) == ["admin", "amina", "ngozi"] and not joins_by(old_code)
+  })
+}
+
+test "someone who is only invited as a director takes no invitation with them" {
+  play_before_senders(director => {
+    _ = invite(director, "auditor", :director)
+    id = id_of(director, "auditor")
+    leaving = each(Server.people.set_disabled(id, true), Server.people.set_role(id, :lead))
+    expect director.send(leaving).is_empty() and joins_by(old_code)
+  })
+}
+
+test "an invitation that races its sender's leaving is refused or withdrawn" {
+  play(() => {
+    (director, (ngozi, id)) = (signed_in("admin"), invited("ngozi", :director))
+    statuses = race(
+      director.new_call(
+        each(Server.people.set_disabled(id, true), Server.people.set_role(id, :lead))
+      ),
+      ngozi.new_call(Server.people.invite("auditor", "auditor@example.com", :director)),
+    )
+    expect statuses[0] == 200 and statuses[1] is 200 | 401 | 403
+    expect listed(director) == ["admin", "ngozi"]
+  })
+}
+
+test "someone who races their sender's leaving has either joined first or been withdrawn" {
+  play(() => {
+    (director, (ngozi, id)) = (signed_in("admin"), invited("ngozi", :director))
+    statuses = race(
+      director.new_call(Server.people.set_disabled(id, true)),
+      anonymous().new_call(Server.reset.set_password(invite(ngozi, "tunde"), "a-password")),
+    )
+    expect statuses[0] == 200 and listed(director).has("tunde") == (statuses[1] == 200)
+  })
+}
+
+test "the sender is remembered through a restart, and a lost reply still names the addresses"
+    with test_tabs {
+  play(() => {
+    _ = invite(invited("ngozi", :director).0, "tunde")
+    kill()
+    start([])
+    tab = signed_in("admin").open_tab("/people")
+    tab.set_network(:lost_reply(1))
+    tab.click("Disable ngozi@example.com")
+    notice = "Unused invitations were withdrawn: tunde@example.com."
+    expect becomes_true(30s, () => tab.is_visible(notice))
+  })
+}
+
+test "the addresses aren't left on the screen once the director's session has ended"
+    with test_tabs {
+  play(() => {
+    (director, (ada, _)) = (signed_in("admin"), invited("ada", :director))
+    _ = invite(invited("ngozi", :director).0, "tunde")
+    tab = director.open_tab("/people")
+    tab.click("Disable ngozi@example.com")
+    expect tab.screen().contains("tunde@example.com")
+    _ = ada.send(Server.people.set_disabled(id_of(ada, "admin"), true))
+    expect becomes_true(1m, () => tab.title() == "Sign in again")
+    expect not tab.screen().contains("tunde@example.com")
   })
 }
 
@@ -139,23 +203,25 @@ fn Register.play(edit self, director: TestClient, step: Step) {
     }
     :set_disabled(who, is_disabled) => {
       edit account = @accounts.get(who.name) else return
-      _ = director.send(Server.people.set_disabled(id_of(director, who.name), is_disabled))
       account.is_disabled = is_disabled
+      told = director.send(Server.people.set_disabled(id_of(director, who.name), is_disabled))
+      expect told.sorted() == @drop_lapsed()
       if is_disabled { _ = @codes.swap_remove(who.name) }
     }
     :set_role(who, role) => {
       edit account = @accounts.get(who.name) else return
-      _ = director.send(Server.people.set_role(id_of(director, who.name), role))
       account.role = role
+      told = director.send(Server.people.set_role(id_of(director, who.name), role))
+      expect told.sorted() == @drop_lapsed()
     }
   }
 }
 
-// Whatever the step was, an invitation stands only while its sender directs.
+// An invitation stands only while its sender directs. Returns the addresses that go.
 fn Register.drop_lapsed(edit self) -> List<Text> {
   lapsed = @accounts.filter((_, it) => it.sender is some(name) and not @is_directing(name)).keys()
   @accounts.retain((name, _) => not lapsed.has(name))
-  lapsed
+  lapsed.sorted().map(name => "{name}@example.com")
 }
 
 test "an invitation works just as long as its last sender has stayed a director" (
@@ -176,7 +242,6 @@ test "an invitation works just as long as its last sender has stayed a director"
     closing = Who.all.map(who => Step.join(who, has_lost_link: false))
     for step in opening + before + [leaving] + after + closing {
       register.play(director, step)
-      _ = register.drop_lapsed()
       expect listed(director) == register.accounts.keys().sorted()
     }
   })

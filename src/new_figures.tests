@@ -188,7 +188,7 @@ test "only a director accepts an estimate, and never their own" {
   play_in_2028(it => {
     estimate(it.amina, it.station, [6, 7], 1.5)
     expect accept_estimate(each(it.amina, it.kofi), it.station) fails e and e.kind is :forbidden
-    it.director.send(Server.people.set_role(id_of(it.director, "Amina"), :director))
+    _ = it.director.send(Server.people.set_role(id_of(it.director, "Amina"), :director))
     expect accept_estimate(signed_in("Amina"), it.station) fails e
       and e.message.contains("your own request")
   })

@@ -89,6 +89,7 @@ Invitation is backend.Change {
     member = password_reset.invite(edit tx, @email, members.as_staff(staff), database)
     members.set_role(edit tx, member.id, @role.rank(), members.as_staff(staff), database)
     db.names.put(member.id, @name)
+    db.senders.put(member.id, staff.id)
   }
 }
 
@@ -103,23 +104,44 @@ export mutation rename(_: Staff, edit db: State, id: Text, change: Edit<UserName
 export mutation withdraw(staff: Staff, edit db: State, edit tx: Tx, id: Text) {
   members.withdraw_invitation(edit tx, id, members.as_staff(staff), database)
   db.names.remove(id)
+  db.senders.remove(id)
 }
 
-export mutation set_role(staff: Staff, edit _db: State, edit tx: Tx, id: Text, role: Role) {
+// This and `set_disabled` return the addresses whose invitations were withdrawn.
+export mutation set_role(
+  staff: Staff,
+  edit db: State,
+  edit tx: Tx,
+  id: Text,
+  role: Role,
+) -> List<Text> {
+  withdrawn = if role is :director { [] } else { withdraw_sent_by(staff, edit db, edit tx, id) }
   members.set_role(edit tx, id, role.rank(), members.as_staff(staff), database)
+  withdrawn
 }
 
 // For someone who has left. They're signed out and can't sign in, and their rows stay.
 export mutation set_disabled(
   staff: Staff,
-  edit _db: State,
+  edit db: State,
   edit tx: Tx,
   id: Text,
   is_disabled: Bool,
-) {
-  if is_disabled {
-    members.disable(edit tx, id, members.as_staff(staff), database)
-  } else {
+) -> List<Text> {
+  if not is_disabled {
     members.enable(edit tx, id, members.as_staff(staff), database)
+    return []
   }
+
+  members.disable(edit tx, id, members.as_staff(staff), database)
+  withdraw_sent_by(staff, edit db, edit tx, id)
+}
+
+// An invitation whose sender isn't known may be any director's, so it goes too.
+fn withdraw_sent_by(staff: Staff, edit db: State, edit tx: Tx, id: Text) -> List<Text> {
+  if not (tx.members.get(id) is some(leaver) and access.may_have_invited(leaver)) { return [] }
+  guests = tx.members.list().items
+    .filter(member => member.invited and (db.senders.get(member.id) else id) == id)
+  for guest in guests { withdraw(staff, edit db, edit tx, guest.id) }
+  guests.map(guest => guest.name)
 }

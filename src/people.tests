@@ -55,7 +55,7 @@ test "a lead can't invite anyone, give a role or disable an account" with scenar
 test "a director can disable another, even the first, but not themselves" with scenarios {
   play(() => {
     ((ann, ann_id), first) = (invited("ann", :director), signed_in("admin"))
-    ann.send(Server.people.set_disabled(id_of(ann, "admin"), true))
+    _ = ann.send(Server.people.set_disabled(id_of(ann, "admin"), true))
     expect first.send(Server.people.list()) fails e and e.kind is :signed_out
     expect ann.send(Server.people.set_disabled(ann_id, true)) fails e and e.kind is :forbidden
   })
@@ -113,7 +113,7 @@ test "a badge doesn't cover the role beside it" with scenarios, test_tabs {
     director = signed_in("admin")
     director.send(Server.people.invite("Ngozi", "ngozi@example.com", :director))
     if each(true, false) {
-      director.send(Server.people.set_disabled(id_of(director, "ngozi"), true))
+      _ = director.send(Server.people.set_disabled(id_of(director, "ngozi"), true))
     }
 
     tab = director.open_tab("/people")

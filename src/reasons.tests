@@ -47,9 +47,9 @@ test "a hand-over leaves the reason as it is, for the new lead and not the forme
 test "a lead is given others' reasons only while they're a director" {
   play_in_2028(it => {
     give_each_a_reason(it)
-    it.director.send(Server.people.set_role(id_of(it.director, "amina"), :director))
+    _ = it.director.send(Server.people.set_role(id_of(it.director, "amina"), :director))
     expect reasons_for(signed_in("Amina"), it)[2] == "Get a second quote."
-    it.director.send(Server.people.set_role(id_of(it.director, "amina"), :lead))
+    _ = it.director.send(Server.people.set_role(id_of(it.director, "amina"), :lead))
     expect reasons_for(signed_in("Amina"), it) == ["Sold.", "", ""]
   })
 }

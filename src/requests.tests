@@ -29,7 +29,7 @@ test "a lead who has become a director can withdraw their request, but not hand 
   play(() => {
     (ann, ann_id) = invited("ann")
     id = hand_in(ann, "Dish", [4, 2], 1)
-    signed_in("admin").send(Server.people.set_role(ann_id, :director))
+    _ = signed_in("admin").send(Server.people.set_role(ann_id, :director))
     if each(true, false) { withdraw(ann, id) }
     expect revise(ann, id, proposal("Palace", [9], 1)) fails e
       and e.message == "A finance director decides on requests, and so can't hand one in."

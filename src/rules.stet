@@ -1,7 +1,9 @@
 // How a request may change, for `State.rules`. `was` is none for one that's being added, and `now`
-// is none for one that's being removed.
+// is none for one that's being removed. The last rule is about invitations.
+import server/members { Member }
 import ../share/project { PastRunning, Proposal, Year }
 import ./invariants { spending }
+import ./roles { Role }
 import ./solvency { has_same_past }
 import ./state { Request }
 
@@ -156,4 +158,9 @@ pub fn is_accepted_only_if_handed_in(was: Request?, now: Request?) -> Bool {
 pub fn has_new_revision(was: Request?, now: Request?) -> Bool {
   (some(earlier), some(request)) = (was, now) else return true
   request.revision > earlier.revision
+}
+
+pub fn is_vouched_for(guest: Member?, sender: Member?) -> Bool {
+  guest?.invited != true
+    or (sender is some(it) and it.role >= Role.director.rank() and not it.disabled)
 }

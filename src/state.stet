@@ -52,6 +52,10 @@ pub type State {
   // By the request's id and then the entry's. An entry's owner is whoever led the request when it
   // was added, but access.entry says who may read it.
   pub history: store.Table<(Text, Text), Private<Entry>> = store.Table(),
+
+  // The id of whoever last sent each unused invitation, by the id of the person invited. One that
+  // an earlier release sent has no row.
+  pub senders: store.Table<Text, Text> = store.Table(),
 }
 
 pub State is store.Tables
@@ -81,12 +85,18 @@ pub State is saved_state.Stored {
   // This runs after every change, whichever mutation, job or sign-up made it. If a rule is broken,
   // nothing is saved. state.tests breaks each of them on purpose.
   fn rules(before: State, after: State, edit tx: saved_state.Tx) {
-    State { names, requests, ceilings, history } = after
+    State { names, requests, ceilings, history, senders } = after
     is_director = tx.role >= Role.director.rank()
 
     may_name = names.all_changes(before.names, (_, _, _) => is_director)
     kept_may_name = tx.keeps_rule("only a director sets or changes a name", may_name)
     proved require kept_may_name
+
+    // No table shows a change of role, so this reads every row. It isn't proved.
+    senders_direct = senders.all()
+      .to_list()
+      .all(((id, sender_id)) => rules.is_vouched_for(tx.members.get(id), tx.members.get(sender_id)))
+    tx.guard_rule("an invitation stands only while its sender is a director", senders_direct)
 
     added_by_lead = requests.all_changes(
       before.requests,

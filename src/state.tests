@@ -1,6 +1,7 @@
 // These tests break each rule in `State.rules` on purpose. The mutations never do, so nothing else
 // would notice if a rule were weakened or removed. Each names the rule that it expects to break,
 // since an edit that one rule lets through may still be stopped by another.
+import server/password_reset
 import ../share/money { Amount }
 import ../share/project { Costs }
 
@@ -95,6 +96,23 @@ test "only a director sets or changes a name" {
   expect verdict(user_id, state => state.names.put(named_id, "Di")) == rule
   expect verdict(user_id, state => state.names.remove("ann")) == rule
   expect verdict(user_id, director, state => state.names.put(named_id, "Di")) == allowed
+}
+
+test "an invitation stands only while its sender is a director" {
+  rule = "an invitation stands only while its sender is a director"
+  (role, is_disabled) = (each(0, director), each(true, false))
+  var after = State {}, tx = saved_state.fake_tx("di", in_2027, director)
+  sender = members.add_account(edit tx, "ngozi@example.com", members.no_password(), database)
+  guest = password_reset.invite(edit tx, "tunde@example.com", members.allowed_by_app(), database)
+  members.set_role(edit tx, sender.id, role, members.allowed_by_app(), database)
+  if is_disabled {
+    members.disable(edit tx, sender.id, members.allowed_by_app(), database)
+  }
+
+  after.senders.put(guest.id, sender.id)
+  saved_state.run_rules(State {}, after, edit tx)
+  expect (tx.broken_rule.map(it => Text(it.text())) else allowed)
+    == if role == director and not is_disabled { allowed } else { rule }
 }
 
 test "a request is handed in by its lead, and never deleted" {

@@ -66,7 +66,7 @@ test "a lead can't hand a request over, and only another lead who can sign in ca
   play(() => {
     Cast { director, amina, amina_id, kofi, kofi_id, id } = new_cast()
     ((_, deputy_id), (_, gone_id)) = (invited("deputy", :director), invited("gone"))
-    director.send(Server.people.set_disabled(gone_id, true))
+    _ = director.send(Server.people.set_disabled(gone_id, true))
     director.send(Server.people.invite("New", "new@example.com", :lead))
     before = (stored_rows("requests"), stored_rows("history"))
     expect before.0.size == 1 and before.1.size == 1
@@ -88,7 +88,7 @@ test "a lead can't hand a request over, and only another lead who can sign in ca
 test "a director can't hand over a request of their own, but another director can" {
   play(() => {
     Cast { director, amina, amina_id, kofi_id, id, .. } = new_cast()
-    director.send(Server.people.set_role(amina_id, :director))
+    _ = director.send(Server.people.set_role(amina_id, :director))
     expect hand_over(amina, id, kofi_id) fails e
       and e.message == "Another director has to hand over your own request."
     expect details_for(amina, id).lead == "Amina"

@@ -18,9 +18,9 @@ pub view Layout(children: view()) {
   <div class.signed-out={Server.session_ended}>
     children()
     <drafts.UnsavedDrafts/>
+    <toasts.ToastList/>
   </div>
   <dialog.ConfirmDialog/>
-  <toasts.ToastList/>
   <tooltips.Tooltips/>
 
   // The last title wins, and the screen's may be private.

@@ -127,14 +127,14 @@ view PersonButtons(person: Person) {
   <button
     class="ghost small"
     aria-label="Make {person.email} {@other_role.name}"
-    on.click={await Server.people.set_role(person.id, @other_role)}
+    on.click={show_withdrawn(await Server.people.set_role(person.id, @other_role))}
   >
     "Make {@other_role.name}"
   </button>
   <button
     class="ghost small"
     aria-label="{@verb} {person.email}"
-    on.click={await Server.people.set_disabled(person.id, not person.is_disabled)}
+    on.click={show_withdrawn(await Server.people.set_disabled(person.id, not person.is_disabled))}
   >
     {@verb}
   </button>
@@ -147,4 +147,11 @@ view PersonButtons(person: Person) {
       "Uninvite"
     </button>
   }
+}
+
+// People no longer lists these addresses, so the notice stays until it's dismissed.
+fn show_withdrawn(emails: [Text]) {
+  if emails.is_empty() { return }
+  notice = "Unused invitations were withdrawn: {emails.join(", ")}."
+  toasts.show(notice, kind: :warning, duration: 0s)
 }

@@ -53,7 +53,7 @@ test "a returned request goes on under another lead when its own has left" {
       (director_with(10), invited("Amina"), invited("Kofi"))
     id = hand_in(amina, "Ground station", [6, 5], 1.5)
     send_back(director, id, reason: "Too dear.")
-    director.send(Server.people.set_disabled(amina_id, true))
+    _ = director.send(Server.people.set_disabled(amina_id, true))
     finish_under_kofi(director, kofi, id)
   })
 }
@@ -87,8 +87,8 @@ test "whatever becomes of a request and its lead, another can take it up where t
     (left, lines) = (details_for(lead, id), lead.send(Server.history.lines(id)))
     match each(Departure.all) {
       :stays => {}
-      :disabled => director.send(Server.people.set_disabled(amina_id, true))
-      :made_director => director.send(Server.people.set_role(amina_id, :director))
+      :disabled => _ = director.send(Server.people.set_disabled(amina_id, true))
+      :made_director => _ = director.send(Server.people.set_role(amina_id, :director))
     }
 
     hand_to(director.open_tab("/requests/{id}"), "Kofi")
@@ -103,7 +103,7 @@ test "the director picks from the other leads who can sign in, by name and addre
     Cast { director, amina, kofi_id, id, .. } = new_cast()
     _ = invited("deputy", :director)
     director.send(Server.people.invite("New", "new@example.com", :lead))
-    director.send(Server.people.set_disabled(kofi_id, true))
+    _ = director.send(Server.people.set_disabled(kofi_id, true))
     tab = director.open_tab("/requests/{id}")
     tab.click("Hand over")
     expect tab.texts(css("option")) == ["Choose a project lead"]
@@ -111,7 +111,7 @@ test "the director picks from the other leads who can sign in, by name and addre
 
     tab.click("Cancel")
     _ = invited("bo")
-    director.send(Server.people.set_disabled(kofi_id, false))
+    _ = director.send(Server.people.set_disabled(kofi_id, false))
     tab.click("Hand over")
     expect tab.texts(css("option"))
       == ["Choose a project lead", "bo (bo@example.com)", "Kofi (kofi@example.com)"]
