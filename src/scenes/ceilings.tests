@@ -1,8 +1,10 @@
-import test_tabs { css }
-import server/scenarios { wait }
+import test_tabs { BrowserTab, css }
+import server/scenarios { TestClient, wait }
+import ../../share/money { Amount, Millions }
 import ../account { joined, signed_in }
-import ../agency { director_with, plan_for }
+import ../agency { accept, director_with, hand_in, plan_for, set_ceilings }
 import ../main { play }
+import ../people { invited }
 import ./chart { figures }
 import ./sample { sample_agency }
 
@@ -84,5 +86,108 @@ test "only a first ceiling that reads as an amount is copied to the other years"
     tab.type("2027", "40.5")
     tab.click("Use 2027's for every year")
     expect figures(tab, "room") == "27.5 26.5 26 22.5 28.5 33.5 33.5 33.5 33.5 33.5"
+  })
+}
+
+fn save_one(director: TestClient, year: Int, amount: Amount) {
+  var amounts = copy plan_for(director).ceilings.amounts
+  amounts[year - 2027] = amount
+  set_ceilings(director, amounts)
+}
+
+fn in_fields(tab: BrowserTab) -> List<Millions> {
+  List.filled_by(10, index => Millions.read(tab.value("{2027 + index}")) else panic("no figure"))
+}
+
+fn charted(tab: BrowserTab) -> Text { tab.texts(css(".ceiling")).join(" ") }
+
+// Where the director is while Ngozi saves.
+type Absence = stays | on_another_screen | closes_tab | offline
+
+// Types those figures, and returns the form as it is once `meanwhile` has happened.
+fn form_after(
+  director: TestClient,
+  typed: [(Str, Str)],
+  absence: Absence,
+  meanwhile: fn(),
+) -> BrowserTab {
+  tab = director.open_tab("/ceilings")
+  for (year, figure) in typed { tab.type(year, figure) }
+  match absence {
+    :stays => {}
+    :on_another_screen => tab.click("Plan")
+    :closes_tab => tab.close()
+    :offline => tab.set_network(:offline)
+  }
+
+  meanwhile()
+  wait(5s)
+  match absence {
+    :stays => {}
+    :on_another_screen => tab.click("Ceilings")
+    :closes_tab => return director.open_tab("/ceilings")
+    :offline => {
+      tab.set_network(:ok)
+      wait(1m)
+    }
+  }
+
+  tab
+}
+
+test "a form follows the years that another director saves, and one press saves only its own" {
+  play(() => {
+    (director, (ngozi, _)) = (director_with(10), invited("Ngozi", :director))
+    absence = each(:stays, :on_another_screen, :closes_tab, Absence.offline)
+    tab = form_after(director, [("2028", "20")], absence, () => save_one(ngozi, 2033, 3))
+    expect charted(tab) == "10 20 10 10 10 10 3 10 10 10"
+    expect in_fields(tab) == [10, 20, 10, 10, 10, 10, 3, 10, 10, 10]
+    tab.click("Save ceilings")
+    expect plan_for(ngozi).ceilings.amounts == [10, 20, 10, 10, 10, 10, 3, 10, 10, 10]
+  })
+}
+
+test "a cut to one year is saved though another year has since been raised and spent" {
+  play(() => {
+    (director, (ngozi, _)) = (director_with(10), invited("Ngozi", :director))
+    rocket = hand_in(joined("ann"), "Rocket", [15], 0)
+    tab = form_after(director, [("2028", "5")], each(:stays, Absence.closes_tab), () => {
+      save_one(ngozi, 2030, 20)
+      accept(ngozi, rocket, 2030)
+    })
+
+    tab.click("Save ceilings")
+    expect plan_for(ngozi).ceilings.amounts == [10, 5, 10, 20, 10, 10, 10, 10, 10, 10]
+  })
+}
+
+test "if two directors give a year different figures, nothing is saved until the second chooses" {
+  play(() => {
+    (director, (ngozi, _)) = (director_with(10), invited("Ngozi", :director))
+    absence = each(:stays, :on_another_screen, :closes_tab, Absence.offline)
+    typed: [(Str, Str)] = [("2028", "20"), ("2033", "12")]
+    tab = form_after(director, typed, absence, () => save_one(ngozi, 2033, 3))
+    for _ in 0..2 {
+      tab.click("Save ceilings")
+      expect plan_for(ngozi).ceilings.amounts == [10, 10, 10, 10, 10, 10, 3, 10, 10, 10]
+      expect tab.texts(css(".clash span")) == ["2033 was saved as $3m while you were editing."]
+      expect in_fields(tab) == [10, 20, 10, 10, 10, 10, 12, 10, 10, 10]
+    }
+
+    (choice, chosen) = each(("Keep mine for 2033", Amount(12)), ("Use theirs for 2033", Amount(3)))
+    tab.click(choice)
+    tab.click("Save ceilings")
+    expect plan_for(ngozi).ceilings.amounts == [10, 20, 10, 10, 10, 10, chosen, 10, 10, 10]
+  })
+}
+
+test "two directors who give a year the same figure don't clash" {
+  play(() => {
+    (director, (ngozi, _)) = (director_with(10), invited("Ngozi", :director))
+    typed: [(Str, Str)] = [("2028", "20"), ("2033", "3")]
+    absence = each(:stays, Absence.closes_tab)
+    tab = form_after(director, typed, absence, () => save_one(ngozi, 2033, 3))
+    tab.click("Save ceilings")
+    expect plan_for(ngozi).ceilings.amounts == [10, 20, 10, 10, 10, 10, 3, 10, 10, 10]
   })
 }
