@@ -89,17 +89,17 @@ test "only a first ceiling that reads as an amount is copied to the other years"
   })
 }
 
-fn save_one(director: TestClient, year: Int, amount: Amount) {
+pub fn save_one(director: TestClient, year: Int, amount: Amount) {
   var amounts = copy plan_for(director).ceilings.amounts
   amounts[year - 2027] = amount
   set_ceilings(director, amounts)
 }
 
-fn in_fields(tab: BrowserTab) -> List<Millions> {
+pub fn in_fields(tab: BrowserTab) -> List<Millions> {
   List.filled_by(10, index => Millions.read(tab.value("{2027 + index}")) else panic("no figure"))
 }
 
-fn charted(tab: BrowserTab) -> Text { tab.texts(css(".ceiling")).join(" ") }
+pub fn charted(tab: BrowserTab) -> Text { tab.texts(css(".ceiling")).join(" ") }
 
 // Where the director is while Ngozi saves.
 type Absence = stays | on_another_screen | closes_tab | offline
