@@ -24,6 +24,7 @@
 - A start is offered only if it's in the ten years, follows the prerequisite's completion, and keeps every year within its ceiling. Only an offered start can be accepted.
 - The earliest start that's shown is the first that's offered.
 - Two acceptances, of starts or of estimates, can't spend the same room in the budget.
+- Saving ceilings never replaces a figure that the director wasn't shown.
 - No accepted project starts before its prerequisite is finished.
 - Nobody alters a request while it stands accepted, with one exception. Its costs change when a director accepts its lead's estimate, exactly as it was handed in.
 - A year that has passed keeps its cost, and stays a year of building or of running.
@@ -43,6 +44,8 @@
 - Building takes from 1 to 10 years, and a project is finished at the end of the last. Its running costs begin the next year, and go on until the director ends it. A project that waits for it may begin that next year too.
 - A year's money isn't spent until the year is over. Until then a project that began in it can be moved or returned, which frees all of that year's cost.
 - A ceiling can't be set below what's committed. All ceilings are 0 until the director first sets them.
+- Saving ceilings changes just the years that the director changed, even from a half-written form. The form and its chart follow the saved ceilings in the rest, and in a year that's typed back to its saved figure.
+- If someone else has given one of those years a different figure, nothing is saved. The form names each such year with its saved figure, and keeps the typing until the director has chosen for each.
 
 ### Requests
 - A lead may have any number of requests, and write any number of comments.

@@ -42,6 +42,23 @@ pub fn Ceilings.listed_from(self, first_year: FirstYear) -> Ceilings {
   }
 }
 
+// One year in a director's form. If they've changed it, `typed_over` is the saved figure that they
+// were shown. Otherwise `amount` is only a copy of a saved one, which may be out of date.
+pub data TypedCeiling { amount: Amount, typed_over: Amount? = none }
+
+pub type TenTyped = List<TypedCeiling> where it.size == plan_years, "Give a ceiling for each year."
+
+pub data TypedCeilings { first_year: FirstYear, years: TenTyped }
+
+pub fn Ceilings.untouched(self) -> TypedCeilings {
+  TypedCeilings { first_year: @first_year, years: @amounts.map(amount => TypedCeiling { amount }) }
+}
+
+// Whether someone else has changed that year too, and to a different figure.
+pub fn TypedCeiling.clashes_with(self, saved: Amount) -> Bool {
+  @typed_over is some(shown) and shown != saved and @amount != saved
+}
+
 test "when the years move on, the new ones keep the last ceiling that was set" {
   ceilings = Ceilings { first_year: 2027, amounts: [1, 2, 3, 4, 5, 6, 7, 8, 9, 10] }
   expect ceilings.listed_from(2029).amounts == [3, 4, 5, 6, 7, 8, 9, 10, 10, 10]

@@ -1,12 +1,16 @@
 // The plan's answers as sentences, which the page's previews and the server's refusals share.
 import ./misses { Headroom }
-import ./money { dollars }
+import ./money { Millions, dollars }
 import ./plan { Obstacle, Plan }
 import ./project { Choice, Costs, Project, Year }
 import ./together
 
 pub const directors_dont_hand_in =
   "A finance director decides on requests, and so can't hand one in."
+
+pub fn saved_meanwhile(year: Year, saved: Millions) -> Text {
+  "{year} was saved as {dollars(saved)} while you were editing."
+}
 
 // Says why these choices can't be accepted, or returns none if they can. `plan` has them all.
 pub fn first_problem(plan: Plan, choices: [Choice]) -> Text? {

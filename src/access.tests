@@ -1,6 +1,7 @@
 import server/access_test { Customer }
 import server/scenarios { Reply, TestClient, anonymous, wait }
 import server/two_worlds
+import ../share/money { Amount }
 import ../share/project { Costs }
 import ./account { joined, signed_in }
 import ./agency {
@@ -34,7 +35,7 @@ test "each route keeps users apart" with scenarios {
 test "only a director can tell what a lead's email address is" with scenarios {
   set_time_limit(5m)
   two_worlds.run(play, worlds => {
-    (admin, (bo, _)) = (signed_in("admin"), invited("bo"))
+    (admin, (bo, _)) = (director_with(10), invited("bo"))
     _ = worlds.secretly_either(
       owner: admin,
       outsiders: [bo, anonymous()],
@@ -47,7 +48,7 @@ test "only a director can tell what a lead's email address is" with scenarios {
 test "another lead can't tell why a request was returned" with scenarios {
   set_time_limit(5m)
   two_worlds.run(play, worlds => {
-    (admin, ann, bo) = (signed_in("admin"), joined("ann"), joined("bo"))
+    (admin, ann, bo) = (director_with(10), joined("ann"), joined("bo"))
     seen = seen_by(admin, hand_in(ann, "Dish", [4], 1))
     _ = worlds.secretly_either(
       owner: admin,
@@ -164,7 +165,7 @@ fn set_up_users(name: Str) -> Customer {
   (leaver, leaver_id) = invited("left-{name}", :director)
   (_, heir_id) = invited("heir-{name}")
 
-  set_ceilings(admin, List.filled(10, 1_000))
+  set_ceilings(admin, plan_for(admin).ceilings.amounts.map(amount => Amount(amount + 1)))
   (dish, lab) = (hand_in(user, "Dish of {name}", [4], 1), hand_in(user, "Lab of {name}", [2], 1))
   revise(user, lab, proposal("Lab of {name}", [2], 1, needs: dish))
   accept(admin, dish, 2028)

@@ -1,7 +1,7 @@
 // What the scenes share. They all begin in March 2027.
 import calls { Edit, Seen }
 import server/scenarios { TestClient }
-import ../share/ceilings { Ceilings, TenAmounts }
+import ../share/ceilings { Ceilings, TenAmounts, TypedCeiling, TypedCeilings }
 import ../share/money { Amount }
 import ../share/plan { Plan }
 import ../share/project { BuildingCosts, Choice, Costs, Proposal, Version, Year }
@@ -13,9 +13,21 @@ import ./requests { Details }
 
 pub fn plan_for(person: TestClient) -> Plan { person.send(Server.budget.current()) }
 
+// What a form sends if it showed `saved`, and now has those amounts.
+pub fn typed_over(saved: Ceilings, amounts: TenAmounts) -> TypedCeilings {
+  var typed = saved.untouched()
+  for index, amount in amounts {
+    shown = saved.amounts[index]
+    if amount != shown {
+      typed.years[index] = TypedCeiling { amount, typed_over: shown }
+    }
+  }
+
+  typed
+}
+
 pub fn set_ceilings(director: TestClient, amounts: TenAmounts) {
-  saved = plan_for(director).ceilings
-  _ = director.send(Server.budget.set_ceilings(Edit.of(saved, Ceilings { ..saved, amounts })))
+  director.send(Server.budget.set_ceilings(typed_over(plan_for(director).ceilings, amounts)))
 }
 
 // Signs the director in, and has them give each year the same ceiling.

@@ -1,11 +1,13 @@
 // The plan as it stands, and its ceilings.
-import calls { Edit }
+import calls
 import server/backend { Now, Staff, Tx, User }
-import ../share/ceilings { Ceilings }
+import ../share/ceilings { TypedCeilings, plan_years }
 import ../share/money { dollars }
 import ../share/plan { Plan }
 import ../share/project { Project, Year }
 import ../share/soundness
+import ../share/soundness { ceiling }
+import ../share/wording
 import ./account
 import ./solvency
 import ./state { Request, State }
@@ -50,27 +52,50 @@ pub fn as_project(db: State, request: Request) -> Project {
   }
 }
 
-// allow(mass-assignment): a director sets every ceiling, and the first year is checked below.
-export mutation set_ceilings(
-  _: Staff,
-  edit db: State,
-  edit tx: Tx,
-  change: Edit<Ceilings>,
-) -> Ceilings {
+// Saves the years that the director changed, or none of them. An `Edit` would be refused for a
+// change to any other year too.
+export mutation set_ceilings(_: Staff, edit db: State, edit tx: Tx, typed: TypedCeilings) {
+  spec this_year = (old db).this_year(old tx.now)
+
+  // Each year that was changed gets its figure, and the rest keep theirs.
+  claim every index, year in typed.years {
+    was = ceiling((old db).ceilings, this_year + index)
+    if succeeds {
+      ceiling(db.ceilings, typed.first_year + index)
+        == if year.typed_over is none { was } else { year.amount.units }
+    }
+  }
+
+  // No figure is replaced unless it's the one that the form showed for that year.
+  claim every index, year in typed.years {
+    was = ceiling((old db).ceilings, this_year + index)
+    if succeeds and ceiling(db.ceilings, this_year + index) != was {
+      typed.first_year == this_year and year.typed_over?.units == was
+    }
+  }
+
   var plan = plan_at(db, tx.now)
-  ceilings = change.over(plan.ceilings)
-  if ceilings.first_year != plan.this_year() {
+  if typed.first_year != plan.this_year() {
     fail calls.invalid("The ceilings have to begin with this year, {plan.this_year()}.")
   }
 
-  plan.ceilings = ceilings
+  saved = copy plan.ceilings.amounts
+  clashes = List
+    .filled_by(plan_years, index => index)
+    .filter(index => typed.years[index].clashes_with(saved[index]))
+    .map(index => wording.saved_meanwhile(typed.first_year + index, saved[index]))
+  if not clashes.is_empty() { fail calls.invalid("Nothing was saved. {clashes.join(" ")}") }
+
+  plan.ceilings.amounts = List.filled_by(plan_years, index => {
+    if typed.years[index].typed_over is none { saved[index] } else { typed.years[index].amount }
+  })
+
   if plan.overspent_years().first() is some(year) {
     fail calls.invalid(
       "{dollars(plan.committed(year))} is already committed in {year}, so this can't be less.",
-      field: "amounts[{min(year, plan.last_year()) - plan.this_year()}]",
+      field: "years[{min(year, plan.last_year()) - plan.this_year()}].amount",
     )
   }
 
-  db.ceilings = ceilings
-  ceilings
+  db.ceilings = plan.ceilings
 }

@@ -1,7 +1,11 @@
 import server/scenarios { anonymous, kill, start, wait }
+import ../share/ceilings { Ceilings, TenAmounts }
+import ../share/money { Amount }
 import ./account { joined, signed_in }
-import ./agency { director_with, hand_in, plan_for, set_ceilings }
+import ./agency { director_with, hand_in, plan_for, set_ceilings, typed_over }
+import ./decisions { race }
 import ./main { play }
+import ./people { invited }
 
 with scenarios
 
@@ -29,13 +33,37 @@ test "ceilings aren't saved over ones that were set meanwhile, or for other year
   play(() => {
     director = director_with(10)
     first = plan_for(director).ceilings
-    elsewhen = Edit.of(first, Ceilings { ..first, first_year: each(2026, 2028) })
+    elsewhen = Ceilings { ..first, first_year: each(2026, 2028) }.untouched()
     expect director.send(Server.budget.set_ceilings(elsewhen)) fails e
       and e.message == "The ceilings have to begin with this year, 2027."
 
     set_ceilings(director, List.filled(10, 20))
-    late = Edit.of(first, Ceilings { ..first, amounts: List.filled(10, 5) })
-    expect director.send(Server.budget.set_ceilings(late)) fails e and e.code == "changed_elsewhere"
+    late = typed_over(first, [10, 5, 20, 10, 10, 10, 10, 10, 10, 30])
+    expect director.send(Server.budget.set_ceilings(late)) fails e
+      and e.message
+        == "Nothing was saved. 2028 was saved as $20m while you were editing. 2036 was saved as $20m while you were editing."
+    expect plan_for(director).ceilings.amounts == List.filled(10, 20)
+  })
+}
+
+test "when two directors' ceilings race, both are saved unless they differ on a year" {
+  play(() => {
+    (director, (ngozi, _)) = (director_with(10), invited("Ngozi", :director))
+    (shown, in_2033) = (plan_for(director).ceilings, each(Amount(10), Amount(3), Amount(12)))
+    mine: TenAmounts = [10, 20, 10, 10, 10, 10, in_2033, 10, 10, 10]
+    hers: TenAmounts = [10, 10, 10, 10, 10, 10, 3, 10, 10, 10]
+    statuses = race(
+      director.new_call(Server.budget.set_ceilings(typed_over(shown, mine))),
+      ngozi.new_call(Server.budget.set_ceilings(typed_over(shown, hers))),
+    )
+
+    saved = plan_for(director).ceilings.amounts
+    if in_2033 == 12 {
+      expect statuses.sorted() == [200, 400]
+        and saved == if statuses[0] == 200 { mine } else { hers }
+    } else {
+      expect statuses == [200, 200] and saved == [10, 20, 10, 10, 10, 10, 3, 10, 10, 10]
+    }
   })
 }
 

@@ -1,10 +1,9 @@
 import tasks
 import server/scenarios { Call, anonymous, move_clock, wait }
-import ../share/ceilings { Ceilings }
 import ./account { joined, signed_in }
 import ./agency {
   accept, accept_together, details_for, director_with, end, hand_in, plan_for, proposal, revise,
-  seen_by, send_back, set_ceilings, withdraw,
+  seen_by, send_back, set_ceilings, typed_over, withdraw,
 }
 import ./main { play }
 import ./people { invited }
@@ -67,8 +66,7 @@ test "an acceptance races a cut in the ceilings or its prerequisite's return, an
     accept(director, dish, 2027)
     ceilings = plan_for(deputy).ceilings
     rival = if each(true, false) {
-      cut = Ceilings { ..ceilings, amounts: List.filled(10, 5) }
-      deputy.new_call(Server.budget.set_ceilings(calls.Edit.of(ceilings, cut)))
+      deputy.new_call(Server.budget.set_ceilings(typed_over(ceilings, List.filled(10, 5))))
     } else {
       deputy.new_call(Server.decisions.send_back(seen_by(deputy, dish), "Not yet."))
     }

@@ -191,3 +191,44 @@ test "two directors who give a year the same figure don't clash" {
     expect plan_for(ngozi).ceilings.amounts == [10, 20, 10, 10, 10, 10, 3, 10, 10, 10]
   })
 }
+
+test "a form that's taken over from another tab saves only its own years, in one press" {
+  play(() => {
+    (director, (ngozi, _)) = (director_with(10), invited("Ngozi", :director))
+    _ = form_after(director, [("2028", "20")], :stays, () => {})
+    tab = director.open_tab("/ceilings")
+    save_one(ngozi, 2033, 3)
+    tab.click("Continue here")
+    tab.click("Save ceilings")
+    expect plan_for(ngozi).ceilings.amounts == [10, 20, 10, 10, 10, 10, 3, 10, 10, 10]
+  })
+}
+
+test "a form that has been put back marks the year that doesn't fit, or is below what's committed" {
+  play(() => {
+    (director, (ngozi, _)) = (director_with(10), invited("Ngozi", :director))
+    accept(director, hand_in(joined("ann"), "Dish", [6], 0), 2029)
+    (figure, message) = each(
+      ("-1", "Enter an amount in millions, from 0 to 1,000,000."),
+      ("5", "$6m is already committed in 2029, so this can't be less."),
+    )
+
+    tab = form_after(director, [("2029", figure)], :closes_tab, () => save_one(ngozi, 2033, 3))
+    tab.click("Save ceilings")
+    expect tab.texts(css(".fields > :nth-child(4) .field-error")) == [message]
+  })
+}
+
+test "ceilings whose reply was lost aren't called unsaved after a reload" {
+  play(() => {
+    tab = director_with(10).open_tab("/ceilings")
+    tab.type("2028", "20")
+    tab.set_network(:lost_reply(50))
+    tab.click("Save ceilings")
+    wait(1s)
+    tab.set_network(:ok)
+    tab.reload()
+    wait(10s)
+    expect tab.value("2028") == "20.00" and not tab.screen().contains("hasn't been saved")
+  })
+}

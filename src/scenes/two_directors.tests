@@ -111,3 +111,19 @@ test "a save replaces just the figures that the director changed, and only as th
   set_time_limit(3m)
   play(() => expect_as_modeled([Step.enter(first, 2), :other_saves(second, 3)] + steps + [:press]))
 }
+
+// Random steps seldom line up like these.
+test "a choice holds only for the figure that was shown, and typing lasts until it's taken back" {
+  steps: List<Step> = each(
+    [:other_saves(0, 3), :choose(0, true), :press_late(0, 1), :choose(0, true), :press],
+    [:other_saves(0, 3), :choose(0, true), :other_saves_while_away(0, 1), :press],
+    [:other_saves(0, 3), :choose(0, false), :other_saves_while_away(0, 1), :press],
+    [:other_saves(0, 2), :other_saves(0, 3), :press],
+    [:other_saves(0, 3), :enter(0, 1), :press],
+    [:enter(0, 1), :other_saves(0, 3), :press_late(0, 2)],
+    [:other_saves_while_away(1, 3), :other_saves_while_away(1, 2), :press_late(1, 3)],
+    [:repeat_first, :other_saves(1, 3), :other_saves(2, 3), :choose(1, true), :press],
+  )
+
+  play(() => expect_as_modeled([Step.enter(0, 2)] + steps))
+}
