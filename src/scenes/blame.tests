@@ -1,0 +1,69 @@
+// What a trial that can't be accepted is blamed on, in the page and by the server.
+import test_tabs { css }
+import server/scenarios { TestClient }
+import ../../share/project { Year }
+import ../account { joined }
+import ../agency { accept, accept_together, director_with, estimate, hand_in, plan_for }
+import ../main { play }
+
+with scenarios, test_tabs
+
+const over_in_2027 = "2027 would be $5m over its ceiling."
+
+// `estimates` has the ids of those among the picks whose estimates are tried, and not their starts.
+fn expect_refusal(director: TestClient, picks: [(Text, Year)], why: Str, estimates: [Text] = []) {
+  (before, tab) = (plan_for(director), director.open_tab("/"))
+  for (id, start) in picks {
+    title = before.title_of(id)
+    tab.click(
+      if estimates.has(id) {
+        "Try the new estimate for {title}"
+      } else {
+        "Start {title} in {start}"
+      }
+    )
+  }
+
+  expect tab.texts(css(".trial-bar .danger")) == [why] and tab.is_disabled("Accept")
+  expect accept_together(director, picks, estimates: estimates) fails e and e.message == why
+  expect plan_for(director) == before
+}
+
+fn in_either_order(first: (Text, Year), second: (Text, Year)) -> List<(Text, Year)> {
+  if each(true, false) { [first, second] } else { [second, first] }
+}
+
+test "a trial of several requests that's over a ceiling is blamed as a whole, and one by its name" {
+  play(() => {
+    (director, ann) = (director_with(10), joined("ann"))
+    (maps, rocket) = (hand_in(ann, "Maps", [1], 0), hand_in(ann, "Rocket", [15], 0))
+    picks = in_either_order((maps, 2035), (rocket, 2027))
+    expect_refusal(director, picks, "The trial can't be accepted. {over_in_2027}")
+    expect_refusal(director, [(rocket, 2027)], "Rocket can't start in 2027. {over_in_2027}")
+  })
+}
+
+test "an estimate that saves money isn't blamed for the rest of its trial" {
+  play(() => {
+    (director, ann) = (director_with(10), joined("ann"))
+    (dish, rocket) = (hand_in(ann, "Dish", [4], 0), hand_in(ann, "Rocket", [15], 0))
+    accept(director, dish, 2030)
+    estimate(ann, dish, [3], 0)
+    picks = in_either_order((dish, 2030), (rocket, 2027))
+    expect_refusal(director, picks, "The trial can't be accepted. {over_in_2027}", estimates: [
+      dish,
+    ])
+  })
+}
+
+test "a trial that's over a ceiling and out of order is refused for its order" {
+  play(() => {
+    (director, ann) = (director_with(10), joined("ann"))
+    satellite = hand_in(ann, "Satellite", [2], 1, needs: hand_in(ann, "Station", [12], 1))
+    expect_refusal(
+      director,
+      in_either_order((satellite, 2036), (hand_in(ann, "Rocket", [15], 0), 2027)),
+      "Satellite can't start in 2036. It needs Station, which hasn't been accepted.",
+    )
+  })
+}
