@@ -98,7 +98,42 @@ fn expect_shifts(tab: BrowserTab, before: Ledger, after: Ledger, within: Str) {
   })
 }
 
+// A broken order is blamed on a request that breaks it. Otherwise the first year that's over is
+// blamed on the whole trial, which only has a name if it's one request.
+fn expect_blame(tab: BrowserTab, saved: Ledger, tried: Ledger) {
+  said = tab.texts(css(".trial-bar .danger")).join(" ")
+  picked = List.filled_by(4, which => which).filter(it => tried.lines[it] != saved.lines[it])
+  out_of_turn = picked.filter(it => not tried.is_in_turn(it, start_of(tried, it) - tried.now))
+  if not out_of_turn.is_empty() {
+    expect out_of_turn.any(which => said.starts_with(refusal_of(saved, tried, which)))
+    expect not said.contains("ceiling")
+  } else if tried.excesses().find_where(excess => excess > 0) is some(offset) {
+    blamed = if picked is [only] {
+      refusal_of(saved, tried, only)
+    } else {
+      "The trial can't be accepted."
+    }
+
+    expect said.starts_with(
+      "{blamed} {year_of(tried, offset)} would be ${tried.excesses()[offset]}m over"
+    )
+  } else {
+    expect said == ""
+  }
+}
+
+fn start_of(ledger: Ledger, which: Int) -> Int { ledger.lines[which].start else panic("not tried") }
+
+fn refusal_of(saved: Ledger, tried: Ledger, which: Int) -> Text {
+  if tried.lines[which].estimate != saved.lines[which].estimate {
+    return "The new estimate for P{which} can't be accepted."
+  }
+
+  "P{which} can't start in {2027 + start_of(tried, which)}."
+}
+
 fn expect_trial(tab: BrowserTab, saved: Ledger, tried: Ledger) {
+  expect_blame(tab, saved, tried)
   expect_chart(tab, tried)
   expect_reasons(tab, tried)
   expect tab.is_disabled("Accept") == not tried.is_sound()
