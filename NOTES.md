@@ -57,6 +57,7 @@
 - Returning or ending a request takes a reason. A returned or withdrawn request can't be accepted until its lead hands it in again. Its screen shows the starts that it would then be offered.
 - If no start fits the ceilings, a waiting request's lane gives its nearest miss. Of the starts that only the ceilings rule out, that's the one whose worst year is over by the least, and the earliest in a tie. Years after the tenth count, and of equally bad years the first is named.
 - If the plan as tried is already over a ceiling, that lane blames the trial instead, with the first year that's over and the amount.
+- A trial of two or more requests that breaks the projects' order is refused by the name of one that's out of order. If it's only over a ceiling, the page and the server say "The trial can't be accepted.", with the first year that's over and the amount. A trial of one request is refused by its name.
 - A half-written request, estimate or set of ceilings is kept on that device, for that account, until it's saved or cancelled, even through a sign-out.
 - A trial is dropped when its request changes, even by a hand-over, and the spreadsheet never includes trials.
 
@@ -67,7 +68,7 @@
 - A new running cost counts from the year in which the estimate is accepted, or from the year after building if that's later. Earlier years keep theirs, even if the clock is set back to one of them.
 - A waiting estimate stays through a hand-over, and its years move with the project's start. Returning or ending the project drops it for good. A returned request keeps the figures of an estimate that was accepted.
 - If a new year has come, and an estimate would now change a past year's building, it can't be tried or accepted. It waits until it's declined, withdrawn or replaced.
-- The refusal of an estimate, or of a trial that has one, names the project that's held up, or else the first year that's over and the amount.
+- The refusal of an estimate names the project that's held up, or else the first year that's over and the amount.
 - Each step with an estimate, and each drop, goes in the history with its figures. It counts as a change to the request, so it drops any trial of that request.
 
 ### The "Why" column

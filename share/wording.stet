@@ -16,8 +16,9 @@ pub fn saved_meanwhile(year: Year, saved: Millions) -> Text {
 pub fn first_problem(plan: Plan, choices: [Choice]) -> Text? {
   claim (result is none) == together.may_all_start(plan, choices)
 
-  // With an estimate among them, a project that's held up is named before any year that's over.
-  if choices.any(choice => choice.takes_estimate) {
+  // A project that's out of order is named before any year that's over. `obstacle` does that for a
+  // single start.
+  if choices.size > 1 or choices.any(choice => choice.takes_estimate) {
     for choice in choices {
       if plan.order_obstacle(choice.version.id, choice.start) is some(obstacle) {
         return refusal(plan, choice, obstacle)
@@ -32,7 +33,14 @@ pub fn first_problem(plan: Plan, choices: [Choice]) -> Text? {
       plan.obstacle(choice.version.id, choice.start)
     }
 
-    if found is some(obstacle) { return refusal(plan, choice, obstacle) }
+    obstacle = found else continue
+
+    // Each choice meets the same year that's over, whatever it costs in that year itself.
+    if choices.size > 1 and obstacle is :over_ceiling(_, _) {
+      return "The trial can't be accepted. {explain(plan, obstacle)}"
+    }
+
+    return refusal(plan, choice, obstacle)
   }
 
   none
