@@ -63,6 +63,26 @@ test "a trial is blamed for its first year that's over, even one after the tenth
   })
 }
 
+test "a lane blames the order only when that rules out all ten starts" {
+  play(() => {
+    (director, ann) = (director_with(10), joined("ann"))
+    _ = hand_in(ann, "Satellite", [2], 1, needs: hand_in(ann, "Station", [12], 1))
+    _ = hand_in(ann, "Rocket", [15], 0)
+    tab = director.open_tab("/")
+    tab.click("Start Satellite in {each(2036, 2028)}")
+    expect reason(tab, "Station")
+      == "No start fits the ceilings. The nearest miss is a start in 2027, with 2027 over by $2m."
+
+    tab.click("Start Rocket in 2027")
+    expect reason(tab, "Station")
+      == "No start is offered while the trial puts 2027 over its ceiling by $5m."
+
+    tab.click("Clear")
+    tab.click("Start Satellite in 2027")
+    expect reason(tab, "Station") == "It wouldn't be finished before Satellite starts in 2027."
+  })
+}
+
 test "the reason stays inside its lane at any width, and on a phone hides none of the years" {
   set_time_limit(2m)
   play(() => {
