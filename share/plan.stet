@@ -117,6 +117,16 @@ pub fn Plan.order_obstacle(self, id: Str, start: Year) -> Obstacle? {
   @dependent_obstacle(id, start + project.costs.building.size)
 }
 
+// If the order of the projects rules out all ten starts, returns what it has against the last.
+pub fn Plan.order_obstacle_to_all(self, id: Str) -> Obstacle? {
+  require @projects.has(id)
+  claim (result is none) == any start: Year {
+    soundness.is_in_ten_years(self, start) and soundness.is_in_turn(self, id, start)
+  }
+
+  @order_obstacle(id, @last_year())
+}
+
 // Returns the first year that's over its ceiling, if there is one.
 pub fn Plan.overspending(self) -> Obstacle? {
   claim (result is none) == soundness.is_affordable(self)

@@ -72,14 +72,10 @@ fn why_fixed(project: Project, year: Year) -> Text {
   "{year} has passed, so it stays a year of building, at {dollars(project.cost_in(year))}."
 }
 
-// For a request that has no earliest start. Its prerequisite is to blame if that rules out even the
-// last year.
+// For a request that has no earliest start.
 pub fn why_no_start(headroom: Headroom, id: Str) -> Text {
-  plan = headroom.plan
-  match plan.obstacle(id, plan.last_year()) {
-    some(:over_ceiling(_, _)) | none => why_none_fits(headroom, id)
-    some(obstacle) => explain(plan, obstacle)
-  }
+  obstacle = headroom.plan.order_obstacle_to_all(id) else return why_none_fits(headroom, id)
+  explain(headroom.plan, obstacle)
 }
 
 // The saved plan is never over a ceiling, so only a trial can be.

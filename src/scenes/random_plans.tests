@@ -57,9 +57,9 @@ fn expect_lanes(tab: BrowserTab, ledger: Ledger) {
 }
 
 // What a waiting lane should say about the ceilings, which is nothing if it has a start on offer or
-// the order of the projects is to blame.
+// the order of the projects rules out all ten.
 fn ceilings_reason(ledger: Ledger, which: Int) -> Text {
-  if not ledger.is_in_turn(which, 9) { return "" }
+  if not List.filled_by(10, start => ledger.is_in_turn(which, start)).has(true) { return "" }
   for offset, excess in ledger.excesses() {
     if excess > 0 {
       return "No start is offered while the trial puts {year_of(ledger, offset)} over its ceiling by ${excess}m."
