@@ -56,7 +56,7 @@
 - A request can be withdrawn while a waiting one needs it. The other is then offered no start, and says why, until it names another prerequisite or the first is handed in again and accepted.
 - Returning or ending a request takes a reason. A returned or withdrawn request can't be accepted until its lead hands it in again. Its screen shows the starts that it would then be offered.
 - If no start fits the ceilings, a waiting request's lane gives its nearest miss. Of the starts that only the ceilings rule out, that's the one whose worst year is over by the least, and the earliest in a tie. Years after the tenth count, and of equally bad years the first is named.
-- If the plan as tried is already over a ceiling, that lane blames the trial instead, with the first year that's over and the amount.
+- If the plan as tried is already over a ceiling, that lane blames the trial instead, with the first year that's over and the amount. A lane blames the order of the projects only when that rules out all ten starts.
 - A trial of two or more requests that breaks the projects' order is refused by the name of one that's out of order. If it's only over a ceiling, the page and the server say "The trial can't be accepted.", with the first year that's over and the amount. A trial of one request is refused by its name.
 - A half-written request, estimate or set of ceilings is kept on that device, for that account, until it's saved or cancelled, even through a sign-out.
 - A trial is dropped when its request changes, even by a hand-over, and the spreadsheet never includes trials.

@@ -124,6 +124,10 @@ pub fn Plan.order_obstacle_to_all(self, id: Str) -> Obstacle? {
     soundness.is_in_ten_years(self, start) and soundness.is_in_turn(self, id, start)
   }
 
+  for start in @this_year()..@last_year() {
+    if @order_obstacle(id, start) is none { return none }
+  }
+
   @order_obstacle(id, @last_year())
 }
 

@@ -84,7 +84,7 @@ fn why_none_fits(headroom: Headroom, id: Str) -> Text {
     return "No start is offered while the trial puts {year} over its ceiling by {dollars(excess)}."
   }
 
-  miss = headroom.nearest_miss(id) else panic("only the ceilings rule out the last start")
+  miss = headroom.nearest_miss(id) else panic("only the ceilings rule out some start")
   "No start fits the ceilings. The nearest miss is a start in {miss.start}, with {miss.year} over by {dollars(miss.excess)}."
 }
 
