@@ -117,6 +117,27 @@ test "a name that only differs in its spaces is taken, and one that can't be see
   })
 }
 
+test "a blank, a picture's placeholder or a change of direction can't disguise a name" {
+  play(() => {
+    ann = joined("ann")
+    (_, lab) = (hand_in(ann, "Dish", [4], 1), hand_in(ann, "Lab", [4], 1))
+    for (title, why) in [
+      ("Dish\u{2800}", "Another request has that name."),
+      ("Dish\u{fffc}", "Another request has that name."),
+      ("\u{2800}", "Name the project."),
+      ("\u{fffc}", "Name the project."),
+      ("Mast\u{202e}", turns_text),
+      ("\u{202e}hsiD", turns_text),
+    ] {
+      expect hand_in(ann, title, [1], 1) fails e and e.message == why and e.field == "title"
+      expect revise(ann, lab, proposal(title, [1], 1)) fails e and e.message == why
+    }
+  })
+}
+
+const turns_text =
+  "That name has a hidden character that changes the direction of text. Type it again without it."
+
 type Letter = a | b
 type Gap = space | two_spaces | tab | new_line | no_break | thin
 type Unseen = nothing | zero_width | soft_hyphen | direction_mark | filler
