@@ -140,7 +140,16 @@ const turns_text =
 
 type Letter = a | b
 type Gap = space | two_spaces | tab | new_line | no_break | thin
-type Unseen = nothing | zero_width | soft_hyphen | direction_mark | filler
+
+type Unseen =
+  | nothing
+  | zero_width
+  | soft_hyphen
+  | direction_mark
+  | filler
+  | braille_blank
+  | picture
+  | annotation
 
 // One letter of a name as it's typed. A gap before it begins a new word.
 data Stroke { letter: Letter, is_capital: Bool, gap: Gap?, unseen: Unseen }
@@ -161,6 +170,9 @@ table Unseen.typed(self) -> Str {
   :soft_hyphen    => "\u{ad}"
   :direction_mark => "\u{200e}"
   :filler         => "\u{3164}"
+  :braille_blank  => "\u{2800}"
+  :picture        => "\u{fffc}"
+  :annotation     => "\u{fff9}\u{fffa}\u{fffb}"
 }
 
 fn as_typed(strokes: [Stroke]) -> Text {
@@ -188,5 +200,19 @@ test "a name is taken exactly when it reads the same as another" (first: Strokes
     expect check_title(db, "second", as_typed(second)) fails _
   } else {
     check_title(db, "second", as_typed(second))
+  }
+}
+
+test "a name is refused for just the nine characters that change its direction" (
+  before: Strokes,
+  after: Strokes,
+) {
+  for code in 0x2000..0x2070 {
+    title = "{as_typed(before)}{Char.of(code) else never}{as_typed(after)}"
+    if code is 0x202a..=0x202e | 0x2066..=0x2069 {
+      expect check_title(State {}, "new", title) fails e and e.message == turns_text
+    } else {
+      check_title(State {}, "new", title)
+    }
   }
 }
