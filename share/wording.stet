@@ -1,6 +1,7 @@
 // The plan's answers as sentences, which the page's previews and the server's refusals share.
 import ./misses { Headroom }
 import ./money { Millions, dollars }
+import ./names { isolated }
 import ./plan { Obstacle, Plan }
 import ./project { Choice, Costs, Project, Year }
 import ./together
@@ -47,7 +48,7 @@ pub fn first_problem(plan: Plan, choices: [Choice]) -> Text? {
 }
 
 fn refusal(plan: Plan, choice: Choice, obstacle: Obstacle) -> Text {
-  (title, why) = (plan.title_of(choice.version.id), explain(plan, obstacle))
+  (title, why) = (isolated(plan.title_of(choice.version.id)), explain(plan, obstacle))
   if choice.takes_estimate {
     return "The new estimate for {title} can't be accepted. {why}"
   }
@@ -58,7 +59,7 @@ fn refusal(plan: Plan, choice: Choice, obstacle: Obstacle) -> Text {
 // Says why a waiting estimate can no longer be tried or accepted, or returns none if it can.
 pub fn why_out_of_date(project: Project, estimate: Costs, this_year: Year) -> Text? {
   year = try project.past_year_changed_by(estimate, this_year)
-  "The new estimate for {project.title} is out of date, and can't be tried or accepted. {why_fixed(project, year)}"
+  "The new estimate for {isolated(project.title)} is out of date, and can't be tried or accepted. {why_fixed(project, year)}"
 }
 
 // Says why those figures can't be an accepted project's estimate, or returns none if they can.
@@ -92,10 +93,10 @@ pub fn explain(plan: Plan, obstacle: Obstacle) -> Text {
   match obstacle {
     :outside_plan => "A start has to be from {plan.this_year()} to {plan.last_year()}."
     :prerequisite_not_planned(id) =>
-      "It needs {plan.title_of(id)}, which {why_not_planned(plan, id)}."
+      "It needs {isolated(plan.title_of(id))}, which {why_not_planned(plan, id)}."
     :prerequisite_not_ready(id, ready_year) =>
-      "It needs {plan.title_of(id)}, which isn't finished until the end of {ready_year - 1}."
-    :holds_up(id, start) => "It wouldn't be finished before {plan.title_of(id)} starts in {start}."
+      "It needs {isolated(plan.title_of(id))}, which isn't finished until the end of {ready_year - 1}."
+    :holds_up(id, start) => "It wouldn't be finished before {isolated(plan.title_of(id))} starts in {start}."
     :over_ceiling(year, excess) if year > plan.last_year() =>
       "{year} would be {dollars(excess)} over the ceiling that carries on from {plan.last_year()}."
     :over_ceiling(year, excess) => "{year} would be {dollars(excess)} over its ceiling."

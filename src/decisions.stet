@@ -5,6 +5,7 @@ import server/backend { Tx, User }
 import server/members { Member }
 import ../share/ceilings { plan_years }
 import ../share/events { Event, Remark }
+import ../share/names { isolated }
 import ../share/plan { Plan }
 import ../share/project { Choice, PastRunning, Proposal, Status, Version, Year }
 import ../share/soundness { may_start }
@@ -278,7 +279,7 @@ fn check_not_needed(db: State, id: Str) {
   for other in db.requests.all().values() {
     if other.proposal.prerequisite == id and other.status.start() is not none {
       fail calls.invalid(
-        "{other.proposal.title} stands accepted and needs this project. Return that first."
+        "{isolated(other.proposal.title)} stands accepted and needs this project. Return that first."
       )
     }
   }

@@ -2,6 +2,7 @@
 import calls { Edit, Seen }
 import unicode
 import server/backend { Now, Tx, User }
+import ../share/names { changes_direction, isolated }
 import ../share/project { Costs, Proposal, Status, Version }
 import ./access { Action }
 import ./account
@@ -102,8 +103,25 @@ pub spec fn is_as_seen(db: State, version: Version) -> Bool {
 
 // People pick a prerequisite by its name, so two live requests can't share one.
 fn check_title(db: State, id: Str, title: Str) {
+  for char in title.chars {
+    if changes_direction(char) {
+      fail calls.invalid(
+        "That name has a hidden character that changes the direction of text. Type it again without it.",
+        field: "title",
+      )
+    }
+  }
+
   name = visible_name(title)
   if name.is_empty() { fail calls.invalid("Name the project.", field: "title") }
+
+  // An earlier release may have saved its double, which shouldn't stop it from being revised.
+  if db.requests.get(id) is some(own)
+      and own.status is not :withdrawn
+      and own.proposal.title == title {
+    return
+  }
+
   for (other_id, other) in db.requests.all().to_list() {
     is_rival = other_id != id and other.status is not :withdrawn
     if is_rival and visible_name(other.proposal.title) == name {
@@ -116,7 +134,7 @@ fn check_title(db: State, id: Str, title: Str) {
 fn visible_name(title: Str) -> Text {
   var visible = ""
   for char in title.chars {
-    if unicode.is_default_ignorable(char) { continue }
+    if is_invisible(char) { continue }
     if not char.is_space() {
       visible.push_char(char)
     } else if not visible.ends_with(" ") {
@@ -127,16 +145,23 @@ fn visible_name(title: Str) -> Text {
   unicode.name_key(visible)
 }
 
+// Unicode's list leaves out the blank Braille pattern, and the marks for annotations and pictures.
+fn is_invisible(char: Char) -> Bool {
+  unicode.is_default_ignorable(char) or char is '\u{2800}' | '\u{fff9}'..='\u{fffc}'
+}
+
 fn check_prerequisite(db: State, id: Str, proposal: Proposal) {
   needed_id = proposal.prerequisite else return
   needed = db.requests.get(needed_id) else fail bad_prerequisite("There's no such request.")
   if needed.status is :withdrawn {
-    fail bad_prerequisite("{needed.proposal.title} has been withdrawn, so it won't be finished.")
+    fail bad_prerequisite(
+      "{isolated(needed.proposal.title)} has been withdrawn, so it won't be finished."
+    )
   }
 
   if leads_back_to(db, needed_id, id) {
     fail bad_prerequisite(
-      "{needed.proposal.title} waits for this project, so neither could ever start."
+      "{isolated(needed.proposal.title)} waits for this project, so neither could ever start."
     )
   }
 }

@@ -1,8 +1,9 @@
 import server/scenarios { anonymous, kill, start }
-import ./account { joined, signed_in }
-import ./agency { details_for, hand_in, proposal, revise, seen_by, withdraw }
+import ./account { joined, signed_in, with_new_password }
+import ./agency { details_for, hand_in, plan_for, proposal, revise, seen_by, withdraw }
 import ./main { play }
 import ./people { invited }
+import ./station { play_before_senders }
 
 with scenarios
 
@@ -132,6 +133,17 @@ test "a blank, a picture's placeholder or a change of direction can't disguise a
       expect hand_in(ann, title, [1], 1) fails e and e.message == why and e.field == "title"
       expect revise(ann, lab, proposal(title, [1], 1)) fails e and e.message == why
     }
+  })
+}
+
+test "a request keeps its name through a revision, even if an earlier release saved its double" {
+  play_before_senders(director => {
+    (amina, ids) = (with_new_password("amina"), plan_for(director).waiting_ids())
+    revise(amina, ids[0], dish)
+    expect revise(amina, ids[1], dish) fails e and e.message == "Another request has that name."
+    expect revise(amina, ids[2], proposal("Mast\u{202e}", [2], 0)) fails e
+      and e.message == turns_text
+    revise(amina, ids[2], proposal("Mast", [2], 0))
   })
 }
 

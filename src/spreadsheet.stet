@@ -5,6 +5,7 @@ import server/http { Request }
 import server/sheets
 import server/verbs { Verbs }
 import ../share/money { Millions }
+import ../share/names { plain }
 import ../share/plan { Plan }
 import ../share/project { Year }
 import ./budget
@@ -39,5 +40,5 @@ fn sheet_of(plan: Plan, why: fn(Text) -> Text) -> csv.Writer {
 }
 
 fn row(plan: Plan, title: Text, lead: Text, amount_in: fn(Year) -> Millions) -> List<Text> {
-  [title, lead] + plan.years().map(year => "{amount_in(year)}")
+  [plain(title), plain(lead)] + plan.years().map(year => "{amount_in(year)}")
 }

@@ -1,5 +1,6 @@
 // A user's own account.
 import widgets/toasts
+import ../../share/names { isolated }
 import ../../src/account
 import ./layout { Field, Shell }
 
@@ -15,7 +16,7 @@ view AccountScreen() at "/account" in Shell {
       </p>
     </hgroup>
     <div class="card">
-      <p>"Your name is " <strong>{@me.name}</strong> "."</p>
+      <p>"Your name is " <strong>{isolated(@me.name)}</strong> "."</p>
       <small class="muted">
         if @me.is_director {
           <a href="/people">"Change it at People."</a>

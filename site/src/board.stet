@@ -1,6 +1,7 @@
 // The chart, and under it a lane for each project in which any year can be tried as its start.
 import ../../share/misses { Headroom }
 import ../../share/money { dollars }
+import ../../share/names { isolated, plain }
 import ../../share/plan { Plan }
 import ../../share/project { Project, Year }
 import ../../share/wording
@@ -98,7 +99,7 @@ view ProjectLane(
 
   <div class="lane project color-{color_number(plan, id)}" data-project={project.title}>
     <div class="label">
-      <a href="/requests/{id}">{project.title}</a>
+      <a href="/requests/{id}">{plain(project.title)}</a>
       <small class="muted">{summary(plan, project)}</small>
       children()
     </div>
@@ -142,5 +143,5 @@ view Cost(project: Project, year: Year, is_tried: Bool) {
 
 fn summary(plan: Plan, project: Project) -> Text {
   costs = "{dollars(project.costs.to_build())} + {dollars(project.costs.running)} a year"
-  if project.prerequisite is some(id) { "{costs}, after {plan.title_of(id)}" } else { costs }
+  if project.prerequisite is some(id) { "{costs}, after {isolated(plan.title_of(id))}" } else { costs }
 }

@@ -1,6 +1,7 @@
 // The ten-year chart. It's a grid of boxes and not a picture, so that rows of the same ten years
 // line up under it.
 import ../../share/money { Millions, dollars, figure }
+import ../../share/names { isolated }
 import ../../share/plan { Plan }
 import ./columns { Block, Column, color_number, columns_of, peak, percent }
 
@@ -67,7 +68,7 @@ view BlockBox(block: Block, height: F64, color: Int) {
     class.tried={block.is_tried}
     class.edged={height >= least_edged_height}
     style.height="{height}%"
-    data-tip="{block.title}: {dollars(block.amount)} {@kind}"
+    data-tip="{isolated(block.title)}: {dollars(block.amount)} {@kind}"
   >
     if height >= least_labeled_height { <span>{figure(block.amount)}</span> }
   </div>

@@ -3,6 +3,7 @@
 import calls
 import widgets/dialog
 import widgets/toasts
+import ../../share/names { isolated }
 import ../../share/plan { Plan }
 import ../../share/project { Choice, Costs, Project, Year }
 import ../../share/wording
@@ -25,7 +26,7 @@ pub view EstimateCard(request: Details, plan: Plan, project: Project, costs: Cos
   fn withdraw() {
     if await dialog.confirm(
       "Withdraw the new estimate?",
-      detail: "{project.title} keeps its present figures.",
+      detail: "{isolated(project.title)} keeps its present figures.",
       accept: "Withdraw it",
     ) {
       await Server.estimates.withdraw(@decision.seen)
@@ -33,7 +34,7 @@ pub view EstimateCard(request: Details, plan: Plan, project: Project, costs: Cos
   }
 
   fn accept() {
-    title = copy project.title
+    title = isolated(project.title)
     if await dialog.confirm(
       "Accept the new estimate for {title}?",
       detail: "Its figures become {year_by_year(costs)}. No project moves.",
@@ -81,7 +82,7 @@ pub view EstimateCard(request: Details, plan: Plan, project: Project, costs: Cos
       on.close={@is_declining = false}
       on.send={await Server.decisions.decline_estimate(@decision.seen, value)}
     >
-      "{project.title} keeps its present figures, and {request.lead} can hand in another."
+      "{isolated(project.title)} keeps its present figures, and {isolated(request.lead)} can hand in another."
     </ReasonDialog>
   }
 }

@@ -3,6 +3,7 @@ import calls
 import drafts
 import editing { Draft }
 import router
+import ../../share/names { isolated }
 import ../../share/plan { Plan }
 import ../../share/project { Costs, Project }
 import ../../share/wording
@@ -22,10 +23,10 @@ view EstimateScreen(id: Text) at "/requests/{id}/estimate" in Shell {
   live decision = calls.deciding_on(@request.version)
   var draft = Draft<Estimate>.blank().preset((edit new) => new.costs.set(@request.proposal.costs))
 
-  <title>"New estimate for {@request.proposal.title}"</title>
+  <title>"New estimate for {isolated(@request.proposal.title)}"</title>
   <main class="flow">
     <hgroup>
-      <h1>"New estimate for {@request.proposal.title}"</h1>
+      <h1>"New estimate for {isolated(@request.proposal.title)}"</h1>
       <p>
         "A year that has passed keeps its cost, and a new running cost counts once it's accepted."
       </p>

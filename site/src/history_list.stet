@@ -3,6 +3,7 @@ import avatar { Avatar }
 import widgets/relative_time { RelativeTime }
 import ../../share/events { Event }
 import ../../share/money { dollars }
+import ../../share/names { isolated, plain }
 import ../../share/project { Costs }
 import ../../src/history
 
@@ -14,9 +15,9 @@ pub view HistoryList(id: Text) {
     <ol class="history">
       for line in @lines else [] {
         <li>
-          <Avatar name={line.author}/>
+          <Avatar name={plain(line.author)}/>
           <div>
-            <p class="event"><strong>{line.author}</strong> " {describe(line.event)}"</p>
+            <p class="event"><strong>{isolated(line.author)}</strong> " {describe(line.event)}"</p>
             if line.event.remark() is some(remark) { <p class="remark prose">{remark}</p> }
             <small class="muted"><RelativeTime at={line.at} is_past={true}/></small>
           </div>
@@ -41,7 +42,7 @@ pub view ReturnNotice(id: Text) {
 
   if (@lines else []).last_where(line => line.event is :returned(_)) is some(line) {
     <p class="alert warning prose">
-      "{line.author} returned this: “{line.event.remark() else ""}”"
+      "{isolated(line.author)} returned this: “{line.event.remark() else ""}”"
     </p>
   }
 }
@@ -53,7 +54,7 @@ pub view EstimateReason(id: Text) {
     (@lines else []).last_where(line => line.event is :estimated(_, _) | :estimate_replaced(_, _))
 
   if @latest is some(line) {
-    <p class="prose">"{line.author} gave this reason: “{line.event.remark() else ""}”"</p>
+    <p class="prose">"{isolated(line.author)} gave this reason: “{line.event.remark() else ""}”"</p>
   }
 }
 
@@ -67,7 +68,7 @@ fn describe(event: Event) -> Text {
     :returned(_) => "returned it"
     :ended(last_year, _) => "ended it after {last_year}"
     :commented(_) => "wrote"
-    :handed_over(from, to) => "handed it from {from} to {to}"
+    :handed_over(from, to) => "handed it from {isolated(from)} to {isolated(to)}"
     :estimated(costs, _) => "handed in a new estimate of {year_by_year(costs)}"
     :estimate_replaced(costs, _) => "replaced the estimate with one of {year_by_year(costs)}"
     :estimate_withdrawn(costs) => "withdrew the estimate of {year_by_year(costs)}"

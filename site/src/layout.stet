@@ -6,6 +6,7 @@ import router
 import widgets/dialog
 import widgets/toasts
 import widgets/tooltips
+import ../../share/names { plain }
 import ../../src/account
 import ./sign_in { SignInAgain }
 
@@ -56,8 +57,8 @@ pub view Shell(children: view()) in Layout {
       </nav>
       <div class="row">
         <a class="me" href="/account" aria-label="Your account">
-          <Avatar name={@me.name}/>
-          <span class="wide-only">{@me.name}</span>
+          <Avatar name={plain(@me.name)}/>
+          <span class="wide-only">{plain(@me.name)}</span>
         </a>
         <button
           class="ghost icon"

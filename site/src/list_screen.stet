@@ -3,6 +3,7 @@ import fields
 import icons { Icon }
 import extra/data_table
 import ../../share/money { Millions, dollars }
+import ../../share/names { plain }
 import ../../share/plan { Plan }
 import ../../share/project { Project, Year }
 import ../../src/account
@@ -29,8 +30,8 @@ Row is fields.Fields
 fn row_for(plan: Plan, id: Text, project: Project) -> Row {
   Row {
     id,
-    title: project.title,
-    lead: project.lead,
+    title: plain(project.title),
+    lead: plain(project.lead),
     status: status_label(project.status),
     to_build: project.costs.to_build(),
     to_run: project.costs.running,
@@ -39,7 +40,7 @@ fn row_for(plan: Plan, id: Text, project: Project) -> Row {
     } else {
       project.status.start()
     },
-    follows: project.prerequisite.map(needed => plan.title_of(needed)) else "",
+    follows: project.prerequisite.map(needed => plain(plan.title_of(needed))) else "",
   }
 }
 

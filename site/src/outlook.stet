@@ -1,5 +1,6 @@
 // One project against the ten years: which starts are on offer, and what each would do.
 import icons { Icon }
+import ../../share/names { isolated }
 import ../../share/plan { Plan }
 import ../../share/project { Year }
 import ../../share/shifts { Shift, shifts }
@@ -80,10 +81,11 @@ pub view ShiftList(shifts: [Shift]) {
 }
 
 fn describe(shift: Shift) -> Text {
+  title = isolated(shift.title)
   match (shift.was, shift.now) {
-    (_, none) => "{shift.title} no longer fits"
-    (none, some(now)) => "{shift.title} can start in {now}"
-    (some(was), some(now)) if now > was => "{shift.title} slips from {was} to {now}"
-    (some(was), some(now)) => "{shift.title} comes forward from {was} to {now}"
+    (_, none) => "{title} no longer fits"
+    (none, some(now)) => "{title} can start in {now}"
+    (some(was), some(now)) if now > was => "{title} slips from {was} to {now}"
+    (some(was), some(now)) => "{title} comes forward from {was} to {now}"
   }
 }

@@ -4,6 +4,7 @@ import editing { Draft }
 import extra/data_table
 import widgets/dialog
 import widgets/toasts
+import ../../share/names { plain }
 import ../../src/account { UserName }
 import ../../src/people { Person }
 import ../../src/roles { Role }
@@ -38,6 +39,7 @@ view PeopleScreen() at "/people" in Shell {
     <data_table.Table table={@table} label="People">
       view cell(person, field) {
         match field {
+          "name" => "{plain(person.name)}"
           "role" => <RoleCell person={person}/>
           "actions" => {
             <button

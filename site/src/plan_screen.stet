@@ -1,6 +1,7 @@
 // The first screen, which has the whole plan.
 import icons { Icon }
 import ../../share/money { Millions, dollars }
+import ../../share/names { isolated }
 import ../../share/plan { Plan }
 import ../../src/account
 import ../../src/budget
@@ -40,7 +41,7 @@ view PlanScreen(edit trying: Text = "") at "/" in Shell {
     for id in @returned key id {
       project = @plan.projects.get(id) else continue
       <p class="alert warning">
-        <span><a href="/requests/{id}">{project.title}</a> " has been returned to you."</span>
+        <span><a href="/requests/{id}">{isolated(project.title)}</a> " has been returned to you."</span>
       </p>
     }
     <Headlines plan={@tried}/>

@@ -2,6 +2,7 @@
 import editing { Draft }
 import icons { Icon }
 import ../../share/money { Millions, dollars }
+import ../../share/names { plain }
 import ../../share/plan { Plan }
 import ../../share/project { Costs, Proposal, Year, max_building_years }
 import ./layout { Field }
@@ -19,7 +20,7 @@ pub view ProposalFields(edit draft: Draft<Proposal>, plan: Plan, id: Text) {
             for other_id, other in plan.projects key other_id {
               is_chosen = @draft.prerequisite.text() == other_id
               if is_chosen or (other_id != id and other.status is not :withdrawn) {
-                <option value={other_id}>{other.title}</option>
+                <option value={other_id}>{plain(other.title)}</option>
               }
             }
           </select>

@@ -4,6 +4,7 @@ import drafts
 import editing { Draft }
 import router
 import widgets/toasts
+import ../../share/names { isolated }
 import ../../share/plan { Plan }
 import ../../share/project { Project, Proposal }
 import ../../share/wording { directors_dont_hand_in }
@@ -67,9 +68,9 @@ view ReviseScreen(id: Text) at "/requests/{id}/revise" in Shell {
   live decision = calls.deciding_on(@request.version)
   var draft = Draft.of(@request.proposal)
 
-  <title>"Revise {@request.proposal.title}"</title>
+  <title>"Revise {isolated(@request.proposal.title)}"</title>
   <main class="flow">
-    <h1>"Revise {@request.proposal.title}"</h1>
+    <h1>"Revise {isolated(@request.proposal.title)}"</h1>
     if @may_revise and @request.status is :returned { <ReturnNotice id={id}/> }
 
     // The form stays, so that an acceptance doesn't wipe what was being typed.

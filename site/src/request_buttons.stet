@@ -5,6 +5,7 @@ import widgets/dialog
 import widgets/toasts
 import ../../share/events { Remark }
 import ../../share/money { dollars }
+import ../../share/names { isolated }
 import ../../share/project { Version, Year }
 import ../../src/decisions
 import ../../src/people
@@ -19,12 +20,12 @@ pub view AcceptButton(request: Details, decision: calls.deciding_on<Version>, st
     (year, proposal) = (start, copy request.proposal)
     detail = "This commits {dollars(proposal.costs.to_build())} to build it, and {dollars(proposal.costs.running)} a year to run it from {year + proposal.costs.building.size} on."
     if await dialog.confirm(
-      "Start {proposal.title} in {year}?",
+      "Start {isolated(proposal.title)} in {year}?",
       detail: detail,
       accept: "Confirm",
     ) {
       await Server.decisions.accept(decision.seen, year)
-      toasts.show("{proposal.title} starts in {year}.", kind: :success)
+      toasts.show("{isolated(proposal.title)} starts in {year}.", kind: :success)
     }
   }
 }
@@ -33,7 +34,7 @@ type Asking = nothing | why_returned | why_ended | new_lead
 
 pub view RequestButtons(request: Details, decision: calls.deciding_on<Version>, this_year: Year) {
   var asking = Asking.nothing
-  live title = request.proposal.title
+  live title = isolated(request.proposal.title)
 
   fn withdraw() {
     if await dialog.confirm(
@@ -81,7 +82,7 @@ pub view RequestButtons(request: Details, decision: calls.deciding_on<Version>, 
       on.send={await Server.decisions.send_back(decision.seen, value)}
     >
       if request.status is :accepted(_) { "It leaves the plan, and its room is free for others. " }
-      "{request.lead} can revise it and hand it in again."
+      "{isolated(request.lead)} can revise it and hand it in again."
       if request.estimate is not none { " Its new estimate is dropped." }
     </ReasonDialog>
     :why_ended => <ReasonDialog
@@ -103,7 +104,7 @@ pub view RequestButtons(request: Details, decision: calls.deciding_on<Version>, 
 
 view HandOverDialog(request: Details, decision: calls.deciding_on<Version>, on.close) {
   live successors = Server.people.successors(request.version.id)
-  live title = "Hand over {request.proposal.title}"
+  live title = "Hand over {isolated(request.proposal.title)}"
 
   <dialog.Dialog aria-label={@title} on.close={on.close()}>
     <form
@@ -114,7 +115,7 @@ view HandOverDialog(request: Details, decision: calls.deciding_on<Version>, on.c
     >
       <h2>{@title}</h2>
       <p>
-        "Its new lead takes the place of {request.lead}, and can read its whole history. Nothing else changes."
+        "Its new lead takes the place of {isolated(request.lead)}, and can read its whole history. Nothing else changes."
       </p>
       <div>
         <label>
@@ -122,7 +123,7 @@ view HandOverDialog(request: Details, decision: calls.deciding_on<Version>, on.c
           <select name="lead_id" required autofocus>
             <option value="">"Choose a project lead"</option>
             for lead in @successors else [] {
-              <option value={lead.id}>"{lead.name} ({lead.email})"</option>
+              <option value={lead.id}>"{isolated(lead.name)} ({lead.email})"</option>
             }
           </select>
         </label>

@@ -1,6 +1,7 @@
 // One request: what it asks for, where it could go in the plan, and what may be done with it.
 import calls
 import ../../share/money { dollars }
+import ../../share/names { isolated, plain }
 import ../../share/plan { Plan }
 import ../../share/project { PastRunning, Proposal }
 import ../../src/budget
@@ -21,12 +22,12 @@ view RequestScreen(id: Text) at "/requests/{id}" in Shell {
   live is_under_way = @request.status.start() is some(start) and start < @plan.this_year()
   live past_running = @plan.projects.get(id)?.past_running else PastRunning {}
 
-  <title>{@request.proposal.title}</title>
+  <title>{plain(@request.proposal.title)}</title>
   <main class="flow">
     <header>
       <hgroup>
-        <h1>{@request.proposal.title}</h1>
-        <p><StatusBadge status={@request.status}/> " Led by {@request.lead}"</p>
+        <h1>{plain(@request.proposal.title)}</h1>
+        <p><StatusBadge status={@request.status}/> " Led by {isolated(@request.lead)}"</p>
       </hgroup>
       <RequestButtons request={@request} decision={@decision} this_year={@plan.this_year()}/>
     </header>
@@ -104,7 +105,7 @@ view Facts(request: Details, plan: Plan, past_running: PastRunning) {
     <div>
       <dt>"Has to follow"</dt>
       if request.proposal.prerequisite is some(id) {
-        <dd class="words"><a href="/requests/{id}">{plan.title_of(id)}</a></dd>
+        <dd class="words"><a href="/requests/{id}">{plain(plan.title_of(id))}</a></dd>
         <dd>
           if plan.ready_year_of(id) is some(year) {
             "Finished at the end of {year - 1}"

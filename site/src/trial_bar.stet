@@ -2,6 +2,7 @@
 // do.
 import widgets/dialog
 import widgets/toasts
+import ../../share/names { isolated }
 import ../../share/plan { Plan }
 import ../../share/project { Choice }
 import ../../share/shifts { shifts }
@@ -45,7 +46,7 @@ pub view TrialBar(saved: Plan, tried: Plan, trials: List<Choice>, may_accept: Bo
 }
 
 fn describe(saved: Plan, trial: Choice) -> Text {
-  title = saved.title_of(trial.version.id)
+  title = isolated(saved.title_of(trial.version.id))
   if not trial.takes_estimate { return "{title} in {trial.start}" }
   is_moved = saved.projects.get(trial.version.id)?.status.start() != trial.start
   "{title}{if is_moved { " in {trial.start}" } else { "" }} at its new estimate"

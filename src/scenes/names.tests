@@ -41,7 +41,7 @@ test "names that an earlier release saved can be accepted, and don't turn the qu
 
 // Whether a browser leaves the page's own words and figures in this text in their order. It does if
 // the text is a name by itself, or if all that's right to left is between U+2068 and U+2069.
-pub fn reads_in_order(text: Str) -> Bool {
+fn reads_in_order(text: Str) -> Bool {
   var is_isolated = false, has_loose_name = false, has_words = false
   for char in text.chars {
     match char {
@@ -81,8 +81,17 @@ fn expect_screen_in_order(person: TestClient, address: Str, buttons: [Str] = [])
   tab.close()
 }
 
+fn expect_toast_in_order(director: TestClient, address: Str, button: Str) {
+  tab = director.open_tab(address)
+  tab.click(button)
+  tab.click("Confirm")
+  expect tab.count(css("[data-kind=success]")) == 1
+  expect_in_order(tab)
+  tab.close()
+}
+
 test "no name of a request or a person reorders the text around it, on any screen" {
-  set_time_limit(3m)
+  set_time_limit(5m)
   play_before_senders(director => {
     (amina, (_, kofi_id)) = (with_new_password("amina"), invited("Kofi"))
     (amina_id, admin_id) = (id_of(director, "amina"), id_of(director, "admin"))
@@ -116,11 +125,12 @@ test "no name of a request or a person reorders the text around it, on any scree
     expect_screen_in_order(amina, "{address}/revise")
 
     for id in [kofi_id, amina_id] { hand_over(director, first, id) }
-    accept(director, first, 2027)
+    expect_toast_in_order(director, address, "Accept for 2027")
     estimate(amina, first, [2], 0)
     expect_screen_in_order(director, address, ["Accept the estimate", "Decline"])
     expect_screen_in_order(amina, address, ["Withdraw the estimate"])
     expect_screen_in_order(amina, "{address}/estimate")
+    expect_toast_in_order(director, address, "Accept the estimate")
 
     accept(director, second, 2028)
     expect send_back(director, first) fails needed and reads_in_order(needed.message)
@@ -132,7 +142,8 @@ test "no name of a request or a person reorders the text around it, on any scree
     }
 
     expect_screen_in_order(director, "/people")
-    expect amina.get("/plan.csv").body.split(',').list().all(cell => reads_in_order(cell))
+    cells = amina.get("/plan.csv").body.replace("\n", ",")
+    expect cells.split(',').list().all(cell => reads_in_order(cell))
     withdraw(amina, second)
     expect hand_in(amina, "Lab", [1], 0, needs: second) fails gone and reads_in_order(gone.message)
   })
