@@ -1,7 +1,7 @@
 # Notes
 
 ## Open questions about the spec
-- **Should a lead see the "Why" of other leads' requests?** Its ticket gives each request a reason, and doesn't say for whom. But reasons are part of the history, and each form promises that only the lead and the directors can read them. That rule is kept, so other leads get an empty cell, in the list and in their spreadsheet. A director's spreadsheet has every reason, and shouldn't be passed round the leads.
+- **Should an invitation from before senders were recorded be withdrawn at the upgrade?** The ticket has it stay until a director is next disabled or made a lead, so it does. But if its sender had already left by then, it works for the rest of its week, unless a director uninvites it at People.
 
 ## Rules that must always hold
 
@@ -14,7 +14,7 @@
 - A director doesn't hand in or revise requests, and nobody decides on a request of their own. A lead who is made a director can still withdraw theirs.
 - Who may hand in, withdraw and decide on a new estimate is as for requests. Everyone sees its figures, but its reasons are part of the history.
 - Only a director changes a request's lead, never for their own request, and doing so changes nothing in the budget.
-- Only a request's present lead and the directors can read its history, with its notes, or add to it. That includes its reason under "Why", in the list and the spreadsheet.
+- Only a request's present lead and the directors can read its history, with its notes, or add to it. That includes its reason under "Why", in the list and the spreadsheet, so a lead sees the "Why" of their own requests only.
 - A reason that's shown under "Why" belongs to that request as it stands now, and never to an estimate that wasn't accepted.
 - Only a director sets or changes anyone's name.
 - Only directors see people's email addresses.

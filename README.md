@@ -16,6 +16,8 @@ NOTES.md has the rules.
 
 Open http://127.0.0.1:8081 and sign in with those, as the finance director. Set the ceilings, and then invite the leads at People. `stet run` prints each invitation in place of mailing it. With no settings the server starts, but nobody can sign in. Any director can demote or disable another.
 
+That also withdraws the unused invitations that they were the last to send, and says which. **People who have already joined stay,** even by a second address of that director's own, so look through People when one leaves. Earlier releases didn't record senders, so their invitations go when any director is next demoted or disabled. One whose sender had left before the upgrade works until then, for up to a week, unless you uninvite it.
+
 `stet test` runs the tests, and `stet prove` the proofs. The tests and `--watch` need Node 22.15 or later, and some tests need Chromium.
 
 ## What's proved, and what's only tested
@@ -38,7 +40,8 @@ The proofs take Stet's store on trust, including that it saves one change at a t
 
 The first two hold for a new agency, and no change can break them. They're also checked on every save, and on the data that a new release finds (src/invariants.stet). It's proved that each check passes exactly when its rule holds.
 
-**Proved of each kind of decision** (src/decisions.stet, requests.stet and estimates.stet):
+**Proved of each kind of decision** (src/budget.stet, decisions.stet, requests.stet and estimates.stet):
+- Saving ceilings gives each year that the form marks as changed its figure, and leaves the rest of the ten as they were. It replaces no figure but the one that the form says the director was shown. That the form says both truly is only tested.
 - Accepting one request succeeds exactly when a director may decide on it, it's the revision that they saw, and the start is on offer. It then has that start, and no other request changes.
 - A request is returned, ended, revised or withdrawn only if it hasn't changed since the person saw it.
 - Several different requests are accepted together only if none has changed since it was seen. Each then gets the start that was asked for, and takes its estimate's figures only if that was asked for too. No other request changes.
@@ -48,14 +51,15 @@ The first two hold for a new agency, and no change can break them. They're also 
 - Handing in an estimate succeeds exactly when it's for the lead's own accepted project, as they saw it, and changes some figure but no past year's building. Declining one succeeds exactly when a director may decide on it as they saw it, and withdrawing one only as it was seen. None of the three changes any other request, any ceiling or any year's total.
 - Accepting one estimate succeeds exactly when a director may decide on it as they saw it, it changes no past year's building, every year to come stays within its ceiling, and it holds up no accepted project. The project keeps its start, and no other request changes.
 
-**Proved of the search** (share/soundness.stet, together.stet, shifts.stet and misses.stet):
+**Proved of the search** (share/plan.stet, soundness.stet, together.stet, shifts.stet and misses.stet):
 - The plan that's searched has just the saved requests, with their costs, estimates, prerequisites and starts, and the saved ceilings (`plan_at`, in src/budget.stet).
 - A start is offered exactly when it's in the ten years, and accepting it would leave every project after its prerequisite and every year to come within its ceiling.
 - Starts and estimates for several different requests pass together exactly when that's true of them all at once, even if none could be accepted alone. A project that takes its estimate isn't held to the ten years there, since it may have begun. That the page leaves an out-of-date estimate out of a trial is only tested.
 - The earliest start is the first that's offered, and there's none only if none is offered.
 - The list of requests that slip or come forward has each waiting request whose earliest start changes, once, with the right years, and no other.
 - The nearest miss is a start that only the ceilings rule out, with its worst year, however far off, and the right amount. No other such start is nearer, and a tie goes to the earliest start and the first year. There's none only if there's no such start.
-- If a plan has a year that's over its ceiling, the first such year is found, with the right amount. Whether the page shows that or the nearest miss is only tested.
+- If a plan has a year that's over its ceiling, the first such year is found, with the right amount.
+- The order of the projects is found to blame for a request's having no start exactly when it rules out all ten. Which reason a lane then shows, and in what words, is only tested.
 
 **Proved of histories and the "Why" column** (src/privacy.stet and reasons.stet):
 - A lead who asks for the history or the "Why" of someone else's request learns nothing of what's in it. Nor does any history affect the plan, a request's details or the other things that a lead can ask for. This covers the queries that are listed in privacy.stet, and not the replies to changes, the spreadsheet or timing.
@@ -65,12 +69,15 @@ The first two hold for a new agency, and no change can break them. They're also 
 Fetching those lines is only tested. So it isn't proved that a request's history and its "Why" use all of its own lines, in order, and none of another request's.
 
 **Only tested:**
-- That a request, a revision and new ceilings are saved as they were typed.
+- That a request and a revision are saved as they were typed.
+- That the ceilings' form follows another director's saves, keeps the typing and asks about each clash. src/scenes/two_directors.tests compares it with a plain model.
 - That each step writes the right line in the history, and that everyone who may read a "Why" is given it. src/ledger.tests compares that column with reasons that it writes down step by step. The list hides a reason that's out of date.
 - Who is signed in, and who is a director: that's signing in, invitations and changes of role.
+- That a director's unused invitations go when they're disabled or made a lead. src/leavers.tests compares that with a plain register, and has races. Every save also checks that no invitation with a known sender has outlasted that sender's time as a director.
 - Which year it is, including at midnight and when the clock is set back.
-- That a step goes through when it should, unless the list above says "exactly when" of it. That includes accepting several requests together. Each refusal's message is only tested too. src/ledger.tests compares the server with a plain ledger over random years of decisions, revisions, estimates, hand-overs and new ceilings. src/decisions.tests, new_figures.tests and succession.tests have races and crashes, and src/scenes/late.tests has presses that arrive after the request has changed.
-- That no two requests have the same name, unless one is withdrawn. Letters that look alike in two alphabets aren't caught, and nor are a few invisible characters (see REVIEWS.md).
+- That a step goes through when it should, unless the list above says "exactly when" of it. That includes accepting several requests together. Each refusal's message is only tested too, including what a trial is blamed on. src/ledger.tests compares the server with a plain ledger over random years of decisions, revisions, estimates, hand-overs and new ceilings. src/decisions.tests, new_figures.tests and succession.tests have races and crashes, and src/scenes/late.tests has presses that arrive after the request has changed.
+- That no two requests have the same name, unless one is withdrawn. Letters that look alike in two alphabets aren't caught, and two names that an earlier release let in stay as they are.
+- That a request's name is refused if it has a character that turns text, and that no name reorders the words around it. src/scenes/names.tests tours the screens with such names.
 - That a request isn't handed in with a prerequisite that's withdrawn, or that waits for it in turn. One can be withdrawn afterward.
 - That a new lead is shown the whole history, even one that an earlier release saved, and that the director is offered the right leads to choose from.
 - That an estimate's reasons are kept in the history and nowhere else, that a drop gets its own line there, and that data from before estimates or the "Why" column opens as it was.
