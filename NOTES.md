@@ -49,7 +49,7 @@
 
 ### Requests
 - A lead may have any number of requests, and write any number of comments.
-- Two requests can't have the same name, unless one of them is withdrawn. Case, extra spaces and invisible characters don't make a name different, and a name can't be wholly invisible. U+2800 and U+FFF9 to U+FFFC count as invisible. Two that an earlier release let in keep their names, even through a revision, until one is withdrawn.
+- Two requests can't have the same name, unless one of them is withdrawn. Case, extra spaces and invisible characters don't make a name different, and a name can't be wholly invisible. U+2800 and U+FFF9 to U+FFFC count as invisible. Two that an earlier release let in keep their names, even through a revision, but one that's withdrawn needs a new name to be handed in again.
 - A request can't be handed in or revised with any of U+202A to U+202E or U+2066 to U+2069 in its name, even if it had them before. It's refused with the reason. Names in Arabic and other right-to-left scripts are welcome.
 - No name of a request or a person reorders the words or figures around it. One that's saved with those characters is shown without them, in the spreadsheet too.
 - A request has at most one prerequisite. When it's handed in, that can't be a withdrawn request, or one that waits for it in turn.

@@ -94,9 +94,9 @@ pub fn explain(plan: Plan, obstacle: Obstacle) -> Text {
     :outside_plan => "A start has to be from {plan.this_year()} to {plan.last_year()}."
     :prerequisite_not_planned(id) =>
       "It needs {isolated(plan.title_of(id))}, which {why_not_planned(plan, id)}."
-    :prerequisite_not_ready(id, ready_year) =>
-      "It needs {isolated(plan.title_of(id))}, which isn't finished until the end of {ready_year - 1}."
-    :holds_up(id, start) => "It wouldn't be finished before {isolated(plan.title_of(id))} starts in {start}."
+    :prerequisite_not_ready(id, ready_year) => "It needs {isolated(plan.title_of(id))}, which isn't finished until the end of {ready_year - 1}."
+    :holds_up(id, start) =>
+      "It wouldn't be finished before {isolated(plan.title_of(id))} starts in {start}."
     :over_ceiling(year, excess) if year > plan.last_year() =>
       "{year} would be {dollars(excess)} over the ceiling that carries on from {plan.last_year()}."
     :over_ceiling(year, excess) => "{year} would be {dollars(excess)} over its ceiling."

@@ -143,5 +143,9 @@ view Cost(project: Project, year: Year, is_tried: Bool) {
 
 fn summary(plan: Plan, project: Project) -> Text {
   costs = "{dollars(project.costs.to_build())} + {dollars(project.costs.running)} a year"
-  if project.prerequisite is some(id) { "{costs}, after {isolated(plan.title_of(id))}" } else { costs }
+  if project.prerequisite is some(id) {
+    "{costs}, after {isolated(plan.title_of(id))}"
+  } else {
+    costs
+  }
 }

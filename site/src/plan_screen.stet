@@ -41,7 +41,9 @@ view PlanScreen(edit trying: Text = "") at "/" in Shell {
     for id in @returned key id {
       project = @plan.projects.get(id) else continue
       <p class="alert warning">
-        <span><a href="/requests/{id}">{isolated(project.title)}</a> " has been returned to you."</span>
+        <span>
+          <a href="/requests/{id}">{isolated(project.title)}</a> " has been returned to you."
+        </span>
       </p>
     }
     <Headlines plan={@tried}/>
