@@ -3,16 +3,17 @@ import server/scenarios { Reply, TestClient, anonymous, wait }
 import server/two_worlds
 import ../share/money { Amount }
 import ../share/project { Costs }
-import ./account { joined, signed_in }
-import ./agency {
-  accept, accept_estimate, accept_together, decline_estimate, director_with, end, estimate, hand_in,
-  hand_over, plan_for, proposal, revise, seen_by, send_back, set_ceilings, withdraw_estimate,
-}
-import ./main { play }
-import ./people { invited }
+import ./account
 import ./decisions
 import ./estimates { Estimate }
 import ./history
+import ./main { play }
+import ./people
+import ./setup/accounts { invited, joined, signed_in }
+import ./setup/actions {
+  accept, accept_estimate, accept_together, decline_estimate, director_with, end, estimate, hand_in,
+  hand_over, plan_for, proposal, revise, seen_by, send_back, set_ceilings, withdraw_estimate,
+}
 
 // This fails if a user can see or change what's another's, or use what's only for directors. It
 // finds each export by itself, so only what's meant to be shared is listed.

@@ -1,11 +1,9 @@
 import server/scenarios { anonymous, kill, start, wait }
 import ../share/ceilings { Ceilings, TenAmounts }
 import ../share/money { Amount }
-import ./account { joined, signed_in }
-import ./agency { director_with, hand_in, plan_for, set_ceilings, typed_over }
-import ./decisions { race }
 import ./main { play }
-import ./people { invited }
+import ./setup/accounts { invited, joined, signed_in }
+import ./setup/actions { director_with, hand_in, plan_for, race, set_ceilings, typed_over }
 
 with scenarios
 

@@ -1,12 +1,12 @@
 import tasks
 import server/scenarios { Call, anonymous, move_clock, wait }
-import ./account { joined, signed_in }
-import ./agency {
-  accept, accept_together, details_for, director_with, end, hand_in, plan_for, proposal, revise,
-  seen_by, send_back, set_ceilings, typed_over, withdraw,
-}
 import ./main { play }
-import ./people { invited }
+import ./people
+import ./setup/accounts { invited, joined, signed_in }
+import ./setup/actions {
+  accept, accept_together, details_for, director_with, end, hand_in, plan_for, proposal, race,
+  revise, seen_by, send_back, set_ceilings, typed_over, withdraw,
+}
 
 with scenarios
 
@@ -37,11 +37,6 @@ test "two directors race to accept five requests, and only the two that fit are 
     expect replies.map(reply => reply.status()).sorted() == [200, 200, 400, 400, 400]
     expect plan_for(ann).committed(2028) == 8
   })
-}
-
-// Sends both calls at the same time, and returns their statuses.
-pub fn race(first: Call, second: Call) -> List<Int> {
-  simulate(only: [], () => tasks.map([copy first, copy second], call => call.send().status()))
 }
 
 test "when a revision races an acceptance, what's accepted is what the director saw" {

@@ -1,22 +1,14 @@
 // What the server does with a new estimate, up to its acceptance.
 import server/scenarios { Call, TestClient }
-import ../share/money { Amount }
-import ../share/project { BuildingCosts }
-import ./account { signed_in }
-import ./agency {
-  accept, decline_estimate, details_for, end, estimate, hand_over, plan_for, revise, seen_by,
-  send_back, withdraw_estimate,
+import ./people
+import ./setup/accounts { id_of, signed_in }
+import ./setup/actions {
+  accept, costs, decline_estimate, details_for, end, estimate, events, hand_over, plan_for, revise,
+  seen_by, send_back, withdraw_estimate,
 }
-import ./people { id_of }
 import ./station { a_year_on, play_in_2028 }
 
 with scenarios
-
-pub fn events(person: TestClient, id: Str) -> List<Event> {
-  person.send(Server.history.lines(id)).map(line => line.event)
-}
-
-pub fn costs(building: BuildingCosts, running: Amount) -> Costs { Costs { building, running } }
 
 test "a waiting estimate changes no total, no start on offer and nothing in the spreadsheet" {
   play_in_2028(it => {

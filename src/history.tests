@@ -1,9 +1,9 @@
 import server/scenarios
-import ./account { joined }
-import ./agency {
+import ./main { play }
+import ./setup/accounts { joined }
+import ./setup/actions {
   accept, details_for, director_with, hand_in, proposal, revise, send_back, withdraw,
 }
-import ./main { play }
 
 with scenarios
 

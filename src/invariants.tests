@@ -1,6 +1,6 @@
 import ../share/money { Amount }
 import ../share/project { BuildingCosts, PastRunning, Status }
-import ./agency { proposal }
+import ./setup/actions { proposal }
 
 // Each year's ceiling is 10.
 fn state_with(requests: [Request]) -> State {

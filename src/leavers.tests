@@ -1,22 +1,16 @@
 // What becomes of a director's invitations when they're disabled or made a lead.
 import test_tabs { css }
 import server/scenarios { TestClient, anonymous, becomes_true, checkpoint, kill, start, wait }
-import ./account { mailed_code, signed_in }
-import ./decisions { race }
+import ./account
 import ./main { play }
-import ./people { id_of, invited }
+import ./people
 import ./reset
 import ./roles { Role }
+import ./setup/accounts { id_of, invite, invited, mailed_code, signed_in }
+import ./setup/actions { race }
 import ./station { old_code, play_before_senders }
 
 with scenarios
-
-// Returns the code in their link.
-fn invite(director: TestClient, name: Str, role: Role = :lead) -> Text {
-  since = checkpoint()
-  director.send(Server.people.invite(name, "{name}@example.com", role))
-  mailed_code(name, since)
-}
 
 fn joins_by(code: Str) -> Bool {
   anonymous().send(Server.reset.set_password(code, "a-password")) catch _ { return false }

@@ -3,16 +3,15 @@
 import server/scenarios { TestClient, wait }
 import ../share/money { Amount }
 import ../share/project { Costs, Proposal, Status }
-import ./account { joined, signed_in }
-import ./agency {
+import ./history
+import ./main { play }
+import ./reasons
+import ./requests
+import ./setup/accounts { id_of, joined, signed_in }
+import ./setup/actions {
   accept, accept_estimate, accept_together, decline_estimate, director_with, end, estimate,
   hand_over, plan_for, proposal, revise, send_back, set_ceilings, withdraw, withdraw_estimate,
 }
-import ./history
-import ./main { play }
-import ./people { id_of }
-import ./reasons
-import ./requests
 
 type Small = Int where 0 <= it <= 6
 type Length = Int where 1 <= it <= 10

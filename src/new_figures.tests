@@ -2,15 +2,16 @@
 import tasks
 import server/scenarios { move_clock }
 import ../share/project { Choice }
-import ./account { joined, signed_in }
-import ./agency {
-  accept, accept_estimate, accept_together, decline_estimate, details_for, director_with, estimate,
-  hand_in, hand_over, plan_for, proposal, revise, seen_by, send_back, withdraw_estimate,
-}
-import ./decisions { race }
-import ./estimates { costs, events }
+import ./decisions
+import ./estimates
 import ./main { play }
-import ./people { id_of, invited }
+import ./people
+import ./setup/accounts { id_of, invited, joined, signed_in }
+import ./setup/actions {
+  accept, accept_estimate, accept_together, costs, decline_estimate, details_for, director_with,
+  estimate, events, hand_in, hand_over, plan_for, proposal, race, revise, seen_by, send_back,
+  withdraw_estimate,
+}
 import ./station { a_year_on, play_in_2028, signed_in_again }
 
 with scenarios

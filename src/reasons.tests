@@ -1,12 +1,12 @@
 // Which reason the server gives for each request, and to whom.
 import server/scenarios { TestClient }
-import ./account { signed_in }
-import ./agency {
+import ./history
+import ./people
+import ./setup/accounts { id_of, signed_in }
+import ./setup/actions {
   accept_estimate, decline_estimate, end, estimate, hand_over, send_back, withdraw_estimate,
 }
-import ./people { id_of }
 import ./station { Agency, play_in_2028 }
-import ./history
 
 with scenarios
 

@@ -1,8 +1,8 @@
 import server/scenarios { anonymous, kill, start }
-import ./account { joined, signed_in, with_new_password }
-import ./agency { details_for, hand_in, plan_for, proposal, revise, seen_by, withdraw }
 import ./main { play }
-import ./people { invited }
+import ./people
+import ./setup/accounts { invited, joined, signed_in, with_new_password }
+import ./setup/actions { details_for, hand_in, plan_for, proposal, revise, seen_by, withdraw }
 import ./station { play_before_senders }
 
 with scenarios

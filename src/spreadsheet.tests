@@ -1,8 +1,8 @@
 import csv
 import server/scenarios { TestClient, anonymous }
-import ./agency { accept, accept_estimate, end, estimate, hand_in, send_back }
 import ./main { play }
 import ./scenes/sample { sample_agency }
+import ./setup/actions { accept, accept_estimate, end, estimate, hand_in, send_back }
 import ./station { play_in_2028, play_on_old_reasons }
 
 pub fn sheet_for(person: TestClient) -> List<List<Text>> {

@@ -8,10 +8,10 @@
 // Kofi's test lab is waiting, at 4 to build and 0.5 a year.
 import server/scenarios { TestClient, anonymous, wait }
 import ../share/money { figure }
-import ./account { joined, signed_in, with_new_password }
-import ./agency { accept, director_with, hand_in, plan_for }
 import ./main { play, play_on }
 import ./reset
+import ./setup/accounts { joined, signed_in, with_new_password }
+import ./setup/actions { accept, director_with, hand_in, plan_for }
 
 // The last three are ids.
 pub data Agency {

@@ -1,14 +1,15 @@
 // What the server does when a director gives a request to another lead.
 import calls { Edit }
 import server/scenarios { TestClient, stored_rows }
-import ./agency {
-  accept, details_for, director_with, hand_in, hand_over, plan_for, proposal, revise, seen_by,
-}
-import ./decisions { race }
+import ./decisions
 import ./history
 import ./main { play }
-import ./people { id_of, invited }
+import ./people
 import ./requests
+import ./setup/accounts { id_of, invited }
+import ./setup/actions {
+  accept, details_for, director_with, hand_in, hand_over, plan_for, proposal, race, revise, seen_by,
+}
 
 with scenarios
 

@@ -2,9 +2,9 @@
 import test_tabs { css }
 import server/scenarios { TestClient }
 import ../../share/project { Year }
-import ../account { joined }
-import ../agency { accept, accept_together, director_with, estimate, hand_in, plan_for }
 import ../main { play }
+import ../setup/accounts { joined }
+import ../setup/actions { accept, accept_together, director_with, estimate, hand_in, plan_for }
 
 with scenarios, test_tabs
 

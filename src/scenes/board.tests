@@ -1,7 +1,7 @@
 import test_tabs { BrowserTab, css }
 import server/scenarios { becomes_true, wait }
-import ../agency { accept, plan_for, proposal, revise }
 import ../main { play }
+import ../setup/actions { accept, plan_for, proposal, revise }
 import ./chart { figures }
 import ./sample { sample_agency }
 

@@ -1,10 +1,9 @@
 import test_tabs { BrowserTab, css }
 import server/scenarios { TestClient, wait }
 import ../../share/money { Amount, Millions }
-import ../account { joined, signed_in }
-import ../agency { accept, director_with, hand_in, plan_for, set_ceilings }
 import ../main { play }
-import ../people { invited }
+import ../setup/accounts { invited, joined, signed_in }
+import ../setup/actions { accept, director_with, hand_in, plan_for, set_ceilings }
 import ./chart { figures }
 import ./sample { sample_agency }
 

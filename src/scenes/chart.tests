@@ -1,8 +1,8 @@
 import test_tabs { BrowserTab, css }
 import server/scenarios
-import ../account { joined, signed_in }
-import ../agency { accept, director_with, hand_in }
 import ../main { play }
+import ../setup/accounts { joined, signed_in }
+import ../setup/actions { accept, director_with, hand_in }
 import ./sample { sample_agency }
 
 with scenarios, test_tabs

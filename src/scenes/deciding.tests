@@ -1,8 +1,8 @@
 import test_tabs { css }
 import server/scenarios { becomes_true, wait }
-import ../account { signed_in }
-import ../agency { accept, details_for, proposal, revise }
 import ../main { play }
+import ../setup/accounts { signed_in }
+import ../setup/actions { accept, details_for, proposal, revise }
 import ./chart { figures }
 import ./request { open_request }
 import ./sample { sample_agency }

@@ -1,7 +1,7 @@
 // A waiting estimate, on its project's screen.
 import test_tabs { BrowserTab, css }
 import server/scenarios { becomes_true, wait }
-import ../agency { accept, accept_estimate, details_for, estimate }
+import ../setup/actions { accept, accept_estimate, details_for, estimate }
 import ../station { a_year_on, play_in_2028 }
 import ./chart { figures }
 

@@ -1,8 +1,7 @@
 // A lead writes a new estimate.
 import test_tabs { BrowserTab, css }
 import server/scenarios { wait }
-import ../agency { details_for, end }
-import ../estimates { costs, events }
+import ../setup/actions { costs, details_for, end, events }
 import ../station { a_year_on, play_in_2028 }
 import ./chart { figures }
 import ./estimate_card { compared, verdict }

@@ -1,7 +1,7 @@
 // Estimates on the plan, where anyone can try them and a director can accept them with starts.
 import test_tabs { css }
 import server/scenarios { TestClient, wait }
-import ../agency { estimate, plan_for }
+import ../setup/actions { estimate, plan_for }
 import ../station { a_year_on, play_in_2028 }
 import ./board { in_lane }
 import ./chart { figures }

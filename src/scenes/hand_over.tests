@@ -1,15 +1,15 @@
 // A director gives a request to another lead, from its screen.
 import test_tabs { BrowserTab, css }
 import server/scenarios { TestClient, wait }
-import ../account { signed_in, with_new_password }
-import ../agency {
+import ../history
+import ../main { play, play_on }
+import ../people
+import ../requests { Details }
+import ../setup/accounts { invited, signed_in, with_new_password }
+import ../setup/actions {
   accept, details_for, director_with, end, hand_in, hand_over, plan_for, revise, proposal,
   send_back, withdraw,
 }
-import ../history
-import ../main { play, play_on }
-import ../people { invited }
-import ../requests { Details }
 import ../succession { Cast, new_cast }
 
 with scenarios, test_tabs

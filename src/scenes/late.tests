@@ -2,13 +2,12 @@
 // button it was and whatever the change.
 import test_tabs { BrowserTab }
 import server/scenarios { TestClient, wait }
-import ../account { joined }
-import ../agency {
+import ../main { play }
+import ../setup/accounts { id_of, joined }
+import ../setup/actions {
   accept, accept_estimate, decline_estimate, details_for, director_with, estimate, hand_in,
   hand_over, proposal, revise, send_back, withdraw, withdraw_estimate,
 }
-import ../main { play }
-import ../people { id_of }
 
 with scenarios, test_tabs
 

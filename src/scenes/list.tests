@@ -1,7 +1,7 @@
 import test_tabs { css }
 import server/scenarios
-import ../account { joined }
 import ../main { play }
+import ../setup/accounts { joined }
 import ./sample { sample_agency }
 
 with scenarios, test_tabs

@@ -3,13 +3,13 @@ import calls { Edit }
 import test_tabs { BrowserTab, css }
 import unicode
 import server/scenarios { TestClient }
-import ../account { joined, with_new_password }
-import ../agency {
+import ../main { play }
+import ../people
+import ../setup/accounts { id_of, invited, joined, with_new_password }
+import ../setup/actions {
   accept, accept_estimate, details_for, director_with, estimate, hand_in, hand_over, plan_for,
   proposal, revise, send_back, withdraw,
 }
-import ../main { play }
-import ../people { id_of, invited }
 import ../station { play_before_senders }
 
 with scenarios, test_tabs

@@ -1,9 +1,9 @@
 // What a waiting request's lane says when it has no start on offer.
 import test_tabs { BrowserTab, css }
 import server/scenarios
-import ../account { joined }
-import ../agency { accept, director_with, hand_in }
 import ../main { play }
+import ../setup/accounts { joined }
+import ../setup/actions { accept, director_with, hand_in }
 import ../succession { Cast, new_cast }
 import ./board { in_lane }
 

@@ -1,9 +1,9 @@
 import test_tabs { css }
 import server/scenarios { becomes_true, wait }
 import ../../share/project { Proposal }
-import ../account { joined }
-import ../agency { accept, details_for, plan_for, proposal, send_back }
 import ../main { play }
+import ../setup/accounts { joined }
+import ../setup/actions { accept, details_for, plan_for, proposal, send_back }
 import ./request { offered }
 import ./sample { sample_agency }
 

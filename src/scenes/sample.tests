@@ -9,8 +9,8 @@
 //   Committed        13    14  14.5    18    12     7     7     7     7     7
 //   Room              5     6   7.5     6    14    21    23    23    25    25
 import server/scenarios { TestClient }
-import ../account { joined, signed_in }
-import ../agency { accept, hand_in, plan_for, send_back, set_ceilings }
+import ../setup/accounts { joined, signed_in }
+import ../setup/actions { accept, hand_in, plan_for, send_back, set_ceilings }
 
 pub data Sample { director: TestClient, amina: TestClient, kofi: TestClient }
 

@@ -2,9 +2,9 @@
 import test_tabs { BrowserTab, css }
 import server/scenarios { TestClient, wait }
 import ../../share/money { Amount, Millions }
-import ../agency { director_with, plan_for }
 import ../main { play }
-import ../people { invited }
+import ../setup/accounts { invited }
+import ../setup/actions { director_with, plan_for }
 import ./ceilings { charted, in_fields, save_one }
 
 with scenarios, test_tabs

@@ -1,12 +1,12 @@
 // The "Why" column of the list, beside the spreadsheet's.
 import test_tabs { BrowserTab, becomes_true, css }
 import server/scenarios { wait }
-import ../agency {
+import ../history
+import ../setup/accounts { id_of }
+import ../setup/actions {
   accept, accept_estimate, accept_together, decline_estimate, details_for, end, estimate, hand_over,
   revise, send_back, withdraw,
 }
-import ../history
-import ../people { id_of }
 import ../spreadsheet { longest_reason, why_in_sheet }
 import ../station { Agency, play_in_2028, play_on_old_reasons }
 

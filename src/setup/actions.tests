@@ -1,15 +1,18 @@
-// What the scenes share. They all begin in March 2027.
+// What people do in a scene, each as the call that their page would send.
 import calls { Edit, Seen }
-import server/scenarios { TestClient }
-import ../share/ceilings { Ceilings, TenAmounts, TypedCeiling, TypedCeilings }
-import ../share/money { Amount }
-import ../share/plan { Plan }
-import ../share/project { BuildingCosts, Choice, Costs, Proposal, Version, Year }
-import ./account { signed_in }
-import ./budget
-import ./decisions
-import ./estimates { Estimate }
-import ./requests { Details }
+import tasks
+import server/scenarios { Call, TestClient }
+import ../../share/ceilings { Ceilings, TenAmounts, TypedCeiling, TypedCeilings }
+import ../../share/events { Event }
+import ../../share/money { Amount }
+import ../../share/plan { Plan }
+import ../../share/project { BuildingCosts, Choice, Costs, Proposal, Version, Year }
+import ../budget
+import ../decisions
+import ../estimates { Estimate }
+import ../history
+import ../requests { Details }
+import ./accounts { signed_in }
 
 pub fn plan_for(person: TestClient) -> Plan { person.send(Server.budget.current()) }
 
@@ -37,13 +40,15 @@ pub fn director_with(ceiling: Amount) -> TestClient {
   director
 }
 
+pub fn costs(building: BuildingCosts, running: Amount) -> Costs { Costs { building, running } }
+
 pub fn proposal(
   title: Str,
   building: BuildingCosts,
   running: Amount,
   needs: Text? = none,
 ) -> Proposal {
-  Proposal { title, costs: Costs { building, running }, prerequisite: needs }
+  Proposal { title, costs: costs(building, running), prerequisite: needs }
 }
 
 // Returns the request's id.
@@ -109,7 +114,7 @@ pub fn estimate(
   running: Amount,
   reason: Str = "Steel costs more.",
 ) {
-  sent = Estimate { costs: Costs { building, running }, reason }
+  sent = Estimate { costs: costs(building, running), reason }
   lead.send(Server.estimates.hand_in(seen_by(lead, id), sent))
 }
 
@@ -123,4 +128,13 @@ pub fn decline_estimate(director: TestClient, id: Str, reason: Str = "Too dear."
 
 pub fn accept_estimate(director: TestClient, id: Str) {
   director.send(Server.decisions.accept_estimate(seen_by(director, id)))
+}
+
+pub fn events(person: TestClient, id: Str) -> List<Event> {
+  person.send(Server.history.lines(id)).map(line => line.event)
+}
+
+// Sends both calls at the same time, and returns their statuses.
+pub fn race(first: Call, second: Call) -> List<Int> {
+  simulate(only: [], () => tasks.map([copy first, copy second], call => call.send().status()))
 }
