@@ -1,5 +1,5 @@
 import tasks
-import server/scenarios { Call, anonymous, move_clock, wait }
+import server/scenarios { anonymous, move_clock, wait }
 import ./main { play }
 import ./people
 import ./setup/accounts { invited, joined, signed_in }

@@ -8,7 +8,7 @@ import ./reset
 import ./roles { Role }
 import ./setup/accounts { id_of, invite, invited, mailed_code, signed_in }
 import ./setup/actions { race }
-import ./station { old_code, play_before_senders }
+import ./setup/old_stores { old_code, play_before_senders }
 
 with scenarios
 

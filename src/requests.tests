@@ -3,7 +3,7 @@ import ./main { play }
 import ./people
 import ./setup/accounts { invited, joined, signed_in, with_new_password }
 import ./setup/actions { details_for, hand_in, plan_for, proposal, revise, seen_by, withdraw }
-import ./station { play_before_senders }
+import ./setup/old_stores { play_before_senders }
 
 with scenarios
 

@@ -1,9 +1,9 @@
 import csv
 import server/scenarios { TestClient, anonymous }
 import ./main { play }
-import ./scenes/sample { sample_agency }
 import ./setup/actions { accept, accept_estimate, end, estimate, hand_in, send_back }
-import ./station { play_in_2028, play_on_old_reasons }
+import ./setup/agencies { play_in_2028, sample_agency }
+import ./setup/old_stores { play_before_reasons }
 
 pub fn sheet_for(person: TestClient) -> List<List<Text>> {
   csv.rows(person.get("/plan.csv").body.replace("\u{feff}", ""), ',')
@@ -43,9 +43,9 @@ test "an accepted estimate's reason follows the tenth year, and the totals have 
     with scenarios {
   play_in_2028(it => {
     expect sheet_for(it.director)[0][11..] == ["2037", "Why"]
-    estimate(it.amina, it.station, [6, 7], 1.5, reason: "Steel costs more.")
-    accept_estimate(it.director, it.station)
-    send_back(it.director, it.lab)
+    estimate(it.amina, it.station(), [6, 7], 1.5, reason: "Steel costs more.")
+    accept_estimate(it.director, it.station())
+    send_back(it.director, it.lab())
 
     sheet = sheet_for(it.director)
     expect sheet[1].join("|") == "Ground station|Amina|7.00|{"1.50|".repeat(9)}Steel costs more."
@@ -69,7 +69,7 @@ test "a reason is in one cell, and is guarded as a project's name is" with scena
       ("007", "'007"),
     )
     accept(it.director, hand_in(it.kofi, reason, [0], 0), 2037)
-    end(it.director, it.station, reason: reason)
+    end(it.director, it.station(), reason: reason)
 
     sheet = sheet_for(it.director)
     expect sheet.size == 7 and sheet.all(row => row.size == 13)
@@ -80,13 +80,13 @@ test "a reason is in one cell, and is guarded as a project's name is" with scena
 test "the spreadsheet has all of the longest reason" with scenarios {
   play_in_2028(it => {
     expect longest_reason().char_count() == 2_000
-    end(it.director, it.station, reason: longest_reason())
+    end(it.director, it.station(), reason: longest_reason())
     expect why_in_sheet(it.director, "Ground station") == longest_reason()
   })
 }
 
 test "the spreadsheet has a reason that the last release saved" with scenarios {
-  play_on_old_reasons(it => {
+  play_before_reasons(it => {
     expect why_in_sheet(it.director, "Ground station") == "Steel costs more."
     expect why_in_sheet(it.director, "Test lab") is none
   })

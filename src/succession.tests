@@ -7,28 +7,10 @@ import ./main { play }
 import ./people
 import ./requests
 import ./setup/accounts { id_of, invited }
-import ./setup/actions {
-  accept, details_for, director_with, hand_in, hand_over, plan_for, proposal, race, revise, seen_by,
-}
+import ./setup/actions { accept, details_for, hand_over, plan_for, proposal, race, revise, seen_by }
+import ./setup/agencies { one_request_agency }
 
 with scenarios
-
-// `id` is Amina's ground station, which is waiting.
-pub data Cast {
-  director: TestClient,
-  amina: TestClient,
-  amina_id: Text,
-  kofi: TestClient,
-  kofi_id: Text,
-  id: Text,
-}
-
-pub fn new_cast() -> Cast {
-  (director, (amina, amina_id), (kofi, kofi_id)) =
-    (director_with(10), invited("Amina"), invited("Kofi"))
-  id = hand_in(amina, "Ground station", [6, 5], 1.5)
-  Cast { director, amina, amina_id, kofi, kofi_id, id }
-}
 
 fn expect_shut_out(lead: TestClient, id: Str) {
   expect details_for(lead, id).allowed == [:see]
@@ -38,47 +20,48 @@ fn expect_shut_out(lead: TestClient, id: Str) {
 
 test "an accepted request changes hands and comes back, and its history goes with it" {
   play(() => {
-    Cast { director, amina, amina_id, kofi, kofi_id, id } = new_cast()
-    accept(director, id, 2027)
-    hand_over(director, id, kofi_id)
-    plan = plan_for(amina)
+    it = one_request_agency()
+    accept(it.director, it.station(), 2027)
+    hand_over(it.director, it.station(), it.kofi_id)
+    plan = plan_for(it.amina)
     expect plan.years()[..4].map(year => plan.committed(year)) == [6, 5, 1.5, 1.5]
-    expect plan.projects.get(id)?.lead == "Kofi"
-    expect amina.get("/plan.csv").contains("Ground station,Kofi,")
+    expect plan.projects.get(it.station())?.lead == "Kofi"
+    expect it.amina.get("/plan.csv").contains("Ground station,Kofi,")
 
-    kofi.send(Server.history.comment(id, "I've seen the site."))
-    expect revise(kofi, id, proposal("Ground station", [5], 1)) fails e
+    it.kofi.send(Server.history.comment(it.station(), "I've seen the site."))
+    expect revise(it.kofi, it.station(), proposal("Ground station", [5], 1)) fails e
       and e.message.contains("stands accepted")
-    expect_shut_out(amina, id)
+    expect_shut_out(it.amina, it.station())
 
-    hand_over(director, id, amina_id)
-    expect amina.send(Server.history.lines(id)).map(line => (line.author, line.event)) == [
-      ("Amina", :handed_in(proposal("Ground station", [6, 5], 1.5).costs)),
-      ("Finance director", :accepted(2027)),
-      ("Finance director", :handed_over("Amina", "Kofi")),
-      ("Kofi", :commented("I've seen the site.")),
-      ("Finance director", :handed_over("Kofi", "Amina")),
-    ]
-    expect_shut_out(kofi, id)
+    hand_over(it.director, it.station(), it.amina_id)
+    expect it.amina.send(Server.history.lines(it.station())).map(line => (line.author, line.event))
+      == [
+        ("Amina", :handed_in(proposal("Ground station", [6, 5], 1.5).costs)),
+        ("Finance director", :accepted(2027)),
+        ("Finance director", :handed_over("Amina", "Kofi")),
+        ("Kofi", :commented("I've seen the site.")),
+        ("Finance director", :handed_over("Kofi", "Amina")),
+      ]
+    expect_shut_out(it.kofi, it.station())
   })
 }
 
 test "a lead can't hand a request over, and only another lead who can sign in can be given it" {
   play(() => {
-    Cast { director, amina, amina_id, kofi, kofi_id, id } = new_cast()
+    it = one_request_agency()
     ((_, deputy_id), (_, gone_id)) = (invited("deputy", :director), invited("gone"))
-    _ = director.send(Server.people.set_disabled(gone_id, true))
-    director.send(Server.people.invite("New", "new@example.com", :lead))
+    _ = it.director.send(Server.people.set_disabled(gone_id, true))
+    it.director.send(Server.people.invite("New", "new@example.com", :lead))
     before = (stored_rows("requests"), stored_rows("history"))
     expect before.0.size == 1 and before.1.size == 1
 
-    for lead in [amina, kofi] {
-      expect hand_over(lead, id, kofi_id) fails e and e.kind is :forbidden
+    for lead in [it.amina, it.kofi] {
+      expect hand_over(lead, it.station(), it.kofi_id) fails e and e.kind is :forbidden
     }
 
-    own_id = id_of(director, "admin")
-    for to in [amina_id, own_id, deputy_id, gone_id, id_of(director, "new"), "nobody", ""] {
-      expect hand_over(director, id, to) fails e
+    own_id = id_of(it.director, "admin")
+    for to in [it.amina_id, own_id, deputy_id, gone_id, id_of(it.director, "new"), "nobody", ""] {
+      expect hand_over(it.director, it.station(), to) fails e
         and e.message == "Choose another project lead, who has joined and isn't disabled."
     }
 
@@ -88,47 +71,52 @@ test "a lead can't hand a request over, and only another lead who can sign in ca
 
 test "a director can't hand over a request of their own, but another director can" {
   play(() => {
-    Cast { director, amina, amina_id, kofi_id, id, .. } = new_cast()
-    _ = director.send(Server.people.set_role(amina_id, :director))
-    expect hand_over(amina, id, kofi_id) fails e
+    it = one_request_agency()
+    _ = it.director.send(Server.people.set_role(it.amina_id, :director))
+    expect hand_over(it.amina, it.station(), it.kofi_id) fails e
       and e.message == "Another director has to hand over your own request."
-    expect details_for(amina, id).lead == "Amina"
-    hand_over(director, id, kofi_id)
-    expect details_for(amina, id).lead == "Kofi"
+    expect details_for(it.amina, it.station()).lead == "Amina"
+    hand_over(it.director, it.station(), it.kofi_id)
+    expect details_for(it.amina, it.station()).lead == "Kofi"
   })
 }
 
 test "a hand-over and a revision are each only for the request that was seen" {
   play(() => {
-    Cast { director, amina, amina_id, kofi_id, id, .. } = new_cast()
-    (opened, cheaper) = (seen_by(director, id), proposal("Ground station", [5, 4], 1.5))
-    revise(amina, id, cheaper)
-    expect director.send(Server.decisions.hand_over(opened, kofi_id)) fails e
+    it = one_request_agency()
+    (opened, cheaper) =
+      (seen_by(it.director, it.station()), proposal("Ground station", [5, 4], 1.5))
+    revise(it.amina, it.station(), cheaper)
+    expect it.director.send(Server.decisions.hand_over(opened, it.kofi_id)) fails e
       and e.code == "changed_elsewhere"
 
-    late = Server.requests.revise(seen_by(amina, id), Edit.of(cheaper, proposal("Palace", [9], 1)))
-    hand_over(director, id, kofi_id)
-    expect amina.send(late) fails e and e.message == "Only its own lead can change a request."
-    hand_over(director, id, amina_id)
-    expect amina.send(late) fails e and e.code == "changed_elsewhere"
-    expect details_for(amina, id).proposal == cheaper
+    late = Server.requests.revise(
+      seen_by(it.amina, it.station()),
+      Edit.of(cheaper, proposal("Palace", [9], 1)),
+    )
+    hand_over(it.director, it.station(), it.kofi_id)
+    expect it.amina.send(late) fails e and e.message == "Only its own lead can change a request."
+    hand_over(it.director, it.station(), it.amina_id)
+    expect it.amina.send(late) fails e and e.code == "changed_elsewhere"
+    expect details_for(it.amina, it.station()).proposal == cheaper
   })
 }
 
 test "a hand-over races another, or its lead's withdrawal, and only one is saved" {
   play(() => {
-    Cast { director, amina, kofi_id, id, .. } = new_cast()
+    it = one_request_agency()
     ((deputy, _), (_, zola_id)) = (invited("deputy", :director), invited("Zola"))
-    seen = seen_by(director, id)
+    seen = seen_by(it.director, it.station())
     (rival, if_it_wins) = if each(true, false) {
       (deputy.new_call(Server.decisions.hand_over(seen, zola_id)), "Zola")
     } else {
-      (amina.new_call(Server.requests.withdraw(seen)), "Amina")
+      (it.amina.new_call(Server.requests.withdraw(seen)), "Amina")
     }
 
-    statuses = race(director.new_call(Server.decisions.hand_over(seen, kofi_id)), rival)
+    statuses = race(it.director.new_call(Server.decisions.hand_over(seen, it.kofi_id)), rival)
     expect statuses.count(status => status == 200) == 1
-    expect details_for(director, id).lead == if statuses[0] == 200 { "Kofi" } else { if_it_wins }
-    expect director.send(Server.history.lines(id)).size == 2
+    expect details_for(it.director, it.station()).lead
+      == if statuses[0] == 200 { "Kofi" } else { if_it_wins }
+    expect it.director.send(Server.history.lines(it.station())).size == 2
   })
 }

@@ -2,8 +2,8 @@ import test_tabs { BrowserTab, css }
 import server/scenarios { becomes_true, wait }
 import ../main { play }
 import ../setup/actions { accept, plan_for, proposal, revise }
+import ../setup/agencies { sample_agency }
 import ./chart { figures }
-import ./sample { sample_agency }
 
 with scenarios, test_tabs
 

@@ -4,8 +4,8 @@ import ../../share/money { Amount, Millions }
 import ../main { play }
 import ../setup/accounts { invited, joined, signed_in }
 import ../setup/actions { accept, director_with, hand_in, plan_for, set_ceilings }
+import ../setup/agencies { sample_agency }
 import ./chart { figures }
-import ./sample { sample_agency }
 
 with scenarios, test_tabs
 

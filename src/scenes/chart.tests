@@ -3,7 +3,7 @@ import server/scenarios
 import ../main { play }
 import ../setup/accounts { joined, signed_in }
 import ../setup/actions { accept, director_with, hand_in }
-import ./sample { sample_agency }
+import ../setup/agencies { sample_agency }
 
 with scenarios, test_tabs
 

@@ -3,9 +3,9 @@ import server/scenarios { becomes_true, wait }
 import ../main { play }
 import ../setup/accounts { signed_in }
 import ../setup/actions { accept, details_for, proposal, revise }
+import ../setup/agencies { sample_agency }
 import ./chart { figures }
 import ./request { open_request }
-import ./sample { sample_agency }
 
 with scenarios, test_tabs
 

@@ -1,8 +1,8 @@
 // A waiting estimate, on its project's screen.
 import test_tabs { BrowserTab, css }
 import server/scenarios { becomes_true, wait }
-import ../setup/actions { accept, accept_estimate, details_for, estimate }
-import ../station { a_year_on, play_in_2028 }
+import ../setup/actions { accept_estimate, estimate }
+import ../setup/agencies { a_year_on, play_in_2028 }
 import ./chart { figures }
 
 with scenarios, test_tabs
@@ -18,8 +18,8 @@ pub fn verdict(tab: BrowserTab) -> Text {
 
 test "everyone sees the figures side by side, and only the lead and the director see why" {
   play_in_2028(it => {
-    estimate(it.amina, it.station, [6, 3, 2], 1, reason: "The dish is late.")
-    address = "/requests/{it.station}"
+    estimate(it.amina, it.station(), [6, 3, 2], 1, reason: "The dish is late.")
+    address = "/requests/{it.station()}"
     (kofis, aminas, office) =
       (it.kofi.open_tab(address), it.amina.open_tab(address), it.director.open_tab(address))
     expect compared(kofis) == [
@@ -48,8 +48,8 @@ test "everyone sees the figures side by side, and only the lead and the director
 
 test "the director declines an estimate that doesn't fit, and accepts the next" {
   play_in_2028(it => {
-    estimate(it.amina, it.station, [6, 5], 2.5, reason: "Power costs more.")
-    tab = it.director.open_tab("/requests/{it.station}")
+    estimate(it.amina, it.station(), [6, 5], 2.5, reason: "Power costs more.")
+    tab = it.director.open_tab("/requests/{it.station()}")
     expect verdict(tab) == "It doesn't fit the ceilings. 2029 would be $0.5m over its ceiling."
     expect tab.is_disabled("Accept the estimate")
     tab.click("Decline")
@@ -57,7 +57,7 @@ test "the director declines an estimate that doesn't fit, and accepts the next" 
     tab.click("Decline it")
     expect figures(tab, "committed").starts_with("5 9.5 8.5 3.5")
 
-    estimate(it.amina, it.station, [6, 5], 2, reason: "We found one.")
+    estimate(it.amina, it.station(), [6, 5], 2, reason: "We found one.")
     wait(5s)
     expect verdict(tab) == "It fits the ceilings. Test lab slips from 2028 to 2031"
     expect tab.count(css("dialog[open]")) == 0
@@ -79,10 +79,10 @@ test "the director declines an estimate that doesn't fit, and accepts the next" 
 
 test "an estimate that's replaced while the director has it open isn't accepted" {
   play_in_2028(it => {
-    estimate(it.amina, it.station, [6, 7], 1.5)
-    (tab, is_confirming) = (it.director.open_tab("/requests/{it.station}"), each(true, false))
+    estimate(it.amina, it.station(), [6, 7], 1.5)
+    (tab, is_confirming) = (it.director.open_tab("/requests/{it.station()}"), each(true, false))
     if is_confirming { tab.click("Accept the estimate") }
-    estimate(it.amina, it.station, [6, 8], 1.5)
+    estimate(it.amina, it.station(), [6, 8], 1.5)
     wait(each(0s, 5s))
     if not is_confirming { tab.click("Accept the estimate") }
     tab.click("Confirm")
@@ -93,8 +93,8 @@ test "an estimate that's replaced while the director has it open isn't accepted"
 
 test "the director's own moves and hand-overs don't stop their next press" {
   play_in_2028(it => {
-    estimate(it.kofi, it.satellite, [8, 8], 2)
-    tab = it.director.open_tab("/requests/{it.satellite}")
+    estimate(it.kofi, it.satellite(), [8, 8], 2)
+    tab = it.director.open_tab("/requests/{it.satellite()}")
     for label in ["Start in 2030", "Move to 2030", "Confirm", "Hand over"] { tab.click(label) }
     tab.type("New lead", "Amina (amina@example.com)")
     tab.click("Hand it over")
@@ -109,8 +109,8 @@ test "the director's own moves and hand-overs don't stop their next press" {
 
 test "an estimate that a new year has overtaken says why it can't be accepted" {
   play_in_2028(first => {
-    estimate(first.amina, first.station, [6, 7], 1.5)
-    tab = a_year_on().director.open_tab("/requests/{first.station}")
+    estimate(first.amina, first.station(), [6, 7], 1.5)
+    tab = a_year_on().director.open_tab("/requests/{first.station()}")
     expect tab.is_visible(
       "The new estimate for Ground station is out of date, and can't be tried or accepted. 2028 has passed, so it stays a year of building, at $5m."
     )
@@ -123,12 +123,12 @@ test "a project that has run shows which years keep the old running cost" {
   play_in_2028(_ => {
     _ = a_year_on()
     it = a_year_on()
-    estimate(it.amina, it.station, [6, 5], 3)
-    tab = it.kofi.open_tab("/requests/{it.station}")
+    estimate(it.amina, it.station(), [6, 5], 3)
+    tab = it.kofi.open_tab("/requests/{it.station()}")
     expect compared(tab)[2..]
       == ["2029|$1.5m to run|$1.5m to run", "2030 on|$1.5m to run|$3m to run"]
 
-    accept_estimate(it.director, it.station)
+    accept_estimate(it.director, it.station())
     expect becomes_true(5s, () => figures(tab, "committed").starts_with("10 5 5"))
     expect tab.texts(css(".stats dd"))[4..6] == ["$3m", "in every year from 2030"]
     expect tab.texts(css(".costs div"))[2..] == ["Running, in 2029", "Running, each later year"]
@@ -138,11 +138,11 @@ test "a project that has run shows which years keep the old running cost" {
 
 test "the director is told that returning or ending a project drops its estimate, and it does" {
   play_in_2028(it => {
-    estimate(it.kofi, it.satellite, [6, 7], 2)
-    estimate(it.amina, it.station, [6, 7], 2)
+    estimate(it.kofi, it.satellite(), [6, 7], 2)
+    estimate(it.amina, it.station(), [6, 7], 2)
     (id, button, verb) = each(
-      (it.satellite, "Return to its lead", "Return it"),
-      (it.station, "End this project", "End it"),
+      (it.satellite(), "Return to its lead", "Return it"),
+      (it.station(), "End this project", "End it"),
     )
     tab = it.director.open_tab("/requests/{id}")
     tab.click(button)
@@ -157,8 +157,8 @@ test "the director is told that returning or ending a project drops its estimate
 
 test "on a phone, the present and new figures are side by side, even the longest" {
   play_in_2028(it => {
-    estimate(it.kofi, it.satellite, List.filled(10, 999_999.99), 999_999.99)
-    tab = it.amina.open_tab("/requests/{it.satellite}")
+    estimate(it.kofi, it.satellite(), List.filled(10, 999_999.99), 999_999.99)
+    tab = it.amina.open_tab("/requests/{it.satellite()}")
     tab.resize(360, 800)
     cells = tab.bounding_boxes(css(".comparison td"))
     expect cells.size == 33 and cells.all(cell => cell.x >= 0.0 and cell.x + cell.width <= 360.0)

@@ -1,8 +1,8 @@
 // A lead writes a new estimate.
-import test_tabs { BrowserTab, css }
+import test_tabs { css }
 import server/scenarios { wait }
 import ../setup/actions { costs, details_for, end, events }
-import ../station { a_year_on, play_in_2028 }
+import ../setup/agencies { a_year_on, play_in_2028 }
 import ./chart { figures }
 import ./estimate_card { compared, verdict }
 
@@ -12,7 +12,7 @@ const running = "Cost to run each year, in millions"
 
 test "the form opens with the present figures, and says as the lead types whether new ones fit" {
   play_in_2028(it => {
-    tab = it.amina.open_tab("/requests/{it.station}")
+    tab = it.amina.open_tab("/requests/{it.station()}")
     tab.click("New estimate")
     expect ["2027", "2028", running].map(field => tab.value(field).to_float()) == [6.0, 5.0, 1.5]
 
@@ -29,15 +29,16 @@ test "the form opens with the present figures, and says as the lead types whethe
     if each(true, false) { tab.reload() } else { tab.set_network(:lost_reply(1)) }
     tab.click("Hand in")
     wait(45s)
-    expect tab.address() == "/requests/{it.station}" and tab.is_visible("A new estimate is waiting")
-    expect events(it.amina, it.station)[2..]
+    expect tab.address() == "/requests/{it.station()}"
+      and tab.is_visible("A new estimate is waiting")
+    expect events(it.amina, it.station())[2..]
       == [:estimated(costs([6, 7, 2.25], 1.5), "The dish is late.")]
   })
 }
 
 test "the form refuses no change, a past year, a blank reason or an eleventh year, but not an early end" {
   play_in_2028(it => {
-    tab = it.amina.open_tab("/requests/{it.station}/estimate")
+    tab = it.amina.open_tab("/requests/{it.station()}/estimate")
     tab.type("Why", "Just in case.")
     tab.click("Hand in")
     expect tab.has_text(css("form"), "This changes none of the present figures.")
@@ -53,11 +54,11 @@ test "the form refuses no change, a past year, a blank reason or an eleventh yea
     expect tab.is_disabled("Remove the last")
     tab.type("Why", "  ")
     tab.click("Hand in")
-    expect details_for(it.amina, it.station).estimate is none
+    expect details_for(it.amina, it.station()).estimate is none
 
     tab.type("Why", "It was finished early.")
     tab.click("Hand in")
-    expect details_for(it.amina, it.station).estimate == costs([6], 1.5)
+    expect details_for(it.amina, it.station()).estimate == costs([6], 1.5)
   })
 }
 
@@ -65,7 +66,7 @@ test "the form says at once that a year which was run can't become a year of bui
   play_in_2028(_ => {
     _ = a_year_on()
     it = a_year_on()
-    tab = it.amina.open_tab("/requests/{it.station}/estimate")
+    tab = it.amina.open_tab("/requests/{it.station()}/estimate")
     tab.click("Add a year")
     tab.type("2029", "1.5")
     expect tab.is_visible("2029 has passed, so it stays a year of running.")
@@ -74,7 +75,7 @@ test "the form says at once that a year which was run can't become a year of bui
 
 test "a replacement begins from the present figures, and not from the last estimate's" {
   play_in_2028(it => {
-    tab = it.kofi.open_tab("/requests/{it.satellite}")
+    tab = it.kofi.open_tab("/requests/{it.satellite()}")
     for field in ["2029", "2030"] {
       tab.click("New estimate")
       expect tab.is_visible("This will replace the estimate that's waiting.") == (field == "2030")
@@ -91,12 +92,12 @@ test "a replacement begins from the present figures, and not from the last estim
 test "only the lead of an accepted project that isn't ended is offered the form" {
   play_in_2028(it => {
     (person, id) = each(
-      (it.kofi, it.station),
-      (it.director, it.satellite),
-      (it.kofi, it.lab),
-      (it.amina, it.station),
+      (it.kofi, it.station()),
+      (it.director, it.satellite()),
+      (it.kofi, it.lab()),
+      (it.amina, it.station()),
     )
-    if person == it.amina { end(it.director, it.station) }
+    if person == it.amina { end(it.director, it.station()) }
     tab = person.open_tab("/requests/{id}")
     expect not tab.is_visible("New estimate")
     tab.visit("/requests/{id}/estimate")

@@ -1,8 +1,9 @@
 // Estimates on the plan, where anyone can try them and a director can accept them with starts.
 import test_tabs { css }
 import server/scenarios { TestClient, wait }
-import ../setup/actions { estimate, plan_for }
-import ../station { a_year_on, play_in_2028 }
+import ../setup/actions { estimate }
+import ../setup/agencies { a_year_on, play_in_2028 }
+import ../setup/old_stores { play_in_2028_new_or_old }
 import ./board { in_lane }
 import ./chart { figures }
 import ./estimate_card { compared }
@@ -16,8 +17,8 @@ fn sheet_totals(person: TestClient) -> Text {
 }
 
 test "an overrun goes from its lead, by a colleague's trial, into the plan, in old data too" {
-  play_in_2028(on_old_data: each(false, true), it => {
-    aminas = it.amina.open_tab("/requests/{it.station}")
+  play_in_2028_new_or_old(it => {
+    aminas = it.amina.open_tab("/requests/{it.station()}")
     aminas.click("New estimate")
     aminas.type("2028", "7")
     aminas.type("Why", "Steel costs more.")
@@ -55,7 +56,7 @@ test "an overrun goes from its lead, by a colleague's trial, into the plan, in o
 
 test "the director fits a slip in by moving the project that it holds up" {
   play_in_2028(it => {
-    estimate(it.amina, it.station, [6, 3, 2], 1.5)
+    estimate(it.amina, it.station(), [6, 3, 2], 1.5)
     tab = it.director.open_tab("/")
     tab.click(try_station)
     expect tab.has_text(
@@ -78,7 +79,7 @@ test "the director fits a slip in by moving the project that it holds up" {
 
 test "one project's estimate is tried along with another start for it, and can be taken off again" {
   play_in_2028(it => {
-    estimate(it.kofi, it.satellite, [8, 8], 2)
+    estimate(it.kofi, it.satellite(), [8, 8], 2)
     tab = it.amina.open_tab("/")
     tab.click("Start Satellite in 2030")
     tab.click("Try the new estimate for Satellite")
@@ -91,12 +92,12 @@ test "one project's estimate is tried along with another start for it, and can b
 
 test "a trial isn't accepted if its estimate is replaced while the director is confirming" {
   play_in_2028(it => {
-    estimate(it.amina, it.station, [6, 7], 1.5)
+    estimate(it.amina, it.station(), [6, 7], 1.5)
     tab = it.director.open_tab("/")
     tab.click(try_station)
     tab.click("Start Test lab in 2031")
     tab.click("Accept")
-    estimate(it.amina, it.station, [6, 8], 1.5)
+    estimate(it.amina, it.station(), [6, 8], 1.5)
     wait(each(0s, 5s))
     tab.click("Confirm")
     expect tab.has_text(css("body"), "changed since") and it.totals() == "5 9.5 8.5 3.5 3.5"
@@ -105,7 +106,7 @@ test "a trial isn't accepted if its estimate is replaced while the director is c
 
 test "an estimate that a new year has overtaken can't be tried, even by an address from before" {
   play_in_2028(it => {
-    estimate(it.amina, it.station, [6, 7], 1.5)
+    estimate(it.amina, it.station(), [6, 7], 1.5)
     earlier = it.director.open_tab("/")
     earlier.click(try_station)
     address = earlier.address()

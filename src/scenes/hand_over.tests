@@ -2,15 +2,15 @@
 import test_tabs { BrowserTab, css }
 import server/scenarios { TestClient, wait }
 import ../history
-import ../main { play, play_on }
+import ../main { play }
 import ../people
 import ../requests { Details }
-import ../setup/accounts { invited, signed_in, with_new_password }
+import ../setup/accounts { invited, signed_in }
 import ../setup/actions {
-  accept, details_for, director_with, end, hand_in, hand_over, plan_for, revise, proposal,
-  send_back, withdraw,
+  accept, details_for, end, hand_over, plan_for, revise, proposal, send_back, withdraw,
 }
-import ../succession { Cast, new_cast }
+import ../setup/agencies { one_request_agency }
+import ../setup/old_stores { play_before_hand_overs }
 
 with scenarios, test_tabs
 
@@ -49,24 +49,15 @@ fn finish_under_kofi(director: TestClient, kofi: TestClient, id: Str) {
 
 test "a returned request goes on under another lead when its own has left" {
   play(() => {
-    (director, (amina, amina_id), (kofi, _)) =
-      (director_with(10), invited("Amina"), invited("Kofi"))
-    id = hand_in(amina, "Ground station", [6, 5], 1.5)
-    send_back(director, id, reason: "Too dear.")
-    _ = director.send(Server.people.set_disabled(amina_id, true))
-    finish_under_kofi(director, kofi, id)
+    it = one_request_agency()
+    send_back(it.director, it.station(), reason: "Too dear.")
+    _ = it.director.send(Server.people.set_disabled(it.amina_id, true))
+    finish_under_kofi(it.director, it.kofi, it.station())
   })
 }
 
-// The release before hand-overs saved this, by the steps in the test above.
-const old_data = embed "before_hand_overs/"
-
 test "so does one that was stranded before there were hand-overs" {
-  paths = old_data.map(((name, _)) => "data/{name}")
-  play_on(List.filled_by(paths.size, i => (paths[i][..], old_data[i].1[..])), () => {
-    (director, kofi) = (with_new_password("admin"), with_new_password("kofi"))
-    finish_under_kofi(director, kofi, plan_for(kofi).projects.keys()[0])
-  })
+  play_before_hand_overs((director, kofi, id) => finish_under_kofi(director, kofi, id))
 }
 
 type Stage = waiting | returned | withdrawn | accepted | under_way | ended
@@ -75,11 +66,11 @@ type Departure = stays | disabled | made_director
 test "whatever becomes of a request and its lead, another can take it up where they left off" {
   set_time_limit(5m)
   play(() => {
-    (first, (amina, amina_id), _) = (director_with(10), invited("Amina"), invited("Kofi"))
-    (id, stage) = (hand_in(amina, "Ground station", [6, 5], 1.5), each(Stage.all))
-    if stage is :returned { send_back(first, id) }
-    if stage is :withdrawn { withdraw(amina, id) }
-    if stage is :accepted | :under_way | :ended { accept(first, id, 2027) }
+    first = one_request_agency()
+    (id, amina_id, stage) = (first.station(), first.amina_id, each(Stage.all))
+    if stage is :returned { send_back(first.director, id) }
+    if stage is :withdrawn { withdraw(first.amina, id) }
+    if stage is :accepted | :under_way | :ended { accept(first.director, id, 2027) }
     if stage is :under_way | :ended { wait(24h * 310) }
     (director, lead, kofi) = (signed_in("admin"), signed_in("Amina"), signed_in("Kofi"))
     if stage is :ended { end(director, id) }
@@ -100,52 +91,53 @@ test "whatever becomes of a request and its lead, another can take it up where t
 
 test "the director picks from the other leads who can sign in, by name and address" {
   play(() => {
-    Cast { director, amina, kofi_id, id, .. } = new_cast()
+    it = one_request_agency()
     _ = invited("deputy", :director)
-    director.send(Server.people.invite("New", "new@example.com", :lead))
-    _ = director.send(Server.people.set_disabled(kofi_id, true))
-    tab = director.open_tab("/requests/{id}")
+    it.director.send(Server.people.invite("New", "new@example.com", :lead))
+    _ = it.director.send(Server.people.set_disabled(it.kofi_id, true))
+    tab = it.director.open_tab("/requests/{it.station()}")
     tab.click("Hand over")
     expect tab.texts(css("option")) == ["Choose a project lead"]
     expect tab.is_visible("No other project lead can take it. Invite one.")
 
     tab.click("Cancel")
     _ = invited("bo")
-    _ = director.send(Server.people.set_disabled(kofi_id, false))
+    _ = it.director.send(Server.people.set_disabled(it.kofi_id, false))
     tab.click("Hand over")
     expect tab.texts(css("option"))
       == ["Choose a project lead", "bo (bo@example.com)", "Kofi (kofi@example.com)"]
     tab.click("Hand it over")
-    expect details_for(director, id).lead == "Amina"
+    expect details_for(it.director, it.station()).lead == "Amina"
 
-    expect not amina.open_tab("/requests/{id}").is_visible("Hand over")
-    expect amina.send(Server.people.successors(id)) fails e and e.kind is :forbidden
+    expect not it.amina.open_tab("/requests/{it.station()}").is_visible("Hand over")
+    expect it.amina.send(Server.people.successors(it.station())) fails e and e.kind is :forbidden
   })
 }
 
 test "a hand-over is stopped if the request is revised while the director is choosing" {
   play(() => {
-    Cast { director, amina, id, .. } = new_cast()
-    tab = director.open_tab("/requests/{id}")
+    it = one_request_agency()
+    tab = it.director.open_tab("/requests/{it.station()}")
     tab.click("Hand over")
     tab.type("New lead", "Kofi (kofi@example.com)")
-    revise(amina, id, proposal("Ground station", [5, 4], 1.5))
+    revise(it.amina, it.station(), proposal("Ground station", [5, 4], 1.5))
     wait(each(0s, 5s))
     tab.click("Hand it over")
-    expect tab.has_text(css("body"), "changed") and details_for(director, id).lead == "Amina"
+    expect tab.has_text(css("body"), "changed")
+      and details_for(it.director, it.station()).lead == "Amina"
   })
 }
 
 test "a former lead's open tabs become like any other lead's" {
   play(() => {
-    Cast { director, amina, kofi, kofi_id, id, .. } = new_cast()
-    send_back(director, id, reason: "Too dear.")
-    addresses = ["/", "/requests/{id}", "/requests/{id}/revise"]
-    tabs = addresses.map(address => amina.open_tab(address))
+    it = one_request_agency()
+    send_back(it.director, it.station(), reason: "Too dear.")
+    addresses = ["/", "/requests/{it.station()}", "/requests/{it.station()}/revise"]
+    tabs = addresses.map(address => it.amina.open_tab(address))
     expect tabs[1].has_text(css("main"), "Too dear.") and tabs[2].has_text(css("main"), "Too dear.")
 
-    hand_over(director, id, kofi_id)
-    kofi.send(Server.history.comment(id, "The quote was padded."))
+    hand_over(it.director, it.station(), it.kofi_id)
+    it.kofi.send(Server.history.comment(it.station(), "The quote was padded."))
     wait(10s)
     other = invited("Other").0
     for index, tab in tabs {

@@ -2,7 +2,7 @@ import test_tabs { css }
 import server/scenarios
 import ../main { play }
 import ../setup/accounts { joined }
-import ./sample { sample_agency }
+import ../setup/agencies { sample_agency }
 
 with scenarios, test_tabs
 

@@ -7,10 +7,10 @@ import ../main { play }
 import ../people
 import ../setup/accounts { id_of, invited, joined, with_new_password }
 import ../setup/actions {
-  accept, accept_estimate, details_for, director_with, estimate, hand_in, hand_over, plan_for,
-  proposal, revise, send_back, withdraw,
+  accept, accept_estimate, director_with, estimate, hand_in, hand_over, plan_for, proposal, revise,
+  send_back, withdraw,
 }
-import ../station { play_before_senders }
+import ../setup/old_stores { play_before_senders }
 
 with scenarios, test_tabs
 

@@ -4,27 +4,27 @@ import server/scenarios
 import ../main { play }
 import ../setup/accounts { joined }
 import ../setup/actions { accept, director_with, hand_in }
-import ../succession { Cast, new_cast }
+import ../setup/agencies { Agency, one_request_agency }
 import ./board { in_lane }
 
 with scenarios, test_tabs
 
 // The ground station takes 6, 5 and then 1.5 a year, of ceilings of 10.
-fn crowded_agency() -> Cast {
-  cast = new_cast()
-  accept(cast.director, cast.id, 2027)
-  _ = hand_in(cast.kofi, "Test lab", [4, 9], 1)
-  _ = hand_in(cast.kofi, "Rocket range", [9, 11], 1)
-  cast
+fn crowded_agency() -> Agency {
+  it = one_request_agency()
+  accept(it.director, it.station(), 2027)
+  _ = hand_in(it.kofi, "Test lab", [4, 9], 1)
+  _ = hand_in(it.kofi, "Rocket range", [9, 11], 1)
+  it
 }
 
 fn reason(tab: BrowserTab, title: Str) -> Text { in_lane(tab, title, ".no-start") }
 
 test "a request that fits no year shows its nearest miss" {
   play(() => {
-    cast = crowded_agency()
-    _ = hand_in(cast.kofi, "Relay", [1], 9, needs: cast.id)
-    tab = cast.kofi.open_tab("/")
+    it = crowded_agency()
+    _ = hand_in(it.kofi, "Relay", [1], 9, needs: it.station())
+    tab = it.kofi.open_tab("/")
     expect ["Test lab", "Rocket range", "Relay"].map(title => reason(tab, title)) == [
       "No start fits the ceilings. The nearest miss is a start in 2028, with 2029 over by $0.5m.",
       "No start fits the ceilings. The nearest miss is a start in 2029, with 2030 over by $2.5m.",
@@ -35,10 +35,10 @@ test "a request that fits no year shows its nearest miss" {
 
 test "a trial that's over a ceiling is blamed for the starts that it takes away" {
   play(() => {
-    cast = crowded_agency()
-    cubesat = hand_in(cast.kofi, "CubeSat", [1], 0)
-    _ = hand_in(cast.kofi, "Maps", [1], 0, needs: cubesat)
-    tab = cast.director.open_tab("/")
+    it = crowded_agency()
+    cubesat = hand_in(it.kofi, "CubeSat", [1], 0)
+    _ = hand_in(it.kofi, "Maps", [1], 0, needs: cubesat)
+    tab = it.director.open_tab("/")
     tab.click("Start Test lab in 2027")
     for title in ["CubeSat", "Rocket range"] {
       expect reason(tab, title)
@@ -54,9 +54,9 @@ test "a trial that's over a ceiling is blamed for the starts that it takes away"
 
 test "a trial is blamed for its first year that's over, even one after the tenth" {
   play(() => {
-    cast = crowded_agency()
-    _ = hand_in(cast.kofi, "Launch site", [1, 9, 50], 1)
-    tab = cast.kofi.open_tab("/")
+    it = crowded_agency()
+    _ = hand_in(it.kofi, "Launch site", [1, 9, 50], 1)
+    tab = it.kofi.open_tab("/")
     tab.click("Start Launch site in 2036")
     expect reason(tab, "Test lab")
       == "No start is offered while the trial puts 2037 over its ceiling by $0.5m."

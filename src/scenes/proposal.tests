@@ -4,8 +4,8 @@ import ../../share/project { Proposal }
 import ../main { play }
 import ../setup/accounts { joined }
 import ../setup/actions { accept, details_for, plan_for, proposal, send_back }
+import ../setup/agencies { sample_agency }
 import ./request { offered }
-import ./sample { sample_agency }
 
 with scenarios, test_tabs
 

@@ -1,12 +1,12 @@
 import test_tabs { BrowserTab, css }
 import server/scenarios { TestClient }
 import ../main { play }
+import ../setup/agencies { Agency, sample_agency }
 import ./chart { figures }
-import ./sample { Sample, sample_agency }
 
 with scenarios, test_tabs
 
-pub fn open_request(sample: Sample, person: TestClient, title: Str) -> BrowserTab {
+pub fn open_request(sample: Agency, person: TestClient, title: Str) -> BrowserTab {
   person.open_tab("/requests/{sample.id_of(title)}")
 }
 

@@ -7,8 +7,9 @@ import ../setup/actions {
   accept, accept_estimate, accept_together, decline_estimate, details_for, end, estimate, hand_over,
   revise, send_back, withdraw,
 }
+import ../setup/agencies { Agency, play_in_2028 }
+import ../setup/old_stores { play_before_reasons }
 import ../spreadsheet { longest_reason, why_in_sheet }
-import ../station { Agency, play_in_2028, play_on_old_reasons }
 
 with scenarios, test_tabs
 
@@ -31,7 +32,7 @@ test "a returned request has its latest reason, in lists that are open, until it
       == ["Project", "Status", "Lead", "Has to follow", "To build", "To run a year", "Start", "Why"]
     expect_whys(tab)
 
-    send_back(it.director, it.lab, reason: "Get a second quote.")
+    send_back(it.director, it.lab(), reason: "Get a second quote.")
     expect_whys(tab, lab: "Get a second quote.")
     expect_whys(kofis, lab: "Get a second quote.")
     tab.type("Search", "quote")
@@ -40,11 +41,11 @@ test "a returned request has its latest reason, in lists that are open, until it
     tab.type("Search", "")
     expect why_in_sheet(it.director, "Test lab") is none
 
-    hand_in_again(it, it.lab)
+    hand_in_again(it, it.lab())
     expect_whys(tab)
-    send_back(it.director, it.lab, reason: "Still too dear.")
+    send_back(it.director, it.lab(), reason: "Still too dear.")
     expect_whys(tab, lab: "Still too dear.")
-    withdraw(it.kofi, it.lab)
+    withdraw(it.kofi, it.lab())
     expect_whys(tab)
   })
 }
@@ -57,26 +58,26 @@ fn expect_for_station(it: Agency, tab: BrowserTab, reason: Str) {
 test "an estimate's reason is shown once it's accepted, until another is or the project ends" {
   play_in_2028(it => {
     tab = it.director.open_tab("/requests")
-    estimate(it.amina, it.station, [6, 7], 1.5, reason: "Steel costs more.")
+    estimate(it.amina, it.station(), [6, 7], 1.5, reason: "Steel costs more.")
     expect_for_station(it, tab, "")
-    accept_estimate(it.director, it.station)
+    accept_estimate(it.director, it.station())
     expect_for_station(it, tab, "Steel costs more.")
     expect_whys(it.amina.open_tab("/requests"), station: "Steel costs more.")
 
-    it.amina.send(Server.history.comment(it.station, "Thank you."))
+    it.amina.send(Server.history.comment(it.station(), "Thank you."))
     expect_for_station(it, tab, "Steel costs more.")
-    estimate(it.amina, it.station, [6, 8], 1.5, reason: "Freight.")
+    estimate(it.amina, it.station(), [6, 8], 1.5, reason: "Freight.")
     expect_for_station(it, tab, "Steel costs more.")
-    decline_estimate(it.director, it.station, reason: "Too dear.")
+    decline_estimate(it.director, it.station(), reason: "Too dear.")
     expect_for_station(it, tab, "Steel costs more.")
-    estimate(it.amina, it.station, [6, 9], 1.5, reason: "Customs.")
+    estimate(it.amina, it.station(), [6, 9], 1.5, reason: "Customs.")
     expect_for_station(it, tab, "Steel costs more.")
-    estimate(it.amina, it.station, [6, 6], 1.5, reason: "Found a cheaper dish.")
+    estimate(it.amina, it.station(), [6, 6], 1.5, reason: "Found a cheaper dish.")
     expect_for_station(it, tab, "Steel costs more.")
 
-    accept_estimate(it.director, it.station)
+    accept_estimate(it.director, it.station())
     expect_for_station(it, tab, "Found a cheaper dish.")
-    end(it.director, it.station, reason: "Sold to the university.")
+    end(it.director, it.station(), reason: "Sold to the university.")
     expect_for_station(it, tab, "Sold to the university.")
   })
 }
@@ -89,23 +90,23 @@ fn expect_for_satellite(it: Agency, tab: BrowserTab, reason: Str) {
 test "an estimate's reason lasts through moves, but not once the request is handed in again" {
   play_in_2028(it => {
     tab = it.director.open_tab("/requests")
-    estimate(it.kofi, it.satellite, [8, 8], 2, reason: "The launch is dearer.")
-    accept_together(it.director, [(it.satellite, 2030)], estimates: [it.satellite])
+    estimate(it.kofi, it.satellite(), [8, 8], 2, reason: "The launch is dearer.")
+    accept_together(it.director, [(it.satellite(), 2030)], estimates: [it.satellite()])
     expect_for_satellite(it, tab, "The launch is dearer.")
-    accept(it.director, it.satellite, 2031)
+    accept(it.director, it.satellite(), 2031)
     expect_for_satellite(it, tab, "The launch is dearer.")
 
-    send_back(it.director, it.satellite, reason: "Wait for our partner.")
+    send_back(it.director, it.satellite(), reason: "Wait for our partner.")
     expect_whys(tab, satellite: "Wait for our partner.")
-    hand_in_again(it, it.satellite)
-    accept(it.director, it.satellite, 2030)
+    hand_in_again(it, it.satellite())
+    accept(it.director, it.satellite(), 2030)
     expect_for_satellite(it, tab, "")
   })
 }
 
 test "another lead's list has no reason to show or to find, unless the request becomes theirs" {
   play_in_2028(it => {
-    send_back(it.director, it.lab, reason: "Get a second quote.")
+    send_back(it.director, it.lab(), reason: "Get a second quote.")
     (aminas, kofis) = (it.amina.open_tab("/requests"), it.kofi.open_tab("/requests"))
     expect_whys(aminas)
     aminas.type("Search", "quote")
@@ -114,7 +115,7 @@ test "another lead's list has no reason to show or to find, unless the request b
     expect not aminas.received_text().contains("second quote")
     aminas.type("Search", "")
 
-    hand_over(it.director, it.lab, id_of(it.director, "amina"))
+    hand_over(it.director, it.lab(), id_of(it.director, "amina"))
     expect_whys(aminas, lab: "Get a second quote.")
     expect_whys(kofis)
   })
@@ -123,8 +124,8 @@ test "another lead's list has no reason to show or to find, unless the request b
 test "the longest reason takes two lines, on a phone too, and its last word is found" {
   play_in_2028(it => {
     reason = each(longest_reason(), "{"x".repeat(1_994)}baobab", "{"So.\n".repeat(498)}A\nbaobab")
-    end(it.director, it.station, reason: reason)
-    send_back(it.director, it.lab, reason: "No.")
+    end(it.director, it.station(), reason: reason)
+    send_back(it.director, it.lab(), reason: "No.")
     tab = it.director.open_tab("/requests")
     for width in [1280, 390] {
       tab.resize(width, 800)
@@ -140,7 +141,7 @@ test "the longest reason takes two lines, on a phone too, and its last word is f
 }
 
 test "the list has the reasons that the last release saved" {
-  play_on_old_reasons(it => {
+  play_before_reasons(it => {
     tab = it.director.open_tab("/requests")
     expect_whys(tab, lab: "Get a second quote.", station: "Steel costs more.")
   })
