@@ -73,9 +73,9 @@ Fetching those lines is only tested. So it isn't proved that a request's history
 - That the ceilings' form follows another director's saves, keeps the typing and asks about each clash. src/scenes/two_directors.tests compares it with a plain model.
 - That each step writes the right line in the history, and that everyone who may read a "Why" is given it. src/ledger.tests compares that column with reasons that it writes down step by step. The list hides a reason that's out of date.
 - Who is signed in, and who is a director: that's signing in, invitations and changes of role.
-- That a director's unused invitations go when they're disabled or made a lead. src/leavers.tests compares that with a plain register, and has races. Every save also checks that no invitation with a known sender has outlasted that sender's time as a director.
+- That a director's unused invitations go when they're disabled or made a lead. src/invitations.tests compares that with a plain register, and has races. Every save also checks that no invitation with a known sender has outlasted that sender's time as a director.
 - Which year it is, including at midnight and when the clock is set back.
-- That a step goes through when it should, unless the list above says "exactly when" of it. That includes accepting several requests together. Each refusal's message is only tested too, including what a trial is blamed on. src/ledger.tests compares the server with a plain ledger over random years of decisions, revisions, estimates, hand-overs and new ceilings. src/decisions.tests, new_figures.tests and succession.tests have races and crashes, and src/scenes/late.tests has presses that arrive after the request has changed.
+- That a step goes through when it should, unless the list above says "exactly when" of it. That includes accepting several requests together. Each refusal's message is only tested too, including what a trial is blamed on. src/ledger.tests compares the server with a plain ledger over random years of decisions, revisions, estimates, hand-overs and new ceilings. src/decisions.tests, accepting_estimates.tests and hand_overs.tests have races and crashes, and src/scenes/late.tests has presses that arrive after the request has changed.
 - That no two requests have the same name, unless one is withdrawn. Letters that look alike in two alphabets aren't caught, and two names that an earlier release let in stay as they are.
 - That a request's name is refused if it has a character that turns text, and that no name reorders the words around it. src/scenes/names.tests tours the screens with such names.
 - That a request isn't handed in with a prerequisite that's withdrawn, or that waits for it in turn. One can be withdrawn afterward.
