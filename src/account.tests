@@ -1,8 +1,8 @@
 import test_tabs { BrowserTab, open_tab }
-import server/scenarios { Reply, anonymous, checkpoint }
+import server/scenarios { Reply, anonymous, checkpoint, wait }
 import ./main { play }
 import ./people
-import ./setup/accounts { invited, joined, mailed_code, sign_in_by_form }
+import ./setup/accounts { invited, joined, mailed_code, sign_in_by_form, signed_in }
 
 fn post_join(name: Str, code: Text?) -> Reply {
   anonymous().post_call(Server.account.join(name, "{name}@example.com", "a-password", code))
@@ -46,6 +46,28 @@ test "nobody joins without the code that was mailed to their address" with scena
     refusal = if anyone_may_join { "That code is wrong" } else { "You need an invitation" }
     expect post_join("bo", code).contains(refusal)
     expect anonymous().send(Server.account.sign_in("bo@example.com", "a-password")) fails _
+  })
+}
+
+test "a visitor can't create an account, and is told to ask for an invitation"
+    with scenarios, test_tabs {
+  play(() => {
+    tab = open_tab("/")
+    expect tab.texts(test_tabs.css(".sign-in :is(button, a)"))
+      == ["Sign in", "Forgot your password?"]
+    expect tab.is_visible("New here? Ask the finance director for an invitation.")
+
+    since = checkpoint()
+    joining =
+      Server.account.join("Eve", "eve@example.com", "a-password", each(none, some("123456")))
+    expect anonymous().send(joining) fails e
+      and e.kind is :forbidden
+      and e.message == "You need an invitation to join."
+    wait(1m)
+    expect since.outgoing_calls("MAIL eve@example.com").is_empty()
+    expect signed_in("admin").send(Server.people.list()).map(it => it.email)
+      == ["admin@example.com"]
+    expect anonymous().send(Server.account.sign_in("eve@example.com", "a-password")) fails _
   })
 }
 

@@ -7,6 +7,7 @@ import ./setup/actions {
   accept, accept_together, details_for, director_with, end, hand_in, plan_for, proposal, race,
   revise, seen_by, send_back, set_ceilings, typed_over, withdraw,
 }
+import ./setup/agencies { three_request_agency }
 
 with scenarios
 
@@ -217,6 +218,34 @@ test "if starts don't all fit together, or a lead sends them, none is saved" {
       and e.code == "changed_elsewhere"
     expect accept_together(ann, [(dish, 2027)]) fails e and e.kind is :forbidden
     expect plan_for(ann).waiting_ids().size == 3
+  })
+}
+
+test "a start after the tenth year is refused, by its request's name unless it's in a trial" {
+  play(() => {
+    it = three_request_agency()
+    before = plan_for(it.kofi)
+    too_late = (it.lab(), 2037)
+    expect accept(it.director, it.lab(), 2037) fails e
+      and e.message == "Test lab can't start in 2037. A start has to be from 2027 to 2036."
+    for trial in [[too_late].list(), [(it.satellite(), 2029), too_late].list()] {
+      expect accept_together(it.director, trial) fails e
+        and e.message == "A start has to be from 2027 to 2036."
+    }
+
+    expect plan_for(it.kofi) == before
+  })
+}
+
+test "a call that gives one request two starts is refused unless both would fit" {
+  play(() => {
+    (director, ann) = (director_with(10), joined("ann"))
+    (dish, lab) = (hand_in(ann, "Dish", [9], 0), hand_in(ann, "Lab", [8], 0))
+    accept(director, dish, 2027)
+    expect accept_together(director, [(dish, 2027), (dish, 2028), (lab, 2027)]) fails e
+      and e.message == "The trial can't be accepted. 2027 would be $7m over its ceiling."
+    accept_together(director, [(dish, 2027), (dish, 2028), (lab, 2029)])
+    expect details_for(ann, dish).status == :accepted(2028)
   })
 }
 

@@ -5,6 +5,8 @@ import ../../share/project { Year }
 import ../main { play }
 import ../setup/accounts { joined }
 import ../setup/actions { accept, accept_together, director_with, estimate, hand_in, plan_for }
+import ../setup/agencies { three_request_agency }
+import ./board { in_lane }
 
 with scenarios, test_tabs
 
@@ -65,5 +67,44 @@ test "a trial that's over a ceiling and out of order is refused for its order" {
       in_either_order((satellite, 2036), (hand_in(ann, "Rocket", [15], 0), 2027)),
       "Satellite can't start in 2036. It needs Station, which hasn't been accepted.",
     )
+  })
+}
+
+test "a trial that's out of order is refused by the first such request that was picked" {
+  play(() => {
+    it = three_request_agency()
+    accept(it.director, it.satellite(), 2029)
+    estimate(it.kofi, it.satellite(), [8, 6], 2)
+    new_figures = (it.satellite(), 2029)
+    delay = (it.station(), 2028)
+    expect_refusal(
+      it.director,
+      [new_figures, delay],
+      "The new estimate for Satellite can't be accepted. It needs Ground station, which isn't finished until the end of 2029.",
+      estimates: [it.satellite()],
+    )
+    expect_refusal(
+      it.director,
+      [delay, new_figures],
+      "Ground station can't start in 2028. It wouldn't be finished before Satellite starts in 2029.",
+      estimates: [it.satellite()],
+    )
+  })
+}
+
+test "a trial is blamed for a year after the tenth, in its bar and in another's lane" {
+  play(() => {
+    it = three_request_agency()
+    expect_refusal(
+      it.director,
+      [(it.lab(), 2028), (hand_in(it.kofi, "Relay", [1], 9), 2036)],
+      "The trial can't be accepted. 2037 would be $1m over the ceiling that carries on from 2036.",
+    )
+
+    tab = it.director.open_tab("/")
+    tab.click("Start Test lab in 2028")
+    tab.click("Start Relay in 2036")
+    expect in_lane(tab, "Satellite", ".no-start")
+      == "No start is offered while the trial puts 2037 over its ceiling by $1m."
   })
 }

@@ -4,7 +4,7 @@ import ../../share/money { Amount, Millions }
 import ../main { play }
 import ../setup/accounts { invited, joined, signed_in }
 import ../setup/actions { accept, director_with, hand_in, plan_for, set_ceilings }
-import ../setup/agencies { sample_agency }
+import ../setup/agencies { sample_agency, three_request_agency }
 import ./chart { figures }
 
 with scenarios, test_tabs
@@ -41,6 +41,28 @@ test "new ceilings show whom they'd let in, and can't undercut what's committed"
     expect tab.texts(css(".fields .field-error"))
       == ["$18m is already committed in 2030, so this can't be less."]
     expect plan_for(director).ceilings.in_year(2030) == 24
+  })
+}
+
+test "the first year that new ceilings leave short is named, even one after the tenth" {
+  play(() => {
+    it = three_request_agency()
+    accept(it.director, hand_in(it.kofi, "Relay", [1], 8), 2036)
+    tab = it.director.open_tab("/ceilings")
+    tab.type("2036", "9")
+    expect tab.texts(css(".effect"))
+      == ["2037 would be $0.5m short of what's committed. Move or return a project first."]
+    tab.click("Save ceilings")
+    expect tab.texts(css(".fields > :nth-child(11) .field-error"))
+      == ["$9.5m is already committed in 2037, so this can't be less."]
+
+    tab.type("2028", "4")
+    expect tab.texts(css(".effect"))
+      == ["2028 would be $1m short of what's committed. Move or return a project first."]
+    tab.click("Save ceilings")
+    expect tab.texts(css(".fields .field-error"))
+      == ["$5m is already committed in 2028, so this can't be less."]
+    expect plan_for(it.kofi).ceilings.amounts == List.filled(10, 10)
   })
 }
 
@@ -177,6 +199,28 @@ test "if two directors give a year different figures, nothing is saved until the
     tab.click(choice)
     tab.click("Save ceilings")
     expect plan_for(ngozi).ceilings.amounts == [10, 20, 10, 10, 10, 10, chosen, 10, 10, 10]
+  })
+}
+
+test "clashes are settled one by one, and only then is a ceiling found too low" {
+  play(() => {
+    (it, (ngozi, _)) = (three_request_agency(), invited("Ngozi", :director))
+    typed: [(Str, Str)] = [("2027", "5"), ("2030", "20"), ("2033", "12")]
+    tab = form_after(it.director, typed, each(:stays, Absence.closes_tab), () => {
+      set_ceilings(ngozi, [10, 10, 10, 7, 10, 10, 3, 10, 10, 10])
+    })
+
+    tab.click("Save ceilings")
+    expect tab.is_visible(
+      "Nothing was saved. 2030 was saved as $7m while you were editing. 2033 was saved as $3m while you were editing."
+    )
+    tab.click("Keep mine for 2030")
+    tab.click("Use theirs for 2033")
+    tab.click("Save ceilings")
+    expect tab.is_visible("$6m is already committed in 2027, so this can't be less.")
+    tab.type("2027", "6")
+    tab.click("Save ceilings")
+    expect plan_for(ngozi).ceilings.amounts == [6, 10, 10, 20, 10, 10, 3, 10, 10, 10]
   })
 }
 

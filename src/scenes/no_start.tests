@@ -3,8 +3,8 @@ import test_tabs { BrowserTab, css }
 import server/scenarios
 import ../main { play }
 import ../setup/accounts { joined }
-import ../setup/actions { accept, director_with, hand_in }
-import ../setup/agencies { Agency, one_request_agency }
+import ../setup/actions { accept, director_with, end, hand_in }
+import ../setup/agencies { Agency, a_year_on, one_request_agency, three_request_agency }
 import ./board { in_lane }
 
 with scenarios, test_tabs
@@ -80,6 +80,27 @@ test "a lane blames the order only when that rules out all ten starts" {
     tab.click("Clear")
     tab.click("Start Satellite in 2027")
     expect reason(tab, "Station") == "It wouldn't be finished before Satellite starts in 2027."
+  })
+}
+
+test "a request whose prerequisite was ended unfinished says so, and has no earliest start" {
+  play(() => {
+    first = three_request_agency()
+    range = hand_in(first.kofi, "Range", [1, 1, 1], 0)
+    accept(first.director, range, 2027)
+    rocket = hand_in(first.kofi, "Rocket", [2], 0, needs: range)
+    it = a_year_on()
+    end(it.director, range)
+
+    tab = it.kofi.open_tab("/")
+    expect reason(tab, "Rocket") == "It needs Range, which was ended unfinished."
+    tab.visit("/requests/{rocket}")
+    expect tab.texts(css(".stats > :first-child > *"))
+      == ["Earliest start", "None", "in these ten years"]
+    expect tab.texts(css(".stats > :last-child dd")) == ["Range", "Not in the plan"]
+    tab.visit("/requests/{range}")
+    expect tab.texts(css(".stats > :first-child > *"))
+      == ["Last year paid for", "2028", "Began in 2027"]
   })
 }
 

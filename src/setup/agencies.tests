@@ -49,20 +49,26 @@ pub fn one_request_agency() -> Agency {
   agency_of(director, amina, kofi)
 }
 
-// Plays a scene in 2028, with every ceiling at 10 and two projects accepted:
+// The same, with the station accepted for 2027. Two of Kofi's requests are waiting: a satellite
+// that needs it, at 8 and 7 and then 2 a year, and a test lab, at 4 and then 0.5 a year.
+pub fn three_request_agency() -> Agency {
+  it = one_request_agency()
+  accept(it.director, it.station(), 2027)
+  _ = hand_in(it.kofi, "Satellite", [8, 7], 2, needs: it.station())
+  _ = hand_in(it.kofi, "Test lab", [4], 0.5)
+  agency_of(it.director, it.amina, it.kofi)
+}
+
+// Plays a scene on that agency a year later, with the satellite accepted and the lab still waiting:
 //
 //                  2027  2028  2029  2030  2031
-//   Ground station    6     5   1.5   1.5   1.5   Amina's
-//   Satellite                     8     7     2   Kofi's, which needs the station
+//   Ground station    6     5   1.5   1.5   1.5
+//   Satellite                     8     7     2
 //   Committed         6     5   9.5   8.5   3.5
-//
-// Kofi's test lab is waiting, at 4 to build and 0.5 a year.
 pub fn play_in_2028(scene: fn(Agency)) {
   play(() => {
-    it = one_request_agency()
-    accept(it.director, it.station(), 2027)
-    accept(it.director, hand_in(it.kofi, "Satellite", [8, 7], 2, needs: it.station()), 2029)
-    _ = hand_in(it.kofi, "Test lab", [4], 0.5)
+    it = three_request_agency()
+    accept(it.director, it.satellite(), 2029)
     scene(a_year_on())
   })
 }
