@@ -1,13 +1,18 @@
-// How far a plan, or a request with no start on offer, is from fitting the ceilings.
+// How far a request with no start on offer is from fitting the ceilings.
 import ./money { Millions }
-import ./plan { Plan }
+import ./plan { Overspend, Plan }
 import ./project { Project, Year }
 import ./soundness
 import ./soundness { ceiling, excess_in, is_only_unaffordable, spending }
 
-// A plan, with the room in each year from this one to its horizon. That takes a pass over the
-// projects for each year, so a board works it out once for all its lanes.
-pub type Headroom { pub readonly plan: Plan, rooms: List<Millions> }
+// A plan, with its first overspend and the room in each year from this one to its horizon. Those
+// take a pass over the projects for each year, so a board works them out once for all its lanes.
+pub type Headroom {
+  pub readonly plan: Plan,
+  pub readonly first_overspend: Overspend?,
+  rooms: List<Millions>,
+}
+  claim soundness.is_first_overspend(@plan, @first_overspend)
   claim @rooms.size >= 20 and soundness.is_settled_by(@plan, @plan.this_year() + @rooms.size - 1)
   claim every index, room in @rooms { room.units == room_in(@plan, @plan.this_year() + index) }
 
@@ -15,21 +20,8 @@ pub fn Headroom.new(take plan: Plan) -> Headroom {
   claim identical(result.plan, old plan)
 
   rooms = plan.years_to_horizon().map(year => plan.room(year))
-  Headroom { plan, rooms }
-}
-
-// Returns the first year that's over its ceiling, and by how much.
-pub fn Headroom.first_overspent(self) -> (Year, Millions)? {
-  claim (result is none) == soundness.is_affordable(@plan)
-  claim if result is some((over, excess)) {
-    over >= @plan.this_year()
-      and excess > 0
-      and excess.units == -room_in(@plan, over)
-      and every year in @plan.this_year()..over { room_in(@plan, year) >= 0 }
-  }
-
-  index = try @rooms.find_where(room => room < 0)
-  (@plan.this_year() + index, -@rooms[index])
+  first_overspend = plan.first_overspend()
+  Headroom { plan, first_overspend, rooms }
 }
 
 // `year` is the worst of that start's years, and is over its ceiling by `excess`.

@@ -73,13 +73,36 @@ pub fn Plan.room(self, year: Year) -> Millions {
   @ceilings.in_year(year) - @committed(year)
 }
 
-pub fn Plan.overspent_years(self) -> List<Year> {
-  claim result.is_empty() == soundness.is_affordable(self)
+// A year that's over its ceiling, and by how much.
+pub data Overspend { year: Year, excess: Millions }
 
-  years = @years_to_horizon()
-  proof soundness.no_later_year_is_worse(self, @horizon())
-  prove every year in @this_year()..=@horizon() { years[year - @this_year()] == year }
-  years.filter(year => @room(year) < 0)
+// Returns the first year that's over its ceiling, however far off, if there is one.
+pub fn Plan.first_overspend(self) -> Overspend? {
+  claim soundness.is_first_overspend(self, result)
+
+  horizon = @horizon()
+  proof soundness.no_later_year_is_worse(self, horizon)
+  for year in @this_year()..=horizon {
+    excess = -@room(year)
+    if excess > 0 { return Overspend { year, excess } }
+  }
+
+  none
+}
+
+// The same, if that project had that start in place of any that it has.
+fn Plan.first_overspend_from(self, id: Str, start: Year) -> Overspend? {
+  proved require @projects.has(id) and start <= @last_year()
+  claim (result is none) == soundness.fits(self, @projects.get(id) else never, start)
+
+  (project, horizon) = (@projects.get(id) else never, @horizon())
+  proof soundness.others_cost_no_more_later(self, id, horizon)
+  for year in @this_year()..=horizon {
+    excess = project.cost_from(start, year) - project.cost_in(year) - @room(year)
+    if excess > 0 { return Overspend { year, excess } }
+  }
+
+  none
 }
 
 // Of the years after the tenth, this is the first that costs the most.
@@ -94,7 +117,7 @@ pub type Obstacle =
   | prerequisite_not_planned(id: Text)
   | prerequisite_not_ready(id: Text, ready_year: Year)
   | holds_up(id: Text, start: Year)
-  | over_ceiling(year: Year, excess: Millions)
+  | over_ceiling(Overspend)
 
 // Returns none if the start can be offered. If the project is already accepted, this asks about
 // moving it, and so doesn't count the room that it takes now.
@@ -104,7 +127,7 @@ pub fn Plan.obstacle(self, id: Str, start: Year) -> Obstacle? {
 
   if not (@this_year() <= start <= @last_year()) { return some(:outside_plan) }
   if @order_obstacle(id, start) is some(obstacle) { return obstacle }
-  @ceiling_obstacle(id, @projects.get(id) else never, start)
+  some(:over_ceiling(try @first_overspend_from(id, start)))
 }
 
 // Returns none if that start follows the project's prerequisite, and holds up no other project.
@@ -131,26 +154,6 @@ pub fn Plan.order_obstacle_to_all(self, id: Str) -> Obstacle? {
   @order_obstacle(id, @last_year())
 }
 
-// Returns the first year that's over its ceiling, if there is one.
-pub fn Plan.overspending(self) -> Obstacle? {
-  claim (result is none) == soundness.is_affordable(self)
-  claim if result is some(obstacle) {
-    obstacle is :over_ceiling(over, excess)
-      and over >= @this_year()
-      and excess > 0
-      and excess.units == spending(self, over) - soundness.ceiling(@ceilings, over)
-      and every year in @this_year()..over {
-        spending(self, year) <= soundness.ceiling(@ceilings, year)
-      }
-  }
-
-  years = @years_to_horizon()
-  proof soundness.no_later_year_is_worse(self, @horizon())
-  prove every year in @this_year()..=@horizon() { years[year - @this_year()] == year }
-  year = try years.first_where(it => @room(it) < 0)
-  some(:over_ceiling(year, -@room(year)))
-}
-
 fn Plan.prerequisite_obstacle(self, project: Project, start: Year) -> Obstacle? {
   id = try project.prerequisite
   ready_year = @ready_year_of(id) else return some(:prerequisite_not_planned(id))
@@ -164,20 +167,6 @@ fn Plan.dependent_obstacle(self, id: Str, ready_year: Year) -> Obstacle? {
     if other.prerequisite == id and other.status.start() is some(start) and start < ready_year {
       return some(:holds_up(other_id, start))
     }
-  }
-
-  none
-}
-
-fn Plan.ceiling_obstacle(self, id: Str, project: Project, start: Year) -> Obstacle? {
-  proved require @projects.get(id) == project and start <= @last_year()
-  claim (result is none) == soundness.fits(self, project, start)
-
-  horizon = @horizon()
-  proof soundness.others_cost_no_more_later(self, id, horizon)
-  for year in @this_year()..=horizon {
-    excess = project.cost_from(start, year) - project.cost_in(year) - @room(year)
-    if excess > 0 { return some(:over_ceiling(year, excess)) }
   }
 
   none

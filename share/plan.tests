@@ -22,6 +22,8 @@ pub fn add(
   }
 }
 
+fn over_in(year: Year, excess: Millions) -> Obstacle { :over_ceiling(Overspend { year, excess }) }
+
 test "an accepted project is built year by year, and then runs for good" {
   var plan = flat_plan(10)
   add(edit plan, "dish", [4, 2], 1, status: :accepted(2028))
@@ -38,14 +40,14 @@ test "a year may be filled exactly, but not by a hundredth more" {
   add(edit plan, "fits", [4], 0)
   add(edit plan, "spills", [4.01], 0)
   expect plan.earliest_start("fits") == 2027 and plan.earliest_start("spills") == 2028
-  expect plan.obstacle("spills", 2027) == some(:over_ceiling(2027, 0.01))
+  expect plan.obstacle("spills", 2027) == over_in(2027, 0.01)
 }
 
 test "a project that's cheap to build waits if its running costs would crowd a later year" {
   var plan = flat_plan(10)
   add(edit plan, "satellite", [9], 1, status: :accepted(2031))
   add(edit plan, "dish", [1], 2)
-  expect plan.obstacle("dish", 2027) == some(:over_ceiling(2031, 1))
+  expect plan.obstacle("dish", 2027) == over_in(2031, 1)
   expect plan.earliest_start("dish") == 2031
 }
 
@@ -54,16 +56,26 @@ test "a start can be offered though the next isn't" {
   add(edit plan, "satellite", [8], 0, status: :accepted(2028))
   add(edit plan, "dish", [5], 1)
   expect plan.years().filter(year => plan.obstacle("dish", year) is none).size == 9
-  expect plan.obstacle("dish", 2028) == some(:over_ceiling(2028, 3))
+  expect plan.obstacle("dish", 2028) == over_in(2028, 3)
 }
 
 test "a late start can't hide its costs beyond the tenth year" {
   var plan = flat_plan(10)
   add(edit plan, "launch pad", [1, 50], 1)
   add(edit plan, "fleet", [1, 1, 1, 1, 1, 1, 1, 1, 1, 1], 11)
-  expect plan.obstacle("launch pad", 2036) == some(:over_ceiling(2037, 40))
-  expect plan.obstacle("fleet", 2036) == some(:over_ceiling(2046, 1))
+  expect plan.obstacle("launch pad", 2036) == over_in(2037, 40)
+  expect plan.obstacle("fleet", 2036) == over_in(2046, 1)
   expect plan.earliest_start(each("launch pad", "fleet")) is none
+}
+
+test "a plan's first overspend is the first and not the worst, and may come after the tenth year" {
+  var plan = flat_plan(10)
+  add(edit plan, "dish", [10], 1, status: :accepted(2027))
+  expect plan.first_overspend() is none
+  add(edit plan, "pad", [1, 9.5, 50], 1, status: :accepted(2036))
+  expect plan.first_overspend() == Overspend { year: 2037, excess: 0.5 }
+  add(edit plan, "lab", [0.01], 0, status: :accepted(2027))
+  expect plan.first_overspend() == Overspend { year: 2027, excess: 0.01 }
 }
 
 test "a project starts no sooner than the year after its prerequisite's last year of building" {
@@ -130,5 +142,5 @@ test "if the clock is set back decades, a running cost that rises after them sti
   add(edit plan, "lab", [1], 2)
   dish = plan.projects.get("dish") else never
   later = plan.with_project("dish", dish.with_costs(Costs { building: [1], running: 9 }, 2070))
-  expect later.obstacle("lab", 2027) == some(:over_ceiling(2070, 1))
+  expect later.obstacle("lab", 2027) == over_in(2070, 1)
 }

@@ -1,7 +1,7 @@
 // What the brief asks of a plan, said without the search, for plan.stet's claims. None of this is
 // built into the program. Sums are in hundredths of a million, and can't overflow.
 import ./ceilings { Ceilings }
-import ./plan { Plan }
+import ./plan { Overspend, Plan }
 import ./project { Costs, Project, Year }
 
 pub spec fn cost_from(project: Project, start: Year, year: Year) -> Int {
@@ -52,6 +52,17 @@ pub spec fn is_affordable(plan: Plan) -> Bool {
   every year: Year {
     if year >= plan.ceilings.first_year { spending(plan, year) <= ceiling(plan.ceilings, year) }
   }
+}
+
+// `found` is the first year that's over its ceiling, with the right amount, or none if no year is.
+pub spec fn is_first_overspend(plan: Plan, found: Overspend?) -> Bool {
+  over = found else return is_affordable(plan)
+  over.year >= plan.ceilings.first_year
+    and over.excess > 0
+    and over.excess.units == spending(plan, over.year) - ceiling(plan.ceilings, over.year)
+    and every year in plan.ceilings.first_year..over.year {
+      spending(plan, year) <= ceiling(plan.ceilings, year)
+    }
 }
 
 pub spec fn is_built_before(plan: Plan, id: Text, year: Year) -> Bool {

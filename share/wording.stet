@@ -2,7 +2,7 @@
 import ./misses { Headroom }
 import ./money { Millions, dollars }
 import ./names { isolated }
-import ./plan { Obstacle, Plan }
+import ./plan { Obstacle, Overspend, Plan }
 import ./project { Choice, Costs, Project, Year }
 import ./together
 
@@ -29,7 +29,7 @@ pub fn first_problem(plan: Plan, choices: [Choice]) -> Text? {
 
   for choice in choices {
     found = if choice.takes_estimate {
-      plan.overspending()
+      plan.first_overspend().map(overspend => Obstacle.over_ceiling(overspend))
     } else {
       plan.obstacle(choice.version.id, choice.start)
     }
@@ -37,7 +37,7 @@ pub fn first_problem(plan: Plan, choices: [Choice]) -> Text? {
     obstacle = found else continue
 
     // Each choice meets the same year that's over, whatever it costs in that year itself.
-    if choices.size > 1 and obstacle is :over_ceiling(_, _) {
+    if choices.size > 1 and obstacle is :over_ceiling(_) {
       return "The trial can't be accepted. {explain(plan, obstacle)}"
     }
 
@@ -81,7 +81,7 @@ pub fn why_no_start(headroom: Headroom, id: Str) -> Text {
 
 // The saved plan is never over a ceiling, so only a trial can be.
 fn why_none_fits(headroom: Headroom, id: Str) -> Text {
-  if headroom.first_overspent() is some((year, excess)) {
+  if headroom.first_overspend is some(Overspend { year, excess }) {
     return "No start is offered while the trial puts {year} over its ceiling by {dollars(excess)}."
   }
 
@@ -97,10 +97,14 @@ pub fn explain(plan: Plan, obstacle: Obstacle) -> Text {
     :prerequisite_not_ready(id, ready_year) => "It needs {isolated(plan.title_of(id))}, which isn't finished until the end of {ready_year - 1}."
     :holds_up(id, start) =>
       "It wouldn't be finished before {isolated(plan.title_of(id))} starts in {start}."
-    :over_ceiling(year, excess) if year > plan.last_year() =>
-      "{year} would be {dollars(excess)} over the ceiling that carries on from {plan.last_year()}."
-    :over_ceiling(year, excess) => "{year} would be {dollars(excess)} over its ceiling."
+    :over_ceiling(overspend) => explain_overspend(plan, overspend)
   }
+}
+
+pub fn explain_overspend(plan: Plan, overspend: Overspend) -> Text {
+  (year, excess) = (overspend.year, dollars(overspend.excess))
+  if year <= plan.last_year() { return "{year} would be {excess} over its ceiling." }
+  "{year} would be {excess} over the ceiling that carries on from {plan.last_year()}."
 }
 
 fn why_not_planned(plan: Plan, id: Str) -> Str {

@@ -90,7 +90,7 @@ export mutation set_ceilings(_: Staff, edit db: State, edit tx: Tx, typed: Typed
     if typed.years[index].typed_over is none { saved[index] } else { typed.years[index].amount }
   })
 
-  if plan.overspent_years().first() is some(year) {
+  if plan.first_overspend()?.year is some(year) {
     fail calls.invalid(
       "{dollars(plan.committed(year))} is already committed in {year}, so this can't be less.",
       field: "years[{min(year, plan.last_year()) - plan.this_year()}].amount",

@@ -110,9 +110,9 @@ view CeilingsForm(plan: Plan) {
         }
       </div>
       <div class="effect" aria-live="polite">
-        if @preview.overspent_years().first() is some(year) {
+        if @preview.first_overspend() is some(overspend) {
           <p class="danger">
-            "{year} would be {dollars(-@preview.room(year))} short of what's committed. Move or return a project first."
+            "{overspend.year} would be {dollars(overspend.excess)} short of what's committed. Move or return a project first."
           </p>
         } else if @preview.ceilings != plan.ceilings {
           <ShiftList shifts={shifts(plan, @preview)}/>

@@ -53,7 +53,7 @@ pub view Comparison(project: Project, costs: Costs, this_year: Year) {
 pub view Verdict(plan: Plan, tried: Plan, id: Text) {
   live start = tried.projects.get(id)?.status.start()
   live held_up = if @start is some(start) { tried.order_obstacle(id, start) } else { none }
-  live overspending = tried.overspending()
+  live overspend = tried.first_overspend()
 
   <div class="stack estimate-verdict" aria-live="polite">
     if @held_up is some(obstacle) {
@@ -61,9 +61,10 @@ pub view Verdict(plan: Plan, tried: Plan, id: Text) {
         <strong>"It holds up another project."</strong> " {wording.explain(tried, obstacle)}"
       </p>
     }
-    if @overspending is some(obstacle) {
+    if @overspend is some(overspend) {
       <p class="danger">
-        <strong>"It doesn't fit the ceilings."</strong> " {wording.explain(tried, obstacle)}"
+        <strong>"It doesn't fit the ceilings."</strong>
+        " {wording.explain_overspend(tried, overspend)}"
       </p>
     } else {
       <p><strong class="success">"It fits the ceilings."</strong></p>
