@@ -12,6 +12,7 @@ pub data Plan { ceilings: Ceilings, projects: Map<Text, Project> = Map() }
 
 pub fn Plan.this_year(self) -> Year { @ceilings.first_year }
 pub fn Plan.last_year(self) -> Year { @this_year() + plan_years - 1 }
+fn Plan.has_year(self, year: Year) -> Bool { @this_year() <= year <= @last_year() }
 pub fn Plan.years(self) -> List<Year> { List.filled_by(plan_years, index => @this_year() + index) }
 
 // No cost rises after this year, so it stands for all that follow. It's the twentieth, by when a
@@ -73,6 +74,12 @@ pub fn Plan.room(self, year: Year) -> Millions {
   @ceilings.in_year(year) - @committed(year)
 }
 
+// Of the years after the tenth, this is the first that costs the most.
+pub fn Plan.costliest_later_year(self) -> Year {
+  later_years = @years_to_horizon().filter(year => year > @last_year())
+  later_years.min_by(year => @room(year)) else never
+}
+
 // A year that's over its ceiling, and by how much.
 pub data Overspend { year: Year, excess: Millions }
 
@@ -105,10 +112,23 @@ fn Plan.first_overspend_from(self, id: Str, start: Year) -> Overspend? {
   none
 }
 
-// Of the years after the tenth, this is the first that costs the most.
-pub fn Plan.costliest_later_year(self) -> Year {
-  later_years = @years_to_horizon().filter(year => year > @last_year())
-  later_years.min_by(year => @room(year)) else never
+// The same, for the first of these choices that meets one. An estimate has to be in the plan
+// already, but a start needn't be.
+pub fn Plan.first_overspend_with(self, choices: [Choice]) -> Overspend? {
+  proved require every choice in choices { together.is_timely(self, choice) }
+  claim (result is none) == together.may_all_start(self, choices)
+
+  for choice in choices {
+    found = if choice.takes_estimate {
+      @first_overspend()
+    } else {
+      @first_overspend_from(choice.version.id, choice.start)
+    }
+
+    if found is not none { return found }
+  }
+
+  none
 }
 
 // Why a project can't start in some year. Other projects are named by their ids.
@@ -125,7 +145,7 @@ pub fn Plan.obstacle(self, id: Str, start: Year) -> Obstacle? {
   require @projects.has(id)
   claim (result is none) == soundness.may_start(self, id, start)
 
-  if not (@this_year() <= start <= @last_year()) { return some(:outside_plan) }
+  if not @has_year(start) { return some(:outside_plan) }
   if @order_obstacle(id, start) is some(obstacle) { return obstacle }
   some(:over_ceiling(try @first_overspend_from(id, start)))
 }
@@ -138,6 +158,16 @@ pub fn Plan.order_obstacle(self, id: Str, start: Year) -> Obstacle? {
   project = @projects.get(id) else never
   if @prerequisite_obstacle(project, start) is some(obstacle) { return obstacle }
   @dependent_obstacle(id, start + project.costs.building.size)
+}
+
+// All that can stand in a choice's way, other than the ceilings. A project that takes its estimate
+// may have begun before the ten years.
+pub fn Plan.timing_obstacle(self, choice: Choice) -> Obstacle? {
+  require @projects.has(choice.version.id)
+  claim (result is none) == together.is_timely(self, choice)
+
+  if not (choice.takes_estimate or @has_year(choice.start)) { return some(:outside_plan) }
+  @order_obstacle(choice.version.id, choice.start)
 }
 
 // If the order of the projects rules out all ten starts, returns what it has against the last.

@@ -40,6 +40,12 @@ pub spec fn are_in_ten_years(plan: Plan, choices: [Choice]) -> Bool {
   every choice in choices { choice.takes_estimate or is_in_ten_years(plan, choice.start) }
 }
 
+// Nothing but the ceilings could rule the choice out.
+pub spec fn is_timely(plan: Plan, choice: Choice) -> Bool {
+  (choice.takes_estimate or is_in_ten_years(plan, choice.start))
+    and is_in_turn(plan, choice.version.id, choice.start)
+}
+
 pub spec fn names_each_once(choices: [Choice]) -> Bool {
   every i, a in choices {
     every j, b in choices { i == j or a.version.id != b.version.id }

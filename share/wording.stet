@@ -1,4 +1,5 @@
 // The plan's answers as sentences, which the page's previews and the server's refusals share.
+import ./ceilings { plan_years }
 import ./misses { Headroom }
 import ./money { Millions, dollars }
 import ./names { isolated }
@@ -13,38 +14,21 @@ pub fn saved_meanwhile(year: Year, saved: Millions) -> Text {
   "{year} was saved as {dollars(saved)} while you were editing."
 }
 
-// Says why these choices can't be accepted, or returns none if they can. `plan` has them all.
+// Says why these choices can't be accepted, or returns none if they can. They're judged by the
+// order of the projects first, and then by the ceilings. `plan` has them all, unless they're one
+// start.
 pub fn first_problem(plan: Plan, choices: [Choice]) -> Text? {
   claim (result is none) == together.may_all_start(plan, choices)
 
-  // A project that's out of order is named before any year that's over. `obstacle` does that for a
-  // single start.
-  if choices.size > 1 or choices.any(choice => choice.takes_estimate) {
-    for choice in choices {
-      if plan.order_obstacle(choice.version.id, choice.start) is some(obstacle) {
-        return refusal(plan, choice, obstacle)
-      }
-    }
-  }
-
   for choice in choices {
-    found = if choice.takes_estimate {
-      plan.first_overspend().map(overspend => Obstacle.over_ceiling(overspend))
-    } else {
-      plan.obstacle(choice.version.id, choice.start)
-    }
-
-    obstacle = found else continue
-
-    // Each choice meets the same year that's over, whatever it costs in that year itself.
-    if choices.size > 1 and obstacle is :over_ceiling(_) {
-      return "The trial can't be accepted. {explain(plan, obstacle)}"
-    }
-
-    return refusal(plan, choice, obstacle)
+    if plan.timing_obstacle(choice) is some(obstacle) { return refusal(plan, choice, obstacle) }
   }
 
-  none
+  overspend = try plan.first_overspend_with(choices)
+  if choices is [only] { return refusal(plan, only, :over_ceiling(overspend)) }
+
+  // A year's total is no one request's fault.
+  "The trial can't be accepted. {explain_overspend(plan, overspend)}"
 }
 
 fn refusal(plan: Plan, choice: Choice, obstacle: Obstacle) -> Text {
@@ -91,7 +75,7 @@ fn why_none_fits(headroom: Headroom, id: Str) -> Text {
 
 pub fn explain(plan: Plan, obstacle: Obstacle) -> Text {
   match obstacle {
-    :outside_plan => "A start has to be from {plan.this_year()} to {plan.last_year()}."
+    :outside_plan => explain_outside_plan(plan.this_year())
     :prerequisite_not_planned(id) =>
       "It needs {isolated(plan.title_of(id))}, which {why_not_planned(plan, id)}."
     :prerequisite_not_ready(id, ready_year) => "It needs {isolated(plan.title_of(id))}, which isn't finished until the end of {ready_year - 1}."
@@ -99,6 +83,10 @@ pub fn explain(plan: Plan, obstacle: Obstacle) -> Text {
       "It wouldn't be finished before {isolated(plan.title_of(id))} starts in {start}."
     :over_ceiling(overspend) => explain_overspend(plan, overspend)
   }
+}
+
+pub fn explain_outside_plan(this_year: Year) -> Text {
+  "A start has to be from {this_year} to {this_year + plan_years - 1}."
 }
 
 pub fn explain_overspend(plan: Plan, overspend: Overspend) -> Text {

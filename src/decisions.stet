@@ -103,7 +103,7 @@ fn save_choice(user: User, edit db: State, edit tx: Tx, choice: Choice) {
 
 fn check_in_plan(this_year: Year, start: Year) {
   if not (this_year <= start < this_year + plan_years) {
-    fail calls.invalid("A start has to be from {this_year} to {this_year + plan_years - 1}.")
+    fail calls.invalid(wording.explain_outside_plan(this_year))
   }
 }
 
