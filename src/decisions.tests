@@ -289,3 +289,20 @@ test "if the clock is set back a year, a start in what's now the eleventh still 
       and plan_for(ann).costliest_later_year() == 2047
   })
 }
+
+test "each decision keeps the address that open pages call it by" {
+  play(() => {
+    (director, seen) = (signed_in("admin"), Seen.of(Version { id: "dish", revision: 1 }))
+    paths = [
+      director.new_call(Server.decisions.accept(seen, 2027)).path,
+      director.new_call(Server.decisions.accept_together([])).path,
+      director.new_call(Server.decisions.accept_estimate(seen)).path,
+      director.new_call(Server.decisions.decline_estimate(seen, "No.")).path,
+      director.new_call(Server.decisions.send_back(seen, "No.")).path,
+      director.new_call(Server.decisions.end(seen, "No.")).path,
+      director.new_call(Server.decisions.hand_over(seen, "kofi")).path,
+    ]
+    names = "accept accept_together accept_estimate decline_estimate send_back end hand_over"
+    expect paths.list() == names.split(' ').list().map(name => "/_calls/decisions/{name}")
+  })
+}
