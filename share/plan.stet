@@ -239,11 +239,11 @@ fn Plan.with_estimate(self, id: Str) -> Plan {
 }
 
 pub fn Plan.with_choices(self, choices: [Choice]) -> Plan {
-  claim together.has_starts(self, result, choices)
+  claim together.has_choices(self, result, choices)
 
   var plan = copy self
   for done, choice in choices {
-    invariant together.has_starts(self, plan, choices[..done])
+    invariant together.has_choices(self, plan, choices[..done])
 
     if choice.takes_estimate { plan = plan.with_estimate(choice.version.id) }
     plan = plan.with_start(choice.version.id, choice.start)

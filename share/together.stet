@@ -63,7 +63,7 @@ pub spec fn is_chosen(plan: Plan, choices: [Choice], id: Str) -> Bool {
 }
 
 // `after` is `before` with those starts and estimates, and nothing else has changed.
-pub spec fn has_starts(before: Plan, after: Plan, choices: [Choice]) -> Bool {
+pub spec fn has_choices(before: Plan, after: Plan, choices: [Choice]) -> Bool {
   after.ceilings == before.ceilings
     and (not names_each_once(choices) or every choice in choices { stands_in(after, choice) })
     and every id: Text {

@@ -145,7 +145,12 @@ spec fn is_chosen(db: State, choices: [Choice], id: Text) -> Bool {
 }
 
 // `after` is `before` with some of those choices, none of which changes a year that has passed.
-pub spec fn has_starts(before: State, after: State, choices: [Choice], this_year: Year) -> Bool {
+pub spec fn has_only_choices(
+  before: State,
+  after: State,
+  choices: [Choice],
+  this_year: Year,
+) -> Bool {
   after.ceilings == before.ceilings
     and (every id: Text {
       identical(after.requests.row(id), before.requests.row(id)) or is_chosen(after, choices, id)
@@ -155,9 +160,10 @@ pub spec fn has_starts(before: State, after: State, choices: [Choice], this_year
     }
 }
 
-// `plan` is what the search is shown, once the starts have been written to `after`.
+// `plan` is what the search is shown, once the choices have been written to `after`.
 pub proof fn offered_starts_are_sound(before: State, after: State, plan: Plan, choices: [Choice]) {
-  require has_starts(before, after, choices, plan.ceilings.first_year) and is_shown_by(after, plan)
+  require has_only_choices(before, after, choices, plan.ceilings.first_year)
+    and is_shown_by(after, plan)
   require together.may_all_start(plan, choices)
   claim if is_sound(before) { is_sound(after) }
 

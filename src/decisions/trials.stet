@@ -9,7 +9,7 @@ export mutation accept_together(user: User, edit db: State, edit tx: Tx, choices
 
   // It changes no request that wasn't named, and no ceiling.
   claim if succeeds {
-    solvency.has_starts(old db, db, choices, (old db).this_year(old tx.now))
+    solvency.has_only_choices(old db, db, choices, (old db).this_year(old tx.now))
   }
 
   // These are all that the proofs of `State.rules` know of the loop.
@@ -24,7 +24,7 @@ export mutation accept_together(user: User, edit db: State, edit tx: Tx, choices
     invariant history.records_changes(old db, db)
     invariant history.is_only_added_to(old db, db, user)
     invariant has_only_acceptances(user, old db, db, (old db).this_year(tx.now))
-    invariant solvency.has_starts(old db, db, choices[..done], (old db).this_year(tx.now))
+    invariant solvency.has_only_choices(old db, db, choices[..done], (old db).this_year(tx.now))
 
     save_choice(user, edit db, edit tx, choice)
   }
@@ -34,6 +34,7 @@ export mutation accept_together(user: User, edit db: State, edit tx: Tx, choices
   proof solvency.offered_starts_are_sound(old db, db, plan, choices)
 }
 
+// This doesn't ask whether the choice fits, since that depends on the rest of its trial.
 fn save_choice(user: User, edit db: State, edit tx: Tx, choice: Choice) {
   spec this_year = (old db).this_year(old tx.now)
   claim if succeeds { are_saved_as_seen(old db, db, [choice]) }
@@ -54,13 +55,16 @@ fn save_choice(user: User, edit db: State, edit tx: Tx, choice: Choice) {
 
   id = choice.version.id
   action: Action = if choice.takes_estimate { :decide_estimate } else { :accept }
-  seen = requests.as_seen(db, user, tx.now, Seen.of(choice.version), action)
+  var saved = requests.as_seen(db, user, tx.now, Seen.of(choice.version), action)
   if choice.takes_estimate {
-    save_estimate(edit db, edit tx, id, seen)
-    if seen.status.start() == choice.start { return }
+    save_estimate(edit db, edit tx, id, saved)
+    if saved.status.start() == choice.start { return }
+
+    // The move has to keep the figures that were just saved. It's also a decision of its own, since
+    // a project that has begun may take its estimate, but can't move.
+    saved = access.request(db, user, tx.now, id, :accept)
   }
 
-  saved = access.request(db, user, tx.now, id, :accept)
   check_in_plan(db.this_year(tx.now), choice.start)
   save_start(edit db, edit tx, id, saved, choice.start)
 }
