@@ -3,7 +3,7 @@ import ../share/ceilings { Ceilings, TenAmounts }
 import ../share/money { Amount }
 import ./main { play }
 import ./setup/accounts { invited, joined, signed_in }
-import ./setup/actions { director_with, hand_in, plan_for, race, set_ceilings, typed_over }
+import ./setup/actions { ceilings_form, director_with, hand_in, plan_for, race, set_ceilings }
 
 with scenarios
 
@@ -36,7 +36,7 @@ test "ceilings aren't saved over ones that were set meanwhile, or for other year
       and e.message == "The ceilings have to begin with this year, 2027."
 
     set_ceilings(director, List.filled(10, 20))
-    late = typed_over(first, [10, 5, 20, 10, 10, 10, 10, 10, 10, 30])
+    late = ceilings_form(first, [10, 5, 20, 10, 10, 10, 10, 10, 10, 30])
     expect director.send(Server.budget.set_ceilings(late)) fails e
       and e.message
         == "Nothing was saved. 2028 was saved as $20m while you were editing. 2036 was saved as $20m while you were editing."
@@ -51,8 +51,8 @@ test "when two directors' ceilings race, both are saved unless they differ on a 
     mine: TenAmounts = [10, 20, 10, 10, 10, 10, in_2033, 10, 10, 10]
     hers: TenAmounts = [10, 10, 10, 10, 10, 10, 3, 10, 10, 10]
     statuses = race(
-      director.new_call(Server.budget.set_ceilings(typed_over(shown, mine))),
-      ngozi.new_call(Server.budget.set_ceilings(typed_over(shown, hers))),
+      director.new_call(Server.budget.set_ceilings(ceilings_form(shown, mine))),
+      ngozi.new_call(Server.budget.set_ceilings(ceilings_form(shown, hers))),
     )
 
     saved = plan_for(director).ceilings.amounts

@@ -4,8 +4,8 @@ import ./main { play }
 import ./people
 import ./setup/accounts { invited, joined, signed_in }
 import ./setup/actions {
-  accept, accept_together, details_for, director_with, end, hand_in, plan_for, proposal, race,
-  revise, seen_by, send_back, set_ceilings, typed_over, withdraw,
+  accept, accept_together, ceilings_form, details_for, director_with, end, hand_in, plan_for,
+  proposal, race, revise, seen_by, send_back, set_ceilings, withdraw,
 }
 import ./setup/agencies { three_request_agency }
 
@@ -62,7 +62,7 @@ test "an acceptance races a cut in the ceilings or its prerequisite's return, an
     accept(director, dish, 2027)
     ceilings = plan_for(deputy).ceilings
     rival = if each(true, false) {
-      deputy.new_call(Server.budget.set_ceilings(typed_over(ceilings, List.filled(10, 5))))
+      deputy.new_call(Server.budget.set_ceilings(ceilings_form(ceilings, List.filled(10, 5))))
     } else {
       deputy.new_call(Server.decisions.send_back(seen_by(deputy, dish), "Not yet."))
     }

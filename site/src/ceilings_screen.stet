@@ -2,16 +2,15 @@
 import drafts
 import editing { Draft }
 import widgets/toasts
-import ../../share/ceilings { Ceilings, TypedCeiling }
-import ../../share/money { Amount, dollars }
+import ../../share/ceilings { Ceilings, TenAmounts, TypedCeilings, plan_years }
+import ../../share/money { dollars }
 import ../../share/plan { Plan }
-import ../../share/project { Year }
 import ../../share/shifts { shifts }
-import ../../share/wording
 import ../../src/account
 import ../../src/budget
+import ./ceiling_fields { CeilingFields, RepeatFirstButton }
 import ./chart { Chart }
-import ./layout { Field, Shell }
+import ./layout { Shell }
 import ./outlook { ShiftList }
 
 view CeilingsScreen() at "/ceilings" in Shell {
@@ -37,49 +36,16 @@ view CeilingsScreen() at "/ceilings" in Shell {
 view CeilingsForm(plan: Plan) {
   // allow(unchecked-edit): the server checks each changed year against its `typed_over`.
   var draft = Draft.of(plan.ceilings.untouched())
-
-  // A field that's blank or half typed is previewed as it's saved.
-  live amounts = List.filled_by(
-    plan.years().size,
-    index => @draft.years[index].amount.value() else plan.ceilings.amounts[index],
-  )
+  live amounts = amounts_in(@draft, plan.ceilings)
   live preview = Plan { ..plan, ceilings: Ceilings { ..plan.ceilings, amounts: @amounts } }
-
-  live first = @draft.years[0].amount.value()
-
-  // The ten years are one part of the draft, so it stops following them once any is changed.
-  task follow_other_years {
-    restart on plan.ceilings, @draft
-
-    for index, saved in plan.ceilings.amounts {
-      edit year = @draft.years[index]
-      if year.typed_over.value() is none and year.amount.value() != saved { year.amount.set(saved) }
-    }
-  }
-
-  fn note_change(index: Int) {
-    edit year = @draft.years[index]
-    saved = plan.ceilings.amounts[index]
-    shown = year.typed_over.value() else saved
-    year.typed_over.set(if year.amount.value() == saved { none } else { some(shown) })
-  }
-
-  fn repeat_first() {
-    amount = @first else return
-    for index in 1..@amounts.size {
-      @draft.years[index].amount.set(amount)
-      note_change(index)
-    }
-  }
 
   <form
     edits={edit @draft}
     key={plan.this_year()}
     on.submit={
-      // Sent as `form`, a draft that has been put back is stopped once if any year has changed.
-      is_put_back =
-        drafts.all.any(it => it.has_form and it.unshown.is_empty() and it.status is not :editing)
-      if is_put_back and @draft.value() is some(typed) {
+      // Sending `form` marks any field that doesn't fit, and lets the page find out about a lost
+      // reply. But it stops a draft that was put back, once, if anyone has since saved any year.
+      if is_draft_put_back() and @draft.value() is some(typed) {
         await Server.budget.set_ceilings(typed)
       } else {
         await Server.budget.set_ceilings(form)
@@ -91,65 +57,42 @@ view CeilingsForm(plan: Plan) {
   >
     <div class="card sheet">
       <Chart plan={@preview}/>
-      <div class="lane fields">
-        <div>"Ceiling, in millions"</div>
-        for index, year in plan.years() key year {
-          <Field
-            label="{year}"
-            value={edit @draft.years[index].amount}
-            inputmode="decimal"
-            required
-            on.input={note_change(index)}
-          />
-        }
-      </div>
-      <div class="stack clashes" aria-live="polite">
-        for index, year in plan.years() key year {
-          // allow(old-index): the years never move.
-          <Clash year={year} saved={plan.ceilings.amounts[index]} typed={edit @draft.years[index]}/>
-        }
-      </div>
-      <div class="effect" aria-live="polite">
-        if @preview.first_overspend() is some(overspend) {
-          <p class="danger">
-            "{overspend.year} would be {dollars(overspend.excess)} short of what's committed. Move or return a project first."
-          </p>
-        } else if @preview.ceilings != plan.ceilings {
-          <ShiftList shifts={shifts(plan, @preview)}/>
-        }
-      </div>
+      <CeilingFields saved={plan.ceilings} draft={edit @draft}/>
+      <Effect saved={plan} preview={@preview}/>
     </div>
     <drafts.Autosave name="ceilings"/>
     <footer>
-      <button type="button" class="ghost" disabled={@first is none} on.click={repeat_first()}>
-        "Use {plan.this_year()}'s for every year"
-      </button>
+      <RepeatFirstButton saved={plan.ceilings} draft={edit @draft}/>
       <button class="primary">"Save ceilings"</button>
     </footer>
   </form>
 }
 
-// Asks which figure to keep, if someone else has given that year another.
-view Clash(year: Year, saved: Amount, edit typed: Draft<TypedCeiling>) {
-  if @typed.value() is some(mine) and mine.clashes_with(saved) {
-    <div class="alert warning row clash">
-      <span>{wording.saved_meanwhile(year, saved)}</span>
-      <button
-        type="button"
-        class="small"
-        aria-label="Keep mine for {year}"
-        on.click={@typed.typed_over.set(saved)}
-      >
-        "Keep mine"
-      </button>
-      <button
-        type="button"
-        class="small"
-        aria-label="Use theirs for {year}"
-        on.click={@typed.set(TypedCeiling { amount: saved })}
-      >
-        "Use theirs"
-      </button>
-    </div>
-  }
+// Whether the form has typing that was kept on the device, as through a reload. `drafts.all` has
+// this account's drafts from every screen and tab, and this screen has just the one form.
+fn is_draft_put_back() -> Bool {
+  drafts.all.any(draft => {
+    is_for_this_screen = draft.has_form
+    is_in_the_fields = draft.unshown.is_empty()  // Otherwise it's only listed beside the form.
+    is_from_earlier = draft.status is not :editing
+    is_for_this_screen and is_in_the_fields and is_from_earlier
+  })
+}
+
+// A year whose field is blank or half typed keeps its saved ceiling.
+fn amounts_in(draft: Draft<TypedCeilings>, saved: Ceilings) -> TenAmounts {
+  List.filled_by(plan_years, index => draft.years[index].amount.value() else saved.amounts[index])
+}
+
+// What the new ceilings would do to the waiting requests, or why they can't be saved.
+view Effect(saved: Plan, preview: Plan) {
+  <div class="effect" aria-live="polite">
+    if preview.first_overspend() is some(overspend) {
+      <p class="danger">
+        "{overspend.year} would be {dollars(overspend.excess)} short of what's committed. Move or return a project first."
+      </p>
+    } else if preview.ceilings != saved.ceilings {
+      <ShiftList shifts={shifts(saved, preview)}/>
+    }
+  </div>
 }

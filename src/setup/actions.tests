@@ -17,7 +17,7 @@ import ./accounts { signed_in }
 pub fn plan_for(person: TestClient) -> Plan { person.send(Server.budget.current()) }
 
 // What a form sends if it showed `saved`, and now has those amounts.
-pub fn typed_over(saved: Ceilings, amounts: TenAmounts) -> TypedCeilings {
+pub fn ceilings_form(saved: Ceilings, amounts: TenAmounts) -> TypedCeilings {
   var typed = saved.untouched()
   for index, amount in amounts {
     shown = saved.amounts[index]
@@ -30,7 +30,7 @@ pub fn typed_over(saved: Ceilings, amounts: TenAmounts) -> TypedCeilings {
 }
 
 pub fn set_ceilings(director: TestClient, amounts: TenAmounts) {
-  director.send(Server.budget.set_ceilings(typed_over(plan_for(director).ceilings, amounts)))
+  director.send(Server.budget.set_ceilings(ceilings_form(plan_for(director).ceilings, amounts)))
 }
 
 // Signs the director in, and has them give each year the same ceiling.
