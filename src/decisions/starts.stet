@@ -12,6 +12,7 @@ export mutation accept(user: User, edit db: State, edit tx: Tx, seen: Seen<Versi
 
   claim if succeeds { status_of(db, seen.value.id) == :accepted(start) }
   claim if succeeds { is_same_but_for(old db, db, seen.value.id) }
+  claim if succeeds and solvency.is_sound(old db) { solvency.is_sound(db) }
 
   saved = requests.as_seen(db, user, tx.now, seen, :accept)
   check_offered(budget.plan_at(db, tx.now), [Choice { version: seen.value, start }])
