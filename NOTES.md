@@ -73,6 +73,6 @@ No question about the spec is open. README.md explains the words that are used h
 - The spreadsheet has all of it in one cell. As in a project's name, a ' goes before anything that could be run as a formula, even after a comma or a line break.
 
 ### People
-- An unused invitation is withdrawn for good when the director who last sent it is disabled or made a lead. Whoever did that is told the addresses.
+- Any director can disable another, or make them a lead. That withdraws for good each unused invitation that they were the last to send, and whoever did it is told those addresses.
 - An invitation with no known sender, from an earlier release, isn't withdrawn at the upgrade. It goes when any director who has joined is next disabled or made a lead.
 - A director sets a name at the invitation, or later at People, for anyone, themselves included. A name can't be blank, and two people may share one. A history shows everyone's name as it is today.

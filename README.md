@@ -1,88 +1,80 @@
 # The Years After Yes
 
-A ten-year budget for a young space agency, in which every request carries its future running costs.
+This is a web app that keeps a young space agency's ten-year budget. A project goes on costing money after it's built, so saying yes to one crowds the years ahead. The app shows that on a chart, and finds the earliest year in which the agency could afford each project that's waiting.
 
-- **Project leads** hand in requests, with a cost for each year of building, a yearly running cost, and any project that has to be finished first. They see the earliest affordable start as they type. If an accepted project slips or overruns, they hand in a new estimate from its screen.
-- **The finance director** sets the ceilings, and accepts each request for a year or returns it with a reason. Before deciding, they see which waiting requests would slip or no longer fit. They accept or decline estimates, set people's names, and can hand a request to another lead.
-- **Everyone** sees the commitments stacked on a chart, and can try out starts, delays and waiting estimates on it. A trial is in the address, so it can be sent to the director, who can accept it in one step. A request that fits no year shows its nearest miss.
+Project leads hand in *requests*. A request has a cost for each year of building, a yearly running cost, and at most one *prerequisite*, which is a project that has to be finished first. The finance director accepts each request, or returns it with a reason. Amounts are in millions of US dollars.
 
-The list of requests and the spreadsheet say why a request was returned, ended or given new figures. A director sees every such reason, and a lead only those of their own requests.
+- A **ceiling** is the most that all the projects together may cost in one year. The director sets one for each of the ten years.
+- A **start** is the year in which a project's building begins. The app offers a start only if it comes after the prerequisite is finished, and keeps every year within its ceiling.
+- A **lane** is one project's row under the chart, with a cell for each year. A ring marks each start on offer.
+- A **trial** is one or more changes that someone is trying out on the chart, without saving them. Anyone can make one and send its address to the director, who can accept all of it in one step.
 
-NOTES.md has the rules.
+If an accepted project slips or overruns, its lead hands in a new *estimate*, which the director accepts or declines. The director can also move a project, end one that's under way, or hand a request over to another lead. Each request has a history, and the list of requests and the spreadsheet have a "Why" column that says why it was returned, ended or given new figures. NOTES.md has the rules in full.
 
-## Starting it
+## An example
 
-    ADMIN_EMAIL=you@example.com ADMIN_PASSWORD=a-long-password stet run --watch
+The years here are for 2027, so add one to each for every year since. Start the server in this folder:
 
-Open http://127.0.0.1:8081 and sign in with those, as the finance director. Set the ceilings, and then invite the leads at People. `stet run` prints each invitation in place of mailing it. With no settings the server starts, but nobody can sign in. Any director can demote or disable another.
+    ADMIN_EMAIL=you@example.com ADMIN_PASSWORD=a-long-password stet run
 
-That also withdraws the unused invitations that they were the last to send, and says which. **People who have already joined stay,** even by a second address of that director's own, so look through People when one leaves. Earlier releases didn't record senders, so their invitations go when any director is next demoted or disabled. One whose sender had left before the upgrade works until then, for up to a week, unless you uninvite it.
+1. Open http://127.0.0.1:8080, and sign in with that address and password. You are the finance director.
+2. At **Ceilings**, type 10 for 2027. Press **Use 2027's for every year**, and then **Save ceilings**.
+3. At **People**, invite Amina as amina@example.com and Kofi as kofi@example.com. The server prints each one's link in place of mailing it.
+4. Open Amina's link in a private window, choose a password and sign in as her. Press **New request**, and name the project "Ground station". Type 6 for year 1, press **Add a year**, and type 5. Give it a running cost of 1.5, and press **Hand in**.
+5. As the director, open **Ground station** from **Plan**. Press **Accept for 2027**, and then **Confirm**. The plan now commits 6 in 2027, 5 in 2028 and 1.5 in each later year.
+6. Open Kofi's link in the private window, and sign in as him. Hand in "Satellite", which has to follow Ground station, at 8 and 7 to build and 2 a year. Go back to **Plan**, and hand in "Test lab", at 4 to build and 0.5 a year.
+7. As the director, look at **Plan**. The lab's lane shows 2027 as its earliest start. The satellite's shows 2029, since the station isn't finished until the end of 2028.
+8. Press 2029 in the satellite's lane to try it. The page says "No waiting request's earliest start changes." Press **Accept** and then **Confirm**, and it says "The plan has been saved."
 
-`stet test` runs the tests, and `stet prove` the proofs. The tests and `--watch` need Node 22.15 or later, and some tests need Chromium.
+The lab could still start in 2027, and the plan now stands like this:
+
+| | 2027 | 2028 | 2029 | 2030 | 2031 on |
+|-|-|-|-|-|-|
+| Committed | 6 | 5 | 9.5 | 8.5 | 3.5 |
+| Room left | 4 | 5 | 0.5 | 1.5 | 6.5 |
 
 ## What's proved, and what's only tested
 
-The proofs take Stet's store on trust, including that it saves one change at a time. They also take as given who is signed in, who is a director and which year it is. They say nothing of a call that panics, as on a sum that overflows, but such a call saves nothing.
+**The main rules of SPEC.md are proved:**
+- A start is offered exactly when it's in the ten years, leaves every project after its prerequisite, and keeps every year to come within its ceiling, running costs included. The earliest start is the first that's offered.
+- No change can put this year or a later one over its ceiling, so two acceptances can't spend the same room. Nor can one leave a project starting before its prerequisite is finished. Both are also checked on every save, and on the data that a new release finds.
+- A lead can't alter a request while it stands accepted. Its costs change only when a director who doesn't lead it accepts its estimate, exactly as it was handed in.
 
-**Proved of every change that a user can make,** including any kind that's added later (`State.rules`, src/rules.stet and src/solvency.stet):
-- No year from this one on, however far off, goes over its ceiling, running costs included. So two acceptances can't spend the same room.
-- No project is left starting before its prerequisite is finished.
-- A start is only given within the ten years. A project that began in an earlier year can't be moved or returned. New ceilings begin with this year.
-- While a request stands accepted, its name, purpose and prerequisite can't change. Its costs change only when a director who doesn't lead it accepts its waiting estimate. Those figures are taken exactly, and count from that year on.
-- A year that has passed keeps each project's cost, and stays a year of building or of running.
-- Only a project's present lead sets its estimate's figures, and not if they've been made a director. Only they or a director take it away. Only an accepted project has one, so returning or ending the project drops it.
-- A returned or withdrawn request can't be accepted until it's handed in again.
-- A request is handed in under its lead's own name, and is never deleted. Only its present lead revises or withdraws it.
-- Only a director changes a request's lead, and never for their own request. Its name, purpose, costs, prerequisite, status, start and estimate then stay as they were.
-- Only a director sets ceilings or decides on a request, and they never decide on one that they lead now. A director doesn't hand one in or revise one, even if it's from their time as a lead.
-- Only a director sets or changes anyone's name. For the director whom ADMIN_EMAIL adds, that's checked as they're added.
-- Each change to a request raises its revision, and adds to its history. Only its present lead and the directors add to that, and nothing in it is rewritten or removed.
+The proofs take on trust Stet's store, who is signed in, who is a director and which year it is. They say nothing of a call that panics, but such a call saves nothing. The page runs the proved search, but as JavaScript that no proof reads.
 
-The first two hold for a new agency, and no change can break them. They're also checked on every save, and on the data that a new release finds (src/invariants.stet). It's proved that each check passes exactly when its rule holds.
+**These are proved too:**
+- Only a director sets ceilings or names, decides on a request or hands it over, and they never decide on or hand over one that they lead. Only its present lead revises or withdraws a request, or sets its estimate's figures. The first director's own name is checked as they're added.
+- A year that has passed keeps each project's cost, and a project that began in one can't be moved or returned.
+- A request is never deleted. Each change to it adds to its history, which is never rewritten.
+- A request is decided on, handed over, revised or withdrawn only if it hasn't changed since that person saw it, provided that the call names it once. No decision changes a request that it doesn't name.
+- Accepting or returning one request, handing it over, and handing in, accepting or declining one estimate each succeed exactly when their rules allow.
+- A trial of different requests passes exactly when its new starts are in the ten years, and all its changes together keep the ceilings and the order of the projects.
+- Saving ceilings changes only the years that the form marks, and only over the figures that it says were shown.
+- The search rightly finds which waiting requests would slip or come forward, the first year that's over its ceiling, the start that comes nearest to fitting, and whether the order rules out all ten starts.
+- The queries that src/privacy.stet lists tell a lead nothing of another lead's history or "Why". Given a history's lines, the right reason is picked for "Why".
 
-**Proved of each kind of decision** (src/budget.stet, decisions.stet, requests.stet and estimates.stet):
-- Saving ceilings gives each year that the form marks as changed its figure, and leaves the rest of the ten as they were. It replaces no figure but the one that the form says the director was shown. That the form says both truly is only tested.
-- Accepting one request succeeds exactly when a director may decide on it, it's the revision that they saw, and the start is on offer. It then has that start, and no other request changes.
-- A request is returned, ended, revised or withdrawn only if it hasn't changed since the person saw it.
-- Several different requests are accepted together only if none has changed since it was seen. Each then gets the start that was asked for, and takes its estimate's figures only if that was asked for too. No other request changes.
-- Returning a request succeeds exactly when a director may decide on it and no accepted or ended project needs it. It's then returned, and no other request changes.
-- Only a project that began in an earlier year is ended. It keeps its start, and this year is its last.
-- A hand-over succeeds exactly when a director asks it of someone else's request, as they saw it, for another project lead who has joined and isn't disabled. That lead then has it, and no other request, no ceiling and no year's total changes.
-- Handing in an estimate succeeds exactly when it's for the lead's own accepted project, as they saw it, and changes some figure but no past year's building. Declining one succeeds exactly when a director may decide on it as they saw it, and withdrawing one only as it was seen. None of the three changes any other request, any ceiling or any year's total.
-- Accepting one estimate succeeds exactly when a director may decide on it as they saw it, it changes no past year's building, every year to come stays within its ceiling, and it holds up no accepted project. The project keeps its start, and no other request changes.
+**These are only tested:**
+- Everything that the page shows is only tested, and so are the spreadsheet and the words of each refusal. That includes what a lane or a trial blames, and whether the ceilings' form marks the right years.
+- Signing in, invitations, roles and the turn of the year are only tested. Every save also checks that no invitation has outlasted its known sender's time as a director.
+- Tests check that a visitor sees nothing, that only directors see email addresses, and that no other route gives away a history.
+- Tests check that a request is saved as it was typed, that its name and prerequisite are allowed, and that its history and its "Why" get the right lines.
+- Tests check that the other steps go through when they should, including accepting a whole trial, and that data from earlier releases opens.
 
-**Proved of the search** (share/plan.stet, soundness.stet, together.stet, shifts.stet and misses.stet):
-- The plan that's searched has just the saved requests, with their costs, estimates, prerequisites and starts, and the saved ceilings (`plan_at`, in src/budget.stet).
-- A start is offered exactly when it's in the ten years, and accepting it would leave every project after its prerequisite and every year to come within its ceiling.
-- Starts and estimates for several different requests pass together exactly when that's true of them all at once, even if none could be accepted alone. A project that takes its estimate isn't held to the ten years there, since it may have begun. That the page leaves an out-of-date estimate out of a trial is only tested.
-- The earliest start is the first that's offered, and there's none only if none is offered.
-- The list of requests that slip or come forward has each waiting request whose earliest start changes, once, with the right years, and no other.
-- The nearest miss is a start that only the ceilings rule out, with its worst year, however far off, and the right amount. No other such start is nearer, and a tie goes to the earliest start and the first year. There's none only if there's no such start.
-- If a plan has a year that's over its ceiling, the first such year is found, with the right amount.
-- The order of the projects is found to blame for a request's having no start exactly when it rules out all ten. Which reason a lane then shows, and in what words, is only tested.
+The tests compare the server and the page with a plain ledger over random years of decisions, and include races and crashes. `stet test` runs them, and `stet prove` runs the proofs. The tests need Node 22.15 or later, and some need Chromium.
 
-**Proved of histories and the "Why" column** (src/privacy.stet and reasons.stet):
-- A lead who asks for the history or the "Why" of someone else's request learns nothing of what's in it. Nor does any history affect the plan, a request's details or the other things that a lead can ask for. This covers the queries that are listed in privacy.stet, and not the replies to changes, the spreadsheet or timing.
-- A request's "Why" is only given to its present lead or a director. A waiting or withdrawn request has none.
-- Given a request's status and the lines of its history, the reason that NOTES.md describes is picked, word for word. For an accepted project, that's never the reason for an estimate that's waiting, or was replaced, withdrawn, declined or dropped.
+## Limits
 
-Fetching those lines is only tested. So it isn't proved that a request's history and its "Why" use all of its own lines, in order, and none of another request's.
-
-**Only tested:**
-- That a request and a revision are saved as they were typed.
-- That the ceilings' form follows another director's saves, keeps the typing and asks about each clash. src/scenes/two_directors.tests compares it with a plain model.
-- That each step writes the right line in the history, and that everyone who may read a "Why" is given it. src/ledger.tests compares that column with reasons that it writes down step by step. The list hides a reason that's out of date.
-- Who is signed in, and who is a director: that's signing in, invitations and changes of role.
-- That a director's unused invitations go when they're disabled or made a lead. src/invitations.tests compares that with a plain register, and has races. Every save also checks that no invitation with a known sender has outlasted that sender's time as a director.
-- Which year it is, including at midnight and when the clock is set back.
-- That a step goes through when it should, unless the list above says "exactly when" of it. That includes accepting several requests together. Each refusal's message is only tested too, including what a trial is blamed on. src/ledger.tests compares the server with a plain ledger over random years of decisions, revisions, estimates, hand-overs and new ceilings. src/decisions.tests, accepting_estimates.tests and hand_overs.tests have races and crashes, and src/scenes/late.tests has presses that arrive after the request has changed.
-- That no two requests have the same name, unless one is withdrawn. Letters that look alike in two alphabets aren't caught, and two names that an earlier release let in stay as they are.
-- That a request's name is refused if it has a character that turns text, and that no name reorders the words around it. src/scenes/names.tests tours the screens with such names.
-- That a request isn't handed in with a prerequisite that's withdrawn, or that waits for it in turn. One can be withdrawn afterward.
-- That a new lead is shown the whole history, even one that an earlier release saved, and that the director is offered the right leads to choose from.
-- That an estimate's reasons are kept in the history and nowhere else, that a drop gets its own line there, and that data from before estimates or the "Why" column opens as it was.
-- That a visitor sees nothing, that only directors see email addresses, and that no other route gives away a history (src/access.tests).
-- Everything that the page shows, and the spreadsheet. The page runs the proved search, but as JavaScript that no proof reads. So src/scenes/ reads it back against figures that were worked out by hand, and reads the board, a request's screen and the list's reasons against the ledger on generated plans.
+- A running cost has no planned end. It goes on until a director ends the project, which stops it after that year.
+- A project that began before the app can't be entered with its true start, since no start may be in a past year.
+- Building takes from 1 to 10 years. Each amount is from 0 to 1,000,000 million, to two decimals, with no inflation.
+- A wrong clock on the server can do lasting harm. Set back over a new year, it lets a director change a year whose money is spent. Set years ahead, it makes saved ceilings, endings and accepted estimates count from the wrong year, which putting the clock right doesn't undo.
+- People who have joined stay when the director who invited them leaves, even a second account of that director's own, so look through People then. A director can also accept a request that they wrote as a lead, once it has been handed to someone else.
+- The ceilings have no history of who changed them.
+- A link to a trial silently loses any request that has changed since. A half-written estimate keeps the figures that it opened with, even if another is accepted meanwhile.
+- A lead sees no "Why" for another lead's request, but a director's spreadsheet has every private reason. The spreadsheet also puts a ' before anything that looks like a formula, such as "- steel".
+- Letters that look alike in two alphabets make different names. A project can also be called "Committed" or "Room left", like the spreadsheet's own rows.
+- The list's search misses some of what it shows, such as "New estimate", "None on offer" and "$4m". A very long name for a lead pushes its last columns out of sight.
+- A lead may write any number of requests and comments, but the page searches the whole plan, which suits dozens of requests. Trying a start took about 0.1 s with 60, and up to 2.5 s with 800.
 
 ## The code
 
@@ -90,9 +82,15 @@ Fetching those lines is only tested. So it isn't proved that a request's history
 |-|-|
 | share/ | The plan and the search, which the page and the server both run. Start at plan.stet |
 | src/ | The server. state.stet has what's saved, and access.stet says who may do what |
+| src/rules/ | The rules that every saved change has to follow, by subject |
+| src/decisions/ | What a director decides, by kind |
+| src/scenes/ | The tests of each screen. getting_started.tests plays the example above |
+| src/setup/ | What the tests share: accounts, actions, agencies and old stores |
 | site/src/ | The page. plan_screen.stet is its first screen |
 
-The lists of requests and people, and an estimate's figures, use extra/data_table. The lanes under the chart don't, since their columns have to line up with the chart's, and stay as ten columns on a phone. The prerequisite and a request's new lead are plain selects and not comboboxes, since an agency has dozens of projects and leads, and not thousands. For the same reason the page is sent the whole plan, and searches it there. Trying a start took about 0.1 s with 60 requests, 0.3 s with 200 and 2.5 s with 800. The reasons aren't saved apart, but are read from the histories each time. That took 0.05 s for 800 requests with 20,000 comments, where each reason and comment had 2,000 characters.
+`stet run --watch` serves the app at port 8081, and rebuilds it as you edit.
+
+The lists of requests and people, and an estimate's figures, use extra/data_table. The lanes don't, since their columns have to line up with the chart's, and stay as ten columns on a phone. The prerequisite and a request's new lead are plain selects and not comboboxes, since an agency has dozens of projects and leads, and not thousands.
 
 ## Putting it online
 Stet's pages are experimental.
@@ -101,9 +99,5 @@ For a hosting service, run `stet release --verify --target x86_64-linux-gnu` and
 - HOST=0.0.0.0 serves other machines, and PORT is 8080 by default. HOSTS lists the names that people call it by, separated by commas, such as notes.example.com or a router's nas.lan or nas.fritz.box. The server refuses any other, apart from an address or a local name such as localhost.
 - STET_BEHIND_PROXY=https says that a proxy in front of it handles TLS. With no proxy, as on a local network, set it to `none`. Passwords and cookies then travel unencrypted.
 - DATA is the folder that it saves in, which has to be on a disk that lasts. After the first start, set DATA_THERE=1, so that it won't start empty if that disk is missing. Back it up with `out/backup --from FOLDER --to NEW_FOLDER`, and never with cp.
-- ADMIN_EMAIL and ADMIN_PASSWORD add a finance director. Use an address that's yours, since its mail can reset the password. If no director can sign in, a new address adds another.
+- ADMIN_EMAIL and ADMIN_PASSWORD add a finance director. Use an address that's yours, since its mail can reset the password. Without them, nobody can sign in to a new server. If no director can sign in, a new address adds another.
 - SMTP is the mail relay's HOST:PORT, and SMTP_LOGIN is user:password@HOST if it needs a login. MAIL_FROM is the sender's address, and SITE_URL is where a mail's links lead.
-
-**Keep the server's clock right,** since it says which year it is.
-- If it's set back over a new year, a director can return or move a project that began in the old year, or accept an estimate that changes that year, whose money has been spent.
-- If it's set ahead into a later year, the plan shows the wrong ten years. Saving the ceilings then moves the plan on for good, so that putting the clock right doesn't bring the skipped years back. Only a backup from before does. An estimate that's accepted meanwhile keeps the old running cost until the wrong year.
