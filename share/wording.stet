@@ -15,8 +15,9 @@ pub fn saved_meanwhile(year: Year, saved: Millions) -> Text {
 }
 
 // Says why these choices can't be accepted, or returns none if they can. They're judged by the
-// order of the projects first, and then by the ceilings. `plan` has them all, unless they're one
-// start.
+// order of the projects first, and then by the ceilings.
+//
+// `plan` has to have them all already, though a start that's asked about alone needn't be in it.
 pub fn first_problem(plan: Plan, choices: [Choice]) -> Text? {
   claim (result is none) == together.may_all_start(plan, choices)
 

@@ -44,7 +44,8 @@ view CeilingsForm(plan: Plan) {
     key={plan.this_year()}
     on.submit={
       // Sending `form` marks any field that doesn't fit, and lets the page find out about a lost
-      // reply. But it stops a draft that was put back, once, if anyone has since saved any year.
+      // reply. But it would stop a draft that was put back, if anyone had since saved any year. So
+      // such a draft goes as a plain value, and the server refuses it only for a real clash.
       if is_draft_put_back() and @draft.value() is some(typed) {
         await Server.budget.set_ceilings(typed)
       } else {
